@@ -1,0 +1,41 @@
+# Notes
+
+The brief uses "trip" in two senses. Here a **commute** is a journey from one stop to another, a **departure** is a bus on its timetable, and a **trip** is that bus on one day.
+
+## Open questions
+- **Should anyone be able to strike out a false report?** The brief lets riders change only their own, and the worst report wins, so one person can spoil a record. For now nobody can. An organizer can retire the departure and enter it again, which starts a new record.
+- **Should old trips stop counting?** The brief doesn't say, so every trip counts, however old.
+- **Is a bus that always arrives late ever good enough?** We assume not, so a rider can accept from 0 to 19 late days in twenty, and not all 20.
+
+## Rules that always hold
+Who may do what:
+- A visitor sees nothing until they've joined or signed in. Whoever joins is a rider.
+- A rider sees every commute and every departure's trips, reports on buses, and saves their own goal for each commute.
+- An organizer is a rider who also keeps the timetable, and invites or disables riders. Nobody else can change the timetable.
+- An admin is an organizer who also gives out roles.
+
+Reports:
+- Only I can make, change or delete my reports. Not even an organizer can.
+- Nobody else is shown which buses I've reported, or when I have to arrive.
+- Nobody reports an arrival that hasn't happened yet, or says that a bus never came before it was due to leave.
+- Once a departure has been reported, it can't be deleted or moved to another time.
+
+Advice:
+- Several reports of one bus on one day count as one trip, with the worst outcome. Never coming is worse than any arrival.
+- A bus that never came counts as late.
+- A departure with fewer than five trips is never recommended.
+- I'm told the latest departure that was late no more often than I accept, and I'm told that there's none only when there's none.
+- I'm never told to catch a bus that leaves after I have to arrive.
+
+## Other rules that a user would notice
+- Arriving in the very minute that I have to is on time.
+- The share of late trips isn't rounded: 1 late trip in 19 is more than 1 in twenty.
+- Of two good departures that leave in the same minute, the one with the smaller share of late trips is recommended.
+- Times are whole minutes on the clock in the commute's time zone, wherever the rider's device is.
+- A ride takes from one minute to six hours, which catches a mix-up of AM and PM. It may pass midnight, and belongs to the day on which it left.
+- A departure is taken to be on the same day as the time that I have to arrive, unless the two are within six hours of each other across midnight.
+- I have one report for each bus and day. A second is refused, and I can change the first.
+- A new report has to be for one of the last 90 days, and for a day of the week on which the commute runs. I can change or delete a report however old it is.
+- A retired departure isn't drawn or recommended, and takes no new reports. It keeps its record, and can be brought back.
+- A commute can't have two running departures of the same line at the same time, since they'd split one bus's record.
+- A commute can be deleted only when it has no departures. The goals that riders saved for it go with it.
