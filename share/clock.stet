@@ -1,0 +1,45 @@
+// Timetables and reports go by whole minutes on the local clock.
+import time
+
+pub const day_minutes = 24 * 60
+
+// No commute takes this long, so a longer one is a slip, such as PM for AM.
+pub const longest_ride = 6 * 60
+
+// A time of day, counted from midnight.
+pub type Minute = Int where 0 <= it < day_minutes
+
+// How long after its scheduled departure a bus arrives.
+pub type RideMinutes = Int where 1 <= it <= longest_ride
+
+pub fn minute_of(of_day: time.TimeOfDay) -> Minute { of_day.hour * 60 + of_day.minute }
+
+// `minute` may be on the day before or the day after.
+pub fn time_at(minute: Int) -> time.TimeOfDay {
+  time.TimeOfDay.from_ms_since_midnight(minute.floor_mod(day_minutes) * 60_000)
+}
+
+// A ride may pass midnight. This returns none if it would take no time, or too long.
+pub fn ride_between(leaves: Minute, arrives: Minute) -> RideMinutes? {
+  claim every ride in 1..=longest_ride {
+    (result == ride) == ((leaves + ride) % day_minutes == arrives)
+  }
+
+  RideMinutes.of((arrives - leaves).floor_mod(day_minutes))
+}
+
+// How long a bus has to get there by the deadline, which is negative if it leaves afterward. The
+// two are on the same day unless they're close together across midnight, as 23:50 and 00:20 are.
+pub fn minutes_allowed(leaves: Minute, deadline: Minute) -> Int {
+  claim (leaves + result).floor_mod(day_minutes) == deadline
+  claim every gap in -longest_ride..=longest_ride {
+    if (leaves + gap).floor_mod(day_minutes) == deadline { result == gap }
+  }
+
+  claim result.abs() <= longest_ride or result == deadline - leaves
+
+  same_day = deadline - leaves
+  if same_day + day_minutes <= longest_ride { return same_day + day_minutes }
+  if same_day - day_minutes >= -longest_ride { return same_day - day_minutes }
+  same_day
+}
