@@ -14,9 +14,11 @@ pub type RideMinutes = Int where 1 <= it <= longest_ride
 
 pub fn minute_of(of_day: time.TimeOfDay) -> Minute { of_day.hour * 60 + of_day.minute }
 
-// `minute` may be on the day before or the day after.
+// What the clock shows at a minute that may be on the day before or the day after.
+pub fn wrapped(minute: Int) -> Minute { minute.floor_mod(day_minutes) }
+
 pub fn time_at(minute: Int) -> time.TimeOfDay {
-  time.TimeOfDay.from_ms_since_midnight(minute.floor_mod(day_minutes) * 60_000)
+  time.TimeOfDay.from_ms_since_midnight(wrapped(minute) * 60_000)
 }
 
 // A ride may pass midnight. This returns none if it would take no time, or too long.

@@ -20,12 +20,13 @@ pub fn Outcome.is_late(self, allowed: Int) -> Bool {
   }
 }
 
+pub fn Outcome.minutes(self) -> RideMinutes? {
+  if self is :arrived(minutes) { minutes } else { none }
+}
+
 // The worse of two outcomes has the higher number.
 pub fn Outcome.badness(self) -> Int {
-  match self {
-    :arrived(minutes) => minutes
-    :never_came => clock.longest_ride + 1
-  }
+  if self is :arrived(minutes) { minutes } else { clock.longest_ride + 1 }
 }
 
 spec fn is_as_bad(outcome: Outcome, other: Outcome) -> Bool {

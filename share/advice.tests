@@ -1,0 +1,97 @@
+import time
+import ./clock { minute }
+import ./trips { Outcome }
+
+fn with_outcomes(leaves: Minute, outcomes: [Outcome]) -> Bus {
+  record = List.filled_by(outcomes.size, i => Trip {
+    day: time.Date.from_day_number(i),
+    outcome: outcomes[i],
+    report_count: 1,
+  })
+
+  Bus { id: "{leaves}", line: "42", leaves, scheduled_ride: 30, trips: record }
+}
+
+// Each ride is in minutes, and 0 is a bus that never came.
+pub fn bus_at(leaves: Str, rides: [Int]) -> Bus {
+  with_outcomes(
+    minute(leaves),
+    rides.map(ride => if ride == 0 { Outcome.never_came } else { Outcome.arrived(ride) }),
+  )
+}
+
+fn advised(buses: [Bus], deadline: Str, late_days: LateDays) -> Minute? {
+  recommend(buses, Goal { deadline: minute(deadline), late_days })?.leaves
+}
+
+test "accepting more late days gives a later bus, in whatever order they're listed" {
+  var buses = [
+    bus_at("07:30", [30, 31, 35, 40, 60]),
+    bus_at("07:45", [30, 31, 35, 40, 46]),
+    bus_at("08:00", [28, 29, 30, 31, 0]),
+  ]
+
+  buses.swap(0, each(0..3))
+  expect advised(buses, "08:30", each(0, 3)) == minute("07:30")
+  expect advised(buses, "08:30", each(4, 7)) == minute("07:45")
+  expect advised(buses, "08:30", each(8, 19)) == minute("08:00")
+  expect advised(buses, "08:29", 0) is none
+}
+
+test "four perfect trips aren't enough, and five are" {
+  expect advised([], "09:00", 19) is none
+  expect advised([bus_at("08:00", [30; 4])], "09:00", 19) is none
+  expect advised([bus_at("08:00", [30; 5])], "09:00", 0) == minute("08:00")
+}
+
+test "a bus that never came is late however long it was given, and counts as a trip" {
+  buses = [bus_at("08:00", [30, 30, 30, 30, 0])]
+  expect advised(buses, "23:00", 3) is none
+  expect advised(buses, "23:00", 4) == minute("08:00")
+}
+
+test "one late trip in 19 is more than one in twenty" {
+  expect advised([bus_at("08:00", List.filled(18, 30) + [45])], "08:30", 1) is none
+  expect advised([bus_at("08:00", List.filled(19, 30) + [45])], "08:30", 1) == minute("08:00")
+}
+
+test "a bus after midnight is later than one before it" {
+  buses = [bus_at("00:05", [20; 5]), bus_at("23:50", [20; 5])]
+  expect advised(buses, "00:30", 0) == minute("00:05")
+  expect advised(buses, "00:15", 0) == minute("23:50")
+  expect advised(buses, "23:55", 0) is none
+}
+
+test "of two buses that leave together, the one that's late less often wins" {
+  better = bus_at("08:00", List.filled(18, 30) + [45, 45])
+  var buses = [copy better, bus_at("08:00", [30, 30, 30, 30, 45])]
+  buses.swap(0, each(0, 1))
+  expect recommend(buses, Goal { deadline: minute("08:30"), late_days: 4 }) == better
+}
+
+test "the dependable ride is the least time in which a bus is good enough" (
+  leaves: Minute,
+  outcomes: List<Outcome>,
+  late_days: LateDays,
+) {
+  bus = with_outcomes(leaves, outcomes)
+  rides = List.filled_by(360, i => i + 1)
+  least = rides.first_where(ride => {
+    bus.verdict(Goal { deadline: clock.wrapped(leaves + ride), late_days }) is :good_enough
+  })
+
+  expect bus.dependable_ride(late_days) == least
+}
+
+test "the nearest deadline is the earliest that any bus can be counted on for" {
+  buses = [
+    bus_at("07:00", [10; 4]),
+    bus_at("07:15", [30, 30, 30, 30, 0]),
+    bus_at("07:30", [30, 30, 30, 30, 70]),
+    bus_at("07:45", [30, 30, 30, 30, 40]),
+  ]
+
+  goal = Goal { deadline: minute("07:40"), late_days: 0 }
+  expect nearest_deadline(buses, goal) == minute("08:25")
+  expect nearest_deadline(buses[..2], goal) is none
+}
