@@ -1,11 +1,10 @@
 // The first screen lists the commutes.
 import ../../src/commutes
-import ./layout { Layout }
+import ./layout { Shell }
 
-view HomeScreen() at "/" in Layout {
+view HomeScreen() at "/" in Shell {
   live all = await Server.commutes.list()
 
-  <button on.click={Server.sign_out("/")}>"Sign out"</button>
   <ul class="list">
     for commute in @all { <li>"{commute.origin} → {commute.destination}"</li> }
   </ul>
