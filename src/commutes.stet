@@ -1,14 +1,12 @@
 // The commutes, which everyone can read and organizers keep.
-import calls
+import calls { Edit, Seen }
+import text_search
 import tzdata
 import server/backend { Staff, Tx, User }
 import ../share/service_days { ServiceDays }
 import ./state { State }
 
 pub type StopName = state.StopName
-
-// `zone` is none until one has been picked in the form.
-pub data Details { origin: StopName, destination: StopName, days: ServiceDays, zone: Text? }
 
 pub data Commute {
   key id: Text,
@@ -18,7 +16,54 @@ pub data Commute {
   zone: Text,
 }
 
-pub fn shown(id: Str, saved: state.Commute) -> Commute {
+// What the form holds. `zone` is none until one has been picked.
+pub data Details {
+  origin: StopName,
+  destination: StopName,
+  days: ServiceDays = :weekdays,
+  zone: Text?,
+}
+
+pub fn find(db: State, id: Str) -> Commute {
+  saved = db.commutes.get(id) else fail calls.not_found("That commute isn't on the timetable.")
+  shown(id, saved)
+}
+
+pub fn all(db: State) -> List<Commute> {
+  db.commutes.all().map(row => shown(row.key(), row.value()))
+}
+
+export query list(_: User, db: State) -> List<Commute> { all(db) }
+
+export query one(_: Staff, db: State, id: Text) -> Commute { find(db, id) }
+
+export query zones_like(_: Staff, search: Text) -> List<Text> {
+  words = search.replace(" ", "_")
+  var names = tzdata.names().filter(name => text_search.contains(name, words))
+  names.truncate(20)
+  names
+}
+
+export mutation add(_: Staff, edit db: State, edit tx: Tx, details: Details) -> Text {
+  id = tx.new_id()
+  db.commutes.insert(id, checked(details))
+  id
+}
+
+export mutation update(_: Staff, edit db: State, id: Text, change: Edit<Details>) -> Details {
+  Commute { origin, destination, days, zone, .. } = find(db, id)
+  details = change.over(Details { origin, destination, days, zone })
+  db.commutes.put(id, checked(details))
+  details
+}
+
+export mutation delete(_: Staff, edit db: State, seen: Seen<Commute>) {
+  id = seen.value.id
+  seen.check_unchanged(find(db, id))
+  db.commutes.remove(id)
+}
+
+fn shown(id: Str, saved: state.Commute) -> Commute {
   state.Commute { origin, destination, days, zone } = saved
   Commute { id, origin, destination, days, zone }
 }
@@ -31,14 +76,4 @@ fn checked(details: Details) -> state.Commute {
   }
 
   state.Commute { origin, destination, days, zone }
-}
-
-export query list(_: User, db: State) -> List<Commute> {
-  db.commutes.all().map(row => shown(row.key(), row.value()))
-}
-
-export mutation add(_: Staff, edit db: State, edit tx: Tx, details: Details) -> Text {
-  id = tx.new_id()
-  db.commutes.insert(id, checked(details))
-  id
 }

@@ -36,6 +36,9 @@ pub view Shell(children: view()) in Layout {
           <Icon name={icons.route}/>"Commutes"
         </a>
         if @is_organizer {
+          <a href="/timetable" aria-current={if @section == "timetable" { "page" }}>
+            <Icon name={icons.calendar_clock}/>"Timetables"
+          </a>
           <a href="/people" aria-current={if @section == "people" { "page" }}>
             <Icon name={icons.users}/>"People"
           </a>
@@ -63,3 +66,10 @@ view AccountMenu(name: Str) {
 // An input and its label. If what's typed is refused, Stet puts the reason after the label, inside
 // the div.
 pub view Field(label: Str, ...input) {<div><label>{label} <input .../></label></div>}
+
+pub view DialogButtons(label: Str, on.cancel) {
+  <footer>
+    <button type="button" on.click={on.cancel()}>"Cancel"</button>
+    <button class="primary">{label}</button>
+  </footer>
+}

@@ -1,0 +1,73 @@
+// Where organizers keep the commutes and their departures.
+import calls
+import icons { Icon }
+import router
+import widgets/dialog
+import ../../src/commutes { Commute }
+import ./commute_forms { EditCommuteDialog, NewCommuteDialog }
+import ./layout { Shell }
+import ./wording { commute_name }
+
+view TimetablesScreen() at "/timetable" in Shell {
+  live all = await Server.commutes.list()
+  var is_adding = false
+
+  <title>"Timetables"</title>
+  <header>
+    <hgroup>
+      <h1>"Timetables"</h1>
+      <p>"A commute goes one way, from one stop to another. The way home is a second one."</p>
+    </hgroup>
+    <button class="primary" on.click={@is_adding = true}>
+      <Icon name={icons.plus}/>"New commute"
+    </button>
+  </header>
+  if @all.is_empty() {
+    <p class="empty">"There are no commutes yet. Add the first, and then its departures."</p>
+  }
+  <ul class="list">
+    for commute in @all {
+      <li>
+        <div>
+          <a href="/timetable/{commute.id}">{commute_name(commute)}</a>
+          <small>"{commute.days.label} · {commute.zone}"</small>
+        </div>
+      </li>
+    }
+  </ul>
+  if @is_adding { <NewCommuteDialog on.close={@is_adding = false}/> }
+}
+
+view TimetableScreen(id: Text) at "/timetable/{id}" in Shell {
+  live commute = await Server.commutes.one(id)
+
+  <title>"Timetable for {commute_name(@commute)}"</title>
+  <CommuteHeader commute={@commute}/>
+}
+
+view CommuteHeader(commute: Commute) {
+  live decision = calls.deciding_on(commute)
+  var is_editing = false
+
+  <header>
+    <hgroup>
+      <h1>{commute_name(commute)}</h1>
+      <p>"{commute.days.label} · {commute.zone}"</p>
+    </hgroup>
+    <button on.click={@is_editing = true}>"Edit commute"</button>
+    <button
+      class="ghost"
+      on.click={
+        if await dialog.confirm("Delete this commute?", accept: "Delete", is_destructive: true) {
+          await Server.commutes.delete(@decision.seen)
+          router.push("/timetable")
+        }
+      }
+    >
+      "Delete commute"
+    </button>
+  </header>
+  if @is_editing {
+    <EditCommuteDialog commute={commute} on.close={@is_editing = false}/>
+  }
+}
