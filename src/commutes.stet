@@ -60,6 +60,10 @@ export mutation update(_: Staff, edit db: State, id: Text, change: Edit<Details>
 export mutation delete(_: Staff, edit db: State, seen: Seen<Commute>) {
   id = seen.value.id
   seen.check_unchanged(find(db, id))
+  if db.departures.count_by(it => it.commute, id) > 0 {
+    fail calls.invalid("This commute can't be deleted, since it still has departures.")
+  }
+
   db.commutes.remove(id)
 }
 

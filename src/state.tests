@@ -3,10 +3,12 @@
 
 const organizer = Role.organizer.rank()
 const to_town = Commute { origin: "Mill Lane", destination: "Town", days: :weekdays, zone: "UTC" }
+const early_bus = Departure { commute_id: "town", line: "42", leaves: 7 * 60, scheduled_ride: 30 }
 
 fn sample_state() -> State {
   var sample = State {}
   sample.commutes.insert("town", to_town)
+  sample.departures.insert("early", early_bus)
   sample
 }
 
@@ -28,4 +30,11 @@ test "only an organizer can set someone else's name" {
 test "only an organizer can change the timetable" {
   role = each(0, organizer)
   expect is_allowed("bo", role, db => db.commutes.put("other", to_town)) == (role == organizer)
+  expect is_allowed("bo", role, db => db.departures.put("other", early_bus)) == (role == organizer)
+}
+
+test "every departure's commute exists" {
+  stray = Departure { ..early_bus, commute_id: "nowhere" }
+  expect not is_allowed("bo", organizer, db => db.departures.put("stray", stray))
+  expect not is_allowed("bo", organizer, db => db.commutes.remove("town"))
 }

@@ -1,0 +1,100 @@
+// The departures on a commute's timetable, which organizers keep.
+import calls { Edit, Seen }
+import time
+import unicode
+import server/backend { Staff, Tx }
+import ../share/clock
+import ./commutes
+import ./state { State }
+
+pub type LineName = state.LineName
+
+// `due` is when the timetable says that the bus arrives.
+pub data Schedule { line: LineName, leaves: time.TimeOfDay, due: time.TimeOfDay }
+pub data Departure { key id: Text, schedule: Schedule, is_retired: Bool }
+
+pub fn find(db: State, id: Str) -> state.Departure {
+  db.departures.get(id) else fail calls.not_found("That bus isn't on the timetable.")
+}
+
+// Each of a commute's departures and its id, earliest first.
+pub fn of_commute(db: State, commute_id: Str) -> List<(Text, state.Departure)> {
+  found = db.departures.all_with_key(it => it.commute, commute_id).to_list()
+  found.sorted_by(((_, departure)) => departure.leaves)
+}
+
+export query list(_: Staff, db: State, commute_id: Text) -> List<Departure> {
+  of_commute(db, commute_id).map(((id, saved)) => shown(id, saved))
+}
+
+export mutation add(
+  _: Staff,
+  edit db: State,
+  edit tx: Tx,
+  commute_id: Text,
+  schedule: Schedule,
+) -> Text {
+  _ = commutes.find(db, commute_id)
+  (id, departure) = (tx.new_id(), scheduled(commute_id, schedule))
+  check_no_twin(db, id, departure)
+  db.departures.insert(id, departure)
+  id
+}
+
+export mutation update(_: Staff, edit db: State, id: Text, change: Edit<Schedule>) -> Schedule {
+  saved = find(db, id)
+  var edited = scheduled(saved.commute_id, change.over(schedule_of(saved)))
+  edited.is_retired = saved.is_retired
+  check_no_twin(db, id, edited)
+  db.departures.put(id, edited)
+  schedule_of(edited)
+}
+
+export mutation set_retired(_: Staff, edit db: State, seen: Seen<Departure>, is_retired: Bool) {
+  id = seen.value.id
+  var departure = find(db, id)
+  seen.check_unchanged(shown(id, departure))
+  departure.is_retired = is_retired
+  check_no_twin(db, id, departure)
+  db.departures.put(id, departure)
+}
+
+export mutation delete(_: Staff, edit db: State, seen: Seen<Departure>) {
+  id = seen.value.id
+  seen.check_unchanged(shown(id, find(db, id)))
+  db.departures.remove(id)
+}
+
+fn shown(id: Str, saved: state.Departure) -> Departure {
+  Departure { id, schedule: schedule_of(saved), is_retired: saved.is_retired }
+}
+
+fn schedule_of(saved: state.Departure) -> Schedule {
+  Schedule {
+    line: saved.line,
+    leaves: clock.time_at(saved.leaves),
+    due: clock.time_at(saved.leaves + saved.scheduled_ride),
+  }
+}
+
+fn scheduled(commute_id: Str, schedule: Schedule) -> state.Departure {
+  leaves = clock.minute_of(schedule.leaves)
+  scheduled_ride = clock.ride_between(leaves, clock.minute_of(schedule.due))
+    else fail calls.invalid(
+      "A bus has to be due after it leaves, and within six hours.",
+      field: "due",
+    )
+
+  state.Departure { commute_id, line: schedule.line, leaves, scheduled_ride }
+}
+
+// If one bus were listed twice, riders would split its record between the two.
+fn check_no_twin(db: State, id: Str, departure: state.Departure) {
+  if departure.is_retired { return }
+  for (other_id, other) in of_commute(db, departure.commute_id) {
+    if other_id == id or other.is_retired or other.leaves != departure.leaves { continue }
+    if unicode.name_key(other.line) == unicode.name_key(departure.line) {
+      fail calls.invalid("That line already has a bus at that time.")
+    }
+  }
+}
