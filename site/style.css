@@ -11,6 +11,23 @@
   --sign-lit: #ffc53d;
 }
 
+/* A bus line's name, as it's shown at a stop. */
+.line {
+  display: inline-block;
+  min-width: 2.1em;
+  padding: 0 0.45em;
+  border-radius: 0.35em;
+  background: var(--sign-lit);
+  color: #101d38;
+  font-size: 0.85em;
+  font-weight: 700;
+  text-align: center;
+  white-space: nowrap;
+}
+
+.field-row { display: grid; grid-template-columns: repeat(auto-fit, minmax(8.5rem, 1fr)); gap: 1rem; align-items: start }
+.field-row > button { margin-top: 1.65rem }
+
 .account-name { max-width: 10rem; overflow: hidden; text-overflow: ellipsis; white-space: nowrap }
 .short-form { max-width: 30rem }
 

@@ -1,5 +1,6 @@
 // The departures on a commute's timetable, which organizers keep.
 import calls { Edit, Seen }
+import fields
 import time
 import unicode
 import server/backend { Staff, Tx }
@@ -12,6 +13,9 @@ pub type LineName = state.LineName
 // `due` is when the timetable says that the bus arrives.
 pub data Schedule { line: LineName, leaves: time.TimeOfDay, due: time.TimeOfDay }
 pub data Departure { key id: Text, schedule: Schedule, is_retired: Bool }
+
+pub Schedule is fields.Fields
+pub Departure is fields.Fields
 
 pub fn find(db: State, id: Str) -> state.Departure {
   db.departures.get(id) else fail calls.not_found("That bus isn't on the timetable.")

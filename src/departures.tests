@@ -1,3 +1,4 @@
+import test_tabs { BrowserTab, css, role }
 import server/scenarios { TestClient }
 import ../share/clock { at }
 import ./account { signed_in }
@@ -21,6 +22,47 @@ pub fn timetable(times: [Str], details: commutes.Details = to_town) -> Timetable
 
 pub fn Timetable.seen(self, position: Int) -> Seen<Departure> {
   Seen.of(@organizer.send(Server.departures.list(@id))[position])
+}
+
+pub fn rows_of(tab: BrowserTab) -> List<Text> {
+  tab.texts(css("tbody tr")).filter(row => not row.is_empty())
+}
+
+test "an organizer enters departures, which are listed by time" with scenarios, test_tabs {
+  play(() => {
+    town = timetable(["08:00"])
+    tab = town.organizer.open_tab("/timetable/{town.id}")
+    expect tab.value(role(:field, "Line")) == "42" and not tab.is_visible("Delete commute")
+    tab.type(role(:field, "Line"), "X1")
+    tab.type(role(:field, "Leaves"), "07:40")
+    tab.type("Due to arrive", "07:05")
+    tab.click("Add departure")
+    expect tab.is_visible("A bus has to be due after it leaves, and within six hours.")
+
+    tab.type("Due to arrive", "08:05")
+    tab.click("Add departure")
+    expect rows_of(tab) == ["7:40 AM X1 8:05 AM Running", "8:00 AM 42 8:30 AM Running"]
+    expect tab.value(role(:field, "Line")) == "X1" and tab.value("Due to arrive") == ""
+  })
+}
+
+test "an organizer edits a departure, retires it and deletes it" with scenarios, test_tabs {
+  play(() => {
+    town = timetable(["08:00"])
+    tab = town.organizer.open_tab("/timetable/{town.id}")
+    tab.click("Change the 8:00 AM on line 42")
+    tab.click("Edit")
+    tab.type(role(:field, "Leaves"), "08:05")
+    tab.click("Save")
+    tab.click("Change the 8:05 AM on line 42")
+    tab.click("Retire")
+    expect rows_of(tab) == ["8:05 AM 42 8:30 AM Retired"]
+
+    tab.click("Change the 8:05 AM on line 42")
+    tab.click("Delete")
+    tab.click("Delete")
+    expect tab.is_visible("There are no departures yet.")
+  })
 }
 
 test "a bus can't be listed twice, by adding it, moving another or bringing one back"

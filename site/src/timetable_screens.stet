@@ -4,7 +4,10 @@ import icons { Icon }
 import router
 import widgets/dialog
 import ../../src/commutes { Commute }
+import ../../src/departures
 import ./commute_forms { EditCommuteDialog, NewCommuteDialog }
+import ./departure_forms { NewDepartureForm }
+import ./departure_table { DepartureTable }
 import ./layout { Shell }
 import ./wording { commute_name }
 
@@ -40,12 +43,16 @@ view TimetablesScreen() at "/timetable" in Shell {
 
 view TimetableScreen(id: Text) at "/timetable/{id}" in Shell {
   live commute = await Server.commutes.one(id)
+  live rows = await Server.departures.list(id)
+  live newest = @rows.max_by(row => row.id[..])
 
   <title>"Timetable for {commute_name(@commute)}"</title>
-  <CommuteHeader commute={@commute}/>
+  <CommuteHeader commute={@commute} may_delete={@rows.is_empty()}/>
+  <NewDepartureForm commute_id={id} last_line={@newest?.schedule.line else ""}/>
+  <DepartureTable rows={@rows}/>
 }
 
-view CommuteHeader(commute: Commute) {
+view CommuteHeader(commute: Commute, may_delete: Bool) {
   live decision = calls.deciding_on(commute)
   var is_editing = false
 
@@ -55,17 +62,19 @@ view CommuteHeader(commute: Commute) {
       <p>"{commute.days.label} · {commute.zone}"</p>
     </hgroup>
     <button on.click={@is_editing = true}>"Edit commute"</button>
-    <button
-      class="ghost"
-      on.click={
-        if await dialog.confirm("Delete this commute?", accept: "Delete", is_destructive: true) {
-          await Server.commutes.delete(@decision.seen)
-          router.push("/timetable")
+    if may_delete {
+      <button
+        class="ghost"
+        on.click={
+          if await dialog.confirm("Delete this commute?", accept: "Delete", is_destructive: true) {
+            await Server.commutes.delete(@decision.seen)
+            router.push("/timetable")
+          }
         }
-      }
-    >
-      "Delete commute"
-    </button>
+      >
+        "Delete commute"
+      </button>
+    }
   </header>
   if @is_editing {
     <EditCommuteDialog commute={commute} on.close={@is_editing = false}/>

@@ -1,0 +1,47 @@
+// The forms in which an organizer adds a departure or edits one.
+import editing { Draft }
+import widgets/dialog
+import ../../src/departures { Departure, Schedule }
+import ./layout { DialogButtons, Field }
+
+// A timetable is typed in one go, so this offers the line of the last departure and keeps the
+// focus.
+pub view NewDepartureForm(commute_id: Text, last_line: Text) {
+  <form
+    class="card"
+    aria-label="Add a departure"
+    on.submit={
+      _ = await Server.departures.add(commute_id, form)
+      form.reset()
+      Window.focus("new-leaves")
+    }
+  >
+    <div class="field-row">
+      <Field label="Line" name="line" value={last_line} required autocomplete="off"/>
+      <Field label="Leaves" name="leaves" type="time" id="new-leaves" required/>
+      <Field label="Due to arrive" name="due" type="time" required/>
+      <button class="primary">"Add departure"</button>
+    </div>
+  </form>
+}
+
+pub view EditDepartureDialog(departure: Departure, on.close) {
+  var draft = Draft.of(departure.schedule)
+
+  <dialog.Dialog aria-label="Edit this departure" on.close={on.close()}>
+    <h2>"Edit this departure"</h2>
+    <form
+      edits={edit @draft}
+      key={departure.id}
+      on.submit={
+        await Server.departures.update(departure.id, form)
+        on.close()
+      }
+    >
+      <Field label="Line" value={edit @draft.line} required/>
+      <Field label="Leaves" type="time" value={edit @draft.leaves} required/>
+      <Field label="Due to arrive" type="time" value={edit @draft.due} required/>
+      <DialogButtons label="Save" on.cancel={on.close()}/>
+    </form>
+  </dialog.Dialog>
+}
