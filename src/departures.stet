@@ -12,7 +12,7 @@ pub type LineName = state.LineName
 
 // `due` is when the timetable says that the bus arrives.
 pub data Schedule { line: LineName, leaves: time.TimeOfDay, due: time.TimeOfDay }
-pub data Departure { key id: Text, schedule: Schedule, is_retired: Bool }
+pub data Departure { key id: Text, schedule: Schedule, is_retired: Bool, is_reported: Bool }
 
 pub Schedule is fields.Fields
 pub Departure is fields.Fields
@@ -28,7 +28,7 @@ pub fn of_commute(db: State, commute_id: Str) -> List<(Text, state.Departure)> {
 }
 
 export query list(_: Staff, db: State, commute_id: Text) -> List<Departure> {
-  of_commute(db, commute_id).map(((id, saved)) => shown(id, saved))
+  of_commute(db, commute_id).map(((id, saved)) => shown(db, id, saved))
 }
 
 export mutation add(
@@ -49,6 +49,13 @@ export mutation update(_: Staff, edit db: State, id: Text, change: Edit<Schedule
   saved = find(db, id)
   var edited = scheduled(saved.commute_id, change.over(schedule_of(saved)))
   edited.is_retired = saved.is_retired
+  if edited.leaves != saved.leaves and db.is_reported(id) {
+    fail calls.invalid(
+      "Riders have reported this bus, so its time can't change. Retire it, and add a new one.",
+      field: "leaves",
+    )
+  }
+
   check_no_twin(db, id, edited)
   db.departures.put(id, edited)
   schedule_of(edited)
@@ -57,7 +64,7 @@ export mutation update(_: Staff, edit db: State, id: Text, change: Edit<Schedule
 export mutation set_retired(_: Staff, edit db: State, seen: Seen<Departure>, is_retired: Bool) {
   id = seen.value.id
   var departure = find(db, id)
-  seen.check_unchanged(shown(id, departure))
+  seen.check_unchanged(shown(db, id, departure))
   departure.is_retired = is_retired
   check_no_twin(db, id, departure)
   db.departures.put(id, departure)
@@ -65,12 +72,21 @@ export mutation set_retired(_: Staff, edit db: State, seen: Seen<Departure>, is_
 
 export mutation delete(_: Staff, edit db: State, seen: Seen<Departure>) {
   id = seen.value.id
-  seen.check_unchanged(shown(id, find(db, id)))
+  if db.is_reported(id) {
+    fail calls.invalid("Riders have reported this bus, so it can't be deleted. Retire it instead.")
+  }
+
+  seen.check_unchanged(shown(db, id, find(db, id)))
   db.departures.remove(id)
 }
 
-fn shown(id: Str, saved: state.Departure) -> Departure {
-  Departure { id, schedule: schedule_of(saved), is_retired: saved.is_retired }
+fn shown(db: State, id: Str, saved: state.Departure) -> Departure {
+  Departure {
+    id,
+    schedule: schedule_of(saved),
+    is_retired: saved.is_retired,
+    is_reported: db.is_reported(id),
+  }
 }
 
 fn schedule_of(saved: state.Departure) -> Schedule {

@@ -1,10 +1,17 @@
 // What the server saves, and the rules that it follows. Rows are held in memory, and each change is
 // synced to a log on disk before the reply is sent.
+part access
+
+import time
+import tzdata
+import zone { LocalTime }
+import server/backend { User }
 import server/members
 import server/saved_state
 import server/store
 import ../share/clock { Minute, RideMinutes }
 import ../share/service_days { ServiceDays }
+import ../share/trips { Outcome, Sighting, Trip }
 import ./roles { Role }
 
 // A form shows the message that follows each `where`.
@@ -34,11 +41,24 @@ pub DepartureIndexes is store.Indexes<Text, Departure> {
   fn add_keys(edit self, _id: Text, departure: Departure) { @commute.add(departure.commute_id) }
 }
 
+// The departure's id, the day on which it left, and the rider's id.
+pub type ReportKey = (Text, time.Date, Text)
+
+pub data Report { outcome: Outcome }
+pub data ReportIndexes { rider: store.Index<Text> }
+
+pub ReportIndexes is store.Indexes<ReportKey, Report> {
+  fn add_keys(edit self, key: ReportKey, _report: Report) { @rider.add(key.2) }
+}
+
 pub type State {
   // By user id. Show these to others, and not email addresses.
   pub names: store.Table<Text, UserName> = store.Table(),
   pub commutes: store.Table<Text, Commute> = store.Table(),  // by id
   pub departures: store.Table<Text, Departure, store.InMemory, DepartureIndexes> = store.Table(),
+
+  // Only access.stet can reach this. A `Private` row wouldn't do, since the secret is in the key.
+  reports: store.Table<ReportKey, Report, store.InMemory, ReportIndexes> = store.Table(),
 }
 
 pub State is store.Tables
@@ -64,7 +84,7 @@ pub State is saved_state.Stored {
   // This runs after every change, whichever mutation, job or sign-up made it. If a rule is broken,
   // nothing is saved. Each `proved require` shows that no mutation can get that far.
   fn rules(before: State, after: State, edit tx: saved_state.Tx) {
-    State { names, commutes, departures } = after
+    State { names, commutes, departures, reports } = after
     is_organizer = tx.role >= Role.organizer.rank()
 
     only_own_name = names.all_changes(before.names, (member_id, _, _) => member_id == tx.user_id)
@@ -75,11 +95,32 @@ pub State is saved_state.Stored {
     kept_timetable =
       tx.keeps_rule("only an organizer can change the timetable", is_organizer or is_same_timetable)
     proved require kept_timetable
+
+    only_own_reports = reports.all_changes(before.reports, (key, _, _) => key.2 == tx.user_id)
+    kept_own_reports = tx.keeps_rule("riders can change only their own reports", only_own_reports)
+    proved require kept_own_reports
+
+    have_happened = reports.all_changes(before.reports, (key, _, report) => {
+      outcome = report?.outcome else return true
+      after.has_happened(key.0, key.1, outcome, tx.now)
+    })
+
+    kept_past = tx.keeps_rule("nobody reports what hasn't happened yet", have_happened)
+    proved require kept_past
+
+    keep_their_times = departures.all_changes(before.departures, (id, was, now) => {
+      previous = was else return true
+      not after.is_reported(id)
+        or (now?.leaves == previous.leaves and now?.commute_id == previous.commute_id)
+    })
+
+    kept_times = tx.keeps_rule("a reported departure isn't moved", keep_their_times)
+    proved require kept_times
   }
 
   // These are also tested on all the rows that a new release starts with.
   fn invariants(before: State, after: State, edit checks: saved_state.Checks) {
-    State { commutes, departures, .. } = after
+    State { commutes, departures, reports, .. } = after
 
     have_commutes = departures.all_new_values(
       before.departures,
@@ -92,5 +133,37 @@ pub State is saved_state.Stored {
 
     kept_commutes = checks.keeps_rule("every departure's commute exists", have_commutes)
     proved require kept_commutes
+
+    have_departures = reports.all_changes(
+      before.reports,
+      (key, _, report) => report is none or departures.has(key.0),
+    )
+      and departures.all_changes(
+        before.departures,
+        (id, _, _) => departures.has(id) or not after.is_reported(id),
+      )
+    kept_departures = checks.keeps_rule("every report's departure exists", have_departures)
+    proved require kept_departures
   }
+}
+
+// What the clocks along a commute show.
+pub fn State.local_time(self, commute_id: Str, now: Moment) -> LocalTime? {
+  commute = try @commutes.get(commute_id)
+  tzdata.load(commute.zone)?.to_local(now)
+}
+
+// An arrival can be known from its minute on, and a missing bus from when it should have left.
+pub fn State.has_happened(
+  self,
+  departure_id: Str,
+  day: time.Date,
+  outcome: Outcome,
+  now: Moment,
+) -> Bool {
+  departure = @departures.get(departure_id) else return false
+  local = @local_time(departure.commute_id, now) else return false
+  minutes_into_day =
+    time.days_between(day, local.date) * clock.day_minutes + clock.minute_of(local.time)
+  departure.leaves + (outcome.minutes() else 0) <= minutes_into_day
 }

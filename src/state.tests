@@ -1,21 +1,26 @@
 // These tests break each rule in `State.rules` on purpose. The mutations never do, so nothing else
 // would notice if a rule were weakened or removed.
+import ../share/clock { at, date }
 
 const organizer = Role.organizer.rank()
 const to_town = Commute { origin: "Mill Lane", destination: "Town", days: :weekdays, zone: "UTC" }
 const early_bus = Departure { commute_id: "town", line: "42", leaves: 7 * 60, scheduled_ride: 30 }
+const today = date("2027-03-01")
+const no_show = Report { outcome: :never_came }
 
+// Ann has reported today's early bus.
 fn sample_state() -> State {
   var sample = State {}
   sample.commutes.insert("town", to_town)
   sample.departures.insert("early", early_bus)
+  sample.reports.insert(("early", today, "ann"), Report { outcome: :arrived(30) })
   sample
 }
 
-// Returns whether the rules let `user_id` make this edit to the sample.
+// Returns whether the rules let `user_id` make this edit to the sample, at 08:00 today.
 fn is_allowed(user_id: Str, role: Int = 0, make_edit: fn(edit State)) -> Bool {
   before = sample_state()
-  var after = copy before, tx = saved_state.fake_tx(user_id, Moment.epoch(), role)
+  var after = copy before, tx = saved_state.fake_tx(user_id, today.at(at("08:00")), role)
   make_edit(edit after)
   saved_state.run_rules(before, after, edit tx)
   tx.broken_rule is none
@@ -37,4 +42,37 @@ test "every departure's commute exists" {
   stray = Departure { ..early_bus, commute_id: "nowhere" }
   expect not is_allowed("bo", organizer, db => db.departures.put("stray", stray))
   expect not is_allowed("bo", organizer, db => db.commutes.remove("town"))
+}
+
+test "riders can change only their own reports" {
+  (user, role) = each(("ann", 0), ("bo", 0), ("admin", Role.admin.rank()))
+  is_ann = user == "ann"
+  anns: ReportKey = ("early", today, "ann")
+  another: ReportKey = ("early", date("2027-02-26"), "ann")
+  expect is_allowed(user, role, db => db.reports.put(anns, no_show)) == is_ann
+  expect is_allowed(user, role, db => db.reports.put(another, no_show)) == is_ann
+  expect is_allowed(user, role, db => db.reports.remove(anns)) == is_ann
+}
+
+test "nobody reports what hasn't happened yet" {
+  key: ReportKey = ("early", today, "ann")
+  expect is_allowed("ann", db => db.reports.put(key, Report { outcome: :arrived(60) }))
+  expect not is_allowed("ann", db => db.reports.put(key, Report { outcome: :arrived(61) }))
+  expect not is_allowed("ann", db => db.reports.put(("early", date("2027-03-02"), "ann"), no_show))
+}
+
+test "a reported departure isn't moved" {
+  retired = Departure { ..early_bus, is_retired: true }
+  expect is_allowed("bo", organizer, db => db.departures.put("early", retired))
+  retimed = Departure { ..early_bus, leaves: 8 * 60 }
+  expect not is_allowed("bo", organizer, db => db.departures.put("early", retimed))
+  expect not is_allowed("bo", organizer, db => {
+    db.commutes.put("other", to_town)
+    db.departures.put("early", Departure { ..early_bus, commute_id: "other" })
+  })
+}
+
+test "every report's departure exists" {
+  expect not is_allowed("bo", organizer, db => db.departures.remove("early"))
+  expect not is_allowed("ann", db => db.reports.put(("ghost", today, "ann"), no_show))
 }

@@ -7,6 +7,7 @@ import ./layout { DialogButtons, Field }
 // A timetable is typed in one go, so this offers the line of the last departure and keeps the
 // focus.
 pub view NewDepartureForm(commute_id: Text, last_line: Text) {
+  // allow(unchecked-edit): The line is only a suggestion, and this form replaces nothing.
   <form
     class="card"
     aria-label="Add a departure"

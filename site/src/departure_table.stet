@@ -67,6 +67,8 @@ view DepartureMenu(departure: Departure, on.choose_edit) {
     >
       if departure.is_retired { "Bring back" } else { "Retire" }
     </menus.MenuItem>
-    <menus.MenuItem on.click={delete()}>"Delete"</menus.MenuItem>
+    if not departure.is_reported {
+      <menus.MenuItem on.click={delete()}>"Delete"</menus.MenuItem>
+    }
   </menus.Menu>
 }

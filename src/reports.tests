@@ -1,0 +1,102 @@
+// A scene starts on Monday, March 1, 2027, just after 09:00 UTC.
+import calls { ExportCall }
+import server/scenarios { TestClient, wait }
+import ../share/clock { at, date }
+import ./account { joined }
+import ./commutes { to_town }
+import ./departures { leaving_at, timetable }
+import ./main { play }
+
+with scenarios
+
+// `arrives` is a time, or "never".
+pub fn report_of(departure_id: Str, day: Str, arrives: Str) -> Report {
+  arrival: Arrival = if arrives == "never" { :never_came } else { :at(at(arrives)) }
+  Report { departure_id, day: date(day), arrival }
+}
+
+pub fn reporting(departure_id: Str, day: Str, arrives: Str) -> ExportCall<()> {
+  Server.reports.add(report_of(departure_id, day, arrives))
+}
+
+pub fn reports_by(rider: TestClient) -> List<Report> {
+  rider.send(Server.reports.mine()).map(it => copy it.report)
+}
+
+test "a report that can't be right is refused, with the reason" {
+  play(() => {
+    (town, ann) = (timetable(["08:30", "09:15"]), joined("ann"))
+    for (bus, day, arrives, reason) in [
+      (0, "2027-03-01", "09:01", "That time is still to come"),
+      (1, "2027-03-01", "never", "isn't due to leave yet"),
+      (0, "2027-03-02", "08:55", "isn't due to leave yet"),
+      (0, "9999-12-31", "08:55", "isn't due to leave yet"),
+      (0, "2027-02-26", "08:30", "arrives after it leaves"),
+      (0, "2027-02-26", "20:55", "within six hours"),
+      (0, "2027-02-27", "never", "only runs Monday to Friday"),
+      (0, "2026-11-30", "08:55", "the last 90 days"),
+    ] {
+      expect ann.send(reporting(town.bus_ids[bus], day, arrives)) fails e
+        and e.message.contains(reason)
+    }
+
+    expect ann.send(reporting("no-such-bus", "2027-02-26", "09:00")) fails e
+      and e.kind is :not_found
+    for day in ["2027-03-01", "2027-02-26", "2026-12-01"] {
+      ann.send(reporting(town.bus_ids[0], day, "09:00"))
+    }
+
+    expect ann.send(reporting(town.bus_ids[0], "2027-03-01", "never")) fails e
+      and e.message.contains("already reported")
+    expect reports_by(ann).size == 3
+  })
+}
+
+test "the future is judged by the commute's clock, even for a ride past midnight" {
+  play(() => {
+    // It's just after midnight in Anchorage.
+    night =
+      timetable(["23:40"], commutes.Details { ..to_town, days: :daily, zone: "America/Anchorage" })
+    ann = joined("ann")
+    late_ride = reporting(night.bus_ids[0], "2027-02-28", "00:10")
+    expect ann.send(late_ride) fails e and e.message.contains("still to come")
+    wait(10m)
+    ann.send(late_ride)
+    expect reports_by(ann) == [report_of(night.bus_ids[0], "2027-02-28", "00:10")]
+  })
+}
+
+test "nobody else can change or delete a report, not even an admin" {
+  play(() => {
+    (town, ann) = (timetable(["07:30"]), joined("ann"))
+    anns = report_of(town.bus_ids[0], "2027-03-01", "08:04")
+    ann.send(Server.reports.add(anns))
+    changing =
+      Server.reports.update(anns.departure_id, anns.day, Edit.of(anns.arrival, :never_came))
+    for other in [joined("bo"), copy town.organizer] {
+      expect other.send(changing) fails e and e.kind is :not_found
+      expect other.send(Server.reports.delete(Seen.of(anns))) fails e and e.kind is :not_found
+      expect reports_by(other).is_empty()
+    }
+
+    expect reports_by(ann) == [anns]
+  })
+}
+
+test "a reported departure can be retired, but not deleted or moved" {
+  play(() => {
+    (town, ann) = (timetable(["07:30"]), joined("ann"))
+    (bus, before_report) = (copy town.bus_ids[0], town.seen(0))
+    ann.send(reporting(bus, "2027-03-01", "08:04"))
+    expect town.organizer.send(Server.departures.delete(before_report)) fails e
+      and e.message.contains("Retire it instead")
+
+    moving = Server.departures.update(bus, Edit.of(leaving_at("07:30"), leaving_at("07:35")))
+    expect town.organizer.send(moving) fails e and e.message.contains("its time can't change")
+
+    town.organizer.send(Server.departures.set_retired(town.seen(0), true))
+    expect ann.send(reporting(bus, "2027-02-26", "08:04")) fails e
+      and e.message == "That bus has been taken off the timetable."
+    ann.send(Server.reports.delete(Seen.of(reports_by(ann)[0])))
+  })
+}
