@@ -9,6 +9,23 @@
   --sign: light-dark(#101d38, #182748);
   --sign-text: #dbe4f7;
   --sign-lit: #ffc53d;
+
+  /* Most people who confuse red with green can tell these two apart. */
+  --on-time: light-dark(#2568d4, #6aa5ff);
+  --late: light-dark(#c9420c, #ff8a5c);
+}
+
+.tiles { display: grid; grid-template-columns: repeat(auto-fit, minmax(min(20rem, 100%), 1fr)); gap: 1rem }
+
+.sign {
+  display: flex;
+  flex-direction: column;
+  justify-content: center;
+  gap: 0.4rem;
+  padding: 1.25rem 1.5rem;
+  border-radius: calc(var(--radius) * 1.4);
+  background: var(--sign);
+  color: var(--sign-text);
 }
 
 /* A bus line's name, as it's shown at a stop. */

@@ -6,6 +6,7 @@ import ./account_mail
 import ./commutes
 import ./departures
 import ./people
+import ./records
 import ./reports
 import ./reset
 import ./state { database }
@@ -23,6 +24,7 @@ pub fn add(edit router: backend.Router) {
   commutes.add_routes(edit router)
   departures.add_routes(edit router)
   people.add_routes(edit router)
+  records.add_routes(edit router)
   reports.add_routes(edit router)
   reset.add_routes(edit router)
   backend.add_sign_out(edit router, database)

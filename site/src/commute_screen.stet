@@ -1,0 +1,51 @@
+// Where a rider finds out which bus to catch.
+import time
+import ../../share/advice { Bus, Goal, LateDays }
+import ../../share/clock
+import ../../src/records
+import ./answer { Answer }
+import ./goal_picker { GoalPicker }
+import ./layout { Shell }
+import ./wording { commute_name }
+
+// The goal is kept in the address, so it lasts through a reload, and can be sent to a colleague.
+view CommuteScreen(
+  id: Text,
+  edit arrive: time.TimeOfDay? = none,
+  edit late: LateDays? = none,
+) at "/commutes/{id}" in Shell {
+  live record = await Server.records.of_commute(id)
+  live first_goal = suggested_goal(@record.buses)
+  live goal = Goal {
+    deadline: @arrive.map(clock.minute_of) else @first_goal.deadline,
+    late_days: @late else @first_goal.late_days,
+  }
+
+  fn choose(chosen: Goal) {
+    @arrive = clock.time_at(chosen.deadline)
+    @late = chosen.late_days
+  }
+
+  <title>{commute_name(@record.commute)}</title>
+  <header>
+    <hgroup><h1>{commute_name(@record.commute)}</h1><p>{@record.commute.days.label}</p></hgroup>
+  </header>
+  if @record.buses.is_empty() {
+    <p class="empty">"This commute has no buses on its timetable. An organizer can add them."</p>
+  } else {
+    <div class="tiles">
+      <GoalPicker goal={@goal} on.choose={choose(value)}/>
+      <Answer
+        buses={@record.buses}
+        goal={@goal}
+        on.choose_deadline={choose(Goal { ..@goal, deadline: value })}
+      />
+    </div>
+  }
+}
+
+// Somewhere to start: the first quarter hour after the middle bus is due.
+fn suggested_goal(buses: [Bus]) -> Goal {
+  due = buses.get(buses.size / 2).map(bus => bus.leaves + bus.scheduled_ride) else 0
+  Goal { deadline: clock.wrapped((due / 15 + 1) * 15), late_days: 2 }
+}

@@ -1,0 +1,25 @@
+// The pooled record of each departure, which every rider can read.
+import server/backend { User }
+import ../share/advice { Bus }
+import ./commutes
+import ./commutes { Commute }
+import ./departures
+import ./state { State }
+
+// `buses` are those that are running, earliest first.
+pub data CommuteRecord { commute: Commute, buses: List<Bus> }
+
+export query of_commute(_: User, db: State, id: Text) -> CommuteRecord {
+  CommuteRecord { commute: commutes.find(db, id), buses: running_buses(db, id) }
+}
+
+pub fn running_buses(db: State, commute_id: Str) -> List<Bus> {
+  departures.of_commute(db, commute_id)
+    .filter(((_, departure)) => not departure.is_retired)
+    .map(((id, departure)) => with_trips(db, id, departure))
+}
+
+fn with_trips(db: State, id: Str, departure: state.Departure) -> Bus {
+  state.Departure { line, leaves, scheduled_ride, .. } = departure
+  Bus { id, line, leaves, scheduled_ride, trips: db.trips_of(id) }
+}

@@ -1,0 +1,90 @@
+import test_tabs { BrowserTab, css }
+import server/scenarios { TestClient }
+import ../share/clock { date }
+import ./account { joined }
+import ./departures { Timetable, timetable }
+import ./main { play }
+import ./reports { reporting }
+
+with scenarios, test_tabs
+
+// Reports these arrivals, such as "08:01 never", on the weekdays from Monday, February 1.
+pub fn report_days(rider: TestClient, bus_id: Str, arrivals: Str) {
+  days = date("2027-02-01").through(date("2027-02-28")).filter(day => day.weekday() <= 5)
+  for i, arrives in arrivals.split(' ').list() {
+    rider.send(reporting(bus_id, "{days[i]}", arrives))
+  }
+}
+
+// For 08:30, the 07:30 is never late. The 07:45 is late on 1 of 5, but only by Bo's report. The
+// 08:00 is late on 3 of 6. The 08:05 has six reports, but only four trips, and the 08:40 has none.
+pub fn reported_town() -> (Timetable, TestClient, TestClient) {
+  town = timetable(["07:30", "07:45", "08:00", "08:05", "08:40"])
+  (ann, bo) = (joined("ann"), joined("bo"))
+  report_days(ann, town.bus_ids[0], "08:00 08:02 08:02 08:10 08:20")
+  report_days(ann, town.bus_ids[1], "08:15 08:16 08:18 08:30 08:25")
+  report_days(bo, town.bus_ids[1], "08:14 08:31")
+  report_days(ann, town.bus_ids[2], "08:28 08:29 never 08:30 08:35 08:50")
+  report_days(bo, town.bus_ids[2], "08:28 08:29 08:29")
+  report_days(ann, town.bus_ids[3], "08:25 08:25 08:25 08:25")
+  report_days(bo, town.bus_ids[3], "08:25 08:25")
+  (town, ann, bo)
+}
+
+pub fn sign_of(tab: BrowserTab) -> Text { tab.texts(css(".sign p")).join(" / ") }
+
+test "a rider is told the latest bus that meets their goal, which lasts through a reload" {
+  play(() => {
+    (town, ann, _) = reported_town()
+    tab = ann.open_tab("/commutes/{town.id}")
+    tab.type("I must arrive by", "08:30")
+    for (late_days, leaves, on_time) in [
+      (3, "7:30", "5 of its 5"),
+      (4, "7:45", "4 of its 5"),
+      (9, "7:45", "4 of its 5"),
+      (10, "8:00", "3 of its 6"),
+      (19, "8:00", "3 of its 6"),
+    ] {
+      tab.type("Late days in 20", "{late_days}")
+      expect sign_of(tab)
+        == "Catch the / {leaves} AM 42 / It got there by 8:30 AM on {on_time} trips."
+      expect tab.count(css(".days .late")) == late_days
+    }
+
+    tab.reload()
+    expect tab.value("I must arrive by") == "08:30" and tab.is_visible("19 days in 20")
+  })
+}
+
+test "if no bus will do, the rider is offered the nearest time that one would" {
+  play(() => {
+    (town, ann, _) = reported_town()
+    tab = ann.open_tab("/commutes/{town.id}?arrive=08:00&late=0")
+    expect sign_of(tab)
+      == "No bus to count on / None has shown that it gets there by 8:00 AM and is never late."
+    tab.click("Try arriving by 8:20 AM")
+    expect sign_of(tab).contains("7:30 AM") and tab.value("I must arrive by") == "08:20"
+  })
+}
+
+test "if no time would do either, the rider is told why" {
+  play(() => {
+    (empty, town, ann) = (timetable([]), timetable(["07:30"]), joined("ann"))
+    tab = ann.open_tab("/commutes/{empty.id}")
+    expect tab.has_text(css("main"), "no buses on its timetable")
+
+    tab.visit("/commutes/{town.id}")
+    expect sign_of(tab).contains("needs five reported trips")
+    report_days(ann, town.bus_ids[0], "08:00 never never 08:00 08:00")
+    tab.reload()
+    expect sign_of(tab).contains("failed to come too often")
+  })
+}
+
+test "a retired bus isn't recommended" {
+  play(() => {
+    (town, ann, _) = reported_town()
+    town.organizer.send(Server.departures.set_retired(town.seen(1), true))
+    expect sign_of(ann.open_tab("/commutes/{town.id}?arrive=08:30&late=4")).contains("7:30 AM")
+  })
+}
