@@ -4,6 +4,7 @@ import ../../share/advice { Bus, Goal, LateDays }
 import ../../share/clock
 import ../../src/records
 import ./answer { Answer }
+import ./chart { Chart }
 import ./goal_picker { GoalPicker }
 import ./layout { Shell }
 import ./wording { commute_name }
@@ -41,6 +42,16 @@ view CommuteScreen(
         on.choose_deadline={choose(Goal { ..@goal, deadline: value })}
       />
     </div>
+    <hgroup>
+      <h2>"When each bus really got there"</h2>
+      <p>"Each dot is one day's trip. Drag the time above the line to try another deadline."</p>
+    </hgroup>
+    <Chart
+      buses={@record.buses}
+      goal={@goal}
+      chosen_id={advice.recommend(@record.buses, @goal)?.id}
+      on.choose_deadline={choose(Goal { ..@goal, deadline: value })}
+    />
   }
 }
 

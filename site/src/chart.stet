@@ -1,0 +1,120 @@
+// Draws each departure as a spread of arrival dots, against the rider's deadline.
+import icons { Icon }
+import locale
+import ../../share/advice { Bus, Goal }
+import ../../share/clock { Minute }
+import ./spread { Axis, Row }
+import ./wording { record_text, time_text }
+
+pub view Chart(buses: [Bus], goal: Goal, chosen_id: Text?, on.choose_deadline: Minute) {
+  <div class="card chart">
+    for i, group in spread.groups(buses, goal.deadline) key i {
+      <div class="group">
+        <Scale axis={group.axis} deadline={goal.deadline} on.choose={on.choose_deadline(value)}/>
+        for row in group.rows key row.bus.id {
+          <BusRow row={row} axis={group.axis} goal={goal} is_chosen={row.bus.id == chosen_id}/>
+        }
+      </div>
+    }
+    <Legend/>
+  </div>
+}
+
+// An unseen slider lies over the deadline's flag, so that the flag can be dragged.
+view Scale(axis: Axis, deadline: Int, on.choose: Minute) {
+  <div class="scale">
+    <span class="name">"Leaves"</span>
+    <div class="plot">
+      for tick in axis.ticks() key tick {
+        <span class="tick" style.left="{axis.percent(tick)}%">{time_text(tick)}</span>
+      }
+      <input
+        type="range"
+        aria-label="Move the deadline"
+        aria-valuetext={time_text(deadline)}
+        min={axis.first}
+        max={axis.last}
+        value={deadline.clamp(axis.first, axis.last)}
+        on.input={on.choose(clock.wrapped(value))}
+      />
+      <span
+        class="flag"
+        class.off-axis={not axis.has(deadline)}
+        style.left="{axis.percent(deadline)}%"
+      >
+        if deadline < axis.first { "← " }
+        {time_text(deadline)}
+        if deadline > axis.last { " →" }
+      </span>
+    </div>
+    <span class="missing">"Never came"</span>
+  </div>
+}
+
+view BusRow(row: Row, axis: Axis, goal: Goal, is_chosen: Bool) {
+  live bus = row.bus
+  live missing = @bus.trips.count(trip => trip.outcome is :never_came)
+
+  <div class="bus verdict-{@bus.verdict(goal).name}" class.chosen={is_chosen}>
+    <div class="name">
+      <strong>{time_text(@bus.leaves)}</strong>
+      <span class="line">{@bus.line}</span>
+      if is_chosen { <span class="badge primary">"Catch this"</span> }
+      <small>
+        if @bus.verdict(goal) is :good_enough { <Icon name={icons.check}/> }
+        {record_text(@bus, goal)}
+      </small>
+    </div>
+    <Dots row={row} axis={axis} deadline={goal.deadline}/>
+    <span class="missing">
+      if @missing > 0 {
+        <Icon name={icons.x}/> "{@missing}" <span class="sr-only">" never came"</span>
+      }
+    </span>
+  </div>
+}
+
+view Dots(row: Row, axis: Axis, deadline: Minute) {
+  live dots = spread.dots(row, axis)
+  live line_at = axis.percent(deadline)
+
+  // A tall pile makes its row taller, up to a point, and then its dots close up.
+  live lanes = F64(max(2, @dots.map(dot => dot.lane.abs()).max() else 0))
+  live pitch = min(10.0, 40.0 / @lanes)
+  live middle = @lanes * @pitch + 10.0
+
+  <svg class="plot" style.min-height="{2.0 * @middle}px" role="img" aria-label={describe(@dots)}>
+    <rect class="too-late" x="{@line_at}%" width="{100.0 - @line_at}%" height="100%"/>
+    for tick in axis.ticks() key tick { <Upright class="grid" at={axis.percent(tick)}/> }
+    if axis.has(deadline) { <Upright class="deadline" at={@line_at}/> }
+    <Upright class="due" at={axis.percent(row.due())}/>
+    for dot in @dots key dot.trip.day {
+      <circle
+        class.late={dot.trip.outcome.is_late(deadline - row.start)}
+        class.off-axis={not axis.has(dot.minute)}
+        cx="{axis.percent(dot.minute)}%"
+        cy={@middle + F64(dot.lane) * @pitch}
+        r="5"
+        data-tip="{time_text(dot.minute)} on {locale.date(dot.trip.day)}"
+      />
+    }
+  </svg>
+}
+
+view Upright(at: F64, ...line) {<line x1="{at}%" x2="{at}%" y2="100%" .../>}
+
+fn describe(dots: [spread.Dot]) -> Text {
+  (some(first), some(last)) = (dots.first(), dots.last()) else return "No arrivals"
+  count = dots.size.with_noun("arrival", "arrivals")
+  "{count}, from {time_text(first.minute)} to {time_text(last.minute)}"
+}
+
+view Legend() {
+  <ul class="legend">
+    <li><span class="swatch"></span>"On time"</li>
+    <li><span class="swatch late"></span>"Late"</li>
+    <li><Icon name={icons.x}/>"Never came, which counts as late"</li>
+    <li><span class="swatch off-axis"></span>"Off the chart"</li>
+    <li><span class="swatch due"></span>"When it's due"</li>
+  </ul>
+}

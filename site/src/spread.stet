@@ -1,0 +1,86 @@
+// Where things go in the chart. Its times are minutes from the midnight before the deadline, so a
+// bus on the night before has a negative one.
+import ../../share/advice { Bus }
+import ../../share/clock { Minute }
+import ../../share/trips { Trip }
+
+// Buses that leave more minutes apart than this get separate axes, so that their dots have room.
+const group_span = 120
+
+// An arrival this many minutes behind the timetable doesn't stretch the axis any further.
+const longest_drawn_delay = 45
+
+// Dots that are closer than this, in percent of the axis, would overlap.
+const dot_width = 1.2
+
+pub data Row { bus: Bus, start: Int }
+pub data Axis { first: Int, last: Int, step: Int }
+pub data Group { axis: Axis, rows: List<Row> }
+
+// `lane` counts from 0 on the row's middle line, in both directions.
+pub data Dot { trip: Trip, minute: Int, lane: Int }
+
+pub fn Row.due(self) -> Int { @start + @bus.scheduled_ride }
+
+pub fn Axis.has(self, minute: Int) -> Bool { @first <= minute <= @last }
+
+// A time that's off the axis is put at its end.
+pub fn Axis.percent(self, minute: Int) -> F64 {
+  F64(minute.clamp(@first, @last) - @first) * 100.0 / F64(@last - @first)
+}
+
+// The times to label. The two ends have none, since it would hang over the edge.
+pub fn Axis.ticks(self) -> List<Int> {
+  List.filled_by((@last - @first) / @step - 1, i => @first + (i + 1) * @step)
+}
+
+pub fn groups(buses: [Bus], deadline: Minute) -> List<Group> {
+  rows =
+    buses.map(bus => Row { bus, start: deadline - clock.minutes_allowed(bus.leaves, deadline) })
+  var runs = List<List<Row>>()
+  for row in rows.sorted_by(it => it.start) {
+    is_near = runs.last() is some(run) and row.start - run[0].start <= group_span
+    if is_near { runs[runs.size - 1].push(row) } else { runs.push([row]) }
+  }
+
+  runs.map(run => Group { axis: axis_for(run), rows: run })
+}
+
+fn axis_for(rows: [Row]) -> Axis {
+  var earliest = rows[0].due(), latest = rows[0].due()
+  for row in rows {
+    rides = row.bus.trips.filter_map(trip => trip.outcome.minutes()) + [row.bus.scheduled_ride]
+    for ride in rides {
+      earliest = min(earliest, row.start + ride)
+      latest = max(latest, min(row.start + ride, row.due() + longest_drawn_delay))
+    }
+  }
+
+  step = step_for(latest - earliest)
+  Axis {
+    first: (earliest - 3).floor_div(step) * step,
+    last: (latest + 3).ceil_div(step) * step,
+    step,
+  }
+}
+
+table step_for(span: Int) -> Int {
+  0..=45    => 10
+  46..=110  => 15
+  111..=200 => 30
+  else      => 60
+}
+
+// Each arrival takes the lane nearest the middle in which it has room.
+pub fn dots(row: Row, axis: Axis) -> List<Dot> {
+  var placed = List<Dot>(), lane_ends = List<F64>()
+  for trip in row.bus.trips.sorted_by(it => it.outcome.badness()) {
+    minute = row.start + (trip.outcome.minutes() else continue)
+    x = axis.percent(minute)
+    free = lane_ends.find_where(end => x - end >= dot_width) else lane_ends.size
+    if free == lane_ends.size { lane_ends.push(x) } else { lane_ends[free] = x }
+    placed.push(Dot { trip, minute, lane: if free % 2 == 0 { free / 2 } else { -(free + 1) / 2 } })
+  }
+
+  placed
+}

@@ -1,0 +1,65 @@
+// These read the drawing back. records.tests says what was reported.
+import test_tabs { BrowserTab, css }
+import server/scenarios
+import ./main { play }
+import ./records { reported_town, sign_of }
+
+with scenarios, test_tabs
+
+// Rows count from 1, after the scale.
+fn in_bus(row: Int, selector: Str) -> Text { css(".bus:nth-child({row + 1}) {selector}") }
+
+test "each departure has a dot for each arrival, and says how often it was late" {
+  play(() => {
+    (town, ann, _) = reported_town()
+    tab = ann.open_tab("/commutes/{town.id}?arrive=08:30&late=4")
+    expect tab.texts(css(".bus small")) == [
+      "late on 0 of 5 trips",
+      "late on 1 of 5 trips",
+      "late on 3 of 6 trips",
+      "needs 1 more trip",
+      "leaves too late",
+    ]
+
+    rows = [1, 2, 3, 4, 5]
+    expect rows.map(row => tab.count(in_bus(row, "circle"))) == [5, 5, 5, 4, 0]
+    expect rows.map(row => tab.count(in_bus(row, "circle.late"))) == [0, 1, 2, 0, 0]
+    expect tab.texts(css(".bus .missing")) == ["", "", "1 never came", "", ""]
+    expect tab.texts(css(".chosen strong")) == ["7:45 AM"]
+    expect tab.attribute(in_bus(2, ".plot"), "aria-label") == "5 arrivals, from 8:15 AM to 8:31 AM"
+  })
+}
+
+test "the dots, the labels and the deadline share one scale" {
+  play(() => {
+    (town, ann, _) = reported_town()
+    tab = ann.open_tab("/commutes/{town.id}?arrive=08:30&late=4")
+
+    // The axis runs from 07:45 to 09:15, which puts 08:30 in the middle.
+    expect tab.texts(css(".tick")) == ["8:00 AM", "8:15 AM", "8:30 AM", "8:45 AM", "9:00 AM"]
+    expect tab.attribute(css(".tick", text: "8:30 AM"), "style")?.contains("left: 50%") == true
+    for (row, selector, attribute) in [
+      (2, `circle[data-tip="8:30 AM on Feb 4, 2027"]`, "cx"),
+      (2, ".deadline", "x1"),
+      (3, ".due", "x1"),
+    ] {
+      expect percent_in(tab, in_bus(row, selector), attribute) == 50.0
+    }
+
+    expect 16.6 < percent_in(tab, in_bus(1, `circle[data-tip^="8:00"]`), "cx") < 16.7
+  })
+}
+
+fn percent_in(tab: BrowserTab, target: Str, attribute: Str) -> F64 {
+  tab.attribute(target, attribute)?.replace("%", "").to_float() else panic("not a percentage")
+}
+
+test "dragging the deadline changes the answer" {
+  play(() => {
+    (town, ann, _) = reported_town()
+    tab = ann.open_tab("/commutes/{town.id}?arrive=08:30&late=4")
+    tab.type("Move the deadline", "{8 * 60 + 50}")
+    expect tab.value("I must arrive by") == "08:50" and tab.count(css("circle.late")) == 0
+    expect sign_of(tab) == "Catch the / 8:00 AM 42 / It got there by 8:50 AM on 5 of its 6 trips."
+  })
+}
