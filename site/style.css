@@ -3,6 +3,7 @@
 @palette { color: #1f56b5 }
 
 :root {
+  --font-size: 0.9375rem;
   --radius: 0.7rem;
 
   /* An answer is shown in amber on navy, like the sign on the front of a bus. */
@@ -27,6 +28,7 @@
   background: var(--sign);
   color: var(--sign-text);
 }
+.sign p { margin: 0 }
 
 /* A bus line's name, as it's shown at a stop. */
 .line {
@@ -41,9 +43,6 @@
   text-align: center;
   white-space: nowrap;
 }
-
-.field-row { display: grid; grid-template-columns: repeat(auto-fit, minmax(8.5rem, 1fr)); gap: 1rem; align-items: start }
-.field-row > button { margin-top: 1.65rem }
 
 .account-name { max-width: 10rem; overflow: hidden; text-overflow: ellipsis; white-space: nowrap }
 .short-form { max-width: 30rem }
