@@ -1,5 +1,6 @@
 // The commutes, which everyone can read and organizers keep.
 import calls { Edit, Seen }
+import fields
 import text_search
 import tzdata
 import server/backend { Staff, Tx, User }
@@ -15,6 +16,8 @@ pub data Commute {
   days: ServiceDays,
   zone: Text,
 }
+
+pub Commute is fields.Fields
 
 // What the form holds. `zone` is none until one has been picked.
 pub data Details {

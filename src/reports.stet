@@ -1,5 +1,6 @@
 // A rider's own reports. No export here takes a rider's id, so none can reach another's.
 import calls { Edit, Seen }
+import fields
 import time
 import server/backend { Now, User }
 import ../share/clock
@@ -22,6 +23,9 @@ pub data ListedReport {
   line: Text,
   leaves: time.TimeOfDay,
 }
+
+pub Report is fields.Fields
+pub ListedReport is fields.Fields
 
 // The latest bus comes first.
 export query mine(user: User, db: State) -> List<ListedReport> {

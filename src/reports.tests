@@ -1,11 +1,13 @@
 // A scene starts on Monday, March 1, 2027, just after 09:00 UTC.
 import calls { ExportCall }
+import test_tabs { css }
 import server/scenarios { TestClient, wait }
 import ../share/clock { at, date }
 import ./account { joined }
 import ./commutes { to_town }
-import ./departures { leaving_at, timetable }
+import ./departures { leaving_at, rows_of, timetable }
 import ./main { play }
+import ./records { reported_town, sign_of }
 
 with scenarios
 
@@ -98,5 +100,70 @@ test "a reported departure can be retired, but not deleted or moved" {
     expect ann.send(reporting(bus, "2027-02-26", "08:04")) fails e
       and e.message == "That bus has been taken off the timetable."
     ann.send(Server.reports.delete(Seen.of(reports_by(ann)[0])))
+  })
+}
+
+// ## Through the page
+
+test "a fifth trip makes a bus the one to catch, on another rider's screen too" with test_tabs {
+  play(() => {
+    (town, ann, bo) = reported_town()
+    address = "/commutes/{town.id}?arrive=08:30&late=0"
+    (tab, watching) = (ann.open_tab(address), bo.open_tab(address))
+    tab.click("Report a bus")
+    expect tab.value("Which bus") == town.bus_ids[0]
+    tab.type("Which bus", "8:05 AM, line 42")
+    tab.type("Reached Town Hall at", "20:27")
+    tab.click("Send report")
+    expect tab.has_text(css("dialog"), "within six hours")
+
+    tab.type("Reached Town Hall at", "08:27")
+    tab.click("Send report")
+    expect reports_by(ann)[0] == report_of(town.bus_ids[3], "2027-03-01", "08:27")
+    expect sign_of(tab).contains("8:05 AM")
+    expect scenarios.becomes_true(15s, () => sign_of(watching).contains("8:05 AM"))
+  })
+}
+
+test "today and “Just now” go by the commute's clock, and not the device's" with test_tabs {
+  play(() => {
+    // It's just after 23:00 on February 28 in Honolulu.
+    night =
+      timetable(["22:30"], commutes.Details { ..to_town, days: :daily, zone: "Pacific/Honolulu" })
+    ann = joined("ann")
+    tab = ann.open_tab("/commutes/{night.id}")
+    tab.click("Report a bus")
+    tab.type("Which bus", "10:30 PM, line 42")
+    tab.click("Just now")
+    tab.click("Send report")
+    expect reports_by(ann) == [report_of(night.bus_ids[0], "2027-02-28", "23:00")]
+  })
+}
+
+test "a rider reports that a bus never came, corrects that, and deletes it" with test_tabs {
+  play(() => {
+    (town, ann) = (timetable(["07:30"]), joined("ann"))
+    ann.send(reporting(town.bus_ids[0], "2027-03-01", "08:04"))
+    joined("bo").send(reporting(town.bus_ids[0], "2027-03-01", "08:20"))
+    tab = ann.open_tab("/commutes/{town.id}")
+    tab.click("Report a bus")
+    tab.type("Which bus", "7:30 AM, line 42")
+    tab.type("Day it was due to leave", "2027-02-26")
+    tab.click("It never came")
+    tab.click("Send report")
+    tab.click("My reports")
+    monday: Text = "Mon, Mar 1, 2027 Mill Lane → Town Hall 7:30 AM 42 8:04 AM"
+    friday = "Fri, Feb 26, 2027 Mill Lane → Town Hall 7:30 AM 42"
+    expect rows_of(tab) == [monday, "{friday} Never came"]
+
+    tab.click("Change your report of the 7:30 AM on Feb 26, 2027")
+    tab.click("It got there")
+    tab.type("Reached Town Hall at", "08:41")
+    tab.click("Save")
+    expect rows_of(tab) == [monday, "{friday} 8:41 AM"]
+
+    tab.click("Delete your report of the 7:30 AM on Feb 26, 2027")
+    tab.click("Delete")
+    expect rows_of(tab) == [monday]
   })
 }

@@ -7,6 +7,7 @@ import ./account_screen
 import ./commute_screen
 import ./home_screen
 import ./people_screen
+import ./reports_screen
 import ./reset_screens
 import ./timetable_screens
 import ./welcome { Welcome }

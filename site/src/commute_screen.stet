@@ -1,4 +1,5 @@
 // Where a rider finds out which bus to catch.
+import icons { Icon }
 import time
 import ../../share/advice { Bus, Goal, LateDays }
 import ../../share/clock
@@ -7,6 +8,7 @@ import ./answer { Answer }
 import ./chart { Chart }
 import ./goal_picker { GoalPicker }
 import ./layout { Shell }
+import ./report_forms { ReportButton }
 import ./wording { commute_name }
 
 // The goal is kept in the address, so it lasts through a reload, and can be sent to a colleague.
@@ -22,6 +24,8 @@ view CommuteScreen(
     late_days: @late else @first_goal.late_days,
   }
 
+  live chosen_id = advice.recommend(@record.buses, @goal)?.id
+
   fn choose(chosen: Goal) {
     @arrive = clock.time_at(chosen.deadline)
     @late = chosen.late_days
@@ -30,6 +34,17 @@ view CommuteScreen(
   <title>{commute_name(@record.commute)}</title>
   <header>
     <hgroup><h1>{commute_name(@record.commute)}</h1><p>{@record.commute.days.label}</p></hgroup>
+    if not @record.buses.is_empty() {
+      <ReportButton
+        key={id}
+        commute={@record.commute}
+        buses={@record.buses}
+        likely_id={@chosen_id}
+        class="primary"
+      >
+        <Icon name={icons.plus}/>"Report a bus"
+      </ReportButton>
+    }
   </header>
   if @record.buses.is_empty() {
     <p class="empty">"This commute has no buses on its timetable. An organizer can add them."</p>
@@ -49,7 +64,7 @@ view CommuteScreen(
     <Chart
       buses={@record.buses}
       goal={@goal}
-      chosen_id={advice.recommend(@record.buses, @goal)?.id}
+      chosen_id={@chosen_id}
       on.choose_deadline={choose(Goal { ..@goal, deadline: value })}
     />
   }

@@ -36,6 +36,9 @@ pub view Shell(children: view()) in Layout {
         <a href="/" aria-current={if @section == "commutes" { "page" }}>
           <Icon name={icons.route}/>"Commutes"
         </a>
+        <a href="/reports" aria-current={if @section == "reports" { "page" }}>
+          <Icon name={icons.clipboard_list}/>"My reports"
+        </a>
         if @is_organizer {
           <a href="/timetable" aria-current={if @section == "timetable" { "page" }}>
             <Icon name={icons.calendar_clock}/>"Timetables"

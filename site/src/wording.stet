@@ -1,5 +1,6 @@
 // Words that several screens use.
 import locale
+import time
 import ../../share/advice { Bus, Goal }
 import ../../share/clock
 import ../../src/commutes { Commute }
@@ -25,3 +26,5 @@ pub fn record_text(bus: Bus, goal: Goal) -> Text {
     :good_enough | :late_too_often => "late on {late} of {bus.trips.size} trips"
   }
 }
+
+pub fn day_text(day: time.Date) -> Text { "{locale.date(day, :short_weekday)}, {locale.date(day)}" }

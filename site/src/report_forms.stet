@@ -1,0 +1,135 @@
+// The dialogs in which a rider reports a bus or changes a report.
+import editing { Draft }
+import locale
+import time
+import widgets/dialog
+import widgets/toasts
+import ../../share/advice { Bus }
+import ../../share/clock
+import ../../src/commutes { Commute }
+import ../../src/reports { Arrival, ListedReport, Report }
+import ./layout { DialogButtons, Field }
+import ./wording { commute_name, time_text }
+
+// `likely_id` is the bus to offer first.
+pub view ReportButton(
+  commute: Commute,
+  buses: [Bus],
+  likely_id: Text?,
+  children: view(),
+  ...button,
+) {
+  var is_open = false
+
+  <button on.click={@is_open = true} ...>children()</button>
+  if @is_open {
+    <NewReportDialog
+      commute={commute}
+      buses={buses}
+      likely_id={likely_id}
+      on.close={@is_open = false}
+    />
+  }
+}
+
+view NewReportDialog(commute: Commute, buses: [Bus], likely_id: Text?, on.close) {
+  var today = time.date(local_now(commute))
+
+  // This is a var so that someone else's report can't change the bus while the dialog is open.
+  var first_id: Text = likely_id else ""
+  var draft = Draft<Report>.blank().preset((edit new) => {
+    new.departure_id.set(@first_id)
+    new.day.set(@today)
+
+    // A case can only be chosen with a value, which is then cleared.
+    new.arrival.set(:at(clock.time_at(0)))
+    editing.enter(edit new.arrival.at, "")
+  })
+
+  <dialog.Dialog aria-label="New report" on.close={on.close()}>
+    <hgroup><h2>"How did it go?"</h2><p>{commute_name(commute)}</p></hgroup>
+    <form
+      edits={edit @draft}
+      key={commute.id}
+      on.submit={
+        await Server.reports.add(form)
+        toasts.show("Thanks. Your report is on the record.", kind: :success)
+        on.close()
+      }
+    >
+      <label>
+        "Which bus"
+        <select value={edit @draft.departure_id} required>
+          <option value="">"Choose one"</option>
+          for bus in buses {
+            <option value={bus.id}>"{time_text(bus.leaves)}, line {bus.line}"</option>
+          }
+        </select>
+      </label>
+      <Field
+        label="Day it was due to leave"
+        type="date"
+        max={@today}
+        value={edit @draft.day}
+        required
+      />
+      <ArrivalFields commute={commute} arrival={edit @draft.arrival}/>
+      <DialogButtons label="Send report" on.cancel={on.close()}/>
+    </form>
+  </dialog.Dialog>
+}
+
+pub view EditReportDialog(listed: ListedReport, on.close) {
+  live report = listed.report
+  var draft = Draft.of(listed.report.arrival)
+
+  <dialog.Dialog aria-label="Change your report" on.close={on.close()}>
+    <hgroup>
+      <h2>"Change your report"</h2>
+      <p>"The {locale.time(listed.leaves)} on {locale.date(@report.day)}"</p>
+    </hgroup>
+    <form
+      edits={edit @draft}
+      key={(@report.departure_id, @report.day)}
+      on.submit={
+        await Server.reports.update(@report.departure_id, @report.day, form)
+        on.close()
+      }
+    >
+      <ArrivalFields commute={listed.commute} arrival={edit @draft}/>
+      <DialogButtons label="Save" on.cancel={on.close()}/>
+    </form>
+  </dialog.Dialog>
+}
+
+// The time starts blank. The worst report wins, so a default that was sent unread would do harm.
+view ArrivalFields(commute: Commute, edit arrival: Draft<Arrival>) {
+  <fieldset class="outcomes">
+    <legend>"What happened"</legend>
+    <label><input type="radio" value="at" checked={edit @arrival}/>"It got there"</label>
+    <label><input type="radio" value="never_came" checked={edit @arrival}/>"It never came"</label>
+  </fieldset>
+  if @arrival.at.is_on() {
+    <div class="arrival-time">
+      <Field
+        label="Reached {commute.destination} at"
+        type="time"
+        value={edit @arrival.at}
+        required
+      />
+      <button type="button" class="link" on.click={@arrival.at.set(this_minute(commute))}>
+        "Just now"
+      </button>
+    </div>
+  }
+}
+
+// A Moment whose date and time in UTC are those on the commute's clocks.
+fn local_now(commute: Commute) -> Moment {
+  now = Clock.now()
+  now + (locale.utc_offset(now, commute.zone) else locale.utc_offset(now) else 0s)
+}
+
+fn this_minute(commute: Commute) -> time.TimeOfDay {
+  clock.time_at(clock.minute_of(time.time_of_day(local_now(commute))))
+}
