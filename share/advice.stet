@@ -20,6 +20,8 @@ pub data Bus {
 
 pub type Verdict = good_enough | late_too_often | too_few_trips | leaves_too_late
 
+pub fn Bus.missing_count(self) -> Int { @trips.count(trip => trip.outcome is :never_came) }
+
 pub fn Bus.late_count(self, deadline: Minute) -> Int {
   allowed = minutes_allowed(@leaves, deadline)
   @trips.count(trip => trip.outcome.is_late(allowed))

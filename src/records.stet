@@ -8,9 +8,19 @@ import ./state { State }
 
 // `buses` are those that are running, earliest first.
 pub data CommuteRecord { commute: Commute, buses: List<Bus> }
+pub data BusRecord { commute: Commute, bus: Bus, is_retired: Bool }
 
 export query of_commute(_: User, db: State, id: Text) -> CommuteRecord {
   CommuteRecord { commute: commutes.find(db, id), buses: running_buses(db, id) }
+}
+
+export query of_bus(_: User, db: State, id: Text) -> BusRecord {
+  departure = departures.find(db, id)
+  BusRecord {
+    commute: commutes.find(db, departure.commute_id),
+    bus: with_trips(db, id, departure),
+    is_retired: departure.is_retired,
+  }
 }
 
 pub fn running_buses(db: State, commute_id: Str) -> List<Bus> {

@@ -1,10 +1,11 @@
+import calls { Seen }
 import test_tabs { BrowserTab, css }
 import server/scenarios { TestClient }
 import ../share/clock { date }
 import ./account { joined }
-import ./departures { Timetable, timetable }
+import ./departures { Timetable, rows_of, timetable }
 import ./main { play }
-import ./reports { reporting }
+import ./reports { report_of, reporting }
 
 with scenarios, test_tabs
 
@@ -81,10 +82,39 @@ test "if no time would do either, the rider is told why" {
   })
 }
 
-test "a retired bus isn't recommended" {
+test "a retired bus isn't recommended or offered for reports, but keeps its record" {
   play(() => {
     (town, ann, _) = reported_town()
     town.organizer.send(Server.departures.set_retired(town.seen(1), true))
     expect sign_of(ann.open_tab("/commutes/{town.id}?arrive=08:30&late=4")).contains("7:30 AM")
+
+    tab = ann.open_tab("/buses/{town.bus_ids[1]}")
+    expect rows_of(tab).size == 5 and not tab.is_visible("Report this bus")
+  })
+}
+
+test "a bus's own screen has its figures, and each trip with its worst outcome" {
+  play(() => {
+    (town, ann, _) = reported_town()
+    tab = ann.open_tab("/commutes/{town.id}")
+    tab.click(css(".bus a", text: "8:00 AM"))
+    expect tab.texts(css("dd")) == ["6", "8:30 AM", "–", "Fails to come too often", "1"]
+    expect rows_of(tab) == [
+      "Mon, Feb 8, 2027 8:50 AM 20 min behind 1",
+      "Fri, Feb 5, 2027 8:35 AM 5 min behind 1",
+      "Thu, Feb 4, 2027 8:30 AM On the minute 1",
+      "Wed, Feb 3, 2027 Never came – 2",
+      "Tue, Feb 2, 2027 8:29 AM 1 min ahead 2",
+      "Mon, Feb 1, 2027 8:28 AM 2 min ahead 2",
+    ]
+
+    // Without Ann's report of Wednesday, Bo's counts.
+    ann.send(Server.reports.delete(Seen.of(report_of(town.bus_ids[2], "2027-02-03", "never"))))
+    tab.reload()
+    expect tab.texts(css("dd")) == ["6", "8:29 AM", "8:50 AM", "0"]
+
+    tab.visit("/buses/{town.bus_ids[3]}")
+    expect tab.texts(css("dd"))
+      == ["4", "–", "Too few trips to say", "–", "Too few trips to say", "0"]
   })
 }

@@ -53,11 +53,11 @@ view Scale(axis: Axis, deadline: Int, on.choose: Minute) {
 
 view BusRow(row: Row, axis: Axis, goal: Goal, is_chosen: Bool) {
   live bus = row.bus
-  live missing = @bus.trips.count(trip => trip.outcome is :never_came)
+  live missing = @bus.missing_count()
 
   <div class="bus verdict-{@bus.verdict(goal).name}" class.chosen={is_chosen}>
     <div class="name">
-      <strong>{time_text(@bus.leaves)}</strong>
+      <a href="/buses/{@bus.id}"><strong>{time_text(@bus.leaves)}</strong></a>
       <span class="line">{@bus.line}</span>
       if is_chosen { <span class="badge primary">"Catch this"</span> }
       <small>

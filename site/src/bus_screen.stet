@@ -1,0 +1,99 @@
+// One departure's whole record, trip by trip.
+import icons { Icon }
+import extra/data_table
+import ../../share/advice { Bus, LateDays }
+import ../../src/records
+import ./layout { Shell }
+import ./report_forms { ReportButton }
+import ./wording { commute_name, day_text, time_text }
+
+view BusScreen(id: Text) at "/buses/{id}" in Shell {
+  live record = await Server.records.of_bus(id)
+  live bus = @record.bus
+
+  <title>"The {time_text(@bus.leaves)}"</title>
+  <header>
+    <hgroup>
+      <h1>"The {time_text(@bus.leaves)} " <span class="line">{@bus.line}</span></h1>
+      <p>
+        <a href="/commutes/{@record.commute.id}">{commute_name(@record.commute)}</a>
+        " · Due at {time_text(@bus.leaves + @bus.scheduled_ride)}"
+      </p>
+    </hgroup>
+    if @record.is_retired {
+      <span class="badge warning">"No longer on the timetable"</span>
+    } else {
+      <ReportButton
+        key={id}
+        commute={@record.commute}
+        buses={[@bus]}
+        likely_id={id}
+        class="primary"
+      >
+        <Icon name={icons.plus}/>"Report this bus"
+      </ReportButton>
+    }
+  </header>
+  <dl class="stats">
+    <div><dt>"Trips"</dt><dd>"{@bus.trips.size}"</dd></div>
+    <DependableTime bus={@bus} late_days={10} label="Half the time, in by"/>
+    <DependableTime bus={@bus} late_days={1} label="19 days in 20, in by"/>
+    <div><dt>"Never came"</dt><dd>"{@bus.missing_count()}"</dd></div>
+  </dl>
+  <TripTable bus={@bus}/>
+  <p class="muted">
+    "When several riders report the same day, the worst outcome is the one that counts."
+  </p>
+}
+
+view DependableTime(bus: Bus, late_days: LateDays, label: Str) {
+  <div>
+    <dt>{label}</dt>
+    if bus.dependable_ride(late_days) is some(ride) {
+      <dd>{time_text(bus.leaves + ride)}</dd>
+    } else {
+      <dd>"–"</dd>
+      <dd>
+        if bus.trips.size < advice.fewest_trips {
+          "Too few trips to say"
+        } else {
+          "Fails to come too often"
+        }
+      </dd>
+    }
+  </div>
+}
+
+view TripTable(bus: Bus) {
+  live columns = [
+    data_table.column("day", "Day"),
+    data_table.column("arrival", "Got there", has_data: false),
+    data_table.column("delay", "Against the timetable", has_data: false),
+    data_table.column("report_count", "Reports"),
+  ]
+  live table = data_table.table(bus.trips, trip => "{trip.day}", @columns, default_sort: "-day")
+
+  <data_table.Table table={@table} label="Trips" empty="Nobody has reported this bus yet.">
+    view cell(trip, field) {
+      match (field, trip.outcome) {
+        ("day", _) => "{day_text(trip.day)}"
+        ("arrival", :arrived(ride)) => "{time_text(bus.leaves + ride)}"
+        ("arrival", :never_came) => <span class="badge danger">"Never came"</span>
+        ("delay", :arrived(ride)) => "{delay_text(ride - bus.scheduled_ride)}"
+        ("delay", :never_came) => "–"
+        else => "{trip.report_count}"
+      }
+    }
+  </data_table.Table>
+  if bus.trips.size > 25 { <data_table.Footer table={@table}/> }
+}
+
+fn delay_text(minutes: Int) -> Text {
+  if minutes == 0 {
+    "On the minute"
+  } else if minutes > 0 {
+    "{minutes} min behind"
+  } else {
+    "{-minutes} min ahead"
+  }
+}
