@@ -1,4 +1,5 @@
-// Which bus to catch. The page works this out too, so that its answer follows a slider at once.
+// Which bus to catch. The page works this out from the server's trips, so that the answer follows a
+// slider at once.
 import ./clock { Minute, RideMinutes, minutes_allowed }
 import ./trips { Trip }
 

@@ -1,5 +1,5 @@
-// Who may see what. A rider's reports tell where they were and when, so that table is private to
-// this module, and these functions are the only way to it.
+// Who may see what. A rider's reports and goals tell where they are and when, so those tables are
+// private to this module, and these functions are the only way to them.
 part of state
 
 pub data OwnReport { departure_id: Text, day: time.Date, outcome: Outcome }
@@ -40,4 +40,25 @@ pub fn State.put_report(
 
 pub fn State.remove_report(edit self, user: User, departure_id: Str, day: time.Date) {
   @reports.remove((departure_id, day, user.id))
+}
+
+// ## A rider's own goals
+
+pub fn State.own_goal(self, user: User, commute_id: Str) -> Goal? {
+  saved = try @goals.get((commute_id, user.id))
+  Goal { deadline: saved.deadline, late_days: saved.late_days }
+}
+
+pub fn State.put_goal(edit self, user: User, commute_id: Str, goal: Goal) {
+  Goal { deadline, late_days } = goal
+  @goals.put((commute_id, user.id), SavedGoal { deadline, late_days })
+}
+
+pub fn State.remove_goal(edit self, user: User, commute_id: Str) {
+  @goals.remove((commute_id, user.id))
+}
+
+// This removes everyone's, which the rules allow only if the commute is deleted too.
+pub fn State.remove_goals_for(edit self, commute_id: Str) {
+  _ = @goals.remove_range(:under(commute_id))
 }

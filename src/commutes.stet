@@ -1,9 +1,9 @@
-// The commutes, which everyone can read and organizers keep.
+// The commutes, which organizers keep.
 import calls { Edit, Seen }
 import fields
 import text_search
 import tzdata
-import server/backend { Staff, Tx, User }
+import server/backend { Staff, Tx }
 import ../share/service_days { ServiceDays }
 import ./state { State }
 
@@ -36,7 +36,7 @@ pub fn all(db: State) -> List<Commute> {
   db.commutes.all().map(row => shown(row.key(), row.value()))
 }
 
-export query list(_: User, db: State) -> List<Commute> { all(db) }
+export query list(_: Staff, db: State) -> List<Commute> { all(db) }
 
 export query one(_: Staff, db: State, id: Text) -> Commute { find(db, id) }
 
@@ -68,6 +68,7 @@ export mutation delete(_: Staff, edit db: State, seen: Seen<Commute>) {
   }
 
   db.commutes.remove(id)
+  db.remove_goals_for(id)
 }
 
 fn shown(id: Str, saved: state.Commute) -> Commute {

@@ -3,6 +3,7 @@ import server/scenarios { TestClient, anonymous }
 import ./account { joined, sign_in_by_form, signed_in }
 import ./main { play }
 import ./people { invited }
+import ./records
 
 pub const to_town = Details {
   origin: "Mill Lane",
@@ -56,7 +57,7 @@ test "riders see a new commute, and visitors don't" with scenarios, test_tabs {
   play(() => {
     _ = signed_in("admin").send(Server.commutes.add(to_town))
     expect joined("ann").open_tab("/").is_visible("Mill Lane → Town Hall")
-    expect anonymous().send(Server.commutes.list()) fails e and e.kind is :signed_out
+    expect anonymous().send(Server.records.summaries()) fails e and e.kind is :signed_out
   })
 }
 

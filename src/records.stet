@@ -9,6 +9,14 @@ import ./state { State }
 // `buses` are those that are running, earliest first.
 pub data CommuteRecord { commute: Commute, buses: List<Bus> }
 pub data BusRecord { commute: Commute, bus: Bus, is_retired: Bool }
+pub data Summary { commute: Commute, bus_count: Int, trip_count: Int }
+
+export query summaries(_: User, db: State) -> List<Summary> {
+  commutes.all(db).map(commute => {
+    buses = running_buses(db, commute.id)
+    Summary { commute, bus_count: buses.size, trip_count: buses.sum(bus => bus.trips.size) }
+  })
+}
 
 export query of_commute(_: User, db: State, id: Text) -> CommuteRecord {
   CommuteRecord { commute: commutes.find(db, id), buses: running_buses(db, id) }

@@ -5,6 +5,7 @@ import ./account
 import ./account_mail
 import ./commutes
 import ./departures
+import ./goals
 import ./people
 import ./records
 import ./reports
@@ -23,6 +24,7 @@ pub fn add(edit router: backend.Router) {
   account.add_routes(edit router)
   commutes.add_routes(edit router)
   departures.add_routes(edit router)
+  goals.add_routes(edit router)
   people.add_routes(edit router)
   records.add_routes(edit router)
   reports.add_routes(edit router)

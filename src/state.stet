@@ -9,6 +9,7 @@ import server/backend { User }
 import server/members
 import server/saved_state
 import server/store
+import ../share/advice { Goal, LateDays }
 import ../share/clock { Minute, RideMinutes }
 import ../share/service_days { ServiceDays }
 import ../share/trips { Outcome, Sighting, Trip }
@@ -51,14 +52,17 @@ pub ReportIndexes is store.Indexes<ReportKey, Report> {
   fn add_keys(edit self, key: ReportKey, _report: Report) { @rider.add(key.2) }
 }
 
+pub data SavedGoal { deadline: Minute, late_days: LateDays }
+
 pub type State {
   // By user id. Show these to others, and not email addresses.
   pub names: store.Table<Text, UserName> = store.Table(),
   pub commutes: store.Table<Text, Commute> = store.Table(),  // by id
   pub departures: store.Table<Text, Departure, store.InMemory, DepartureIndexes> = store.Table(),
 
-  // Only access.stet can reach this. A `Private` row wouldn't do, since the secret is in the key.
+  // Only access.stet can reach these. `Private` rows wouldn't do, since their keys are secret too.
   reports: store.Table<ReportKey, Report, store.InMemory, ReportIndexes> = store.Table(),
+  goals: store.Table<(Text, Text), SavedGoal> = store.Table(),  // by commute id and rider id
 }
 
 pub State is store.Tables
@@ -84,7 +88,7 @@ pub State is saved_state.Stored {
   // This runs after every change, whichever mutation, job or sign-up made it. If a rule is broken,
   // nothing is saved. Each `proved require` shows that no mutation can get that far.
   fn rules(before: State, after: State, edit tx: saved_state.Tx) {
-    State { names, commutes, departures, reports } = after
+    State { names, commutes, departures, reports, goals } = after
     is_organizer = tx.role >= Role.organizer.rank()
 
     only_own_name = names.all_changes(before.names, (member_id, _, _) => member_id == tx.user_id)
@@ -99,6 +103,13 @@ pub State is saved_state.Stored {
     only_own_reports = reports.all_changes(before.reports, (key, _, _) => key.2 == tx.user_id)
     kept_own_reports = tx.keeps_rule("riders can change only their own reports", only_own_reports)
     proved require kept_own_reports
+
+    only_own_goals = goals.all_changes(before.goals, (key, _, goal) => {
+      key.1 == tx.user_id or (goal is none and not commutes.has(key.0))
+    })
+
+    kept_own_goals = tx.keeps_rule("riders can change only their own goals", only_own_goals)
+    proved require kept_own_goals
 
     have_happened = reports.all_changes(before.reports, (key, _, report) => {
       outcome = report?.outcome else return true

@@ -8,12 +8,14 @@ const early_bus = Departure { commute_id: "town", line: "42", leaves: 7 * 60, sc
 const today = date("2027-03-01")
 const no_show = Report { outcome: :never_came }
 
-// Ann has reported today's early bus.
+// Ann has reported today's early bus, and has a goal for a commute with no buses.
 fn sample_state() -> State {
   var sample = State {}
   sample.commutes.insert("town", to_town)
   sample.departures.insert("early", early_bus)
   sample.reports.insert(("early", today, "ann"), Report { outcome: :arrived(30) })
+  sample.commutes.insert("new", to_town)
+  sample.goals.insert(("new", "ann"), SavedGoal { deadline: 9 * 60, late_days: 1 })
   sample
 }
 
@@ -52,6 +54,17 @@ test "riders can change only their own reports" {
   expect is_allowed(user, role, db => db.reports.put(anns, no_show)) == is_ann
   expect is_allowed(user, role, db => db.reports.put(another, no_show)) == is_ann
   expect is_allowed(user, role, db => db.reports.remove(anns)) == is_ann
+}
+
+test "riders can change only their own goals, which go when their commute does" {
+  user = each("ann", "bo")
+  noon = SavedGoal { deadline: 12 * 60, late_days: 1 }
+  expect is_allowed(user, organizer, db => db.goals.put(("new", "ann"), noon)) == (user == "ann")
+  expect is_allowed(user, organizer, db => db.remove_goals_for("new")) == (user == "ann")
+  expect is_allowed(user, organizer, db => {
+    db.commutes.remove("new")
+    db.remove_goals_for("new")
+  })
 }
 
 test "nobody reports what hasn't happened yet" {

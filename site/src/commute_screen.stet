@@ -3,6 +3,7 @@ import icons { Icon }
 import time
 import ../../share/advice { Bus, Goal, LateDays }
 import ../../share/clock
+import ../../src/goals
 import ../../src/records
 import ./answer { Answer }
 import ./chart { Chart }
@@ -18,7 +19,8 @@ view CommuteScreen(
   edit late: LateDays? = none,
 ) at "/commutes/{id}" in Shell {
   live record = await Server.records.of_commute(id)
-  live first_goal = suggested_goal(@record.buses)
+  live usual = await Server.goals.for_commute(id)
+  live first_goal = @usual else suggested_goal(@record.buses)
   live goal = Goal {
     deadline: @arrive.map(clock.minute_of) else @first_goal.deadline,
     late_days: @late else @first_goal.late_days,
@@ -50,7 +52,27 @@ view CommuteScreen(
     <p class="empty">"This commute has no buses on its timetable. An organizer can add them."</p>
   } else {
     <div class="tiles">
-      <GoalPicker goal={@goal} on.choose={choose(value)}/>
+      <GoalPicker goal={@goal} on.choose={choose(value)}>
+        if @usual == @goal {
+          <span class="status success">"This is your usual"</span>
+        } else {
+          <button on.click={await Server.goals.save(id, @goal)}>
+            <Icon name={icons.bookmark}/>"Save as my usual"
+          </button>
+        }
+        if @usual is not none {
+          // Choosing the goal first keeps it on the screen once it's forgotten.
+          <button
+            class="ghost"
+            on.click={
+              choose(@goal)
+              await Server.goals.forget(id)
+            }
+          >
+            "Forget my usual"
+          </button>
+        }
+      </GoalPicker>
       <Answer
         buses={@record.buses}
         goal={@goal}
@@ -72,6 +94,6 @@ view CommuteScreen(
 
 // Somewhere to start: the first quarter hour after the middle bus is due.
 fn suggested_goal(buses: [Bus]) -> Goal {
-  due = buses.get(buses.size / 2).map(bus => bus.leaves + bus.scheduled_ride) else 0
+  due = if buses.get(buses.size / 2) is some(bus) { bus.leaves + bus.scheduled_ride } else { 0 }
   Goal { deadline: clock.wrapped((due / 15 + 1) * 15), late_days: 2 }
 }

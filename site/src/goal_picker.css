@@ -6,3 +6,4 @@ input[type=time] { height: auto; padding-block: 0.5rem; font-size: 1.4rem; font-
 .days { display: grid; grid-template-columns: repeat(20, 1fr); gap: 3px }
 .days span { aspect-ratio: 1; border-radius: 50%; background: var(--on-time) }
 .days .late { background: var(--late) }
+.saving { flex-basis: 100% }

@@ -2,7 +2,7 @@
 import ../../share/advice { Goal, LateDays }
 import ../../share/clock
 
-pub view GoalPicker(goal: Goal, on.choose: Goal) {
+pub view GoalPicker(goal: Goal, on.choose: Goal, children: view()) {
   live late_days: Int = goal.late_days
 
   <div class="card goal">
@@ -30,5 +30,6 @@ pub view GoalPicker(goal: Goal, on.choose: Goal) {
         }
       />
     </div>
+    <div class="row saving">children()</div>
   </div>
 }

@@ -1,0 +1,29 @@
+// The goal that a rider usually has for a commute, which only they can see.
+import server/backend { User }
+import ../share/advice { Bus, Goal }
+import ./commutes
+import ./commutes { Commute }
+import ./records
+import ./state { State }
+
+pub data Usual { commute: Commute, goal: Goal, buses: List<Bus> }
+
+export query mine(user: User, db: State) -> List<Usual> {
+  commutes.all(db).filter_map(commute => {
+    goal = try db.own_goal(user, commute.id)
+    some(Usual { commute, goal, buses: records.running_buses(db, commute.id) })
+  })
+}
+
+export query for_commute(user: User, db: State, commute_id: Text) -> Goal? {
+  db.own_goal(user, commute_id)
+}
+
+export mutation save(user: User, edit db: State, commute_id: Text, goal: Goal) {
+  _ = commutes.find(db, commute_id)
+  db.put_goal(user, commute_id, goal)
+}
+
+export mutation forget(user: User, edit db: State, commute_id: Text) {
+  db.remove_goal(user, commute_id)
+}

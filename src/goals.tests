@@ -1,0 +1,61 @@
+import calls { Seen }
+import test_tabs { css }
+import server/scenarios { becomes_true }
+import ./account { joined }
+import ./departures { timetable }
+import ./main { play }
+import ./records { reported_town, sign_of }
+import ./reports { report_of, reporting, reports_by }
+
+with scenarios, test_tabs
+
+pub const half_past_eight = Goal { deadline: 8 * 60 + 30, late_days: 4 }
+
+test "a saved goal puts its bus on that rider's first screen, until they forget it" {
+  play(() => {
+    (_, ann, bo) = reported_town()
+    tab = ann.open_tab("/")
+    expect tab.texts(css(".commute small")) == ["Monday to Friday · 5 buses · 20 trips reported"]
+    tab.click("Mill Lane → Town Hall")
+    tab.type("I must arrive by", "08:30")
+    tab.type("Late days in 20", "4")
+    tab.click("Save as my usual")
+    tab.click("Commutes")
+    expect sign_of(tab) == "Catch the / 7:45 AM 42 / It got there by 8:30 AM on 4 of its 5 trips."
+    expect tab.is_visible("By 8:30 AM, and late at most 4 days in 20")
+    expect tab.count(css(".commute")) == 0 and bo.send(Server.goals.mine()).is_empty()
+
+    tab.click("See every bus")
+    expect tab.value("I must arrive by") == "08:30" and tab.is_visible("4 days in 20")
+    tab.click("Forget my usual")
+    expect ann.send(Server.goals.mine()).is_empty() and tab.value("I must arrive by") == "08:30"
+  })
+}
+
+test "a report that's being written stays about its bus when the bus to catch changes" {
+  play(() => {
+    (town, ann, bo) = reported_town()
+    ann.send(Server.goals.save(town.id, half_past_eight))
+    tab = ann.open_tab("/")
+    tab.click("Report a bus")
+    tab.type("Reached Town Hall at", "08:44")
+    bo.send(reporting(town.bus_ids[1], "2027-03-01", "08:45"))
+    expect becomes_true(15s, () => sign_of(tab).contains("7:30 AM"))
+    tab.click("Send report")
+    expect reports_by(ann)[0] == report_of(town.bus_ids[1], "2027-03-01", "08:44")
+  })
+}
+
+test "a deleted commute takes its goals with it" {
+  play(() => {
+    (town, ann) = (timetable([]), joined("ann"))
+    ann.send(Server.goals.save(town.id, half_past_eight))
+    expect sign_of(ann.open_tab("/")).starts_with("No bus to count on")
+    town.organizer.send(
+      Server.commutes.delete(Seen.of(town.organizer.send(Server.commutes.one(town.id))))
+    )
+    expect ann.send(Server.goals.for_commute(town.id)) is none
+    expect ann.send(Server.goals.save(town.id, half_past_eight)) fails e and e.kind is :not_found
+    expect ann.open_tab("/").is_visible("There are no commutes yet.")
+  })
+}
