@@ -1,36 +1,86 @@
+import calls { Edit, Seen }
 import server/access_test { Customer }
-import server/scenarios { anonymous }
+import server/scenarios { TestClient, anonymous }
 import server/two_worlds
 import ./account { joined, signed_in }
+import ./departures { Timetable, timetable }
+import ./goals { half_past_eight }
 import ./main { play }
 import ./people { invited }
+import ./reports { report_of, reporting }
 
-// This fails if a user can see or change what's another's, or use what's only for staff. It finds
-// each export by itself, so keep it when you replace the example. If the app is meant to share
-// something, list that here.
+// This fails if a user can see or change what's another's, or use what's only for organizers. It
+// finds each export by itself. If the app is meant to share something, list that here.
 test "each route keeps users apart" with scenarios {
   set_time_limit(5m)
   access_test.run(play, set_up_users, [
     :shared("/_calls/account/join"),
     :shared("/_calls/reset/*"),
     :shared("/_calls/records/*"),
+
+    // The timetable is everyone's, so any rider may name a commute or a departure.
+    :shared_input("/_calls/goals/*", "commute_id"),
+    :shared_input("/_calls/reports/*", "departure_id"),
   ])
 }
 
-// The test above lets a `:shared` route send anything. This one plays a scene twice, changing only
-// a secret, and fails if any route then sends an outsider something different. Copy it for each
-// thing that your app hides, such as a private title or a bid.
+// The test above lets a `:shared` route send anything. Each of the next ones plays a scene twice,
+// changing only a secret, and fails if any route then sends an outsider something different.
 test "only organizers can tell what a rider's email address is" with scenarios {
   set_time_limit(5m)
   two_worlds.run(play, worlds => {
-    (admin, (bo, _)) = (signed_in("admin"), invited("bo"))
+    (town, (bo, _)) = (timetable(["07:30"]), invited("bo"))
+    admin = town.organizer
     _ = worlds.secretly_either(
       owner: admin,
       outsiders: [bo, anonymous()],
       () => admin.post_call(Server.people.invite("Ann", "ann@example.com", :rider)),
       () => admin.post_call(Server.people.invite("Ann", "amy@example.com", :rider)),
     )
+    ride(bo, town)
   })
+}
+
+test "not even an admin can tell who reported a bus" with scenarios {
+  set_time_limit(5m)
+  two_worlds.run(play, worlds => {
+    (town, ann, bo, cy) = (timetable(["07:30"]), joined("ann"), invited("bo").0, joined("cy"))
+    no_show = reporting(town.bus_ids[0], "2027-02-26", "never")
+    _ = worlds.secretly_either(
+      owner: ann,
+      outsiders: [bo, town.organizer, anonymous()],
+      () => ann.post_call(no_show),
+      () => cy.post_call(no_show),
+    )
+    ride(bo, town)
+  })
+}
+
+test "not even an admin can tell that a rider has a goal" with scenarios {
+  set_time_limit(5m)
+  two_worlds.run(play, worlds => {
+    (town, ann, bo) = (timetable(["07:30"]), joined("ann"), invited("bo").0)
+    _ = worlds.secretly(
+      owner: ann,
+      outsiders: [bo, town.organizer, anonymous()],
+      () => ann.post_call(Server.goals.save(town.id, half_past_eight)),
+    )
+    ride(bo, town)
+  })
+}
+
+// Makes every change that a rider can, since these tests can't make up a valid report.
+fn ride(rider: TestClient, town: Timetable) {
+  rider.send(Server.goals.save(town.id, half_past_eight))
+  (kept, deleted) = (
+    report_of(town.bus_ids[0], "2027-02-26", "08:04"),
+    report_of(town.bus_ids[0], "2027-02-25", "08:09"),
+  )
+  for report in [kept, deleted] { rider.send(Server.reports.add(report)) }
+  _ = rider.send(
+    Server.reports.update(kept.departure_id, kept.day, Edit.of(kept.arrival, :never_came))
+  )
+  rider.send(Server.reports.delete(Seen.of(deleted)))
 }
 
 // List what a lower role may use after `except`, so that a route that's added later is refused too.
@@ -46,6 +96,7 @@ fn set_up_users(name: Str) -> Customer {
   expect signed_out.post("/_calls/sign_out", "").status() == 204
   ((clerk, _), (leaver, leaver_id)) =
     (invited("clerk-{name}", :organizer), invited("left-{name}", :organizer))
+  ride(user, timetable(["07:30"]))
   Customer {
     people: [user],
     staff: [copy admin, copy clerk],  // They may see every user's data.
