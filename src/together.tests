@@ -1,0 +1,115 @@
+// What happens between people, and when the network or the server fails.
+import calls { Edit, Seen }
+import tasks
+import test_tabs { css }
+import server/scenarios { kill, start, wait }
+import ../share/clock { at }
+import ./account { joined }
+import ./departures { timetable }
+import ./goals { half_past_eight }
+import ./main { play }
+import ./records { reported_town, sign_of }
+import ./reports { report_of, reporting, reports_by }
+
+with scenarios
+
+test "four riders report one bus at once, and it's one trip with the worst outcome" {
+  play(() => {
+    simulate(only: [], () => {
+      bus = copy timetable(["07:30"]).bus_ids[0]
+      riders = ["ann", "bo", "cy", "di"].map(name => joined(name))
+      times = ["08:01", "08:19", "08:02", "08:07"]
+      _ = tasks.map_index(4, i => riders[i].post_call(reporting(bus, "2027-02-26", times[i])))
+      trips = riders[0].send(Server.records.of_bus(bus)).bus.trips
+      expect trips.size == 1 and trips[0].outcome == :arrived(49) and trips[0].report_count == 4
+    })
+  })
+}
+
+test "if a rider reports a bus as an organizer deletes it, exactly one of them succeeds" {
+  play(() => {
+    simulate(only: [], () => {
+      (town, ann) = (timetable(["07:30"]), joined("ann"))
+      people = [copy ann, copy town.organizer]
+      sent = [
+        reporting(town.bus_ids[0], "2027-02-26", "never"),
+        Server.departures.delete(town.seen(0)),
+      ]
+      worked = tasks.map_index(2, i => people[i].post_call(sent[i]).status() == 200)
+      expect worked[0] != worked[1]
+      expect reports_by(ann).is_empty() == worked[1]
+    })
+  })
+}
+
+test "a report is saved once, even if the server crashes or its disk fails" {
+  play(() => {
+    (town, ann) = (timetable(["07:30"]), joined("ann"))
+    (same_call, report) = (
+      ann.with_header("idempotency-key", "first"),
+      reporting(town.bus_ids[0], "2027-02-26", "08:04"),
+    )
+    _ = simulate(() => same_call.post_call(report))
+    same_call.send(report)
+    expect reports_by(ann) == [report_of(town.bus_ids[0], "2027-02-26", "08:04")]
+  })
+}
+
+test "a rider is thanked for one report, whatever the network does" with test_tabs {
+  play(() => {
+    (town, ann) = (timetable(["07:30"]), joined("ann"))
+    tab = ann.open_tab("/buses/{town.bus_ids[0]}")
+    tab.click("Report this bus")
+    tab.click("It never came")
+    tab.set_network(each(:lost_request(1), :lost_reply(1), :repeat(5s)))
+    tab.click("Send report")
+    expect scenarios.becomes_true(
+      45s,
+      () => tab.is_visible("Thanks. Your report is on the record."),
+    )
+    wait(45s)
+    expect reports_by(ann) == [report_of(town.bus_ids[0], "2027-03-01", "never")]
+  })
+}
+
+test "a rider whose report is overtaken by the bus's retirement is told so" with test_tabs {
+  play(() => {
+    (town, ann) = (timetable(["07:30"]), joined("ann"))
+    tab = ann.open_tab("/buses/{town.bus_ids[0]}")
+    tab.click("Report this bus")
+    tab.click("It never came")
+    tab.set_network(:late_request(2s))
+    tab.click("Send report")
+    town.organizer.send(Server.departures.set_retired(town.seen(0), true))
+    wait(5s)
+    expect tab.has_text(css("body"), "That bus has been taken off the timetable.")
+    expect reports_by(ann).is_empty()
+  })
+}
+
+test "a correction from one device isn't undone from another's old screen" {
+  play(() => {
+    (town, ann) = (timetable(["07:30"]), joined("ann"))
+    first = report_of(town.bus_ids[0], "2027-02-26", "08:04")
+    (bus, day) = (first.departure_id, first.day)
+    ann.send(Server.reports.add(first))
+    _ = ann.send(Server.reports.update(bus, day, Edit.of(first.arrival, :at(at("08:14")))))
+
+    stale = Server.reports.update(bus, day, Edit.of(first.arrival, :never_came))
+    expect ann.send(stale) fails e and e.code == "changed_elsewhere"
+    expect ann.send(Server.reports.delete(Seen.of(first))) fails e and e.code == "changed_elsewhere"
+    expect reports_by(ann) == [report_of(bus, "2027-02-26", "08:14")]
+  })
+}
+
+test "timetables, reports and goals last through a restart" with test_tabs {
+  play(() => {
+    (town, ann, bo) = reported_town()
+    ann.send(Server.goals.save(town.id, half_past_eight))
+    kill()
+    start([])
+    expect sign_of(ann.open_tab("/"))
+      == "Catch the / 7:45 AM 42 / It got there by 8:30 AM on 4 of its 5 trips."
+    expect reports_by(bo).size == 7
+  })
+}
