@@ -157,12 +157,14 @@ test "a rider reports that a bus never came, corrects that, and deletes it" with
     expect rows_of(tab) == [monday, "{friday} Never came"]
 
     tab.click("Change your report of the 7:30 AM on Feb 26, 2027")
+    tab.click("Edit")
     tab.click("It got there")
     tab.type("Reached Town Hall at", "08:41")
     tab.click("Save")
     expect rows_of(tab) == [monday, "{friday} 8:41 AM"]
 
-    tab.click("Delete your report of the 7:30 AM on Feb 26, 2027")
+    tab.click("Change your report of the 7:30 AM on Feb 26, 2027")
+    tab.click("Delete")
     tab.click("Delete")
     expect rows_of(tab) == [monday]
   })

@@ -15,10 +15,8 @@ view BusScreen(id: Text) at "/buses/{id}" in Shell {
   <header>
     <hgroup>
       <h1>"The {time_text(@bus.leaves)} " <span class="line">{@bus.line}</span></h1>
-      <p>
-        <a href="/commutes/{@record.commute.id}">{commute_name(@record.commute)}</a>
-        " · Due at {time_text(@bus.leaves + @bus.scheduled_ride)}"
-      </p>
+      <p><a href="/commutes/{@record.commute.id}">{commute_name(@record.commute)}</a></p>
+      <p>"Due at {time_text(@bus.leaves + @bus.scheduled_ride)}"</p>
     </hgroup>
     if @record.is_retired {
       <span class="badge warning">"No longer on the timetable"</span>
@@ -68,7 +66,7 @@ view TripTable(bus: Bus) {
   live columns = [
     data_table.column("day", "Day"),
     data_table.column("arrival", "Got there", has_data: false),
-    data_table.column("delay", "Against the timetable", has_data: false),
+    data_table.column("delay", "Delay", has_data: false),
     data_table.column("report_count", "Reports"),
   ]
   live table = data_table.table(bus.trips, trip => "{trip.day}", @columns, default_sort: "-day")

@@ -66,6 +66,7 @@ view CommuteFields(edit draft: Draft<Details>, first_zone: Text?) {
         value={edit @draft.zone}
         options={@zones.map(names => names.map(zone_option))}
         saved={first_zone.map(zone_option)}
+        style.width="100%"
         placeholder="Search for a large city"
         on.search={@search = value}
       />

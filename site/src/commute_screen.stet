@@ -63,7 +63,7 @@ view CommuteScreen(
         if @usual is not none {
           // Choosing the goal first keeps it on the screen once it's forgotten.
           <button
-            class="ghost"
+            class="link end"
             on.click={
               choose(@goal)
               await Server.goals.forget(id)

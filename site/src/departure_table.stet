@@ -27,7 +27,9 @@ pub view DepartureTable(rows: List<Departure>) {
   >
     view cell(departure, field) {
       match field {
-        "schedule.leaves" => <strong>{locale.time(departure.schedule.leaves)}</strong>
+        "schedule.leaves" => <a href="/buses/{departure.id}">
+          {locale.time(departure.schedule.leaves)}
+        </a>
         "schedule.line" => <span class="line">{departure.schedule.line}</span>
         "schedule.due" => "{locale.time(departure.schedule.due)}"
         "is_retired" => <Status is_retired={departure.is_retired}/>

@@ -33,7 +33,7 @@ pub view Shell(children: view()) in Layout {
     <header>
       <a class="brand" href="/"><Icon name={icons.bus_front}/>"Which Bus to Catch"</a>
       <nav>
-        <a href="/" aria-current={if @section == "commutes" { "page" }}>
+        <a href="/" aria-current={if @section is "commutes" | "buses" { "page" }}>
           <Icon name={icons.route}/>"Commutes"
         </a>
         <a href="/reports" aria-current={if @section == "reports" { "page" }}>

@@ -4,6 +4,7 @@ import icons { Icon }
 import locale
 import extra/data_table
 import widgets/dialog
+import widgets/menus
 import ../../src/reports { ListedReport }
 import ./layout { Shell }
 import ./report_forms { EditReportDialog }
@@ -34,7 +35,7 @@ view ReportTable(rows: List<ListedReport>) {
     data_table.column("commute.origin", "Commute", cell_class: "wrap"),
     data_table.column("leaves", "Bus"),
     data_table.column("arrival", "Got there", has_data: false),
-    data_table.actions_column("Actions", width: 96),
+    data_table.actions_column("Actions"),
   ]
   live table = data_table.table(rows, id_of, @columns)
   var editing_id: Text? = none
@@ -45,10 +46,11 @@ view ReportTable(rows: List<ListedReport>) {
         "report.day" => "{day_text(listed.report.day)}"
         "commute.origin" => "{commute_name(listed.commute)}"
         "leaves" => <span>
-          "{locale.time(listed.leaves)} " <span class="line">{listed.line}</span>
+          <a href="/buses/{listed.report.departure_id}">{locale.time(listed.leaves)}</a> " "
+          <span class="line">{listed.line}</span>
         </span>
         "arrival" => <ArrivalText arrival={listed.report.arrival}/>
-        else => <ReportActions listed={listed} on.choose_edit={@editing_id = id_of(listed)}/>
+        else => <ReportMenu listed={listed} on.choose_edit={@editing_id = id_of(listed)}/>
       }
     }
   </data_table.Table>
@@ -67,28 +69,21 @@ view ArrivalText(arrival: reports.Arrival) {
   }
 }
 
-view ReportActions(listed: ListedReport, on.choose_edit) {
+view ReportMenu(listed: ListedReport, on.choose_edit) {
   live decision = calls.deciding_on(listed.report)
   live name = "your report of the {locale.time(listed.leaves)} on {locale.date(listed.report.day)}"
 
-  <button
-    class="ghost icon small"
-    aria-label="Change {@name}"
-    data-tip="Change"
-    on.click={on.choose_edit()}
-  >
-    <Icon name={icons.pencil}/>
-  </button>
-  <button
-    class="ghost icon small"
-    aria-label="Delete {@name}"
-    data-tip="Delete"
-    on.click={
-      if await dialog.confirm("Delete {@name}?", accept: "Delete", is_destructive: true) {
-        await Server.reports.delete(@decision.seen)
-      }
+  action delete() {
+    skip if running
+
+    if await dialog.confirm("Delete {@name}?", accept: "Delete", is_destructive: true) {
+      await Server.reports.delete(@decision.seen)
     }
-  >
-    <Icon name={icons.trash}/>
-  </button>
+  }
+
+  <menus.Menu class="ghost icon small" aria-label="Change {@name}">
+    view label() { <Icon name={icons.ellipsis}/> }
+    <menus.MenuItem on.click={on.choose_edit()}>"Edit"</menus.MenuItem>
+    <menus.MenuItem on.click={delete()}>"Delete"</menus.MenuItem>
+  </menus.Menu>
 }
