@@ -1,6 +1,7 @@
 // These read the drawing back. records.tests says what was reported.
 import test_tabs { BrowserTab, css }
 import server/scenarios
+import ./goals { half_past_eight }
 import ./main { play }
 import ./records { reported_town, sign_of }
 
@@ -61,5 +62,20 @@ test "dragging the deadline changes the answer" {
     tab.type("Move the deadline", "{8 * 60 + 50}")
     expect tab.value("I must arrive by") == "08:50" and tab.count(css("circle.late")) == 0
     expect sign_of(tab) == "Catch the / 8:00 AM 42 / It got there by 8:50 AM on 5 of its 6 trips."
+  })
+}
+
+test "a bus is drawn against my deadline on the first screen, and the timetable's on its own" {
+  play(() => {
+    (town, ann, _) = reported_town()
+    ann.send(Server.goals.save(town.id, half_past_eight))
+    tab = ann.open_tab("/")
+    expect tab.texts(css(".flag")) == ["By 8:30 AM"]
+    expect tab.count(css(".single circle")) == 5 and tab.count(css("circle.late")) == 1
+
+    tab.visit("/buses/{town.bus_ids[1]}")
+    expect tab.texts(css(".flag")) == ["Due at 8:15 AM"] and tab.count(css("circle.late")) == 4
+    tab.visit("/buses/{town.bus_ids[2]}")
+    expect tab.is_visible("Never came on 1 day")
   })
 }

@@ -2,7 +2,9 @@
 import icons { Icon }
 import extra/data_table
 import ../../share/advice { Bus, LateDays }
+import ../../share/clock
 import ../../src/records
+import ./chart { SingleSpread }
 import ./layout { Shell }
 import ./report_forms { ReportButton }
 import ./wording { commute_name, day_text, time_text }
@@ -10,13 +12,14 @@ import ./wording { commute_name, day_text, time_text }
 view BusScreen(id: Text) at "/buses/{id}" in Shell {
   live record = await Server.records.of_bus(id)
   live bus = @record.bus
+  live due = clock.wrapped(@bus.leaves + @bus.scheduled_ride)
 
   <title>"The {time_text(@bus.leaves)}"</title>
   <header>
     <hgroup>
       <h1>"The {time_text(@bus.leaves)} " <span class="line">{@bus.line}</span></h1>
       <p><a href="/commutes/{@record.commute.id}">{commute_name(@record.commute)}</a></p>
-      <p>"Due at {time_text(@bus.leaves + @bus.scheduled_ride)}"</p>
+      <p>"Due at {time_text(@due)}"</p>
     </hgroup>
     if @record.is_retired {
       <span class="badge warning">"No longer on the timetable"</span>
@@ -38,6 +41,9 @@ view BusScreen(id: Text) at "/buses/{id}" in Shell {
     <DependableTime bus={@bus} late_days={1} label="19 days in 20, in by"/>
     <div><dt>"Never came"</dt><dd>"{@bus.missing_count()}"</dd></div>
   </dl>
+  if not @bus.trips.is_empty() {
+    <div class="card"><SingleSpread bus={@bus} deadline={@due} prefix="Due at "/></div>
+  }
   <TripTable bus={@bus}/>
   <p class="muted">
     "When several riders report the same day, the worst outcome is the one that counts."

@@ -7,8 +7,8 @@
 .plot { grid-area: plot; position: relative; width: 100% }
 .missing { grid-area: missing; display: flex; align-items: center; justify-content: center; text-align: center }
 
-.scale { align-items: end; color: var(--muted-foreground); font-size: 0.75rem; line-height: 1.25 }
-.scale .plot { height: 3.3rem }
+.scale, .labels { align-items: end; color: var(--muted-foreground); font-size: 0.75rem; line-height: 1.25 }
+.labels { height: 3.3rem }
 .tick, .flag { position: absolute; translate: -50%; white-space: nowrap }
 .tick { bottom: 0.4rem }
 .flag {
@@ -20,6 +20,8 @@
   font-weight: 650;
   pointer-events: none;
 }
+.flag.at-start { translate: -0.75rem }
+.flag.at-end { translate: calc(0.75rem - 100%) }
 .flag.off-axis { background: var(--muted); color: var(--muted-foreground) }
 
 /* The slider overhangs by half of its thumb, so that the thumb's middle follows the axis. */
@@ -35,6 +37,10 @@
 .verdict-good_enough small { color: var(--on-time) }
 .verdict-late_too_often small { color: var(--late) }
 .bus .missing { color: var(--late); font-weight: 650 }
+
+.single { display: grid; grid-template-rows: auto minmax(6.25rem, 1fr) }
+.single .plot { grid-area: auto }
+.single small { display: flex; align-items: center; justify-content: end; gap: 0.25rem; margin-top: 0.4rem; color: var(--late) }
 
 svg.plot { height: 100%; overflow: visible; contain: size }
 .too-late { fill: var(--late); opacity: 0.07 }

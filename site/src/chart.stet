@@ -20,14 +20,31 @@ pub view Chart(buses: [Bus], goal: Goal, chosen_id: Text?, on.choose_deadline: M
   </div>
 }
 
+// One bus's dots by themselves, against a line that doesn't move. `prefix` begins its label.
+pub view SingleSpread(bus: Bus, deadline: Minute, prefix: Str) {
+  live row = Row(bus, deadline)
+  live axis = spread.axis_for([@row])
+
+  <div class="single">
+    <div class="plot labels">
+      <Ticks axis={@axis}/>
+      <Flag axis={@axis} deadline={deadline} prefix={prefix}/>
+    </div>
+    <Dots row={@row} axis={@axis} deadline={deadline}/>
+    if bus.missing_count() > 0 {
+      <small>
+        <Icon name={icons.x}/>"Never came on {bus.missing_count().with_noun("day", "days")}"
+      </small>
+    }
+  </div>
+}
+
 // An unseen slider lies over the deadline's flag, so that the flag can be dragged.
 view Scale(axis: Axis, deadline: Int, on.choose: Minute) {
   <div class="scale">
     <span class="name">"Leaves"</span>
-    <div class="plot">
-      for tick in axis.ticks() key tick {
-        <span class="tick" style.left="{axis.percent(tick)}%">{time_text(tick)}</span>
-      }
+    <div class="plot labels">
+      <Ticks axis={axis}/>
       <input
         type="range"
         aria-label="Move the deadline"
@@ -37,18 +54,33 @@ view Scale(axis: Axis, deadline: Int, on.choose: Minute) {
         value={deadline.clamp(axis.first, axis.last)}
         on.input={on.choose(clock.wrapped(value))}
       />
-      <span
-        class="flag"
-        class.off-axis={not axis.has(deadline)}
-        style.left="{axis.percent(deadline)}%"
-      >
-        if deadline < axis.first { "← " }
-        {time_text(deadline)}
-        if deadline > axis.last { " →" }
-      </span>
+      <Flag axis={axis} deadline={deadline}/>
     </div>
     <span class="missing">"Never came"</span>
   </div>
+}
+
+view Ticks(axis: Axis) {
+  for tick in axis.ticks() key tick {
+    <span class="tick" style.left="{axis.percent(tick)}%">{time_text(tick)}</span>
+  }
+}
+
+// Near an end of the axis the flag hangs inward, so that it isn't cut off.
+view Flag(axis: Axis, deadline: Int, prefix: Str = "") {
+  live at = axis.percent(deadline)
+
+  <span
+    class="flag"
+    class.off-axis={not axis.has(deadline)}
+    class.at-start={@at < 8.0}
+    class.at-end={@at > 92.0}
+    style.left="{@at}%"
+  >
+    if deadline < axis.first { "← " }
+    "{prefix}{time_text(deadline)}"
+    if deadline > axis.last { " →" }
+  </span>
 }
 
 view BusRow(row: Row, axis: Axis, goal: Goal, is_chosen: Bool) {

@@ -1,7 +1,8 @@
 .tiles { grid-template-columns: repeat(auto-fill, minmax(min(24rem, 100%), 1fr)) }
-.usual { display: grid; grid-template-rows: auto 1fr auto; gap: 0.9rem }
+.usual { display: grid; gap: 0.9rem }
 .usual > * { margin: 0 }
 .usual h2 a { color: inherit; text-decoration: none }
+.sign-and-spread { display: grid; grid-template-columns: repeat(auto-fit, minmax(min(20rem, 100%), 1fr)); gap: 1rem 2rem }
 
 .commute { display: grid; gap: 1rem; color: inherit; text-decoration: none }
 .commute:hover { border-color: var(--primary) }

@@ -5,6 +5,7 @@ import ../../src/account
 import ../../src/goals { Usual }
 import ../../src/records { Summary }
 import ./answer { BusToCatch, NoBus }
+import ./chart { SingleSpread }
 import ./layout { Shell }
 import ./report_forms { ReportButton }
 import ./wording { commute_name, standard_text, time_text }
@@ -29,9 +30,7 @@ view HomeScreen() at "/" in Shell {
     </hgroup>
   </header>
   if not @usuals.is_empty() {
-    <div class="tiles">
-      for usual in @usuals key usual.commute.id { <UsualCard usual={usual}/> }
-    </div>
+    for usual in @usuals key usual.commute.id { <UsualCard usual={usual}/> }
     if not @others.is_empty() { <h2>"Other commutes"</h2> }
   }
   if @summaries.is_empty() {
@@ -52,13 +51,14 @@ view UsualCard(usual: Usual) {
       <h2><a href="/commutes/{@commute.id}">{commute_name(@commute)}</a></h2>
       <p>"By {time_text(usual.goal.deadline)}, and {standard_text(usual.goal.late_days)}"</p>
     </hgroup>
-    <div class="sign">
-      if @chosen is some(bus) {
-        <BusToCatch bus={bus} goal={usual.goal}/>
-      } else {
-        <NoBus goal={usual.goal}/>
-      }
-    </div>
+    if @chosen is some(bus) {
+      <div class="sign-and-spread">
+        <div class="sign"><BusToCatch bus={bus} goal={usual.goal}/></div>
+        <SingleSpread bus={bus} deadline={usual.goal.deadline} prefix="By "/>
+      </div>
+    } else {
+      <div class="sign"><NoBus goal={usual.goal}/></div>
+    }
     <div class="row">
       if not usual.buses.is_empty() {
         <ReportButton

@@ -20,6 +20,10 @@ pub data Group { axis: Axis, rows: List<Row> }
 // `lane` counts from 0 on the row's middle line, in both directions.
 pub data Dot { trip: Trip, minute: Int, lane: Int }
 
+pub fn Row.new(bus: Bus, deadline: Minute) -> Row {
+  Row { bus, start: deadline - clock.minutes_allowed(bus.leaves, deadline) }
+}
+
 pub fn Row.due(self) -> Int { @start + @bus.scheduled_ride }
 
 pub fn Axis.has(self, minute: Int) -> Bool { @first <= minute <= @last }
@@ -35,8 +39,7 @@ pub fn Axis.ticks(self) -> List<Int> {
 }
 
 pub fn groups(buses: [Bus], deadline: Minute) -> List<Group> {
-  rows =
-    buses.map(bus => Row { bus, start: deadline - clock.minutes_allowed(bus.leaves, deadline) })
+  rows = buses.map(bus => Row(bus, deadline))
   var runs = List<List<Row>>()
   for row in rows.sorted_by(it => it.start) {
     is_near = runs.last() is some(run) and row.start - run[0].start <= group_span
@@ -46,7 +49,7 @@ pub fn groups(buses: [Bus], deadline: Minute) -> List<Group> {
   runs.map(run => Group { axis: axis_for(run), rows: run })
 }
 
-fn axis_for(rows: [Row]) -> Axis {
+pub fn axis_for(rows: [Row]) -> Axis {
   var earliest = rows[0].due(), latest = rows[0].due()
   for row in rows {
     rides = row.bus.trips.filter_map(trip => trip.outcome.minutes()) + [row.bus.scheduled_ride]
