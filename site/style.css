@@ -44,7 +44,7 @@
   white-space: nowrap;
 }
 
-.flow > hgroup { margin-top: 1rem }
+.flow > hgroup { margin-top: 2rem }
 .account-name { max-width: 10rem; overflow: hidden; text-overflow: ellipsis; white-space: nowrap }
 .short-form { max-width: 30rem }
 

@@ -11,4 +11,4 @@
 }
 .headline .line { font-size: 0.45em; line-height: 1.5 }
 .headline.no-bus { font-size: 1.8rem }
-button { align-self: start; margin-top: 0.4rem }
+button { align-self: start; margin-top: 0.4rem; background: var(--sign-text); color: var(--sign) }

@@ -20,8 +20,8 @@
   font-weight: 650;
   pointer-events: none;
 }
-.flag.at-start { translate: -0.75rem }
-.flag.at-end { translate: calc(0.75rem - 100%) }
+.flag.at-start { translate: 0 }
+.flag.at-end { translate: -100% }
 .flag.off-axis { background: var(--muted); color: var(--muted-foreground) }
 
 /* The slider overhangs by half of its thumb, so that the thumb's middle follows the axis. */
@@ -40,9 +40,11 @@
 
 .single { display: grid; grid-template-rows: auto minmax(6.25rem, 1fr) }
 .single .plot { grid-area: auto }
+.single svg.plot { border-block: 1px solid var(--border) }
 .single small { display: flex; align-items: center; justify-content: end; gap: 0.25rem; margin-top: 0.4rem; color: var(--late) }
 
 svg.plot { height: 100%; overflow: visible; contain: size }
+.dots { overflow: visible }
 .too-late { fill: var(--late); opacity: 0.07 }
 .grid { stroke: var(--border) }
 .deadline { stroke: var(--foreground); stroke-width: 1.5 }

@@ -23,7 +23,7 @@ pub view Chart(buses: [Bus], goal: Goal, chosen_id: Text?, on.choose_deadline: M
 // One bus's dots by themselves, against a line that doesn't move. `prefix` begins its label.
 pub view SingleSpread(bus: Bus, deadline: Minute, prefix: Str) {
   live row = Row(bus, deadline)
-  live axis = spread.axis_for([@row])
+  live axis = spread.axis_for([@row], reaching: deadline)
 
   <div class="single">
     <div class="plot labels">
@@ -113,23 +113,25 @@ view Dots(row: Row, axis: Axis, deadline: Minute) {
   // A tall pile makes its row taller, up to a point, and then its dots close up.
   live lanes = F64(max(2, @dots.map(dot => dot.lane.abs()).max() else 0))
   live pitch = min(10.0, 40.0 / @lanes)
-  live middle = @lanes * @pitch + 10.0
+  live height = 2.0 * @lanes * @pitch + 20.0
 
-  <svg class="plot" style.min-height="{2.0 * @middle}px" role="img" aria-label={describe(@dots)}>
+  <svg class="plot" style.min-height="{@height}px" role="img" aria-label={describe(@dots)}>
     <rect class="too-late" x="{@line_at}%" width="{100.0 - @line_at}%" height="100%"/>
     for tick in axis.ticks() key tick { <Upright class="grid" at={axis.percent(tick)}/> }
     if axis.has(deadline) { <Upright class="deadline" at={@line_at}/> }
     <Upright class="due" at={axis.percent(row.due())}/>
-    for dot in @dots key dot.trip.day {
-      <circle
-        class.late={dot.trip.outcome.is_late(deadline - row.start)}
-        class.off-axis={not axis.has(dot.minute)}
-        cx="{axis.percent(dot.minute)}%"
-        cy={@middle + F64(dot.lane) * @pitch}
-        r="5"
-        data-tip="{time_text(dot.minute)} on {locale.date(dot.trip.day)}"
-      />
-    }
+    <svg class="dots" y="50%">
+      for dot in @dots key dot.trip.day {
+        <circle
+          class.late={dot.trip.outcome.is_late(deadline - row.start)}
+          class.off-axis={not axis.has(dot.minute)}
+          cx="{axis.percent(dot.minute)}%"
+          cy={F64(dot.lane) * @pitch}
+          r="5"
+          data-tip="{time_text(dot.minute)} on {locale.date(dot.trip.day)}"
+        />
+      }
+    </svg>
   </svg>
 }
 

@@ -53,25 +53,7 @@ view CommuteScreen(
   } else {
     <div class="tiles">
       <GoalPicker goal={@goal} on.choose={choose(value)}>
-        if @usual == @goal {
-          <span class="status success">"This is your usual"</span>
-        } else {
-          <button on.click={await Server.goals.save(id, @goal)}>
-            <Icon name={icons.bookmark}/>"Save as my usual"
-          </button>
-        }
-        if @usual is not none {
-          // Choosing the goal first keeps it on the screen once it's forgotten.
-          <button
-            class="link end"
-            on.click={
-              choose(@goal)
-              await Server.goals.forget(id)
-            }
-          >
-            "Forget my usual"
-          </button>
-        }
+        <UsualButtons commute_id={id} goal={@goal} usual={@usual} on.forget={choose(@goal)}/>
       </GoalPicker>
       <Answer
         buses={@record.buses}
@@ -89,6 +71,28 @@ view CommuteScreen(
       chosen_id={@chosen_id}
       on.choose_deadline={choose(Goal { ..@goal, deadline: value })}
     />
+  }
+}
+
+// `on.forget` comes first, so that the screen can keep showing the goal that's forgotten.
+view UsualButtons(commute_id: Text, goal: Goal, usual: Goal?, on.forget) {
+  if usual == goal {
+    <span class="status success">"This is your usual"</span>
+  } else {
+    <button on.click={await Server.goals.save(commute_id, goal)}>
+      <Icon name={icons.bookmark}/>"Save as my usual"
+    </button>
+  }
+  if usual is not none {
+    <button
+      class="link end"
+      on.click={
+        on.forget()
+        await Server.goals.forget(commute_id)
+      }
+    >
+      "Forget my usual"
+    </button>
   }
 }
 

@@ -49,13 +49,15 @@ pub fn groups(buses: [Bus], deadline: Minute) -> List<Group> {
   runs.map(run => Group { axis: axis_for(run), rows: run })
 }
 
-pub fn axis_for(rows: [Row]) -> Axis {
+// The axis covers every arrival and due time, and `reaching` too, unless they're far too late.
+pub fn axis_for(rows: [Row], reaching: Int? = none) -> Axis {
   var earliest = rows[0].due(), latest = rows[0].due()
   for row in rows {
-    rides = row.bus.trips.filter_map(trip => trip.outcome.minutes()) + [row.bus.scheduled_ride]
-    for ride in rides {
-      earliest = min(earliest, row.start + ride)
-      latest = max(latest, min(row.start + ride, row.due() + longest_drawn_delay))
+    arrivals =
+      row.bus.trips.filter_map(trip => trip.outcome.minutes().map(ride => row.start + ride))
+    for minute in arrivals + [row.due(), reaching else row.due()] {
+      earliest = min(earliest, minute)
+      latest = max(latest, min(minute, row.due() + longest_drawn_delay))
     }
   }
 
@@ -68,7 +70,8 @@ pub fn axis_for(rows: [Row]) -> Axis {
 }
 
 table step_for(span: Int) -> Int {
-  0..=45    => 10
+  0..=25    => 5
+  26..=45   => 10
   46..=110  => 15
   111..=200 => 30
   else      => 60
