@@ -1,7 +1,7 @@
 import test_tabs { BrowserTab, css, role }
 import server/scenarios { TestClient }
 import ../share/clock { at }
-import ./account { signed_in }
+import ./account { joined, signed_in }
 import ./commutes { to_town }
 import ./main { play }
 
@@ -98,5 +98,20 @@ test "a commute can't be deleted while it has a departure, or gain one afterward
     town.organizer.send(deleting)
     expect town.organizer.send(Server.departures.add(town.id, leaving_at("08:00"))) fails e
       and e.message == "That commute isn't on the timetable."
+  })
+}
+
+test "a rider can't open the organizers' screens, or make their calls" with scenarios, test_tabs {
+  play(() => {
+    (town, ann) = (timetable(["07:30"]), joined("ann"))
+    tab = ann.open_tab("/timetable/{town.id}")
+    expect tab.texts(css("h1")) == ["You don't have permission to do that."]
+    expect ann.send(Server.commutes.add(to_town)) fails e and e.kind is :forbidden
+    for call in [
+      Server.departures.set_retired(town.seen(0), true),
+      Server.departures.delete(town.seen(0)),
+    ] {
+      expect ann.send(call) fails e and e.kind is :forbidden
+    }
   })
 }

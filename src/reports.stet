@@ -83,6 +83,8 @@ fn check_reportable(db: State, now: Now, departure: state.Departure, day: time.D
 fn save(edit db: State, user: User, now: Now, report: Report) {
   Report { departure_id, day, arrival } = report
   outcome = outcome_of(arrival, departures.find(db, departure_id))
+
+  // That a bus never came is the first thing that can be known of it.
   if not db.has_happened(departure_id, day, :never_came, now) {
     fail calls.invalid("That bus isn't due to leave yet. Check the day.")
   }

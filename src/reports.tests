@@ -85,6 +85,20 @@ test "nobody else can change or delete a report, not even an admin" {
   })
 }
 
+test "a report can be corrected long afterward, but not to a time that's still to come" {
+  play(() => {
+    (town, ann) = (timetable(["07:30"]), joined("ann"))
+    bus = town.bus_ids[0]
+    for day in ["2026-12-01", "2027-03-01"] { ann.send(reporting(bus, day, "never")) }
+    to_ten = Edit.of(Arrival.never_came, :at(at("10:00")))
+    expect ann.send(Server.reports.update(bus, date("2027-03-01"), to_ten)) fails e
+      and e.message.contains("still to come")
+
+    wait(24h)
+    expect ann.send(Server.reports.update(bus, date("2026-12-01"), to_ten)) == :at(at("10:00"))
+  })
+}
+
 test "a reported departure can be retired, but not deleted or moved" {
   play(() => {
     (town, ann) = (timetable(["07:30"]), joined("ann"))

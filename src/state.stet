@@ -74,8 +74,7 @@ pub const store_options: saved_state.Options = saved_state.Options {
   members: members.Options {
     token_transport: :cookie,
     names: :confirmed_emails,
-    // So that an admin who leaves can be removed by another. Any admin can then demote or disable
-    // the rest, so say that in your README.
+    // This lets one admin remove another who has left.
     top_role: Role.admin.rank(),
   },
 }
@@ -100,20 +99,21 @@ pub State is saved_state.Stored {
       tx.keeps_rule("only an organizer can change the timetable", is_organizer or is_same_timetable)
     proved require kept_timetable
 
-    only_own_reports = reports.all_changes(before.reports, (key, _, _) => key.2 == tx.user_id)
+    only_own_reports =
+      reports.all_changes(before.reports, ((_, _, rider_id), _, _) => rider_id == tx.user_id)
     kept_own_reports = tx.keeps_rule("riders can change only their own reports", only_own_reports)
     proved require kept_own_reports
 
-    only_own_goals = goals.all_changes(before.goals, (key, _, goal) => {
-      key.1 == tx.user_id or (goal is none and not commutes.has(key.0))
+    only_own_goals = goals.all_changes(before.goals, ((commute_id, rider_id), _, goal) => {
+      rider_id == tx.user_id or (goal is none and not commutes.has(commute_id))
     })
 
     kept_own_goals = tx.keeps_rule("riders can change only their own goals", only_own_goals)
     proved require kept_own_goals
 
-    have_happened = reports.all_changes(before.reports, (key, _, report) => {
+    have_happened = reports.all_changes(before.reports, ((departure_id, day, _), _, report) => {
       outcome = report?.outcome else return true
-      after.has_happened(key.0, key.1, outcome, tx.now)
+      after.has_happened(departure_id, day, outcome, tx.now)
     })
 
     kept_past = tx.keeps_rule("nobody reports what hasn't happened yet", have_happened)
@@ -121,7 +121,7 @@ pub State is saved_state.Stored {
 
     keep_their_times = departures.all_changes(before.departures, (id, was, now) => {
       previous = was else return true
-      not after.is_reported(id)
+      reports.count_under(id) == 0
         or (now?.leaves == previous.leaves and now?.commute_id == previous.commute_id)
     })
 
@@ -133,27 +133,26 @@ pub State is saved_state.Stored {
   fn invariants(before: State, after: State, edit checks: saved_state.Checks) {
     State { commutes, departures, reports, .. } = after
 
-    have_commutes = departures.all_new_values(
-      before.departures,
-      it => it.commute_id,
-      id => commutes.has(id),
-    )
-      and commutes.all_changes(before.commutes, (id, _, _) => {
-        commutes.has(id) or departures.count_by(it => it.commute, id) == 0
-      })
+    have_commutes =
+      departures.all_new_values(before.departures, it => it.commute_id, id => commutes.has(id))
+    commutes_stay = commutes.all_changes(before.commutes, (id, _, _) => {
+      commutes.has(id) or departures.count_by(it => it.commute, id) == 0
+    })
 
-    kept_commutes = checks.keeps_rule("every departure's commute exists", have_commutes)
+    kept_commutes =
+      checks.keeps_rule("every departure's commute exists", have_commutes and commutes_stay)
     proved require kept_commutes
 
-    have_departures = reports.all_changes(
-      before.reports,
-      (key, _, report) => report is none or departures.has(key.0),
-    )
-      and departures.all_changes(
-        before.departures,
-        (id, _, _) => departures.has(id) or not after.is_reported(id),
-      )
-    kept_departures = checks.keeps_rule("every report's departure exists", have_departures)
+    have_departures = reports.all_changes(before.reports, ((departure_id, _, _), _, report) => {
+      report is none or departures.has(departure_id)
+    })
+
+    departures_stay = departures.all_changes(before.departures, (id, _, _) => {
+      departures.has(id) or reports.count_under(id) == 0
+    })
+
+    kept_departures =
+      checks.keeps_rule("every report's departure exists", have_departures and departures_stay)
     proved require kept_departures
   }
 }
