@@ -79,3 +79,13 @@ test "a bus is drawn against my deadline on the first screen, and the timetable'
     expect tab.is_visible("Never came on 1 day")
   })
 }
+
+test "a deadline that's off the chart has no line, and its flag points the way" {
+  play(() => {
+    (town, ann, _) = reported_town()
+    tab = ann.open_tab("/commutes/{town.id}?arrive=07:00")
+    expect tab.texts(css(".flag")) == ["← 7:00 AM"] and tab.count(css("circle.late")) == 19
+    tab.type("I must arrive by", "11:00")
+    expect tab.texts(css(".flag")) == ["11:00 AM →"] and tab.count(css(".deadline")) == 0
+  })
+}

@@ -59,6 +59,12 @@ test "an organizer edits a departure, retires it and deletes it" with scenarios,
     expect rows_of(tab) == ["8:05 AM 42 8:30 AM Retired"]
 
     tab.click("Change the 8:05 AM on line 42")
+    tab.click("Edit")
+    tab.type("Due to arrive", "08:35")
+    tab.click("Save")
+    expect rows_of(tab) == ["8:05 AM 42 8:35 AM Retired"]
+
+    tab.click("Change the 8:05 AM on line 42")
     tab.click("Delete")
     tab.click("Delete")
     expect tab.is_visible("There are no departures yet.")
