@@ -50,6 +50,7 @@ svg.plot { height: 100%; overflow: visible; contain: size }
 .deadline { stroke: var(--foreground); stroke-width: 1.5 }
 .due { stroke: var(--muted-foreground); stroke-dasharray: 2 3 }
 circle { color: var(--on-time); fill: currentColor; stroke: var(--card) }
+.crowded circle { r: 3.5px; stroke-width: 0.5 }
 circle.late { color: var(--late) }
 circle.off-axis { fill: var(--card); stroke: currentColor; stroke-width: 2 }
 circle:hover { stroke: var(--foreground) }

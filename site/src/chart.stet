@@ -120,19 +120,28 @@ view Dots(row: Row, axis: Axis, deadline: Minute) {
     for tick in axis.ticks() key tick { <Upright class="grid" at={axis.percent(tick)}/> }
     if axis.has(deadline) { <Upright class="deadline" at={@line_at}/> }
     <Upright class="due" at={axis.percent(row.due())}/>
-    <svg class="dots" y="50%">
+    <svg class="dots" class.crowded={@pitch < 6.0} y="50%">
       for dot in @dots key dot.trip.day {
-        <circle
-          class.late={dot.trip.outcome.is_late(deadline - row.start)}
-          class.off-axis={not axis.has(dot.minute)}
-          cx="{axis.percent(dot.minute)}%"
-          cy={F64(dot.lane) * @pitch}
-          r="5"
-          data-tip="{time_text(dot.minute)} on {locale.date(dot.trip.day)}"
+        <ArrivalDot
+          dot={dot}
+          axis={axis}
+          pitch={@pitch}
+          is_late={dot.trip.outcome.is_late(deadline - row.start)}
         />
       }
     </svg>
   </svg>
+}
+
+view ArrivalDot(dot: spread.Dot, axis: Axis, pitch: F64, is_late: Bool) {
+  <circle
+    class.late={is_late}
+    class.off-axis={not axis.has(dot.minute)}
+    cx="{axis.percent(dot.minute)}%"
+    cy={F64(dot.lane) * pitch}
+    r="5"
+    data-tip="{time_text(dot.minute)} on {locale.date(dot.trip.day)}"
+  />
 }
 
 view Upright(at: F64, ...line) {<line x1="{at}%" x2="{at}%" y2="100%" .../>}
