@@ -34,8 +34,10 @@ Advice:
 - Times are whole minutes on the clock in the commute's time zone, wherever the rider's device is.
 - A ride takes from one minute to six hours, which catches a mix-up of AM and PM. It may pass midnight, and belongs to the day on which it left.
 - A departure is taken to be on the same day as the time that I have to arrive, unless the two are within six hours of each other across midnight.
-- I have one report for each bus and day. A second is refused, and I can change the first.
+- I have one report for each bus and day. A second is refused, and I can change the first. If I gave the wrong bus or day, I delete it and report again.
 - A new report has to be for one of the last 90 days, and for a day of the week on which the commute runs. I can change or delete a report however old it is.
 - A retired departure isn't drawn or recommended, and takes no new reports. It keeps its record, and can be brought back.
 - A commute can't have two running departures of the same line at the same time, since they'd split one bus's record.
 - A commute can be deleted only when it has no departures. The goals that riders saved for it go with it.
+- Until I choose or save a goal, a commute opens at 2 late days in twenty, and the first quarter hour after its middle bus is due.
+- A disabled rider's reports still count.
