@@ -15,9 +15,9 @@ with scenarios
 
 test "four riders report one bus at once, and it's one trip with the worst outcome" {
   play(() => {
+    bus = copy timetable(["07:30"]).bus_ids[0]
+    riders = ["ann", "bo", "cy", "di"].map(name => joined(name))
     simulate(only: [], () => {
-      bus = copy timetable(["07:30"]).bus_ids[0]
-      riders = ["ann", "bo", "cy", "di"].map(name => joined(name))
       times = ["08:01", "08:19", "08:02", "08:07"]
       _ = tasks.map_index(4, i => riders[i].post_call(reporting(bus, "2027-02-26", times[i])))
       trips = riders[0].send(Server.records.of_bus(bus)).bus.trips
@@ -28,8 +28,8 @@ test "four riders report one bus at once, and it's one trip with the worst outco
 
 test "if a rider reports a bus as an organizer deletes it, exactly one of them succeeds" {
   play(() => {
+    (town, ann) = (timetable(["07:30"]), joined("ann"))
     simulate(only: [], () => {
-      (town, ann) = (timetable(["07:30"]), joined("ann"))
       people = [copy ann, copy town.organizer]
       sent = [
         reporting(town.bus_ids[0], "2027-02-26", "never"),
