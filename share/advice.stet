@@ -37,9 +37,12 @@ pub fn Bus.verdict(self, goal: Goal) -> Verdict {
 
 // The brief's standard, written apart from the code that applies it.
 spec fn meets(bus: Bus, goal: Goal) -> Bool {
-  allowed = minutes_allowed(bus.leaves, goal.deadline)
-  late = bus.trips.count(trip => not (trip.outcome is :arrived(minutes) and minutes <= allowed))
-  bus.trips.size >= 5 and late * 20 <= goal.late_days * bus.trips.size
+  bus.trips.size >= 5 and times_late(bus, goal.deadline) * 20 <= goal.late_days * bus.trips.size
+}
+
+spec fn times_late(bus: Bus, deadline: Minute) -> Int {
+  allowed = minutes_allowed(bus.leaves, deadline)
+  bus.trips.count(trip => not (trip.outcome is :arrived(minutes) and minutes <= allowed))
 }
 
 // Returns the latest bus whose record meets the goal. That's the one with the least time to spare.
@@ -50,6 +53,16 @@ pub fn recommend(buses: [Bus], goal: Goal) -> Bus? {
     every bus in buses {
       if meets(bus, goal) {
         minutes_allowed(chosen.leaves, goal.deadline) <= minutes_allowed(bus.leaves, goal.deadline)
+      }
+    }
+  }
+
+  // No good bus that leaves in the same minute was late on a smaller share of its trips.
+  claim if result is some(chosen) {
+    every bus in buses {
+      if meets(bus, goal) and bus.leaves == chosen.leaves {
+        times_late(chosen, goal.deadline) * bus.trips.size
+          <= times_late(bus, goal.deadline) * chosen.trips.size
       }
     }
   }
@@ -67,12 +80,32 @@ pub fn recommend(buses: [Bus], goal: Goal) -> Bus? {
 
   good = buses.filter(bus => bus.verdict(goal) is :good_enough)
   latest = try good.min_by(bus => minutes_allowed(bus.leaves, goal.deadline))
-  tied = good.filter(bus => bus.leaves == latest.leaves)
-  tied.min_by(bus => bus.late_per_million(goal.deadline))
+  least_often_late(good.filter(bus => bus.leaves == latest.leaves), goal.deadline)
 }
 
-fn Bus.late_per_million(self, deadline: Minute) -> Int {
-  @late_count(deadline) * 1_000_000 / @trips.size
+// Of several that are as good as each other, this returns the first.
+fn least_often_late(buses: [Bus], deadline: Minute) -> Bus? {
+  proved require every bus in buses { bus.trips.size > 0 }
+  claim (result is none) == buses.is_empty()
+  claim if result is some(best) {
+    buses.has(best) and every bus in buses { not bus.is_late_less_often(best, deadline) }
+  }
+
+  if buses.is_empty() { return none }
+  var best = 0
+  for done, bus in buses {
+    invariant 0 <= best < buses.size
+    invariant every i in 0..done { not buses[i].is_late_less_often(buses[best], deadline) }
+
+    if bus.is_late_less_often(buses[best], deadline) { best = done }
+  }
+
+  buses[best]
+}
+
+// This multiplies across, since dividing would round two close shares to the same number.
+fn Bus.is_late_less_often(self, other: Bus, deadline: Minute) -> Bool {
+  i128(@late_count(deadline)) * other.trips.size < i128(other.late_count(deadline)) * @trips.size
 }
 
 // The least time to allow this bus for its record to be good enough. There's none if it has too few

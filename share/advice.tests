@@ -69,6 +69,13 @@ test "of two buses that leave together, the one that's late less often wins" {
   expect recommend(buses, Goal { deadline: minute("08:30"), late_days: 4 }) == better
 }
 
+test "a tie goes by the exact share of late trips, however long the records are" {
+  better = bus_at("08:00", List.filled(1500, 30) + [45])
+  var buses = [copy better, bus_at("08:00", List.filled(1499, 30) + [45])]
+  buses.swap(0, each(0, 1))
+  expect recommend(buses, Goal { deadline: minute("08:30"), late_days: 1 })?.trips.size == 1501
+}
+
 test "the dependable ride is the least time in which a bus is good enough" (
   leaves: Minute,
   outcomes: List<Outcome>,
