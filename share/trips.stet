@@ -32,7 +32,7 @@ pub fn Outcome.badness(self) -> Int {
   if self is :arrived(minutes) { minutes } else { clock.longest_ride + 1 }
 }
 
-spec fn is_as_bad(outcome: Outcome, other: Outcome) -> Bool {
+pub spec fn is_as_bad(outcome: Outcome, other: Outcome) -> Bool {
   outcome is :never_came or (outcome is :arrived(a) and other is :arrived(b) and a >= b)
 }
 

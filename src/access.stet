@@ -8,8 +8,47 @@ pub data OwnReport { departure_id: Text, day: time.Date, outcome: Outcome }
 
 // A departure's record, oldest first. It doesn't say who reported.
 pub fn State.trips_of(self, departure_id: Str) -> List<Trip> {
-  rows = @reports.all().under(departure_id)
-  trips.pool(rows.map(row => Sighting { day: row.key().1, outcome: row.value().outcome }))
+  claim @is_record_of(departure_id, result)
+
+  rows = @reports.all().under(departure_id).to_list()
+  prove every (key, report) in rows { key.0 == departure_id and @reports.row(key) == report }
+  prove every key: ReportKey {
+    if key.0 == departure_id and @reports.row(key) is some(report) { rows.has((key, report)) }
+  }
+
+  sightings = rows.map(((key, report)) => Sighting { day: key.1, outcome: report.outcome })
+  prove every key: ReportKey {
+    if key.0 == departure_id and @reports.row(key) is some(report) {
+      sightings.has(Sighting { day: key.1, outcome: report.outcome })
+    }
+  }
+
+  prove every seen in sightings { @was_reported(departure_id, seen.day, seen.outcome) }
+  trips.pool(sightings)
+}
+
+spec fn State.was_reported(self, departure_id: Text, day: time.Date, outcome: Outcome) -> Bool {
+  any key: ReportKey {
+    key.0 == departure_id and key.1 == day and @reports.row(key)?.outcome == outcome
+  }
+}
+
+// A record is made from this departure's reports, all of them, and no others.
+pub spec fn State.is_record_of(self, departure_id: Text, record: [Trip]) -> Bool {
+  has_each_day_once = every i in 0..record.size {
+    every j in 0..i { record[i].day != record[j].day }
+  }
+
+  has_every_report = every key: ReportKey {
+    if key.0 == departure_id and @reports.row(key) is some(report) {
+      any trip in record {
+        trip.day == key.1 and trips.is_as_bad(trip.outcome, report.outcome)
+      }
+    }
+  }
+
+  has_nothing_else = every trip in record { @was_reported(departure_id, trip.day, trip.outcome) }
+  has_each_day_once and has_every_report and has_nothing_else
 }
 
 pub fn State.is_reported(self, departure_id: Str) -> Bool { @reports.count_under(departure_id) > 0 }

@@ -33,7 +33,11 @@ pub fn find(db: State, id: Str) -> Commute {
 }
 
 pub fn all(db: State) -> List<Commute> {
-  db.commutes.all().map(row => shown(row.key(), row.value()))
+  claim every id: Text {
+    db.commutes.has(id) == (any commute in result { commute.id == id })
+  }
+
+  db.commutes.all().to_list().map(((id, saved)) => shown(id, saved))
 }
 
 export query list(_: Staff, db: State) -> List<Commute> { all(db) }

@@ -23,6 +23,16 @@ pub fn find(db: State, id: Str) -> state.Departure {
 
 // Each of a commute's departures and its id, earliest first.
 pub fn of_commute(db: State, commute_id: Str) -> List<(Text, state.Departure)> {
+  claim every (id, departure) in result {
+    db.departures.row(id) == departure and departure.commute_id == commute_id
+  }
+
+  claim every id: Text {
+    if db.departures.row(id) is some(departure) and departure.commute_id == commute_id {
+      result.has((id, departure))
+    }
+  }
+
   found = db.departures.all_with_key(it => it.commute, commute_id).to_list()
   found.sorted_by(((_, departure)) => departure.leaves)
 }

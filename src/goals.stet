@@ -9,6 +9,17 @@ import ./state { State }
 pub data Usual { commute: Commute, goal: Goal, buses: List<Bus> }
 
 export query mine(user: User, db: State) -> List<Usual> {
+  claim succeeds and every usual in result {
+    db.own_goal(user, usual.commute.id) == usual.goal
+      and records.are_running_buses(db, usual.commute.id, usual.buses)
+  }
+
+  claim every id: Text {
+    if succeeds and db.commutes.has(id) and db.own_goal(user, id) is not none {
+      any usual in result { usual.commute.id == id }
+    }
+  }
+
   commutes.all(db).filter_map(commute => {
     goal = try db.own_goal(user, commute.id)
     some(Usual { commute, goal, buses: records.running_buses(db, commute.id) })

@@ -19,10 +19,16 @@ export query summaries(_: User, db: State) -> List<Summary> {
 }
 
 export query of_commute(_: User, db: State, id: Text) -> CommuteRecord {
+  claim succeeds == db.commutes.has(id)
+  claim if succeeds { are_running_buses(db, id, result.buses) }
+
   CommuteRecord { commute: commutes.find(db, id), buses: running_buses(db, id) }
 }
 
 export query of_bus(_: User, db: State, id: Text) -> BusRecord {
+  claim succeeds == (db.departures.row(id) is some(saved) and db.commutes.has(saved.commute_id))
+  claim if succeeds { result.bus.id == id and is_as_saved(db, result.bus) }
+
   departure = departures.find(db, id)
   BusRecord {
     commute: commutes.find(db, departure.commute_id),
@@ -32,12 +38,39 @@ export query of_bus(_: User, db: State, id: Text) -> BusRecord {
 }
 
 pub fn running_buses(db: State, commute_id: Str) -> List<Bus> {
+  claim are_running_buses(db, commute_id, result)
+
   departures.of_commute(db, commute_id)
     .filter(((_, departure)) => not departure.is_retired)
     .map(((id, departure)) => with_trips(db, id, departure))
 }
 
 fn with_trips(db: State, id: Str, departure: state.Departure) -> Bus {
+  claim result.id == id
+  claim if db.departures.row(id) == departure { is_as_saved(db, result) }
+
   state.Departure { line, leaves, scheduled_ride, .. } = departure
   Bus { id, line, leaves, scheduled_ride, trips: db.trips_of(id) }
+}
+
+// These are all of the commute's departures that aren't retired, and no others.
+pub spec fn are_running_buses(db: State, commute_id: Str, buses: [Bus]) -> Bool {
+  (every bus in buses { runs_on(db, commute_id, bus.id) and is_as_saved(db, bus) })
+    and every id: Text {
+      if runs_on(db, commute_id, id) {
+        any bus in buses { bus.id == id }
+      }
+    }
+}
+
+spec fn runs_on(db: State, commute_id: Str, id: Text) -> Bool {
+  db.departures.row(id) is some(saved) and saved.commute_id == commute_id and not saved.is_retired
+}
+
+spec fn is_as_saved(db: State, bus: Bus) -> Bool {
+  db.departures.row(bus.id) is some(saved)
+    and bus.line == saved.line
+    and bus.leaves == saved.leaves
+    and bus.scheduled_ride == saved.scheduled_ride
+    and db.is_record_of(bus.id, bus.trips)
 }
