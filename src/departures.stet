@@ -2,7 +2,6 @@
 import calls { Edit, Seen }
 import fields
 import time
-import unicode
 import server/backend { Staff, Tx }
 import ../share/clock
 import ./commutes
@@ -118,13 +117,8 @@ fn scheduled(commute_id: Str, schedule: Schedule) -> state.Departure {
   state.Departure { commute_id, line: schedule.line, leaves, scheduled_ride }
 }
 
-// If one bus were listed twice, riders would split its record between the two.
 fn check_no_twin(db: State, id: Str, departure: state.Departure) {
-  if departure.is_retired { return }
-  for (other_id, other) in of_commute(db, departure.commute_id) {
-    if other_id == id or other.is_retired or other.leaves != departure.leaves { continue }
-    if unicode.name_key(other.line) == unicode.name_key(departure.line) {
-      fail calls.invalid("That line already has a bus at that time.")
-    }
+  if db.has_twin(id, departure) {
+    fail calls.invalid("That line already has a bus at that time.")
   }
 }

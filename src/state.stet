@@ -4,6 +4,7 @@ part access
 
 import time
 import tzdata
+import unicode
 import zone { LocalTime }
 import server/backend { User }
 import server/members
@@ -119,6 +120,13 @@ pub State is saved_state.Stored {
     kept_past = tx.keeps_rule("nobody reports what hasn't happened yet", have_happened)
     proved require kept_past
 
+    only_running = reports.all_changes(before.reports, ((departure_id, _, _), was, _) => {
+      was is not none or departures.get(departure_id)?.is_retired != true
+    })
+
+    kept_retired = tx.keeps_rule("a retired departure takes no new reports", only_running)
+    proved require kept_retired
+
     keep_their_times = departures.all_changes(before.departures, (id, was, now) => {
       previous = was else return true
       reports.count_under(id) == 0
@@ -154,7 +162,38 @@ pub State is saved_state.Stored {
     kept_departures =
       checks.keeps_rule("every report's departure exists", have_departures and departures_stay)
     proved require kept_departures
+
+    have_no_twins = departures.all_changes(before.departures, (id, _, now) => {
+      departure = now else return true
+      not after.has_twin(id, departure)
+    })
+
+    kept_single = checks.keeps_rule("no bus is listed twice", have_no_twins)
+    proved require kept_single
   }
+}
+
+// Whether another departure is the same running bus. Riders would split its record between the two.
+pub fn State.has_twin(self, id: Str, departure: Departure) -> Bool {
+  claim result == any other_id: Text {
+    other_id != id and @departures.row(other_id) is some(other) and are_twins(other, departure)
+  }
+
+  if departure.is_retired { return false }
+  timetable = @departures.all_with_key(it => it.commute, departure.commute_id).to_list()
+  timetable.any(((other_id, other)) => {
+    other_id != id
+      and not other.is_retired
+      and other.leaves == departure.leaves
+      and unicode.name_key(other.line) == unicode.name_key(departure.line)
+  })
+}
+
+spec fn are_twins(a: Departure, b: Departure) -> Bool {
+  not (a.is_retired or b.is_retired)
+    and a.commute_id == b.commute_id
+    and a.leaves == b.leaves
+    and unicode.name_key(a.line) == unicode.name_key(b.line)
 }
 
 // What the clocks along a commute show.

@@ -5,15 +5,19 @@ import ../share/clock { at, date }
 const organizer = Role.organizer.rank()
 const to_town = Commute { origin: "Mill Lane", destination: "Town", days: :weekdays, zone: "UTC" }
 const early_bus = Departure { commute_id: "town", line: "42", leaves: 7 * 60, scheduled_ride: 30 }
+const later_bus = Departure { ..early_bus, leaves: 8 * 60 }
+const retired_bus = Departure { ..early_bus, is_retired: true }
 const today = date("2027-03-01")
 const no_show = Report { outcome: :never_came }
 
-// Ann has reported today's early bus, and has a goal for a commute with no buses.
+// Ann has reported today's early bus and a retired one, and has a goal for a commute with no buses.
 fn sample_state() -> State {
   var sample = State {}
   sample.commutes.insert("town", to_town)
   sample.departures.insert("early", early_bus)
   sample.reports.insert(("early", today, "ann"), Report { outcome: :arrived(30) })
+  sample.departures.insert("retired", retired_bus)
+  sample.reports.insert(("retired", today, "ann"), Report { outcome: :arrived(30) })
   sample.commutes.insert("new", to_town)
   sample.goals.insert(("new", "ann"), SavedGoal { deadline: 9 * 60, late_days: 1 })
   sample
@@ -37,7 +41,7 @@ test "only an organizer can set someone else's name" {
 test "only an organizer can change the timetable" {
   role = each(0, organizer)
   expect is_allowed("bo", role, db => db.commutes.put("other", to_town)) == (role == organizer)
-  expect is_allowed("bo", role, db => db.departures.put("other", early_bus)) == (role == organizer)
+  expect is_allowed("bo", role, db => db.departures.put("other", later_bus)) == (role == organizer)
 }
 
 test "every departure's commute exists" {
@@ -75,10 +79,8 @@ test "nobody reports what hasn't happened yet" {
 }
 
 test "a reported departure isn't moved" {
-  retired = Departure { ..early_bus, is_retired: true }
-  expect is_allowed("bo", organizer, db => db.departures.put("early", retired))
-  retimed = Departure { ..early_bus, leaves: 8 * 60 }
-  expect not is_allowed("bo", organizer, db => db.departures.put("early", retimed))
+  expect is_allowed("bo", organizer, db => db.departures.put("early", retired_bus))
+  expect not is_allowed("bo", organizer, db => db.departures.put("early", later_bus))
   expect not is_allowed("bo", organizer, db => {
     db.commutes.put("other", to_town)
     db.departures.put("early", Departure { ..early_bus, commute_id: "other" })
@@ -88,4 +90,29 @@ test "a reported departure isn't moved" {
 test "every report's departure exists" {
   expect not is_allowed("bo", organizer, db => db.departures.remove("early"))
   expect not is_allowed("ann", db => db.reports.put(("ghost", today, "ann"), no_show))
+}
+
+test "a retired departure takes no new reports, but its old ones can be changed or deleted" {
+  expect not is_allowed("bo", db => db.reports.put(("retired", today, "bo"), no_show))
+  expect is_allowed("ann", db => db.reports.put(("retired", today, "ann"), no_show))
+  expect is_allowed("ann", db => db.reports.remove(("retired", today, "ann")))
+}
+
+test "no bus is listed twice" {
+  for (departure, is_twin) in [
+    (early_bus, true),
+    (Departure { ..early_bus, line: " 42", scheduled_ride: 45 }, true),
+    (Departure { ..early_bus, line: "X1" }, false),
+    (Departure { ..early_bus, commute_id: "new" }, false),
+    (later_bus, false),
+    (retired_bus, false),
+  ] {
+    expect is_allowed("bo", organizer, db => db.departures.put("other", departure)) != is_twin
+  }
+
+  expect not is_allowed("bo", organizer, db => db.departures.put("retired", early_bus))
+  expect not is_allowed("bo", organizer, db => {
+    db.departures.put("first", Departure { ..later_bus, line: "X1" })
+    db.departures.put("second", Departure { ..later_bus, line: "x1" })
+  })
 }
