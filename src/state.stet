@@ -92,7 +92,9 @@ pub State is saved_state.Stored {
     is_organizer = tx.role >= Role.organizer.rank()
 
     only_own_name = names.all_changes(before.names, (member_id, _, _) => member_id == tx.user_id)
-    tx.guard_rule("only an organizer can set someone else's name", only_own_name or is_organizer)
+    kept_names =
+      tx.keeps_rule("only an organizer can set someone else's name", only_own_name or is_organizer)
+    proved require kept_names
 
     is_same_timetable = commutes.all_changes(before.commutes, (_, _, _) => false)
       and departures.all_changes(before.departures, (_, _, _) => false)
@@ -139,7 +141,7 @@ pub State is saved_state.Stored {
 
   // These are also tested on all the rows that a new release starts with.
   fn invariants(before: State, after: State, edit checks: saved_state.Checks) {
-    State { commutes, departures, reports, .. } = after
+    State { commutes, departures, reports, goals, .. } = after
 
     have_commutes =
       departures.all_new_values(before.departures, it => it.commute_id, id => commutes.has(id))
@@ -162,6 +164,18 @@ pub State is saved_state.Stored {
     kept_departures =
       checks.keeps_rule("every report's departure exists", have_departures and departures_stay)
     proved require kept_departures
+
+    goals_have_commutes = goals.all_changes(before.goals, ((commute_id, _), _, goal) => {
+      goal is none or commutes.has(commute_id)
+    })
+
+    goals_go_too = commutes.all_changes(before.commutes, (id, _, _) => {
+      commutes.has(id) or goals.count_under(id) == 0
+    })
+
+    kept_goals =
+      checks.keeps_rule("every goal's commute exists", goals_have_commutes and goals_go_too)
+    proved require kept_goals
 
     have_no_twins = departures.all_changes(before.departures, (id, _, now) => {
       departure = now else return true

@@ -92,6 +92,12 @@ test "every report's departure exists" {
   expect not is_allowed("ann", db => db.reports.put(("ghost", today, "ann"), no_show))
 }
 
+test "every goal's commute exists" {
+  noon = SavedGoal { deadline: 12 * 60, late_days: 1 }
+  expect not is_allowed("ann", db => db.goals.put(("nowhere", "ann"), noon))
+  expect not is_allowed("bo", organizer, db => db.commutes.remove("new"))
+}
+
 test "a retired departure takes no new reports, but its old ones can be changed or deleted" {
   expect not is_allowed("bo", db => db.reports.put(("retired", today, "bo"), no_show))
   expect is_allowed("ann", db => db.reports.put(("retired", today, "ann"), no_show))
