@@ -224,9 +224,35 @@ pub fn State.has_happened(
   outcome: Outcome,
   now: Moment,
 ) -> Bool {
+  claim if is_in_calendar(now) { result == @is_past(departure_id, day, outcome, now) }
+
   departure = @departures.get(departure_id) else return false
   local = @local_time(departure.commute_id, now) else return false
   minutes_into_day =
     time.days_between(day, local.date) * clock.day_minutes + clock.minute_of(local.time)
   departure.leaves + (outcome.minutes() else 0) <= minutes_into_day
 }
+
+// The same, worked out apart from the code: what's reported is turned into an instant, by the
+// offset that the commute's clocks have now, and that instant isn't later than now.
+spec fn State.is_past(
+  self,
+  departure_id: Text,
+  day: time.Date,
+  outcome: Outcome,
+  now: Moment,
+) -> Bool {
+  departure = @departures.row(departure_id) else return false
+  commute = @commutes.row(departure.commute_id) else return false
+  clocks = tzdata.load(commute.zone) else return false
+  minute = match outcome {
+    :arrived(ride) => departure.leaves + ride
+    :never_came => departure.leaves
+  }
+
+  second = time.epoch_day(day) * 86_400 + minute * 60 - clocks.offset_at(now).seconds
+  second * 1_000_000 <= now.micros()
+}
+
+// From 1970 to about the year 9000. Local times are clamped at the calendar's ends.
+spec fn is_in_calendar(now: Moment) -> Bool { 0 <= now.micros() <= 7000 * 365 * 86_400 * 1_000_000 }

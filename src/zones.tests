@@ -1,0 +1,63 @@
+// What has happened yet, on the days when the clocks change.
+import time
+import server/scenarios { TestClient, checkpoint, move_clock }
+import ./account { joined }
+import ./commutes { Details, to_town }
+import ./departures { timetable }
+import ./main { play }
+import ./reports { report_of, reporting, reports_by }
+
+with scenarios
+
+fn daily_in(zone: Str) -> Details { Details { ..to_town, days: :daily, zone } }
+
+// Expects a report to be refused just before a time in UTC, such as "2027-03-02 09:00", and to be
+// saved at that time.
+fn expect_first_known(zone: Str, day: Str, leaves: Str, arrives: Str, utc: Str) {
+  bus = copy timetable([leaves], daily_in(zone)).bus_ids[0]
+  first_known = time.parse("{utc}:00Z") else panic("not a time")
+  move_clock(Duration.from_ms(first_known.ms() - checkpoint().at) - 20s)
+  ann = joined("ann")
+  reason = if arrives == "never" { "isn't due to leave yet" } else { "still to come" }
+  expect ann.send(reporting(bus, day, arrives)) fails e and e.message.contains(reason)
+
+  move_clock(20s)
+  ann.send(reporting(bus, day, arrives))
+  expect reports_by(ann) == [report_of(bus, day, arrives)]
+}
+
+test "a bus can be reported from the minute that its commute's clocks get there" {
+  // New York's clocks go from 02:00 to 03:00 on March 14, and from 02:00 to 01:00 on November 7.
+  (zone, day, leaves, arrives, first_known) = each(
+    ("America/New_York", "2027-03-13", "07:30", "08:04", "2027-03-13 13:04"),
+    ("America/New_York", "2027-03-14", "07:30", "08:04", "2027-03-14 12:04"),
+    ("America/New_York", "2027-03-14", "07:30", "never", "2027-03-14 11:30"),
+    ("America/New_York", "2027-03-14", "01:45", "03:15", "2027-03-14 07:15"),
+    ("America/New_York", "2027-03-13", "23:40", "03:05", "2027-03-14 07:05"),
+    ("America/New_York", "2027-03-14", "02:30", "never", "2027-03-14 07:00"),  // a skipped time
+    ("America/New_York", "2027-11-07", "01:10", "01:40", "2027-11-07 05:40"),  // a repeated time
+    ("America/New_York", "2027-11-07", "00:45", "02:00", "2027-11-07 07:00"),
+    ("America/New_York", "2027-11-07", "07:30", "08:04", "2027-11-07 13:04"),
+    ("Asia/Kathmandu", "2027-03-02", "07:30", "08:04", "2027-03-02 02:19"),
+    ("Pacific/Kiritimati", "2027-03-02", "00:00", "never", "2027-03-01 10:00"),
+    ("Pacific/Pago_Pago", "2027-12-31", "23:59", "05:59", "2028-01-01 16:59"),
+  )
+
+  play(() => expect_first_known(zone, day, leaves, arrives, first_known))
+}
+
+test "once the clocks have gone back, a time in the repeated hour waits for its second turn" {
+  play(
+    () => expect_first_known("America/New_York", "2027-11-07", "01:10", "01:40", "2027-11-07 06:40")
+  )
+}
+
+test "the last 90 days are counted on the commute's calendar" {
+  // When it's March 1 in UTC, it's still February 28 in Honolulu.
+  play(() => {
+    (town, ann) = (timetable(["07:30"], daily_in("Pacific/Honolulu")), joined("ann"))
+    expect ann.send(reporting(town.bus_ids[0], "2026-11-29", "never")) fails e
+      and e.message.contains("the last 90 days")
+    ann.send(reporting(town.bus_ids[0], "2026-11-30", "never"))
+  })
+}
