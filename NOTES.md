@@ -6,6 +6,8 @@ The brief uses "trip" in two senses. Here a **commute** is a journey from one st
 - **Should anyone be able to strike out a false report?** The brief lets riders change only their own, and the worst report wins, so one person can spoil a record. For now nobody can. An organizer can retire the departure and enter it again, which starts a new record.
 - **Should old trips stop counting?** The brief doesn't say, so every trip counts, however old.
 - **Is a bus that always arrives late ever good enough?** We assume not, so a rider can accept from 0 to 19 late days in twenty, and not all 20.
+- **Should a commute that has reports be able to change its time zone?** We take that as the correction of a mistake, and allow it unless it would put a report in the future.
+- **How long is a ride during which the clocks change?** We go by the clock, as a deadline does. So a ride from 01:45 to 03:15 on the night that they go forward counts as 90 minutes, though it took 30. On the night that they go back, one that ends earlier on the clock than it began can't be reported.
 
 ## Rules that always hold
 Who may do what:
@@ -18,6 +20,7 @@ Reports:
 - Only I can make, change or delete my reports. Not even an organizer can.
 - Nobody else is shown which buses I've reported, or when I have to arrive.
 - Nobody reports an arrival that hasn't happened yet, or says that a bus never came before it was due to leave.
+- A commute's time zone can't be changed to one in which any of its reports would be still to come.
 - Once a departure has been reported, it can't be deleted or moved to another time.
 
 Advice:
@@ -32,6 +35,8 @@ Advice:
 - The share of late trips isn't rounded: 1 late trip in 19 is more than 1 in twenty.
 - Of two good departures that leave in the same minute, the one with the smaller share of late trips is recommended.
 - Times are whole minutes on the clock in the commute's time zone, wherever the rider's device is.
+- When a commute's time zone is changed, its departures and reports keep their days and clock times.
+- When the clocks go back, a time in the repeated hour can be reported while the clock shows that time or a later one. So 01:40 is refused from the second 01:00 until the second 01:40. When they go forward, a skipped time can be reported from the jump on.
 - A ride takes from one minute to six hours, which catches a mix-up of AM and PM. It may pass midnight, and belongs to the day on which it left.
 - A departure is taken to be on the same day as the time that I have to arrive, unless the two are within six hours of each other across midnight.
 - I have one report for each bus and day. A second is refused, and I can change the first. If I gave the wrong bus or day, I delete it and report again.

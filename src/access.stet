@@ -53,6 +53,49 @@ pub spec fn State.is_record_of(self, departure_id: Text, record: [Trip]) -> Bool
 
 pub fn State.is_reported(self, departure_id: Str) -> Bool { @reports.count_under(departure_id) > 0 }
 
+// Whether any report on this commute is still to come, as one can be after a change of zone.
+pub fn State.has_future_report(self, commute_id: Str, now: Moment) -> Bool {
+  claim result == any key: ReportKey {
+    @reports.row(key) is some(report)
+      and @departures.row(key.0)?.commute_id == commute_id
+      and not @has_happened(key.0, key.1, report.outcome, now)
+  }
+
+  local = @local_time(commute_id, now) else panic("the commute has a zone")
+  timetable = @departures.all_with_key(it => it.commute, commute_id).to_list()
+  prove every (id, departure) in timetable {
+    @departures.row(id) == departure and departure.commute_id == commute_id
+  }
+
+  prove every id: Text {
+    if @departures.row(id) is some(departure) and departure.commute_id == commute_id {
+      timetable.has((id, departure))
+    }
+  }
+
+  prove every key: ReportKey {
+    if @reports.row(key) is some(report)
+        and @departures.row(key.0) is some(departure)
+        and departure.commute_id == commute_id {
+      @has_happened(key.0, key.1, report.outcome, now)
+        == departure.is_known_by(key.1, report.outcome, local)
+    }
+  }
+
+  timetable.any(((id, departure)) => @has_report_after(id, departure, local))
+}
+
+fn State.has_report_after(self, id: Str, departure: Departure, local: LocalTime) -> Bool {
+  claim result == any key: ReportKey {
+    key.0 == id
+      and @reports.row(key) is some(report)
+      and not departure.is_known_by(key.1, report.outcome, local)
+  }
+
+  rows = @reports.all().under(id).to_list()
+  rows.any(((key, report)) => not departure.is_known_by(key.1, report.outcome, local))
+}
+
 // ## A rider's own reports
 // Only the server can make a User, so none of these can be called as someone else.
 

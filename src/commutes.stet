@@ -3,7 +3,7 @@ import calls { Edit, Seen }
 import fields
 import text_search
 import tzdata
-import server/backend { Staff, Tx }
+import server/backend { Now, Staff, Tx }
 import ../share/service_days { ServiceDays }
 import ./state { State }
 
@@ -57,10 +57,23 @@ export mutation add(_: Staff, edit db: State, edit tx: Tx, details: Details) -> 
   id
 }
 
-export mutation update(_: Staff, edit db: State, id: Text, change: Edit<Details>) -> Details {
+export mutation update(
+  _: Staff,
+  edit db: State,
+  now: Now,
+  id: Text,
+  change: Edit<Details>,
+) -> Details {
   Commute { origin, destination, days, zone, .. } = find(db, id)
   details = change.over(Details { origin, destination, days, zone })
   db.commutes.put(id, checked(details))
+  if details.zone != zone and db.has_future_report(id, now) {
+    fail calls.invalid(
+      "A reported trip would be still to come in that time zone. Check the zone, or try later.",
+      field: "zone",
+    )
+  }
+
   details
 }
 

@@ -122,6 +122,16 @@ pub State is saved_state.Stored {
     kept_past = tx.keeps_rule("nobody reports what hasn't happened yet", have_happened)
     proved require kept_past
 
+    stay_past = commutes.all_changes(before.commutes, (id, was, now) => {
+      was is none
+        or now is none
+        or was?.zone == now?.zone
+        or not after.has_future_report(id, tx.now)
+    })
+
+    kept_zones = tx.keeps_rule("a change of zone leaves no report in the future", stay_past)
+    proved require kept_zones
+
     only_running = reports.all_changes(before.reports, ((departure_id, _, _), was, _) => {
       was is not none or departures.get(departure_id)?.is_retired != true
     })
@@ -216,7 +226,6 @@ pub fn State.local_time(self, commute_id: Str, now: Moment) -> LocalTime? {
   tzdata.load(commute.zone)?.to_local(now)
 }
 
-// An arrival can be known from its minute on, and a missing bus from when it should have left.
 pub fn State.has_happened(
   self,
   departure_id: Str,
@@ -228,12 +237,17 @@ pub fn State.has_happened(
 
   departure = @departures.get(departure_id) else return false
   local = @local_time(departure.commute_id, now) else return false
-  minutes_into_day =
-    time.days_between(day, local.date) * clock.day_minutes + clock.minute_of(local.time)
-  departure.leaves + (outcome.minutes() else 0) <= minutes_into_day
+  departure.is_known_by(day, outcome, local)
 }
 
-// The same, worked out apart from the code: what's reported is turned into an instant, by the
+// An arrival can be known from its minute on, and a missing bus from when it should have left.
+fn Departure.is_known_by(self, day: time.Date, outcome: Outcome, local: LocalTime) -> Bool {
+  minutes_into_day =
+    time.days_between(day, local.date) * clock.day_minutes + clock.minute_of(local.time)
+  @leaves + (outcome.minutes() else 0) <= minutes_into_day
+}
+
+// What `has_happened` means, with sums of its own. The reported time becomes an instant, by the
 // offset that the commute's clocks have now, and that instant isn't later than now.
 spec fn State.is_past(
   self,

@@ -78,6 +78,13 @@ test "nobody reports what hasn't happened yet" {
   expect not is_allowed("ann", db => db.reports.put(("early", date("2027-03-02"), "ann"), no_show))
 }
 
+test "a change of zone leaves no report in the future" {
+  (zone, is_past) = each(("Europe/Berlin", true), ("Atlantic/Azores", false))
+  moved = Commute { ..to_town, zone }
+  expect is_allowed("bo", organizer, db => db.commutes.put("town", moved)) == is_past
+  expect is_allowed("bo", organizer, db => db.commutes.put("new", moved))
+}
+
 test "a reported departure isn't moved" {
   expect is_allowed("bo", organizer, db => db.departures.put("early", retired_bus))
   expect not is_allowed("bo", organizer, db => db.departures.put("early", later_bus))

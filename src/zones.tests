@@ -1,11 +1,14 @@
-// What has happened yet, on the days when the clocks change.
+// What has happened yet, on the days when the clocks change, and when a commute's zone does.
+import calls { Edit, ExportCall }
 import time
 import server/scenarios { TestClient, checkpoint, move_clock }
+import ../share/clock { at, date }
 import ./account { joined }
 import ./commutes { Details, to_town }
-import ./departures { timetable }
+import ./departures { Timetable, timetable }
 import ./main { play }
-import ./reports { report_of, reporting, reports_by }
+import ./records
+import ./reports { Arrival, report_of, reporting, reports_by }
 
 with scenarios
 
@@ -59,5 +62,53 @@ test "the last 90 days are counted on the commute's calendar" {
     expect ann.send(reporting(town.bus_ids[0], "2026-11-29", "never")) fails e
       and e.message.contains("the last 90 days")
     ann.send(reporting(town.bus_ids[0], "2026-11-30", "never"))
+  })
+}
+
+// ## A change of zone
+
+fn moving(town: Timetable, old_zone: Str, new_zone: Str) -> ExportCall<Details> {
+  Server.commutes.update(town.id, Edit.of(daily_in(old_zone), daily_in(new_zone)))
+}
+
+test "reports keep their days and times in a new zone, and its clocks judge the next ones" {
+  play(() => {
+    (town, ann) = (timetable(["07:30"], daily_in("UTC")), joined("ann"))
+    bus = town.bus_ids[0]
+    ann.send(reporting(bus, "2027-03-01", "08:04"))
+    record = ann.send(Server.records.of_bus(bus)).bus
+    to_ten = Server.reports.update(
+      bus,
+      date("2027-03-01"),
+      Edit.of(Arrival.at(at("08:04")), :at(at("10:00"))),
+    )
+    expect ann.send(to_ten) fails e and e.message.contains("still to come")
+
+    _ = town.organizer.send(moving(town, "UTC", "Europe/Berlin"))
+    expect ann.send(Server.records.of_bus(bus)).bus == record
+    expect reports_by(ann) == [report_of(bus, "2027-03-01", "08:04")]
+    expect ann.send(to_ten) == :at(at("10:00"))
+  })
+}
+
+test "a commute can't move to a zone in which one of its reports is still to come" {
+  (leaves, arrives) = each(("07:30", "08:04"), ("08:04", "never"))
+  is_retired = each(false, true)
+  play(() => {
+    (town, other) =
+      (timetable(["07:00", leaves], daily_in("UTC")), timetable([leaves], daily_in("UTC")))
+    joined("ann").send(reporting(town.bus_ids[1], "2027-03-01", arrives))
+
+    // Ann's report matters even while a worse one hides it, since Bo may delete his.
+    joined("bo").send(reporting(town.bus_ids[1], "2027-03-01", "never"))
+    town.organizer.send(Server.departures.set_retired(town.seen(1), is_retired))
+
+    // It's just after 08:00 in the Azores.
+    westward = moving(town, "UTC", "Atlantic/Azores")
+    expect town.organizer.send(westward) fails e and e.message.contains("still to come in that")
+    _ = other.organizer.send(moving(other, "UTC", "Atlantic/Azores"))
+
+    move_clock(4m)
+    expect town.organizer.send(westward).zone == "Atlantic/Azores"
   })
 }
