@@ -1,0 +1,339 @@
+// Plays drawn histories on the server and on plain lists, and compares what riders can read. The
+// lists follow NOTES.md, and use none of the server's functions.
+import calls { Edit, ExportCall, Seen }
+import time
+import server/scenarios { TestClient, kill, start }
+import ../share/advice { Bus, Goal }
+import ../share/clock { date }
+import ../share/trips { Outcome, Trip }
+import ./account { joined, signed_in }
+import ./commutes { Details, to_town }
+import ./departures { Departure, Schedule }
+import ./goals
+import ./main { play }
+import ./records
+import ./reports { Arrival, Report, reports_by }
+
+with scenarios
+
+// ## What's drawn
+// There are few of each thing, so that steps often meet. It's 09:00 UTC on Monday, March 1.
+
+type Rider = ann | bo | cy
+type Route = inbound | outbound
+
+table Zone | title: Str        | minute_now: Int {
+  utc      | "UTC"             | 9 * 60
+  azores   | "Atlantic/Azores" | 8 * 60
+}
+
+// Two slots with the same `bus` are one line at one time.
+table Slot         | line: Str | leaves: Int  | bus: Int {
+  early            | "X1"      | 7 * 60 + 45  | 0
+  early_respelled  | "x1"      | 7 * 60 + 45  | 0
+  early_other_line | "42"      | 7 * 60 + 45  | 1
+  later            | "X1"      | 8 * 60 + 20  | 2
+  night            | "X1"      | 23 * 60 + 50 | 3
+}
+
+table Day | text: Str    | is_reportable: Bool {
+  friday  | "2027-02-26" | true
+  today   | "2027-03-01" | true
+  oldest  | "2026-12-01" | true
+  sunday  | "2027-02-28" | false
+}
+
+// From best to worst. `minutes` is how long after the bus leaves this can be known.
+table Ride | minutes: Int {
+  quick    | 10
+  slow     | 50
+  longest  | 360
+  missing  | 0
+}
+
+// Chooses one of the departures or reports that there are.
+type Pick = Int where 0 <= it < 12
+
+type Step =
+  | report(Rider, Pick, Day, Ride)
+  | report_same_trip(Rider, Pick, Ride)
+  | correct(Rider, Pick, Ride)
+  | withdraw(Rider, Pick)
+  | add_bus(Route, Slot)
+  | edit_bus(Pick, Slot)
+  | retire_or_restore(Pick)
+  | delete_bus(Pick)
+  | change_zone(Route, Zone)
+  | set_goal(Rider, Route, Goal?)
+
+// A drawn list would often be too short for its steps to meet.
+type History = [Step; 40]
+
+// ## The plain lists
+
+data PlainCommute { id: Text, zone: Zone }
+data PlainBus { id: Text, route: Route, slot: Slot, is_retired: Bool = false }
+data PlainReport { rider: Rider, bus_id: Text, day: Day, ride: Ride }
+
+data World {
+  organizer: TestClient,
+  riders: List<TestClient>,
+  commutes: List<PlainCommute>,
+  buses: List<PlainBus> = [],
+  reports: List<PlainReport> = [],
+  goals: Map<(Rider, Route), Goal> = Map(),
+}
+
+fn World.bus(self, id: Str) -> PlainBus {
+  @buses.first_where(bus => bus.id == id) else panic("no such bus")
+}
+
+fn World.is_reported(self, bus: PlainBus) -> Bool { @reports.any(it => it.bus_id == bus.id) }
+
+fn World.has_twin(self, bus: PlainBus) -> Bool {
+  others = @buses.filter(it => it.id != bus.id and it.route == bus.route and not it.is_retired)
+  not bus.is_retired and others.any(it => it.slot.bus == bus.slot.bus)
+}
+
+fn World.has_happened(self, report: PlainReport) -> Bool {
+  bus = @bus(report.bus_id)
+  report.day is not :today
+    or bus.slot.leaves + report.ride.minutes <= @commutes[Int(bus.route)].zone.minute_now
+}
+
+// Where this rider's report of this bus and day is.
+fn World.position_of(self, report: PlainReport) -> Int? {
+  @reports.find_where(it => PlainReport { ..it, ride: report.ride } == report)
+}
+
+fn World.record_of(self, bus: PlainBus) -> Bus {
+  record = Day.all.sorted_by(day => date(day.text)).filter_map(day => {
+    rides = @reports.filter(it => it.bus_id == bus.id and it.day == day).map(it => it.ride)
+    worst = try rides.max_by(ride => Int(ride))
+    outcome: Outcome = if worst is :missing { :never_came } else { :arrived(worst.minutes) }
+    some(Trip { day: date(day.text), outcome, report_count: rides.size })
+  })
+
+  Bus {
+    id: bus.id,
+    line: bus.slot.line,
+    leaves: bus.slot.leaves,
+    scheduled_ride: 30,
+    trips: record,
+  }
+}
+
+fn World.running_on(self, route: Route) -> List<Bus> {
+  running = @buses.filter(bus => bus.route == route and not bus.is_retired)
+  running.sorted_by(bus => bus.slot.leaves).map(bus => @record_of(bus))
+}
+
+// ## What the calls take
+
+fn on_clock(minute: Int) -> time.TimeOfDay {
+  time.TimeOfDay.from_ms_since_midnight(minute * 60_000)
+}
+
+fn Zone.details(self) -> Details { Details { ..to_town, zone: @title } }
+
+fn Slot.schedule(self) -> Schedule {
+  Schedule { line: @line, leaves: on_clock(@leaves), due: on_clock(@leaves + 30) }
+}
+
+fn World.seen(self, bus: PlainBus) -> Seen<Departure> {
+  PlainBus { id, slot, is_retired, .. } = bus
+  Seen.of(Departure { id, schedule: slot.schedule(), is_retired, is_reported: @is_reported(bus) })
+}
+
+fn World.as_sent(self, report: PlainReport) -> Report {
+  arrives = on_clock(@bus(report.bus_id).slot.leaves + report.ride.minutes)
+  arrival: Arrival = if report.ride is :missing { :never_came } else { :at(arrives) }
+  Report { departure_id: report.bus_id, day: date(report.day.text), arrival }
+}
+
+// Sends a call, which has to work if it's allowed, and otherwise be refused with a reason.
+fn attempt<T: Owned>(client: TestClient, call: ExportCall<T>, is_allowed: Bool) -> T? {
+  reply = client.send(call) catch e {
+    expect not is_allowed and e.kind is :invalid | :not_found
+    return none
+  }
+
+  expect is_allowed
+  some(reply)
+}
+
+fn picked<T: Copy>(items: [T], pick: Pick) -> T? {
+  if items.is_empty() { none } else { some(items[pick % items.size]) }
+}
+
+// ## The steps
+
+fn World.take_step(edit self, step: Step) {
+  match step {
+    :report(rider, pick, day, ride) => if picked(@buses, pick) is some(bus) {
+      @report(PlainReport { rider, bus_id: bus.id, day, ride })
+    }
+    :report_same_trip(rider, pick, ride) => if picked(@reports, pick) is some(earlier) {
+      @report(PlainReport { ..earlier, rider, ride })
+    }
+    :correct(rider, pick, ride) => if picked(@reports, pick) is some(earlier) {
+      @correct(PlainReport { ..earlier, rider }, ride)
+    }
+    :withdraw(rider, pick) => if picked(@reports, pick) is some(earlier) {
+      @withdraw(PlainReport { ..earlier, rider })
+    }
+    :add_bus(route, slot) => @add_bus(PlainBus { id: "", route, slot })
+    :edit_bus(pick, slot) => if picked(@buses, pick) is some(bus) { @edit_bus(bus, slot) }
+    :retire_or_restore(pick) => if picked(@buses, pick) is some(bus) { @retire_or_restore(bus) }
+    :delete_bus(pick) => if picked(@buses, pick) is some(bus) { @delete_bus(bus) }
+    :change_zone(route, zone) => @change_zone(route, zone)
+    :set_goal(rider, route, goal) => @set_goal(rider, route, goal)
+  }
+}
+
+fn World.report(edit self, report: PlainReport) {
+  is_allowed = report.day.is_reportable
+    and @has_happened(report)
+    and not @bus(report.bus_id).is_retired
+    and @position_of(report) is none
+  _ = attempt(@riders[Int(report.rider)], Server.reports.add(@as_sent(report)), is_allowed)
+  if is_allowed { @reports.push(report) }
+}
+
+// The rider's own report of that trip. If they have none, they try to pass another's off as theirs.
+fn World.own_version(self, report: PlainReport) -> PlainReport {
+  if @position_of(report) is some(position) { @reports[position] } else { report }
+}
+
+fn World.correct(edit self, report: PlainReport, ride: Ride) {
+  (was, corrected) = (@as_sent(@own_version(report)), PlainReport { ..report, ride })
+  change = Edit.of(was.arrival, @as_sent(corrected).arrival)
+  is_allowed = @position_of(report) is not none and @has_happened(corrected)
+  call = Server.reports.update(was.departure_id, was.day, change)
+  _ = attempt(@riders[Int(report.rider)], call, is_allowed)
+  if is_allowed and @position_of(report) is some(position) { @reports[position] = corrected }
+}
+
+fn World.withdraw(edit self, report: PlainReport) {
+  own = @own_version(report)
+  call = Server.reports.delete(Seen.of(@as_sent(own)))
+  _ = attempt(@riders[Int(report.rider)], call, @reports.has(own))
+  @reports.retain(it => it != own)
+}
+
+fn World.add_bus(edit self, bus: PlainBus) {
+  call = Server.departures.add(@commutes[Int(bus.route)].id, bus.slot.schedule())
+  if attempt(@organizer, call, not @has_twin(bus)) is some(id) {
+    @buses.push(PlainBus { ..bus, id })
+  }
+}
+
+fn World.edit_bus(edit self, bus: PlainBus, slot: Slot) {
+  edited = PlainBus { ..bus, slot }
+  is_allowed = not @has_twin(edited) and (slot.leaves == bus.slot.leaves or not @is_reported(bus))
+  change = Edit.of(bus.slot.schedule(), slot.schedule())
+  _ = attempt(@organizer, Server.departures.update(bus.id, change), is_allowed)
+  if is_allowed { @put_bus(edited) }
+}
+
+fn World.retire_or_restore(edit self, bus: PlainBus) {
+  edited = PlainBus { ..bus, is_retired: not bus.is_retired }
+  is_allowed = not @has_twin(edited)
+  _ = attempt(@organizer, Server.departures.set_retired(@seen(bus), edited.is_retired), is_allowed)
+  if is_allowed { @put_bus(edited) }
+}
+
+fn World.put_bus(edit self, edited: PlainBus) {
+  for edit bus in @buses {
+    if bus.id == edited.id { bus = edited }
+  }
+}
+
+fn World.delete_bus(edit self, bus: PlainBus) {
+  is_allowed = not @is_reported(bus)
+  _ = attempt(@organizer, Server.departures.delete(@seen(bus)), is_allowed)
+  if is_allowed { @buses.retain(it => it != bus) }
+}
+
+fn World.change_zone(edit self, route: Route, zone: Zone) {
+  was = copy @commutes[Int(route)]
+  @commutes[Int(route)].zone = zone
+  is_allowed = @reports.all(report => @has_happened(report))
+  change = Edit.of(was.zone.details(), zone.details())
+  _ = attempt(@organizer, Server.commutes.update(was.id, change), is_allowed)
+  if not is_allowed { @commutes[Int(route)] = was }
+}
+
+fn World.set_goal(edit self, rider: Rider, route: Route, goal: Goal?) {
+  (client, id) = (@riders[Int(rider)], @commutes[Int(route)].id)
+  if goal is some(usual) {
+    client.send(Server.goals.save(id, usual))
+    @goals[(rider, route)] = usual
+  } else {
+    client.send(Server.goals.forget(id))
+    _ = @goals.swap_remove((rider, route))
+  }
+}
+
+// ## The comparisons
+
+fn World.expect_same_records(self) {
+  for route in Route.all {
+    shown = @riders[0].send(Server.records.of_commute(@commutes[Int(route)].id))
+    expect shown.buses == @running_on(route)
+  }
+}
+
+fn World.expect_same_for(self, rider: Rider) {
+  client = @riders[Int(rider)]
+  for bus in @buses {
+    shown = client.send(Server.records.of_bus(bus.id))
+    expect shown.bus == @record_of(bus) and shown.is_retired == bus.is_retired
+    expect shown.commute.id == @commutes[Int(bus.route)].id
+  }
+
+  running = Route.all.map(route => @running_on(route))
+  expect client.send(Server.records.summaries()).map(it => (it.bus_count, it.trip_count))
+    == running.map(buses => (buses.size, buses.sum(bus => bus.trips.size)))
+
+  own = @reports.filter(it => it.rider == rider).map(it => @as_sent(it))
+  listed = reports_by(client)
+  expect listed.size == own.size and own.all(report => listed.has(report))
+  times = listed.map(it => (it.day, @bus(it.departure_id).slot.leaves))
+  expect times == times.sorted().reversed()
+
+  usuals = Route.all.filter_map(route => some((try @goals.get((rider, route)), @running_on(route))))
+  expect client.send(Server.goals.mine()).map(it => (it.goal, it.buses)) == usuals
+}
+
+// Both commutes have a bus of the same line at the same time, and three riders were on one trip.
+const opening: List<Step> = [
+  :add_bus(:inbound, :later),
+  :add_bus(:outbound, :early),
+  :add_bus(:inbound, :early),
+  :report(:ann, 0, :today, :quick),
+  :report(:ann, 1, :friday, :slow),
+  :report(:bo, 1, :friday, :missing),
+  :report(:cy, 1, :friday, :quick),
+]
+
+test "after any history, a bus's record is its own reports and all of them" (history: History) {
+  set_time_limit(5m)
+  play(() => {
+    organizer = signed_in("admin")
+    added = Route.all.map(_ => {
+      PlainCommute { id: organizer.send(Server.commutes.add(Zone.utc.details())), zone: :utc }
+    })
+
+    var world = World { organizer, riders: Rider.all.map(it => joined(it.name)), commutes: added }
+    for step in opening + history[..] {
+      world.take_step(step)
+      world.expect_same_records()
+    }
+
+    for rider in Rider.all { world.expect_same_for(rider) }
+    kill()
+    start([])
+    world.expect_same_for(:ann)
+  })
+}
