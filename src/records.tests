@@ -1,11 +1,12 @@
 import calls { Seen }
 import test_tabs { BrowserTab, css }
-import server/scenarios { TestClient }
+import server/scenarios { TestClient, kill, start }
 import ../share/clock { date }
-import ./account { joined }
+import ./account { joined, signed_in }
 import ./departures { Timetable, rows_of, timetable }
 import ./main { play }
-import ./reports { report_of, reporting }
+import ./people { invited }
+import ./reports { report_of, reporting, reports_by }
 
 with scenarios, test_tabs
 
@@ -90,6 +91,31 @@ test "a retired bus isn't recommended or offered for reports, but keeps its reco
 
     tab = ann.open_tab("/buses/{town.bus_ids[1]}")
     expect rows_of(tab).size == 5 and not tab.is_visible("Report this bus")
+  })
+}
+
+test "a disabled rider's reports still count, and are theirs again if they come back" {
+  play(() => {
+    ((town, ann, _), (cy, cy_id)) = (reported_town(), invited("cy"))
+    address = "/commutes/{town.id}?arrive=08:30&late=0"
+
+    // Cy gives the 08:05 its fifth trip, and the 07:30 its only late one.
+    fifth_trip = report_of(town.bus_ids[3], "2027-02-26", "08:25")
+    cy.send(Server.reports.add(fifth_trip))
+    report_days(cy, town.bus_ids[0], "never")
+    record = ann.send(Server.records.of_commute(town.id))
+
+    town.organizer.send(Server.people.set_disabled(cy_id, true))
+    deleting = Server.reports.delete(Seen.of(fifth_trip))
+    expect cy.send(deleting) fails e and e.kind is :signed_out
+    kill()
+    start([])
+    expect ann.send(Server.records.of_commute(town.id)) == record
+    expect sign_of(ann.open_tab(address)).contains("8:05 AM")
+
+    town.organizer.send(Server.people.set_disabled(cy_id, false))
+    signed_in("cy").send(deleting)
+    expect sign_of(ann.open_tab(address)).starts_with("No bus to count on")
   })
 }
 
