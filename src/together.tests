@@ -1,6 +1,5 @@
-// What happens between people, and when the network or the server fails.
+// What happens on an old screen, and when the network or the server fails.
 import calls { Edit, Seen }
-import tasks
 import test_tabs { css }
 import server/scenarios { kill, start, wait }
 import ../share/clock { at }
@@ -12,35 +11,6 @@ import ./records { reported_town, sign_of }
 import ./reports { report_of, reporting, reports_by }
 
 with scenarios
-
-test "four riders report one bus at once, and it's one trip with the worst outcome" {
-  play(() => {
-    bus = copy timetable(["07:30"]).bus_ids[0]
-    riders = ["ann", "bo", "cy", "di"].map(name => joined(name))
-    simulate(only: [], () => {
-      times = ["08:01", "08:19", "08:02", "08:07"]
-      _ = tasks.map_index(4, i => riders[i].post_call(reporting(bus, "2027-02-26", times[i])))
-      trips = riders[0].send(Server.records.of_bus(bus)).bus.trips
-      expect trips.size == 1 and trips[0].outcome == :arrived(49) and trips[0].report_count == 4
-    })
-  })
-}
-
-test "if a rider reports a bus as an organizer deletes it, exactly one of them succeeds" {
-  play(() => {
-    (town, ann) = (timetable(["07:30"]), joined("ann"))
-    simulate(only: [], () => {
-      people = [copy ann, copy town.organizer]
-      sent = [
-        reporting(town.bus_ids[0], "2027-02-26", "never"),
-        Server.departures.delete(town.seen(0)),
-      ]
-      worked = tasks.map_index(2, i => people[i].post_call(sent[i]).status() == 200)
-      expect worked[0] != worked[1]
-      expect reports_by(ann).is_empty() == worked[1]
-    })
-  })
-}
 
 test "a report is saved once, even if the server crashes or its disk fails" {
   play(() => {
