@@ -100,9 +100,15 @@ fn State.has_report_after(self, id: Str, departure: Departure, local: LocalTime)
 // Only the server can make a User, so none of these can be called as someone else.
 
 pub fn State.own_reports(self, user: User) -> List<OwnReport> {
-  @reports.all_with_key(it => it.rider, user.id).map(row => {
-    (departure_id, day, _) = row.key()
-    OwnReport { departure_id, day, outcome: row.value().outcome }
+  claim every own: OwnReport {
+    result.has(own) == (@reports.row((own.departure_id, own.day, user.id))?.outcome == own.outcome)
+  }
+
+  rows = @reports.all_with_key(it => it.rider, user.id).to_list()
+  rows.map(((key, report)) => OwnReport {
+    departure_id: key.0,
+    day: key.1,
+    outcome: report.outcome,
   })
 }
 
@@ -127,6 +133,9 @@ pub fn State.remove_report(edit self, user: User, departure_id: Str, day: time.D
 // ## A rider's own goals
 
 pub fn State.own_goal(self, user: User, commute_id: Str) -> Goal? {
+  claim result?.deadline == @goals.row((commute_id, user.id))?.deadline
+  claim result?.late_days == @goals.row((commute_id, user.id))?.late_days
+
   saved = try @goals.get((commute_id, user.id))
   Goal { deadline: saved.deadline, late_days: saved.late_days }
 }

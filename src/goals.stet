@@ -20,10 +20,11 @@ export query mine(user: User, db: State) -> List<Usual> {
     }
   }
 
-  commutes.all(db).filter_map(commute => {
-    goal = try db.own_goal(user, commute.id)
-    some(Usual { commute, goal, buses: records.running_buses(db, commute.id) })
-  })
+  // The proof in privacy.stet can follow `db` through `map`, but not through `filter_map`.
+  commutes.all(db)
+    .map(commute => (commute, db.own_goal(user, commute.id)))
+    .filter_map(((commute, goal)) => some((commute, try goal)))
+    .map(((commute, goal)) => Usual { commute, goal, buses: records.running_buses(db, commute.id) })
 }
 
 export query for_commute(user: User, db: State, commute_id: Text) -> Goal? {

@@ -29,7 +29,19 @@ pub ListedReport is fields.Fields
 
 // The latest bus comes first.
 export query mine(user: User, db: State) -> List<ListedReport> {
-  found = db.own_reports(user).map(own => listed(db, own))
+  claim if succeeds {
+    every it in result {
+      db.own_outcome(user, it.report.departure_id, it.report.day) is not none
+    }
+  }
+
+  saved = db.own_reports(user)
+  prove every own in saved { db.own_outcome(user, own.departure_id, own.day) is not none }
+  found = saved.map(own => listed(db, own))
+  prove every it in found {
+    db.own_outcome(user, it.report.departure_id, it.report.day) is not none
+  }
+
   found.sorted_by(it => (it.report.day, it.leaves)).reversed()
 }
 
@@ -112,6 +124,10 @@ fn find_own(db: State, user: User, departure_id: Str, day: time.Date) -> Report 
 }
 
 fn listed(db: State, own: state.OwnReport) -> ListedReport {
+  claim if succeeds {
+    result.report.departure_id == own.departure_id and result.report.day == own.day
+  }
+
   departure = departures.find(db, own.departure_id)
   arrival: Arrival = match own.outcome {
     :arrived(ride) => :at(clock.time_at(departure.leaves + ride))
