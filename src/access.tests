@@ -58,6 +58,9 @@ test "not even an admin can tell who reported a bus" with scenarios {
 
 test "not even an admin can tell that a rider has a goal" with scenarios {
   set_time_limit(5m)
+
+  // Bo has the same goal in both worlds, which can mask a leak of Ann's unless he forgets it.
+  forgets_his = each(false, true)
   two_worlds.run(play, worlds => {
     (town, ann, bo) = (timetable(["07:30"]), joined("ann"), invited("bo").0)
     _ = worlds.secretly(
@@ -66,6 +69,7 @@ test "not even an admin can tell that a rider has a goal" with scenarios {
       () => ann.post_call(Server.goals.save(town.id, half_past_eight)),
     )
     ride(bo, town)
+    if forgets_his { bo.send(Server.goals.forget(town.id)) }
   })
 }
 
