@@ -11,6 +11,15 @@ with scenarios, test_tabs
 
 pub const half_past_eight = Goal { deadline: 8 * 60 + 30, late_days: 4 }
 
+test "with no goal, a commute opens at the first quarter hour after its middle bus is due" {
+  (middle, deadline) = each(("07:40", "08:15"), ("07:45", "08:30"), ("23:20", "00:00"))
+  play(() => {
+    town = timetable(["06:00", "07:00", middle, "23:40", "23:55"])
+    tab = joined("ann").open_tab("/commutes/{town.id}")
+    expect tab.value("I must arrive by") == deadline and tab.is_visible("2 days in 20")
+  })
+}
+
 test "a saved goal puts its bus on that rider's first screen, until they forget it" {
   play(() => {
     (_, ann, bo) = reported_town()

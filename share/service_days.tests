@@ -1,0 +1,16 @@
+import ./clock { date }
+
+// March 1, 2027 is a Monday, so these are numbered from 1 for Monday.
+fn days_in_a_week(days: ServiceDays) -> Text {
+  week = date("2027-03-01").through(date("2027-03-07"))
+  week.filter(day => days.includes(day)).map(day => "{day.day}").join(" ")
+}
+
+test days_in_a_week {
+  :weekdays       => "1 2 3 4 5"
+  :except_sundays => "1 2 3 4 5 6"
+  :daily          => "1 2 3 4 5 6 7"
+  :weekends       => "6 7"
+  :saturdays      => "6"
+  :sundays        => "7"
+}
