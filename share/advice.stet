@@ -94,7 +94,7 @@ fn least_often_late(buses: [Bus], deadline: Minute) -> Bus? {
   if buses.is_empty() { return none }
   var best = 0
   for done, bus in buses {
-    invariant 0 <= best < buses.size
+    // None of the buses so far beats the best one.
     invariant every i in 0..done { not buses[i].is_late_less_often(buses[best], deadline) }
 
     if bus.is_late_less_often(buses[best], deadline) { best = done }

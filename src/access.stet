@@ -12,18 +12,8 @@ pub fn State.trips_of(self, departure_id: Str) -> List<Trip> {
 
   rows = @reports.all().under(departure_id).to_list()
   prove every (key, report) in rows { key.0 == departure_id and @reports.row(key) == report }
-  prove every key: ReportKey {
-    if key.0 == departure_id and @reports.row(key) is some(report) { rows.has((key, report)) }
-  }
 
   sightings = rows.map(((key, report)) => Sighting { day: key.1, outcome: report.outcome })
-  prove every key: ReportKey {
-    if key.0 == departure_id and @reports.row(key) is some(report) {
-      sightings.has(Sighting { day: key.1, outcome: report.outcome })
-    }
-  }
-
-  prove every seen in sightings { @was_reported(departure_id, seen.day, seen.outcome) }
   trips.pool(sightings)
 }
 

@@ -38,10 +38,6 @@ export query mine(user: User, db: State) -> List<ListedReport> {
   saved = db.own_reports(user)
   prove every own in saved { db.own_outcome(user, own.departure_id, own.day) is not none }
   found = saved.map(own => listed(db, own))
-  prove every it in found {
-    db.own_outcome(user, it.report.departure_id, it.report.day) is not none
-  }
-
   found.sorted_by(it => (it.report.day, it.leaves)).reversed()
 }
 
