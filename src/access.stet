@@ -10,10 +10,21 @@ pub data OwnReport { departure_id: Text, day: time.Date, outcome: Outcome }
 pub fn State.trips_of(self, departure_id: Str) -> List<Trip> {
   claim @is_record_of(departure_id, result)
 
-  rows = @reports.all().under(departure_id).to_list()
-  prove every (key, report) in rows { key.0 == departure_id and @reports.row(key) == report }
+  var sightings = List<Sighting>()
+  for row in @reports.all().under(departure_id) {
+    invariant every seen in sightings { @was_reported(departure_id, seen.day, seen.outcome) }
 
-  sightings = rows.map(((key, report)) => Sighting { day: key.1, outcome: report.outcome })
+    // Each of this departure's reports has been taken, or is still to come.
+    invariant every key: ReportKey {
+      if key.0 == departure_id and @reports.row(key) is some(report) {
+        sightings.has(Sighting { day: key.1, outcome: report.outcome })
+          or _rest.rows_left().has(key)
+      }
+    }
+
+    sightings.push(Sighting { day: row.key().1, outcome: row.value().outcome })
+  }
+
   trips.pool(sightings)
 }
 
