@@ -14,27 +14,44 @@ Open http://127.0.0.1:8081, sign in as that admin, and add a commute under Timet
 Anyone can join as a rider, with a code that's mailed to them, which `stet run` prints. To make it by invitation only, change share/joining.stet. Admins make organizers under People, and any admin can demote or disable the others.
 
 ## What's proved
-For every change that the server can make (src/state.stet):
-- Nobody makes, changes or deletes someone else's report. The same goes for a saved goal, except that it goes when its commute is deleted.
-- Only organizers and admins change the timetable.
-- A departure that has reports isn't deleted or moved to another time, and a commute that has departures isn't deleted.
-- A report is saved only if it passes the check that it has already happened. That check's own sums, with their time zones, are only tested.
+The proofs trust Stet's store, sign-in and time zone data, and say nothing of a call that panics.
 
-For any list of a departure's reports (share/trips.stet):
-- Each day that was reported becomes exactly one trip, whose outcome is the worst that was reported. Finding a departure's reports is only tested.
+For every change that the server can make (src/state.stet):
+- Nobody makes, changes or deletes someone else's report. The same goes for a saved goal, except that it always goes when its commute is deleted.
+- Only organizers and admins change the timetable, or someone else's name.
+- A departure that has reports isn't deleted or moved to another time on the clock, and a commute that has departures isn't deleted.
+- A retired departure takes no new reports.
+- A commute never has two running departures of one line at one time. That case and outer spaces don't make a different line is only tested.
+- A report is saved only if the commute's clocks have reached its arrival, or the departure of a bus that never came. The sums behind that are proved for every zone, while the server's date is between 1970 and 8900. NOTES.md says what that means when the clocks change.
+- A commute's zone isn't changed to one in which any of its reports is still to come.
+
+These rules are also checked as each change is saved. Rows that another release saved are only checked at a start, and only for buses listed twice and for missing commutes and departures. A server that refused everything would keep these rules too, so see the tests below.
+
+For any saved data (src/records.stet, src/goals.stet, src/access.stet and share/trips.stet):
+- A rider who asks for a commute that exists is sent every departure of it that isn't retired, and no others, with their saved lines and times.
+- A bus's record has exactly one trip for each day on which that bus was reported, and no others. Each trip's outcome is the worst that anyone reported.
+- The first screen is sent each commute for which the rider has saved a goal, with that goal and those same buses.
 
 For any list of buses and their trips, and any goal (share/advice.stet and share/clock.stet):
 - The bus that's recommended has at least five trips, was late no more often than the rider accepts, and is the latest such bus. One that never came counts as late.
+- No such bus that leaves in the same minute has a smaller share of late trips.
 - There's no recommendation only if no bus meets that standard.
 - It leaves before the deadline, and has been seen to arrive. If the rider can never be late, it has never failed to come.
 
-The page runs that last function on the trips that the server sends. That it's given the right buses and goal, and that its answer is shown, is only tested.
+The page runs that last function on the buses that the server sends. That the page passes it those buses and the rider's goal, and shows its answer, is only tested.
+
+About privacy (src/privacy.stet and src/reports.stet):
+- Saving, changing or forgetting a goal makes no difference to anyone else's reply or refusal from the six queries by which riders read buses, reports and goals. The other queries and the mutations are only tested, and timing isn't covered.
+- My reports lists only buses and days that I reported myself.
 
 ## What's only tested
-- The figures, tables and dots on each screen, the tie between buses that leave together, and the nearest deadline that's offered when no bus will do.
-- That a valid report is saved as it was given, and that an invalid one is refused with a reason.
-- That visitors see nothing, and that no reply tells anyone else, even an admin, who reported a bus or what their goal is. Whoever runs the server can read both, and in a small group people may guess.
-- People acting at once, old screens, lost replies, crashes and restarts.
+- That a valid change is saved as it was given, and that an invalid one is refused with a reason. That includes the limit of 90 days, and the days of the week on which a commute runs.
+- The order of buses, trips and reports, that no bus is sent twice, each trip's count of reports, the first screen's counts, and that My reports has all of mine with their times. src/history.tests compares these with plain lists, over drawn histories of reports, corrections, deletions, retirements and changes of zone on two commutes.
+- Particular days on which the clocks change, and that a disabled rider's reports still count.
+- The figures, tables and dots on each screen, the goal that a commute opens at, and the nearest deadline that's offered when no bus will do.
+- That visitors see nothing, and that no reply tells anyone else, even an admin, who reported a bus. Whoever runs the server can read reports and goals, and in a small group people may guess.
+- Accounts, and who may invite, disable or give a role.
+- People acting at once, old screens, lost replies, crashes and restarts. With `--thorough`, each of the six races in src/races.tests has about 200 runs, which is a sample of the possible orders.
 
 ## The code
 share/ has the rules that are plain functions. src/ is the server: start at state.stet for the data and access.stet for who sees what. site/src/ is the page, which starts in app.stet. Most tests are scenes in src/, which drive the page against the server.

@@ -268,5 +268,5 @@ spec fn State.is_past(
   second * 1_000_000 <= now.micros()
 }
 
-// From 1970 to about the year 9000. Local times are clamped at the calendar's ends.
+// From 1970, for some 7,000 years. Local times are clamped at the calendar's ends.
 spec fn is_in_calendar(now: Moment) -> Bool { 0 <= now.micros() <= 7000 * 365 * 86_400 * 1_000_000 }
