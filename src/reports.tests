@@ -1,6 +1,6 @@
 // A scene starts on Monday, March 1, 2027, just after 09:00 UTC.
 import calls { ExportCall }
-import test_tabs { css }
+import test_tabs { BrowserTab, css }
 import server/scenarios { TestClient, wait }
 import ../share/clock { at, date }
 import ./account { joined }
@@ -152,6 +152,24 @@ test "today and “Just now” go by the commute's clock, and not the device's" 
     tab.click("Send report")
     expect reports_by(ann) == [report_of(night.bus_ids[0], "2027-02-28", "23:00")]
   })
+}
+
+test "“Just now” means today in a dialog that was left open overnight" with test_tabs {
+  play(() => {
+    (town, ann) = (timetable(["07:30"]), joined("ann"))
+    tab = ann.open_tab("/buses/{town.bus_ids[0]}")
+    tab.click("Report this bus")
+    leave_for(tab, 23h)
+    tab.click("Just now")
+    tab.click("Send report")
+    expect reports_by(ann) == [report_of(town.bus_ids[0], "2027-03-02", "08:00")]
+  })
+}
+
+fn leave_for(tab: BrowserTab, span: Duration) {
+  tab.hide()
+  wait(span)
+  tab.show()
 }
 
 test "a rider reports that a bus never came, corrects that, and deletes it" with test_tabs {
