@@ -1,7 +1,7 @@
 // A scene starts on Monday, March 1, 2027, just after 09:00 UTC.
 import calls { ExportCall }
-import test_tabs { BrowserTab, css }
-import server/scenarios { TestClient, wait }
+import test_tabs { css }
+import server/scenarios { TestClient, checkpoint, move_clock, wait }
 import ../share/clock { at, date }
 import ./account { joined }
 import ./commutes { to_town }
@@ -159,17 +159,71 @@ test "“Just now” means today in a dialog that was left open overnight" with 
     (town, ann) = (timetable(["07:30"]), joined("ann"))
     tab = ann.open_tab("/buses/{town.bus_ids[0]}")
     tab.click("Report this bus")
-    leave_for(tab, 23h)
+    move_clock(23h)
     tab.click("Just now")
     tab.click("Send report")
     expect reports_by(ann) == [report_of(town.bus_ids[0], "2027-03-02", "08:00")]
   })
 }
 
-fn leave_for(tab: BrowserTab, span: Duration) {
-  tab.hide()
-  wait(span)
-  tab.show()
+test "a dialog that was left open overnight lets the rider choose the new day" with test_tabs {
+  play(() => {
+    town = timetable(["07:30"])
+    tab = joined("ann").open_tab("/buses/{town.bus_ids[0]}")
+    tab.click("Report this bus")
+    move_clock(23h)
+    wait(1m)
+    expect tab.attribute("Day it was due to leave", "max") == "2027-03-02"
+  })
+}
+
+fn daily_bus(leaves: Str) -> Text {
+  copy timetable([leaves], commutes.Details { ..to_town, days: :daily }).bus_ids[0]
+}
+
+// Goes to the end of a ride that left on March 3, and returns what the clocks then show.
+fn ride_on_march_3(leaves: Str, ride: clock.RideMinutes) -> Text {
+  arrives = date("2027-03-03").at(at(leaves)) + 1m * ride
+  move_clock(Duration.from_ms(arrives.ms() - checkpoint().at))
+  "{time.time_of_day(arrives)}"
+}
+
+test "a report that's made with “Just now” is of the ride that ended this minute" (
+  ride: clock.RideMinutes,
+  is_night_bus: Bool,
+  was_left_open: Bool,
+  has_other_day: Bool,
+) with test_tabs {
+  play(() => {
+    leaves = if is_night_bus { "23:40" } else { "07:30" }
+    (bus, ann) = (daily_bus(leaves), joined("ann"))
+    tab = ann.open_tab("/buses/{bus}")
+    if was_left_open { tab.click("Report this bus") }
+    arrives = ride_on_march_3(leaves, ride)
+    if not was_left_open { tab.click("Report this bus") }
+    if has_other_day { tab.type("Day it was due to leave", "2027-02-26") }
+    tab.click("Just now")
+    tab.click("Send report")
+    expect reports_by(ann) == [report_of(bus, "2027-03-03", arrives)]
+  })
+}
+
+test "“Just now” corrects a report of the latest ride, and not of an earlier one" with test_tabs {
+  (leaves, day) = (each("07:30", "23:40"), each("2027-03-02", "2027-03-03"))
+  play(() => {
+    (bus, ann) = (daily_bus(leaves), joined("ann"))
+    arrives = ride_on_march_3(leaves, 50)
+    ann.send(reporting(bus, day, "never"))
+    tab = ann.open_tab("/reports")
+    tab.click(css(`button[aria-label^="Change your report"]`))
+    for label in ["Edit", "It got there", "Just now", "Save"] { tab.click(label) }
+    if day == "2027-03-03" {
+      expect reports_by(ann) == [report_of(bus, day, arrives)]
+    } else {
+      expect reports_by(ann) == [report_of(bus, day, "never")]
+      expect tab.has_text(css("dialog"), "That ride was on an earlier day")
+    }
+  })
 }
 
 test "a rider reports that a bus never came, corrects that, and deletes it" with test_tabs {
