@@ -39,6 +39,7 @@ Advice:
 - When the clocks go back, a time in the repeated hour can be reported while the clock shows that time or a later one. So 01:40 is refused from the second 01:00 until the second 01:40. When they go forward, a skipped time can be reported from the jump on.
 - A ride takes from one minute to six hours, which catches a mix-up of AM and PM. It may pass midnight, and belongs to the day on which it left.
 - A departure is taken to be on the same day as the time that I have to arrive, unless the two are within six hours of each other across midnight.
+- "Just now" fills in the day as well as the time, so that the report is of the ride that has just ended. It fills in nothing on a report of an earlier day.
 - I have one report for each bus and day. A second is refused, and I can change the first. If I gave the wrong bus or day, I delete it and report again.
 - A new report has to be for one of the last 90 days, and for a day of the week on which the commute runs. I can change or delete a report however old it is.
 - A retired departure isn't drawn or recommended, and takes no new reports. It keeps its record, and can be brought back.

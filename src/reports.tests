@@ -208,6 +208,25 @@ test "a report that's made with “Just now” is of the ride that ended this mi
   })
 }
 
+test "after “Just now” the day follows the bus, until the rider chooses a day" with test_tabs {
+  (first, second, day) = each((0, 1, "2027-03-04"), (1, 0, "2027-03-03"))
+  play(() => {
+    (town, ann) = (timetable(["23:40", "00:05"]), joined("ann"))
+    labels = ["11:40 PM, line 42", "12:05 AM, line 42"]
+    _ = ride_on_march_3("23:40", 50)
+    tab = ann.open_tab("/commutes/{town.id}")
+    tab.click("Report a bus")
+    tab.type("Which bus", labels[first])
+    tab.click("Just now")
+    tab.type("Which bus", labels[second])
+    expect tab.value("Day it was due to leave") == day
+
+    tab.type("Day it was due to leave", "2027-03-01")
+    tab.type("Which bus", labels[first])
+    expect tab.value("Day it was due to leave") == "2027-03-01"
+  })
+}
+
 test "“Just now” corrects a report of the latest ride, and not of an earlier one" with test_tabs {
   (leaves, day) = (each("07:30", "23:40"), each("2027-03-02", "2027-03-03"))
   play(() => {

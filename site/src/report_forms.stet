@@ -46,6 +46,22 @@ view NewReportDialog(commute: Commute, buses: [Bus], likely_id: Text?, on.close)
     editing.enter(edit new.arrival.at, "")
   })
 
+  // When “Just now” was pressed. The day then follows the bus, until the rider chooses their own.
+  var got_there: Moment? = none
+
+  fn fill_in_day() {
+    local = @got_there else return
+    bus = buses.first_where(it => it.id == @draft.departure_id.text())
+    @draft.day.set(bus.map(it => day_left(it.leaves, local)) else time.date(local))
+  }
+
+  task follow_the_date {
+    loop {
+      await sleep(1m)
+      @today = time.date(local_now(commute))
+    }
+  }
+
   <dialog.Dialog aria-label="New report" on.close={on.close()}>
     <hgroup><h2>"How did it go?"</h2><p>{commute_name(commute)}</p></hgroup>
     <form
@@ -59,7 +75,7 @@ view NewReportDialog(commute: Commute, buses: [Bus], likely_id: Text?, on.close)
     >
       <label>
         "Which bus"
-        <select value={edit @draft.departure_id} required>
+        <select value={edit @draft.departure_id} on.change={fill_in_day()} required>
           <option value="">"Choose one"</option>
           for bus in buses {
             <option value={bus.id}>"{time_text(bus.leaves)}, line {bus.line}"</option>
@@ -71,9 +87,17 @@ view NewReportDialog(commute: Commute, buses: [Bus], likely_id: Text?, on.close)
         type="date"
         max={@today}
         value={edit @draft.day}
+        on.input={@got_there = none}
         required
       />
-      <ArrivalFields commute={commute} arrival={edit @draft.arrival}/>
+      <ArrivalFields commute={commute} arrival={edit @draft.arrival}
+        on.just_now={
+          @draft.arrival.at.set(whole_minute(value))
+          @today = time.date(value)  // On a phone that has just woken, the task is behind.
+          @got_there = value
+          fill_in_day()
+        }
+      />
       <DialogButtons label="Send report" on.cancel={on.close()}/>
     </form>
   </dialog.Dialog>
@@ -82,6 +106,7 @@ view NewReportDialog(commute: Commute, buses: [Bus], likely_id: Text?, on.close)
 pub view EditReportDialog(listed: ListedReport, on.close) {
   live report = listed.report
   var draft = Draft.of(listed.report.arrival)
+  var is_too_old = false
 
   <dialog.Dialog aria-label="Change your report" on.close={on.close()}>
     <hgroup>
@@ -96,14 +121,23 @@ pub view EditReportDialog(listed: ListedReport, on.close) {
         on.close()
       }
     >
-      <ArrivalFields commute={listed.commute} arrival={edit @draft}/>
+      <ArrivalFields commute={listed.commute} arrival={edit @draft}
+        on.just_now={
+          @is_too_old = day_left(clock.minute_of(listed.leaves), value) != @report.day
+          if not @is_too_old { @draft.at.set(whole_minute(value)) }
+        }
+      />
+      if @is_too_old and @draft.at.is_on() {
+        <p role="alert">"That ride was on an earlier day, so enter the time that it ended."</p>
+      }
       <DialogButtons label="Save" on.cancel={on.close()}/>
     </form>
   </dialog.Dialog>
 }
 
 // The time starts blank. The worst report wins, so a default that was sent unread would do harm.
-view ArrivalFields(commute: Commute, edit arrival: Draft<Arrival>) {
+// `on.just_now` is sent `local_now`, since a time means nothing without its day.
+view ArrivalFields(commute: Commute, edit arrival: Draft<Arrival>, on.just_now: Moment) {
   <fieldset class="outcomes">
     <legend>"What happened"</legend>
     <label><input type="radio" value="at" checked={edit @arrival}/>"It got there"</label>
@@ -117,7 +151,7 @@ view ArrivalFields(commute: Commute, edit arrival: Draft<Arrival>) {
         value={edit @arrival.at}
         required
       />
-      <button type="button" class="link" on.click={@arrival.at.set(this_minute(commute))}>
+      <button type="button" class="link" on.click={on.just_now(local_now(commute))}>
         "Just now"
       </button>
     </div>
@@ -130,6 +164,14 @@ fn local_now(commute: Commute) -> Moment {
   now + (locale.utc_offset(now, commute.zone) else locale.utc_offset(now) else 0s)
 }
 
-fn this_minute(commute: Commute) -> time.TimeOfDay {
-  clock.time_at(clock.minute_of(time.time_of_day(local_now(commute))))
+fn whole_minute(local: Moment) -> time.TimeOfDay {
+  clock.time_at(clock.minute_of(time.time_of_day(local)))
+}
+
+// The day on which a ride began, if it ends at `local`. If no ride could, the server will say so.
+fn day_left(leaves: clock.Minute, local: Moment) -> time.Date {
+  ride = clock.ride_between(leaves, clock.minute_of(time.time_of_day(local)))
+    else return time.date(local)
+
+  time.date(local - 1m * ride)
 }
