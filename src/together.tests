@@ -4,7 +4,7 @@ import test_tabs { css }
 import server/scenarios { kill, start, wait }
 import ../share/clock { at }
 import ./account { joined }
-import ./departures { timetable }
+import ./departures { leaving_at, timetable }
 import ./goals { half_past_eight }
 import ./main { play }
 import ./records { reported_town, sign_of }
@@ -54,6 +54,23 @@ test "a rider whose report is overtaken by the bus's retirement is told so" with
     wait(5s)
     expect tab.has_text(css("body"), "That bus has been taken off the timetable.")
     expect reports_by(ann).is_empty()
+  })
+}
+
+test "a report isn't filed against a bus that was moved while it was on its way" with test_tabs {
+  play(() => {
+    (town, ann) = (timetable(["07:30"]), joined("ann"))
+    tab = ann.open_tab("/commutes/{town.id}")
+    tab.click("Report a bus")
+    tab.type("Which bus", "7:30 AM, line 42")
+    tab.click("It never came")
+    tab.set_network(:late_request(2s))
+    tab.click("Send report")
+    move = Edit.of(leaving_at("07:30"), leaving_at("08:15"))
+    _ = town.organizer.send(Server.departures.update(town.bus_ids[0], move))
+    wait(5s)
+    expect reports_by(ann) == []
+    expect tab.has_text(css("dialog"), "That bus isn't on the timetable.")
   })
 }
 
