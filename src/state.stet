@@ -139,13 +139,13 @@ pub State is saved_state.Stored {
     kept_retired = tx.keeps_rule("a retired departure takes no new reports", only_running)
     proved require kept_retired
 
-    keep_their_times = departures.all_changes(before.departures, (id, was, now) => {
-      previous = was else return true
-      reports.count_under(id) == 0
-        or (now?.leaves == previous.leaves and now?.commute_id == previous.commute_id)
+    // This covers a departure with no reports too, since one may be on its way.
+    keep_their_times = departures.all_changes(before.departures, (_, was, now) => {
+      (some(previous), some(current)) = (was, now) else return true
+      current.leaves == previous.leaves and current.commute_id == previous.commute_id
     })
 
-    kept_times = tx.keeps_rule("a reported departure isn't moved", keep_their_times)
+    kept_times = tx.keeps_rule("an id always means the same time and commute", keep_their_times)
     proved require kept_times
   }
 

@@ -18,6 +18,7 @@ fn sample_state() -> State {
   sample.reports.insert(("early", today, "ann"), Report { outcome: :arrived(30) })
   sample.departures.insert("retired", retired_bus)
   sample.reports.insert(("retired", today, "ann"), Report { outcome: :arrived(30) })
+  sample.departures.insert("unreported", Departure { ..early_bus, line: "7" })
   sample.commutes.insert("new", to_town)
   sample.goals.insert(("new", "ann"), SavedGoal { deadline: 9 * 60, late_days: 1 })
   sample
@@ -85,12 +86,13 @@ test "a change of zone leaves no report in the future" {
   expect is_allowed("bo", organizer, db => db.commutes.put("new", moved))
 }
 
-test "a reported departure isn't moved" {
-  expect is_allowed("bo", organizer, db => db.departures.put("early", retired_bus))
-  expect not is_allowed("bo", organizer, db => db.departures.put("early", later_bus))
+test "an id always means the same time and commute" {
+  id = each("early", "unreported")
+  expect is_allowed("bo", organizer, db => db.departures.put(id, retired_bus))
+  expect not is_allowed("bo", organizer, db => db.departures.put(id, later_bus))
   expect not is_allowed("bo", organizer, db => {
     db.commutes.put("other", to_town)
-    db.departures.put("early", Departure { ..early_bus, commute_id: "other" })
+    db.departures.put(id, Departure { ..early_bus, commute_id: "other" })
   })
 }
 
