@@ -22,6 +22,7 @@ Reports:
 - Nobody reports an arrival that hasn't happened yet, or says that a bus never came before it was due to leave.
 - A commute's time zone can't be changed to one in which any of its reports would be still to come.
 - Once a departure has been reported, it can't be deleted or moved to another time.
+- My report is never filed against a bus that leaves at another time than the one I chose. Moving a departure replaces it with a new one, so a report or a link for the old time is refused.
 
 Advice:
 - Several reports of one bus on one day count as one trip, with the worst outcome. Never coming is worse than any arrival.

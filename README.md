@@ -20,6 +20,7 @@ For every change that the server can make (src/state.stet):
 - Nobody makes, changes or deletes someone else's report. The same goes for a saved goal, except that it always goes when its commute is deleted.
 - Only organizers and admins change the timetable, or someone else's name.
 - A departure that has reports isn't deleted or moved to another time on the clock, and a commute that has departures isn't deleted.
+- A departure's id always means the same time and commute, so a report from an old screen can't land on a bus that has been moved.
 - A retired departure takes no new reports.
 - A commute never has two running departures of one line at one time. That case and outer spaces don't make a different line is only tested.
 - A report is saved only if the commute's clocks have reached its arrival, or the departure of a bus that never came. The sums behind that are proved for every zone, while the server's date is between 1970 and 8900. NOTES.md says what that means when the clocks change.
@@ -51,7 +52,7 @@ About privacy (src/privacy.stet and src/reports.stet):
 - The figures, tables and dots on each screen, the goal that a commute opens at, and the nearest deadline that's offered when no bus will do.
 - That visitors see nothing, and that no reply tells anyone else, even an admin, who reported a bus. Whoever runs the server can read reports and goals, and in a small group people may guess.
 - Accounts, and who may invite, disable or give a role.
-- People acting at once, old screens, lost replies, crashes and restarts. With `--thorough`, each of the six races in src/races.tests has about 200 runs, which is a sample of the possible orders.
+- People acting at once, old screens, lost replies, crashes and restarts. With `--thorough`, each of the seven races in src/races.tests has about 200 runs, which is a sample of the possible orders.
 
 ## The code
 share/ has the rules that are plain functions. src/ is the server: start at state.stet for the data and access.stet for who sees what. site/src/ is the page, which starts in app.stet. Most tests are scenes in src/, which drive the page against the server.

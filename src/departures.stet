@@ -54,7 +54,13 @@ export mutation add(
   id
 }
 
-export mutation update(_: Staff, edit db: State, id: Text, change: Edit<Schedule>) -> Schedule {
+export mutation update(
+  _: Staff,
+  edit db: State,
+  edit tx: Tx,
+  id: Text,
+  change: Edit<Schedule>,
+) -> Schedule {
   saved = find(db, id)
   var edited = scheduled(saved.commute_id, change.over(schedule_of(saved)))
   edited.is_retired = saved.is_retired
@@ -66,7 +72,15 @@ export mutation update(_: Staff, edit db: State, id: Text, change: Edit<Schedule
   }
 
   check_no_twin(db, id, edited)
-  db.departures.put(id, edited)
+  if edited.leaves == saved.leaves {
+    db.departures.put(id, edited)
+  } else {
+    // A new time gets a new id, so that a report from an old screen can't land on it.
+    _ = commutes.find(db, edited.commute_id)
+    db.departures.insert(tx.new_id(), edited)
+    db.departures.remove(id)
+  }
+
   schedule_of(edited)
 }
 

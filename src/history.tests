@@ -233,7 +233,15 @@ fn World.edit_bus(edit self, bus: PlainBus, slot: Slot) {
   is_allowed = not @has_twin(edited) and (slot.leaves == bus.slot.leaves or not @is_reported(bus))
   change = Edit.of(bus.slot.schedule(), slot.schedule())
   _ = attempt(@organizer, Server.departures.update(bus.id, change), is_allowed)
-  if is_allowed { @put_bus(edited) }
+  if not is_allowed { return }
+  if slot.leaves == bus.slot.leaves { return @put_bus(edited) }
+
+  // At another time it's a new departure.
+  listed = @organizer.send(Server.departures.list(@commutes[Int(bus.route)].id))
+  new_ids = listed.map(it => copy it.id).filter(id => not @buses.any(it => it.id == id))
+  expect new_ids.size == 1
+  @buses.retain(it => it != bus)
+  @buses.push(PlainBus { ..edited, id: new_ids[0] })
 }
 
 fn World.retire_or_restore(edit self, bus: PlainBus) {

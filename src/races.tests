@@ -59,6 +59,17 @@ test "if a rider reports a bus as an organizer deletes it, exactly one of them s
   })
 }
 
+test "if a rider reports a bus as an organizer moves it, exactly one of them succeeds" (
+  delays: [DelayMs; 2],
+) {
+  play(() => {
+    town = timetable(["07:30"])
+    move = Edit.of(leaving_at("07:30"), leaving_at("08:15"))
+    moving = Server.departures.update(town.bus_ids[0], move)
+    expect_one_winner(delays, town, () => town.organizer.post_call(moving))
+  })
+}
+
 test "if a bus gets its first report as it's retired, exactly one of those succeeds" (
   delays: [DelayMs; 2],
 ) {
