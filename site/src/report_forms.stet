@@ -51,7 +51,7 @@ view NewReportDialog(commute: Commute, buses: [Bus], likely_id: Text?, on.close)
 
   fn fill_in_day() {
     local = @got_there else return
-    bus = buses.first_where(it => it.id == @draft.departure_id.text())
+    bus: read Bus? = buses.first_where(it => it.id == @draft.departure_id.text())
     @draft.day.set(bus.map(it => day_left(it.leaves, local)) else time.date(local))
   }
 
@@ -90,7 +90,9 @@ view NewReportDialog(commute: Commute, buses: [Bus], likely_id: Text?, on.close)
         on.input={@got_there = none}
         required
       />
-      <ArrivalFields commute={commute} arrival={edit @draft.arrival}
+      <ArrivalFields
+        commute={commute}
+        arrival={edit @draft.arrival}
         on.just_now={
           @draft.arrival.at.set(whole_minute(value))
           @today = time.date(value)  // On a phone that has just woken, the task is behind.
@@ -121,7 +123,9 @@ pub view EditReportDialog(listed: ListedReport, on.close) {
         on.close()
       }
     >
-      <ArrivalFields commute={listed.commute} arrival={edit @draft}
+      <ArrivalFields
+        commute={listed.commute}
+        arrival={edit @draft}
         on.just_now={
           @is_too_old = day_left(clock.minute_of(listed.leaves), value) != @report.day
           if not @is_too_old { @draft.at.set(whole_minute(value)) }
