@@ -1,6 +1,8 @@
 // These read the drawing back. records.tests says what was reported.
 import test_tabs { BrowserTab, css }
 import server/scenarios
+import ./account { joined }
+import ./departures { timetable }
 import ./goals { half_past_eight }
 import ./main { play }
 import ./records { reported_town, sign_of }
@@ -62,6 +64,18 @@ test "dragging the deadline changes the answer" {
     tab.type("Move the deadline", "{8 * 60 + 50}")
     expect tab.value("I must arrive by") == "08:50" and tab.count(css("circle.late")) == 0
     expect sign_of(tab) == "Catch the / 8:00 AM 42 / It got there by 8:50 AM on 5 of its 6 trips."
+  })
+}
+
+test "a slider stays with its buses as the deadline is dragged past midnight" {
+  play(() => {
+    town = timetable(["07:00", "23:30"])
+    tab = joined("ann").open_tab("/commutes/{town.id}?arrive=23:59")
+    slider = css(".group:nth-child(2) input")
+    tab.type(slider, "{24 * 60}")
+    tab.type(slider, "{24 * 60 + 1}")
+    expect tab.value("I must arrive by") == "00:01"
+    expect tab.texts(css(".bus strong")) == ["7:00 AM", "11:30 PM"]
   })
 }
 
