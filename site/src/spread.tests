@@ -21,3 +21,16 @@ test "every arrival gets a dot, and no dot hides another" (rides: List<u8>) {
     expect places[..i].all(other => other.0 != lane or (other.1 - x).abs() >= 1.0)
   }
 }
+
+// A slider's range is its axis, so if that moved, so would whatever was being dragged.
+test "no deadline moves a bus or changes a scale" (times: [Minute; 6], one: Minute, other: Minute) {
+  buses = times.map(leaves => bus_at("{clock.time_at(leaves)}", [25, 40]))
+  expect as_drawn(buses, one) == as_drawn(buses, other)
+}
+
+// Each group's departures, and its labels.
+fn as_drawn(buses: [Bus], deadline: Minute) -> List<(List<Minute>, List<Minute>)> {
+  groups(buses, deadline).map(group => {
+    (group.rows.map(row => row.bus.leaves), group.axis.ticks().map(clock.wrapped))
+  })
+}
