@@ -46,5 +46,6 @@ Advice:
 - A retired departure isn't drawn or recommended, and takes no new reports. It keeps its record, and can be brought back.
 - A commute can't have two running departures of the same line at the same time, since they'd split one bus's record.
 - A commute can be deleted only when it has no departures. The goals that riders saved for it go with it.
+- The chart lists buses from 03:00 on, whatever my deadline, so those just after midnight come last.
 - Until I choose or save a goal, a commute opens at 2 late days in twenty, and the first quarter hour after its middle bus is due.
 - A disabled rider's reports still count.

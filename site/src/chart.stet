@@ -8,9 +8,9 @@ import ./wording { record_text, time_text }
 
 pub view Chart(buses: [Bus], goal: Goal, chosen_id: Text?, on.choose_deadline: Minute) {
   <div class="card chart">
-    for i, group in spread.groups(buses, goal.deadline) key i {
+    for i, group in spread.groups(buses) key i {
       <div class="group">
-        <Scale axis={group.axis} deadline={goal.deadline} on.choose={on.choose_deadline(value)}/>
+        <Scale axis={group.axis} deadline={group.place_of(goal.deadline)} on.choose={on.choose_deadline(value)}/>
         for row in group.rows key row.bus.id {
           <BusRow row={row} axis={group.axis} goal={goal} is_chosen={row.bus.id == chosen_id}/>
         }
@@ -22,13 +22,13 @@ pub view Chart(buses: [Bus], goal: Goal, chosen_id: Text?, on.choose_deadline: M
 
 // One bus's dots by themselves, against a line that doesn't move. `prefix` begins its label.
 pub view SingleSpread(bus: Bus, deadline: Minute, prefix: Str) {
-  live row = Row(bus, deadline)
-  live axis = spread.axis_for([@row], reaching: deadline)
+  live row = Row(bus)
+  live axis = spread.axis_for([@row], reaching: @row.place_of(deadline))
 
   <div class="single">
     <div class="plot labels">
       <Ticks axis={@axis}/>
-      <Flag axis={@axis} deadline={deadline} prefix={prefix}/>
+      <Flag axis={@axis} deadline={@row.place_of(deadline)} prefix={prefix}/>
     </div>
     <Dots row={@row} axis={@axis} deadline={deadline}/>
     if bus.missing_count() > 0 {
@@ -108,7 +108,8 @@ view BusRow(row: Row, axis: Axis, goal: Goal, is_chosen: Bool) {
 
 view Dots(row: Row, axis: Axis, deadline: Minute) {
   live dots = spread.dots(row, axis)
-  live line_at = axis.percent(deadline)
+  live limit = row.place_of(deadline)
+  live line_at = axis.percent(@limit)
 
   // A tall pile makes its row taller, up to a point, and then its dots close up.
   live lanes = F64(max(2, @dots.map(dot => dot.lane.abs()).max() else 0))
@@ -118,7 +119,7 @@ view Dots(row: Row, axis: Axis, deadline: Minute) {
   <svg class="plot" style.min-height="{@height}px" role="img" aria-label={describe(@dots)}>
     <rect class="too-late" x="{@line_at}%" width="{100.0 - @line_at}%" height="100%"/>
     for tick in axis.ticks() key tick { <Upright class="grid" at={axis.percent(tick)}/> }
-    if axis.has(deadline) { <Upright class="deadline" at={@line_at}/> }
+    if axis.has(@limit) { <Upright class="deadline" at={@line_at}/> }
     <Upright class="due" at={axis.percent(row.due())}/>
     <svg class="dots" class.crowded={@pitch < 6.0} y="50%">
       for dot in @dots key dot.trip.day {
@@ -126,7 +127,7 @@ view Dots(row: Row, axis: Axis, deadline: Minute) {
           dot={dot}
           axis={axis}
           pitch={@pitch}
-          is_late={dot.trip.outcome.is_late(deadline - row.start)}
+          is_late={dot.trip.outcome.is_late(@limit - row.start)}
         />
       }
     </svg>

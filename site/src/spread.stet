@@ -1,8 +1,12 @@
-// Where things go in the chart. Its times are minutes from the midnight before the deadline, so a
-// bus on the night before has a negative one.
+// Where things go in the chart. Its times are minutes from the midnight before the timetable's day,
+// and run on past the next one. The rows and axes don't depend on the deadline, so they stay still
+// while it's dragged.
 import ../../share/advice { Bus }
 import ../../share/clock { Minute }
 import ../../share/trips { Trip }
+
+// A bus that leaves before this is drawn at the end of the evening.
+const day_start = 3 * 60
 
 // Buses that leave more minutes apart than this get separate axes, so that their dots have room.
 const group_span = 120
@@ -20,8 +24,19 @@ pub data Group { axis: Axis, rows: List<Row> }
 // `lane` counts from 0 on the row's middle line, in both directions.
 pub data Dot { trip: Trip, minute: Int, lane: Int }
 
-pub fn Row.new(bus: Bus, deadline: Minute) -> Row {
-  Row { bus, start: deadline - clock.minutes_allowed(bus.leaves, deadline) }
+pub fn Row.new(bus: Bus) -> Row {
+  Row { bus, start: day_start + clock.wrapped(bus.leaves - day_start) }
+}
+
+// Where the deadline is for this bus, whose arrivals after that are late.
+pub fn Row.place_of(self, deadline: Minute) -> Int {
+  @start + clock.minutes_allowed(@bus.leaves, deadline)
+}
+
+// Where the deadline's flag is. That's on the axis if it shows that time of day.
+pub fn Group.place_of(self, deadline: Minute) -> Int {
+  next = @axis.first + clock.wrapped(deadline - @axis.first)
+  if @axis.has(next) { next } else { @rows[0].place_of(deadline) }
 }
 
 pub fn Row.due(self) -> Int { @start + @bus.scheduled_ride }
@@ -38,8 +53,8 @@ pub fn Axis.ticks(self) -> List<Int> {
   List.filled_by((@last - @first) / @step - 1, i => @first + (i + 1) * @step)
 }
 
-pub fn groups(buses: [Bus], deadline: Minute) -> List<Group> {
-  rows = buses.map(bus => Row(bus, deadline))
+pub fn groups(buses: [Bus]) -> List<Group> {
+  rows = buses.map(bus => Row(bus))
   var runs = List<List<Row>>()
   for row in rows.sorted_by(it => it.start) {
     is_near = runs.last() is some(run) and row.start - run[0].start <= group_span
