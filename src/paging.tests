@@ -32,3 +32,27 @@ test "a rider who has ten reports to a page, and deletes one of 26, can reach th
     expect reachable_rows(tab) == 25
   })
 }
+
+type Table = reports | trips | departures
+
+test "every row of every table can be reached after one is deleted, whatever the page size" {
+  (table, page_size) = (each(Table.reports, Table.trips, Table.departures), each(10, 25, 50))
+  size = each(26, 27)
+  play(() => {
+    town = timetable(List.filled_by(size, i => "07:{i.zero_pad(2)}").map(it => it[..]))
+    (admin, bus) = (town.organizer, town.bus_ids[0])
+    days = date("2027-01-01").through(date("2027-02-28")).filter(day => day.weekday() <= 5)
+    for day in days[..size] { admin.send(reporting(bus, "{day}", "08:00")) }
+    tab = admin.open_tab(match table {
+      :reports => "/reports"
+      :trips => "/buses/{bus}"
+      :departures => "/timetable/{town.id}"
+    })
+
+    tab.type("Rows per page", "{page_size}")
+    admin.send(Server.reports.delete(Seen.of(reports_by(admin)[0])))
+    admin.send(Server.departures.delete(town.seen(1)))
+    wait(5s)
+    expect reachable_rows(tab) == size - 1
+  })
+}
