@@ -89,7 +89,7 @@ view TripTable(bus: Bus) {
       }
     }
   </data_table.Table>
-  if bus.trips.size > 25 { <data_table.Footer table={@table}/> }
+  if bus.trips.size > 25 or @table.page_count > 1 { <data_table.Footer table={@table}/> }
 }
 
 fn delay_text(minutes: Int) -> Text {

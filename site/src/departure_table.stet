@@ -37,7 +37,7 @@ pub view DepartureTable(rows: List<Departure>) {
       }
     }
   </data_table.Table>
-  if rows.size > 25 { <data_table.Footer table={@table}/> }
+  if rows.size > 25 or @table.page_count > 1 { <data_table.Footer table={@table}/> }
   if rows.first_where(row => row.id == @editing_id) is some(departure) {
     <EditDepartureDialog departure={departure} on.close={@editing_id = none}/>
   }

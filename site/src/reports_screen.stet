@@ -54,7 +54,7 @@ view ReportTable(rows: List<ListedReport>) {
       }
     }
   </data_table.Table>
-  if rows.size > 25 { <data_table.Footer table={@table}/> }
+  if rows.size > 25 or @table.page_count > 1 { <data_table.Footer table={@table}/> }
   if rows.first_where(row => id_of(row) == @editing_id) is some(listed) {
     <EditReportDialog listed={listed} on.close={@editing_id = none}/>
   }
