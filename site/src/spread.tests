@@ -13,6 +13,12 @@ test "one very late arrival is put at the end of the axis, and doesn't squash th
   expect group.axis.percent(minute("13:00")) == 100.0
 }
 
+test "a bus that's always an hour behind its timetable still has a spread of dots" {
+  row = Row(bus_at("07:30", [85, 90, 95, 100, 110]))
+  axis = axis_for([row])
+  expect dots(row, axis).count(dot => axis.has(dot.minute)) == 5
+}
+
 test "every arrival gets a dot, and no dot hides another" (rides: List<u8>) {
   group = copy groups([bus_at("08:00", rides.map(ride => Int(ride)))])[0]
   places = dots(group.rows[0], group.axis).map(dot => (dot.lane, group.axis.percent(dot.minute)))
