@@ -19,6 +19,17 @@ test "a bus that's always an hour behind its timetable still has a spread of dot
   expect dots(row, axis).count(dot => axis.has(dot.minute)) == 5
 }
 
+test "a bus with five arrivals or more has at least half of them drawn at their own times" (
+  first_five: [clock.RideMinutes; 5],
+  more: List<clock.RideMinutes>,
+  scheduled_ride: clock.RideMinutes,
+) {
+  rides = (first_five[..] + more).map(ride => Int(ride))
+  row = Row(Bus { ..bus_at("08:00", rides), scheduled_ride })
+  axis = axis_for([row])
+  expect 2 * rides.count(ride => axis.has(minute("08:00") + ride)) >= rides.size
+}
+
 test "every arrival gets a dot, and no dot hides another" (rides: List<u8>) {
   group = copy groups([bus_at("08:00", rides.map(ride => Int(ride)))])[0]
   places = dots(group.rows[0], group.axis).map(dot => (dot.lane, group.axis.percent(dot.minute)))
