@@ -47,5 +47,6 @@ Advice:
 - A commute can't have two running departures of the same line at the same time, since they'd split one bus's record.
 - A commute can be deleted only when it has no departures. The goals that riders saved for it go with it.
 - The chart lists buses from 03:00 on, whatever my deadline, so those just after midnight come last.
+- An arrival over 45 minutes behind the timetable may be drawn as "off the chart". For a bus with five arrivals or more, that's counted from its middle arrival, if it's later.
 - Until I choose or save a goal, a commute opens at 2 late days in twenty, and the first quarter hour after its middle bus is due.
 - A disabled rider's reports still count.

@@ -10,7 +10,11 @@ pub view Chart(buses: [Bus], goal: Goal, chosen_id: Text?, on.choose_deadline: M
   <div class="card chart">
     for i, group in spread.groups(buses) key i {
       <div class="group">
-        <Scale axis={group.axis} deadline={group.place_of(goal.deadline)} on.choose={on.choose_deadline(value)}/>
+        <Scale
+          axis={group.axis}
+          deadline={group.place_of(goal.deadline)}
+          on.choose={on.choose_deadline(value)}
+        />
         for row in group.rows key row.bus.id {
           <BusRow row={row} axis={group.axis} goal={goal} is_chosen={row.bus.id == chosen_id}/>
         }

@@ -11,7 +11,7 @@ const day_start = 3 * 60
 // Buses that leave more minutes apart than this get separate axes, so that their dots have room.
 const group_span = 120
 
-// An arrival this many minutes behind the timetable doesn't stretch the axis any further.
+// An arrival this many minutes after a bus is expected doesn't stretch the axis any further.
 const longest_drawn_delay = 45
 
 // Dots that are closer than this, in percent of the axis, would overlap.
@@ -41,6 +41,17 @@ pub fn Group.place_of(self, deadline: Minute) -> Int {
 
 pub fn Row.due(self) -> Int { @start + @bus.scheduled_ride }
 
+fn Row.arrivals(self) -> List<Int> {
+  @bus.trips.filter_map(trip => trip.outcome.minutes().map(ride => @start + ride))
+}
+
+// When it's due, or its middle arrival if that's later and there are enough to go by.
+fn Row.expected(self) -> Int {
+  arrivals = @arrivals().sorted()
+  if arrivals.size < advice.fewest_trips { return @due() }
+  max(@due(), arrivals[arrivals.size / 2])
+}
+
 pub fn Axis.has(self, minute: Int) -> Bool { @first <= minute <= @last }
 
 // A time that's off the axis is put at its end.
@@ -68,11 +79,10 @@ pub fn groups(buses: [Bus]) -> List<Group> {
 pub fn axis_for(rows: [Row], reaching: Int? = none) -> Axis {
   var earliest = rows[0].due(), latest = rows[0].due()
   for row in rows {
-    arrivals =
-      row.bus.trips.filter_map(trip => trip.outcome.minutes().map(ride => row.start + ride))
-    for minute in arrivals + [row.due(), reaching else row.due()] {
+    last_drawn = row.expected() + longest_drawn_delay
+    for minute in row.arrivals() + [row.due(), reaching else row.due()] {
       earliest = min(earliest, minute)
-      latest = max(latest, min(minute, row.due() + longest_drawn_delay))
+      latest = max(latest, min(minute, last_drawn))
     }
   }
 
