@@ -28,8 +28,8 @@ inline fn hides<T: Owned, E: Owned>(
   if viewer.id == owner.id { return proof_only(true) }
   before = reply(() => query(db))
   match change.goal {
-    some(goal) => db.put_goal(owner, change.commute_id, goal)
-    none => db.remove_goal(owner, change.commute_id)
+    some(goal) => goals.save(owner, edit db, change.commute_id, goal) catch _ {}
+    none => goals.forget(owner, edit db, change.commute_id) catch _ {}
   }
 
   after = reply(() => query(db))
