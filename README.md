@@ -28,6 +28,10 @@ For every change that the server can make (src/state.stet):
 
 These rules are also checked as each change is saved. Rows that another release saved are only checked at a start, and only for buses listed twice and for missing commutes and departures. A server that refused everything would keep these rules too, so see the tests below.
 
+For a rider's own reports (src/reports.stet):
+- A report or a correction that's accepted is on record for the bus, the day and the minute that the server was sent. A deleted one is gone.
+- When My reports answers, it has all of mine, with their times, and nobody else's.
+
 For any saved data (src/records.stet, src/goals.stet, src/access.stet and share/trips.stet):
 - A rider who asks for a commute that exists is sent every departure of it that isn't retired, and no others, with their saved lines and times.
 - A bus's record has exactly one trip for each day on which that bus was reported, and no others. Each trip's outcome is the worst that anyone reported.
@@ -41,13 +45,12 @@ For any list of buses and their trips, and any goal (share/advice.stet and share
 
 The page runs that last function on the buses that the server sends. That the page passes it those buses and the rider's goal, and shows its answer, is only tested.
 
-About privacy (src/privacy.stet and src/reports.stet):
+About privacy (src/privacy.stet):
 - Saving, changing or forgetting a goal makes no difference to anyone else's reply or refusal from the six queries by which riders read buses, reports and goals. The other queries and the mutations are only tested, and timing isn't covered.
-- My reports lists only buses and days that I reported myself.
 
 ## What's only tested
-- That a valid change is saved as it was given, and that an invalid one is refused with a reason. That includes the limit of 90 days, and the days of the week on which a commute runs.
-- The order of buses, trips and reports, that no bus is sent twice, each trip's count of reports, the first screen's counts, and that My reports has all of mine with their times. src/history.tests compares these with plain lists, over drawn histories of reports, corrections, deletions, retirements and changes of zone on two commutes.
+- That a valid change is accepted, that a timetable or a goal is saved as it was given, that a report leaves the rider's others alone, and that an invalid change is refused with a reason. That includes the limit of 90 days, and the days of the week on which a commute runs.
+- The order of buses, trips and reports, that no bus or report is sent twice, each trip's count of reports, and the first screen's counts. src/history.tests compares these with plain lists, over drawn histories of reports, corrections, deletions, retirements and changes of zone on two commutes.
 - Particular days on which the clocks change, and that a disabled rider's reports still count.
 - The figures, tables and dots on each screen, the goal that a commute opens at, and the nearest deadline that's offered when no bus will do.
 - That visitors see nothing, and that no reply tells anyone else, even an admin, who reported a bus. Whoever runs the server can read reports and goals, and in a small group people may guess.

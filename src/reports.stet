@@ -27,21 +27,47 @@ pub data ListedReport {
 pub Report is fields.Fields
 pub ListedReport is fields.Fields
 
+// Whether this is what the rider has on record for that bus and day.
+spec fn is_on_record(db: State, user: User, report: Report) -> Bool {
+  db.own_outcome(user, report.departure_id, report.day) is some(outcome)
+    and db.departures.row(report.departure_id) is some(departure)
+    and means(report.arrival, outcome, departure.leaves)
+}
+
+spec fn means(arrival: Arrival, outcome: Outcome, leaves: Int) -> Bool {
+  match outcome {
+    :never_came => arrival is :never_came
+    :arrived(ride) =>
+      arrival is :at(shown) and shown.hour * 60 + shown.minute == (leaves + ride) % 1440
+  }
+}
+
 // The latest bus comes first.
 export query mine(user: User, db: State) -> List<ListedReport> {
   claim if succeeds {
-    every it in result {
-      db.own_outcome(user, it.report.departure_id, it.report.day) is not none
+    every it in result { is_on_record(db, user, it.report) }
+  }
+
+  claim every own: state.OwnReport {
+    if succeeds and db.own_outcome(user, own.departure_id, own.day) == own.outcome {
+      any it in result {
+        it.report.departure_id == own.departure_id and it.report.day == own.day
+      }
     }
   }
 
   saved = db.own_reports(user)
-  prove every own in saved { db.own_outcome(user, own.departure_id, own.day) is not none }
+  prove every own in saved {
+    db.own_outcome(user, own.departure_id, own.day) == own.outcome
+  }
+
   found = saved.map(own => listed(db, own))
   found.sorted_by(it => (it.report.day, it.leaves)).reversed()
 }
 
 export mutation add(user: User, edit db: State, now: Now, report: Report) {
+  claim if succeeds { is_on_record(db, user, report) }
+
   Report { departure_id, day, .. } = report
   check_reportable(db, now, departures.find(db, departure_id), day)
   if db.own_outcome(user, departure_id, day) is not none {
@@ -61,12 +87,24 @@ export mutation update(
   day: time.Date,
   change: Edit<Arrival>,
 ) -> Arrival {
+  claim every was: Arrival {
+    every typed: Arrival {
+      if succeeds and identical(change, Edit.of(was, typed)) {
+        is_on_record(db, user, Report { departure_id, day, arrival: typed })
+      }
+    }
+  }
+
   arrival = change.over(find_own(db, user, departure_id, day).arrival)
   save(edit db, user, now, Report { departure_id, day, arrival })
   find_own(db, user, departure_id, day).arrival
 }
 
 export mutation delete(user: User, edit db: State, seen: Seen<Report>) {
+  claim if succeeds {
+    db.own_outcome(user, seen.value.departure_id, seen.value.day) is none
+  }
+
   Report { departure_id, day, .. } = seen.value
   seen.check_unchanged(find_own(db, user, departure_id, day))
   db.remove_report(user, departure_id, day)
@@ -121,7 +159,10 @@ fn find_own(db: State, user: User, departure_id: Str, day: time.Date) -> Report 
 
 fn listed(db: State, own: state.OwnReport) -> ListedReport {
   claim if succeeds {
-    result.report.departure_id == own.departure_id and result.report.day == own.day
+    result.report.departure_id == own.departure_id
+      and result.report.day == own.day
+      and db.departures.row(own.departure_id) is some(saved)
+      and means(result.report.arrival, own.outcome, saved.leaves)
   }
 
   departure = departures.find(db, own.departure_id)
