@@ -3,7 +3,9 @@
 The brief uses "trip" in two senses. Here a **commute** is a journey from one stop to another, a **departure** is a bus on its timetable, and a **trip** is that bus on one day.
 
 ## Open questions
-- **Should anyone be able to strike out a false report?** The brief lets riders change only their own, and the worst report wins, so one person can spoil a record. For now nobody can. An organizer can retire the departure and enter it again, which starts a new record.
+- **Should anyone be able to strike out a false report?** The brief lets riders change only their own, and the worst report wins, so one person can spoil a record. For now nobody can. Anyone may join, and disabling them leaves their reports in force. The alternative is to stop counting a disabled rider's reports. An organizer can retire the departure and enter it again, which starts a new record.
+- **Does a bus just after midnight belong to the evening before?** For now it belongs to its calendar day. So on an evening commute whose only good bus is the 00:05, a rider who is due at 18:00 is told to catch that, and on a Monday to Friday commute, Friday night's 00:05 can't be reported. Also, a 22:30 bus will do for 04:30, but "leaves too late" for 04:31. The alternative is for the organizer to say when each commute's day begins.
+- **Should a record follow its bus to another line, other stops or other days?** We take those edits as corrections, and every trip still counts. So weekday trips on the 42 to the town hall can end up recommending an X9 to the airport on Sundays, and My reports then says that I rode it. The alternative is to refuse such edits once there are reports, which would also keep a typo for good.
 - **Should old trips stop counting?** The brief doesn't say, so every trip counts, however old.
 - **Is a bus that always arrives late ever good enough?** We assume not, so a rider can accept from 0 to 19 late days in twenty, and not all 20.
 - **Should a commute that has reports be able to change its time zone?** We take that as the correction of a mistake, and allow it unless it would put a report in the future.

@@ -43,6 +43,8 @@ For any list of buses and their trips, and any goal (share/advice.stet and share
 - There's no recommendation only if no bus meets that standard.
 - It leaves before the deadline, and has been seen to arrive. If the rider can never be late, it has never failed to come.
 
+"Before" and "latest" put a bus on the deadline's day, unless the two are within six hours across midnight. So for 18:00, the 00:05 counts as that morning's bus, and can be recommended. NOTES.md asks whether it should.
+
 The page runs that last function on the buses that the server sends. That the page passes it those buses and the rider's goal, and shows its answer, is only tested.
 
 About privacy (src/privacy.stet):
@@ -52,6 +54,7 @@ About privacy (src/privacy.stet):
 - That a valid change is accepted, that a timetable or a goal is saved as it was given, that a report leaves the rider's others alone, and that an invalid change is refused with a reason. That includes the limit of 90 days, and the days of the week on which a commute runs.
 - The order of buses, trips and reports, that no bus or report is sent twice, each trip's count of reports, and the first screen's counts. src/history.tests compares these with plain lists, over drawn histories of reports, corrections, deletions, retirements and changes of zone on two commutes.
 - Particular days on which the clocks change, and that a disabled rider's reports still count.
+- The day and time that "Just now" fills in.
 - The figures, tables and dots on each screen, the goal that a commute opens at, and the nearest deadline that's offered when no bus will do.
 - That visitors see nothing, and that no reply tells anyone else, even an admin, who reported a bus. Whoever runs the server can read reports and goals, and in a small group people may guess.
 - Accounts, and who may invite, disable or give a role.
@@ -64,6 +67,8 @@ The page uses Stet's look, tables, dialogs, menus, toasts, tooltips, combobox an
 
 ## Putting it online
 Stet's pages are experimental, and `stet doc KNOWN.pages` lists their known bugs.
+
+Each query pools its reports afresh, so its work grows with the history. With 100,000 reports on 80 departures, each save cost about 14 ms of CPU for each open first screen. With 200 of those and a report every second, that kept nearly three cores busy, and other calls still took under 20 ms. There's no limit on one account's calls.
 
 For a hosting service, run `stet release --verify --target x86_64-linux-gnu` and then `stet deploy docker`, which adds a Dockerfile and out/backup. Ship everything in out/, and give it these settings. `stet doc DEPLOY BACKUPS` has the rest.
 - HOST=0.0.0.0 serves other machines, and PORT is 8080 by default. HOSTS lists the names that people call it by, separated by commas, such as notes.example.com or a router's nas.lan or nas.fritz.box. The server refuses any other, apart from an address or a local name such as localhost.
