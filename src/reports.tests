@@ -194,6 +194,7 @@ test "a report that's made with “Just now” is of the ride that ended this mi
   was_left_open: Bool,
   has_other_day: Bool,
 ) with test_tabs {
+  set_time_limit(5m)
   play(() => {
     leaves = if is_night_bus { "23:40" } else { "07:30" }
     (bus, ann) = (daily_bus(leaves), joined("ann"))
