@@ -6,11 +6,12 @@ import server/scenarios { TestClient, kill, start }
 import ../share/advice { Bus, Goal }
 import ../share/clock { date }
 import ../share/trips { Outcome, Trip }
-import ./account { joined, signed_in }
+import ./account { signed_in }
 import ./commutes { Details, to_town }
 import ./departures { Departure, Schedule }
 import ./goals
 import ./main { play }
+import ./people { invited }
 import ./records
 import ./reports { Arrival, Report, reports_by }
 
@@ -65,9 +66,10 @@ type Step =
   | delete_bus(Pick)
   | change_zone(Route, Zone)
   | set_goal(Rider, Route, Goal?)
+  | set_disabled(Rider, Bool)
 
 // A drawn list would often be too short for its steps to meet.
-type History = [Step; 40]
+type History = [Step; 44]
 
 // ## The plain lists
 
@@ -78,10 +80,12 @@ data PlainReport { rider: Rider, bus_id: Text, day: Day, ride: Ride }
 data World {
   organizer: TestClient,
   riders: List<TestClient>,
+  rider_ids: List<Text>,
   commutes: List<PlainCommute>,
   buses: List<PlainBus> = [],
   reports: List<PlainReport> = [],
   goals: Map<(Rider, Route), Goal> = Map(),
+  disabled: List<Rider> = [],
 }
 
 fn World.bus(self, id: Str) -> PlainBus {
@@ -107,8 +111,9 @@ fn World.position_of(self, report: PlainReport) -> Int? {
 }
 
 fn World.record_of(self, bus: PlainBus) -> Bus {
+  counted = @reports.filter(it => not @disabled.has(it.rider))
   record = Day.all.sorted_by(day => date(day.text)).filter_map(day => {
-    rides = @reports.filter(it => it.bus_id == bus.id and it.day == day).map(it => it.ride)
+    rides = counted.filter(it => it.bus_id == bus.id and it.day == day).map(it => it.ride)
     worst = try rides.max_by(ride => Int(ride))
     outcome: Outcome = if worst is :missing { :never_came } else { :arrived(worst.minutes) }
     some(Trip { day: date(day.text), outcome, report_count: rides.size })
@@ -170,6 +175,15 @@ fn picked<T: Copy>(items: [T], pick: Pick) -> T? {
 
 fn World.take_step(edit self, step: Step) {
   match step {
+    :report(rider, _, _, _)
+      | :report_same_trip(rider, _, _)
+      | :correct(rider, _, _)
+      | :withdraw(rider, _)
+      | :set_goal(rider, _, _) => @let_in(rider)
+    else => {}
+  }
+
+  match step {
     :report(rider, pick, day, ride) => if picked(@buses, pick) is some(bus) {
       @report(PlainReport { rider, bus_id: bus.id, day, ride })
     }
@@ -188,6 +202,22 @@ fn World.take_step(edit self, step: Step) {
     :delete_bus(pick) => if picked(@buses, pick) is some(bus) { @delete_bus(bus) }
     :change_zone(route, zone) => @change_zone(route, zone)
     :set_goal(rider, route, goal) => @set_goal(rider, route, goal)
+    :set_disabled(rider, is_disabled) => @set_disabled(rider, is_disabled)
+  }
+}
+
+// A disabled rider can't make a call, so they're enabled when it's their turn.
+fn World.let_in(edit self, rider: Rider) {
+  if @disabled.has(rider) { @set_disabled(rider, false) }
+}
+
+fn World.set_disabled(edit self, rider: Rider, is_disabled: Bool) {
+  @organizer.send(Server.people.set_disabled(@rider_ids[Int(rider)], is_disabled))
+  if is_disabled {
+    @disabled.push(rider)
+  } else if @disabled.has(rider) {
+    @disabled.retain(it => it != rider)
+    @riders[Int(rider)] = signed_in(rider.name)
   }
 }
 
@@ -287,7 +317,7 @@ fn World.set_goal(edit self, rider: Rider, route: Route, goal: Goal?) {
 
 fn World.expect_same_records(self) {
   for route in Route.all {
-    shown = @riders[0].send(Server.records.of_commute(@commutes[Int(route)].id))
+    shown = @organizer.send(Server.records.of_commute(@commutes[Int(route)].id))
     expect shown.buses == @running_on(route)
   }
 }
@@ -325,7 +355,9 @@ const opening: List<Step> = [
   :report(:cy, 1, :friday, :quick),
 ]
 
-test "after any history, a bus's record is its own reports and all of them" (history: History) {
+test "after any history, a bus's record is all its reports by riders who aren't disabled" (
+  history: History,
+) {
   set_time_limit(5m)
   play(() => {
     organizer = signed_in("admin")
@@ -333,15 +365,25 @@ test "after any history, a bus's record is its own reports and all of them" (his
       PlainCommute { id: organizer.send(Server.commutes.add(Zone.utc.details())), zone: :utc }
     })
 
-    var world = World { organizer, riders: Rider.all.map(it => joined(it.name)), commutes: added }
+    accounts = Rider.all.map(it => invited(it.name))
+    var world = World {
+      organizer,
+      riders: accounts.map(it => it.0),
+      rider_ids: accounts.map(it => it.1),
+      commutes: added,
+    }
+
     for step in opening + history[..] {
       world.take_step(step)
       world.expect_same_records()
     }
 
-    for rider in Rider.all { world.expect_same_for(rider) }
+    for rider in Rider.all.filter(it => not world.disabled.has(it)) { world.expect_same_for(rider) }
     kill()
     start([])
-    world.expect_same_for(:ann)
+    for rider in Rider.all {
+      world.let_in(rider)
+      world.expect_same_for(rider)
+    }
   })
 }
