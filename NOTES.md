@@ -3,7 +3,6 @@
 The brief uses "trip" in two senses. Here a **commute** is a journey from one stop to another, a **departure** is a bus on its timetable, and a **trip** is that bus on one day.
 
 ## Open questions
-- **Should anyone be able to strike out a false report?** The brief lets riders change only their own, and the worst report wins, so one person can spoil a record. For now nobody can. Anyone may join, and disabling them leaves their reports in force. The alternative is to stop counting a disabled rider's reports. An organizer can retire the departure and enter it again, which starts a new record.
 - **Does a bus just after midnight belong to the evening before?** For now it belongs to its calendar day. So on an evening commute whose only good bus is the 00:05, a rider who is due at 18:00 is told to catch that, and on a Monday to Friday commute, Friday night's 00:05 can't be reported. Also, a 22:30 bus will do for 04:30, but "leaves too late" for 04:31. The alternative is for the organizer to say when each commute's day begins.
 - **Should a record follow its bus to another line, other stops or other days?** We take those edits as corrections, and every trip still counts. So weekday trips on the 42 to the town hall can end up recommending an X9 to the airport on Sundays, and My reports then says that I rode it. The alternative is to refuse such edits once there are reports, which would also keep a typo for good.
 - **Should old trips stop counting?** The brief doesn't say, so every trip counts, however old.
@@ -20,10 +19,12 @@ Who may do what:
 
 Reports:
 - Only I can make, change or delete my reports. Not even an organizer can.
-- Nobody else is shown which buses I've reported, or when I have to arrive.
+- Nobody else is shown which buses I've reported, or when I have to arrive. But if I'm disabled, whoever compares the records before and after may work out what I reported.
+- A bus's record is exactly what it would be if those who are now disabled had never reported.
+- Disabling or enabling someone never changes or deletes a report.
 - Nobody reports an arrival that hasn't happened yet, or says that a bus never came before it was due to leave.
-- A commute's time zone can't be changed to one in which any of its reports would be still to come.
-- Once a departure has been reported, it can't be deleted or moved to another time.
+- A commute's time zone can't be changed to one in which any of its reports would be still to come, even a disabled rider's.
+- Once a departure has been reported, even by someone who is now disabled, it can't be deleted or moved to another time.
 - My report is never filed against a bus that leaves at another time than the one I chose. Moving a departure replaces it with a new one, so a report or a link for the old time is refused.
 
 Advice:
@@ -51,4 +52,3 @@ Advice:
 - The chart lists buses from 03:00 on, whatever my deadline, so those just after midnight come last.
 - An arrival over 45 minutes behind the timetable may be drawn as "off the chart". For a bus with five arrivals or more, that's counted from its middle arrival, if it's later.
 - Until I choose or save a goal, a commute opens at 2 late days in twenty, and the first quarter hour after its middle bus is due.
-- A disabled rider's reports still count.

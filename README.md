@@ -13,11 +13,14 @@ Open http://127.0.0.1:8081, sign in as that admin, and add a commute under Timet
 
 Anyone can join as a rider, with a code that's mailed to them, which `stet run` prints. To make it by invitation only, change share/joining.stet. Admins make organizers under People, and any admin can demote or disable the others.
 
+Organizers can disable a rider there. While someone is disabled, their reports are kept but count toward no trip. So whoever compares the records before and after may work out what a disabled person reported.
+
 ## What's proved
 The proofs trust Stet's store, sign-in and time zone data, and say nothing of a call that panics.
 
 For every change that the server can make (src/state.stet):
 - Nobody makes, changes or deletes someone else's report. The same goes for a saved goal, except that it always goes when its commute is deleted.
+- Someone's reports stop counting only when their account is disabled, and count again only when it isn't.
 - Only organizers and admins change the timetable, or someone else's name.
 - A departure that has reports isn't deleted or moved to another time on the clock, and a commute that has departures isn't deleted.
 - A departure's id always means the same time and commute, so a report from an old screen can't land on a bus that has been moved.
@@ -32,9 +35,13 @@ For a rider's own reports (src/reports.stet):
 - A report or a correction that's accepted is on record for the bus, the day and the minute that the server was sent. A deleted one is gone.
 - When My reports answers, it has all of mine, with their times, and nobody else's.
 
+For disabling and enabling (src/people.stet):
+- Neither changes or deletes any report, goal, name or timetable.
+- Afterward, that person's reports are left out if their account is disabled, and count if it isn't.
+
 For any saved data (src/records.stet, src/goals.stet, src/access.stet and share/trips.stet):
 - A rider who asks for a commute that exists is sent every departure of it that isn't retired, and no others, with their saved lines and times.
-- A bus's record has exactly one trip for each day on which that bus was reported, and no others. Each trip's outcome is the worst that anyone reported.
+- A bus's record has exactly one trip for each day on which that bus has a report that counts, and no others. Each trip's outcome is the worst of those reports.
 - The first screen is sent each commute for which the rider has saved a goal, with that goal and those same buses.
 
 For any list of buses and their trips, and any goal (share/advice.stet and share/clock.stet):
@@ -52,13 +59,14 @@ About privacy (src/privacy.stet):
 
 ## What's only tested
 - That a valid change is accepted, that a timetable or a goal is saved as it was given, that a report leaves the rider's others alone, and that an invalid change is refused with a reason. That includes the limit of 90 days, and the days of the week on which a commute runs.
-- The order of buses, trips and reports, that no bus or report is sent twice, each trip's count of reports, and the first screen's counts. src/history.tests compares these with plain lists, over drawn histories of reports, corrections, deletions, retirements and changes of zone on two commutes.
-- Particular days on which the clocks change, and that a disabled rider's reports still count.
+- The order of buses, trips and reports, that no bus or report is sent twice, each trip's count of reports, and the first screen's counts. src/history.tests compares these with plain lists, over drawn histories of reports, corrections, deletions, retirements, changes of zone, and riders being disabled and enabled, on two commutes.
+- Particular days on which the clocks change.
+- That the reports of someone whom an earlier release disabled stop counting when the server starts.
 - The day and time that "Just now" fills in.
 - The figures, tables and dots on each screen, the goal that a commute opens at, and the nearest deadline that's offered when no bus will do.
-- That visitors see nothing, and that no reply tells anyone else, even an admin, who reported a bus. Whoever runs the server can read reports and goals, and in a small group people may guess.
+- That visitors see nothing, and that no reply tells anyone else, even an admin, who reported a bus, unless that person is disabled or enabled. Whoever runs the server can read reports and goals, and in a small group people may guess.
 - Accounts, and who may invite, disable or give a role.
-- People acting at once, old screens, lost replies, crashes and restarts. With `--thorough`, each of the seven races in src/races.tests has about 200 runs, which is a sample of the possible orders.
+- People acting at once, old screens, lost replies, crashes and restarts. With `--thorough`, each of the eight races in src/races.tests has about 200 runs, which is a sample of the possible orders.
 
 ## The code
 share/ has the rules that are plain functions. src/ is the server: start at state.stet for the data and access.stet for who sees what. site/src/ is the page, which starts in app.stet. Most tests are scenes in src/, which drive the page against the server.

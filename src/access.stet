@@ -6,7 +6,8 @@ pub data OwnReport { departure_id: Text, day: time.Date, outcome: Outcome }
 
 // ## What any rider may know
 
-// A departure's record, oldest first. It doesn't say who reported.
+// A departure's record, oldest first. It doesn't say who reported, and leaves out the reports of
+// anyone who is disabled.
 pub fn State.trips_of(self, departure_id: Str) -> List<Trip> {
   claim @is_record_of(departure_id, result)
 
@@ -14,34 +15,40 @@ pub fn State.trips_of(self, departure_id: Str) -> List<Trip> {
   for row in @reports.all().under(departure_id) {
     invariant every seen in sightings { @was_reported(departure_id, seen.day, seen.outcome) }
 
-    // Each of this departure's reports has been taken, or is still to come.
+    // Each of this departure's reports that counts has been taken, or is still to come.
     invariant every key: ReportKey {
-      if key.0 == departure_id and @reports.row(key) is some(report) {
+      if key.0 == departure_id and @counted_report(key) is some(report) {
         sightings.has(Sighting { day: key.1, outcome: report.outcome })
           or _rest.rows_left().has(key)
       }
     }
 
+    if @disabled.has(row.key().2) { continue }
     sightings.push(Sighting { day: row.key().1, outcome: row.value().outcome })
   }
 
   trips.pool(sightings)
 }
 
+// The report that there would be if those who are now disabled had never reported.
+spec fn State.counted_report(self, key: ReportKey) -> Report? {
+  if @disabled.has(key.2) { none } else { @reports.row(key) }
+}
+
 spec fn State.was_reported(self, departure_id: Text, day: time.Date, outcome: Outcome) -> Bool {
   any key: ReportKey {
-    key.0 == departure_id and key.1 == day and @reports.row(key)?.outcome == outcome
+    key.0 == departure_id and key.1 == day and @counted_report(key)?.outcome == outcome
   }
 }
 
-// A record is made from this departure's reports, all of them, and no others.
+// A record is made from this departure's reports that count, all of them, and no others.
 pub spec fn State.is_record_of(self, departure_id: Text, record: [Trip]) -> Bool {
   has_each_day_once = every i in 0..record.size {
     every j in 0..i { record[i].day != record[j].day }
   }
 
   has_every_report = every key: ReportKey {
-    if key.0 == departure_id and @reports.row(key) is some(report) {
+    if key.0 == departure_id and @counted_report(key) is some(report) {
       any trip in record {
         trip.day == key.1 and trips.is_as_bad(trip.outcome, report.outcome)
       }
@@ -52,6 +59,7 @@ pub spec fn State.is_record_of(self, departure_id: Text, record: [Trip]) -> Bool
   has_each_day_once and has_every_report and has_nothing_else
 }
 
+// This and `has_future_report` include a disabled rider's reports, which may count again.
 pub fn State.is_reported(self, departure_id: Str) -> Bool { @reports.count_under(departure_id) > 0 }
 
 // Whether any report on this commute is still to come, as one can be after a change of zone.
@@ -95,6 +103,25 @@ fn State.has_report_after(self, id: Str, departure: Departure, local: LocalTime)
 
   rows = @reports.all().under(id).to_list()
   rows.any(((key, report)) => not departure.is_known_by(key.1, report.outcome, local))
+}
+
+// ## Whose reports count
+
+// Call this in any change that disables or enables an account.
+pub fn State.follow_account(edit self, accounts: members.Members, id: Str) {
+  claim @follows_account(accounts, id) and @is_same_but_for_disabled(old self)
+
+  is_disabled = accounts.get(id)?.disabled == true
+  if is_disabled == @disabled.has(id) { return }
+  if is_disabled { @disabled.put(id, ()) } else { @disabled.remove(id) }
+}
+
+pub spec fn State.follows_account(self, accounts: members.Members, id: Text) -> Bool {
+  @disabled.has(id) == (accounts.get(id) is some(member) and member.disabled)
+}
+
+pub spec fn State.is_same_but_for_disabled(self, before: State) -> Bool {
+  identical(self, State { ..before, disabled: @disabled })
 }
 
 // ## A rider's own reports

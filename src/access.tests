@@ -41,19 +41,23 @@ test "only organizers can tell what a rider's email address is" with scenarios {
   })
 }
 
-test "not even an admin can tell who reported a bus" with scenarios {
+test "not even an admin can tell who reported a bus, short of disabling them" with scenarios {
   set_time_limit(5m)
-  two_worlds.run(play, worlds => {
-    (town, ann, bo, cy) = (timetable(["07:30"]), joined("ann"), invited("bo").0, joined("cy"))
-    no_show = reporting(town.bus_ids[0], "2027-02-26", "never")
-    _ = worlds.secretly_either(
-      owner: ann,
-      outsiders: [bo, town.organizer, anonymous()],
-      () => ann.post_call(no_show),
-      () => cy.post_call(no_show),
-    )
-    ride(bo, town)
-  })
+  two_worlds.run(
+    play,
+    worlds => {
+      (town, ann, bo, cy) = (timetable(["07:30"]), joined("ann"), invited("bo").0, joined("cy"))
+      no_show = reporting(town.bus_ids[0], "2027-02-26", "never")
+      _ = worlds.secretly_either(
+        owner: ann,
+        outsiders: [bo, town.organizer, anonymous()],
+        () => ann.post_call(no_show),
+        () => cy.post_call(no_show),
+      )
+      ride(bo, town)
+    },
+    except: ["POST /_calls/people/set_disabled"],
+  )
 }
 
 test "not even an admin can tell that a rider has a goal" with scenarios {

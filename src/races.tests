@@ -8,6 +8,7 @@ import ./account { joined }
 import ./commutes { Details, to_town }
 import ./departures { Timetable, leaving_at, timetable }
 import ./main { play }
+import ./people { invited }
 import ./records
 import ./reports { report_of, reporting, reports_by }
 
@@ -17,13 +18,17 @@ type DelayMs = Int where 0 <= it <= 40
 
 // Makes one call after each delay, and returns which worked. The others have to be refused with a
 // reason, and not by a broken rule's 500.
-fn race(delays: [DelayMs], call: concurrent fn(Int) -> Reply) -> List<Bool> {
+fn race(
+  delays: [DelayMs],
+  call: concurrent fn(Int) -> Reply,
+  refusals: [Int] = [400, 404, 409],
+) -> List<Bool> {
   statuses = simulate(only: [], () => tasks.map_index(delays.size, i => {
     wait(1ms * delays[i])
     call(i).status()
   }))
 
-  expect statuses.all(status => status is 200 | 400 | 404 | 409)
+  expect statuses.all(status => status == 200 or refusals.has(status))
   statuses.map(status => status == 200)
 }
 
@@ -38,6 +43,27 @@ test "four riders report one bus at once, and it's one trip with the worst outco
     expect not worked.has(false)
     trips = riders[0].send(Server.records.of_bus(bus)).bus.trips
     expect trips.size == 1 and trips[0].outcome == :arrived(49) and trips[0].report_count == 4
+  })
+}
+
+test "a report that's sent as its rider is disabled doesn't count until they're enabled" (
+  delays: [DelayMs; 2],
+) {
+  play(() => {
+    (town, (bo, bo_id)) = (timetable(["07:30"]), invited("bo"))
+    (organizer, bus) = (town.organizer, town.bus_ids[0])
+    worked = race(
+      delays,
+      i => match i {
+        0 => bo.post_call(reporting(bus, "2027-02-26", "never"))
+        else => organizer.post_call(Server.people.set_disabled(bo_id, true))
+      },
+      refusals: [401],
+    )
+
+    expect worked[1] and organizer.send(Server.records.of_bus(bus)).bus.trips.is_empty()
+    organizer.send(Server.people.set_disabled(bo_id, false))
+    expect organizer.send(Server.records.of_bus(bus)).bus.trips.is_empty() != worked[0]
   })
 }
 

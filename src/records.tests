@@ -94,26 +94,29 @@ test "a retired bus isn't recommended or offered for reports, but keeps its reco
   })
 }
 
-test "a disabled rider's reports still count, and are theirs again if they come back" {
+test "a disabled rider's reports don't count, and are theirs again if they come back" {
   play(() => {
     ((town, ann, _), (cy, cy_id)) = (reported_town(), invited("cy"))
     address = "/commutes/{town.id}?arrive=08:30&late=0"
+    without_cy = ann.send(Server.records.of_commute(town.id))
 
     // Cy gives the 08:05 its fifth trip, and the 07:30 its only late one.
     fifth_trip = report_of(town.bus_ids[3], "2027-02-26", "08:25")
     cy.send(Server.reports.add(fifth_trip))
     report_days(cy, town.bus_ids[0], "never")
-    record = ann.send(Server.records.of_commute(town.id))
+    with_cy = ann.send(Server.records.of_commute(town.id))
 
     town.organizer.send(Server.people.set_disabled(cy_id, true))
     deleting = Server.reports.delete(Seen.of(fifth_trip))
     expect cy.send(deleting) fails e and e.kind is :signed_out
     kill()
     start([])
-    expect ann.send(Server.records.of_commute(town.id)) == record
-    expect sign_of(ann.open_tab(address)).contains("8:05 AM")
+    expect ann.send(Server.records.of_commute(town.id)) == without_cy
+    expect sign_of(ann.open_tab(address)).contains("7:30 AM")
 
     town.organizer.send(Server.people.set_disabled(cy_id, false))
+    expect ann.send(Server.records.of_commute(town.id)) == with_cy
+    expect sign_of(ann.open_tab(address)).contains("8:05 AM")
     signed_in("cy").send(deleting)
     expect sign_of(ann.open_tab(address)).starts_with("No bus to count on")
   })

@@ -64,6 +64,9 @@ pub type State {
   // Only access.stet can reach these. `Private` rows wouldn't do, since their keys are secret too.
   reports: store.Table<ReportKey, Report, store.InMemory, ReportIndexes> = store.Table(),
   goals: store.Table<(Text, Text), SavedGoal> = store.Table(),  // by commute id and rider id
+
+  // The ids of those who are disabled. It follows the accounts, which a query of State can't read.
+  disabled: store.Table<Text, ()> = store.Table(),
 }
 
 pub State is store.Tables
@@ -88,7 +91,7 @@ pub State is saved_state.Stored {
   // This runs after every change, whichever mutation, job or sign-up made it. If a rule is broken,
   // nothing is saved. Each `proved require` shows that no mutation can get that far.
   fn rules(before: State, after: State, edit tx: saved_state.Tx) {
-    State { names, commutes, departures, reports, goals } = after
+    State { names, commutes, departures, reports, goals, disabled } = after
     is_organizer = tx.role >= Role.organizer.rank()
 
     only_own_name = names.all_changes(before.names, (member_id, _, _) => member_id == tx.user_id)
@@ -106,6 +109,14 @@ pub State is saved_state.Stored {
       reports.all_changes(before.reports, ((_, _, rider_id), _, _) => rider_id == tx.user_id)
     kept_own_reports = tx.keeps_rule("riders can change only their own reports", only_own_reports)
     proved require kept_own_reports
+
+    follows_accounts = disabled.all_changes(before.disabled, (id, _, _) => {
+      disabled.has(id) == (tx.members.get(id)?.disabled == true)
+    })
+
+    kept_disabled =
+      tx.keeps_rule("reports stop or start counting only with their account", follows_accounts)
+    proved require kept_disabled
 
     only_own_goals = goals.all_changes(before.goals, ((commute_id, rider_id), _, goal) => {
       rider_id == tx.user_id or (goal is none and not commutes.has(commute_id))

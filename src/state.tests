@@ -61,6 +61,10 @@ test "riders can change only their own reports" {
   expect is_allowed(user, role, db => db.reports.remove(anns)) == is_ann
 }
 
+test "reports stop or start counting only with their account" {
+  expect not is_allowed("bo", organizer, db => db.disabled.put("ann", ()))
+}
+
 test "riders can change only their own goals, which go when their commute does" {
   user = each("ann", "bo")
   noon = SavedGoal { deadline: 12 * 60, late_days: 1 }

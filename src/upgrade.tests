@@ -1,0 +1,70 @@
+// Starts the server on data that an earlier release could save, and this one can't.
+import error
+import test_tabs
+import server/members
+import server/rules
+import server/saved_state
+import server/scenarios { start }
+import server/store
+import ../share/clock { date }
+import ./account { signed_in }
+import ./main { install }
+import ./records
+import ./state { Commute, Departure, DepartureIndexes, Report, ReportIndexes, ReportKey, SavedGoal }
+
+with scenarios, test_tabs
+
+// The first release's tables, with no rules.
+data Earlier {
+  names: store.Table<Text, state.UserName> = store.Table(),
+  commutes: store.Table<Text, Commute> = store.Table(),
+  departures: store.Table<Text, Departure, store.InMemory, DepartureIndexes> = store.Table(),
+  reports: store.Table<ReportKey, Report, store.InMemory, ReportIndexes> = store.Table(),
+  goals: store.Table<(Text, Text), SavedGoal> = store.Table(),
+}
+
+Earlier is store.Tables
+
+Earlier is saved_state.Stored {
+  keeps_members = true
+  keeps_jobs = true
+
+  fn rules(_before: Earlier, _after: Earlier, edit _tx: saved_state.Tx) {}
+}
+
+const earlier = saved_state.Database<Earlier>.new()
+const to_town = Commute { origin: "Mill Lane", destination: "Town", days: :weekdays, zone: "UTC" }
+const early_bus = Departure { commute_id: "town", line: "42", leaves: 450, scheduled_ride: 30 }
+
+// The earlier release saves a commute and Ann's account, and makes a change that's given her id.
+fn upgrade_after(change: pure fn(edit Earlier, edit saved_state.Tx, Text) fails error.Error) {
+  scenarios.main_host().run_function(() => {
+    with saved_state.Store = earlier.open_in("data", state.store_options) {
+      password = members.hash_password("a-password", earlier)
+      earlier.change(rules.no_caller(), (db, tx) => {
+        ann = members.add_account(edit tx, "ann@example.com", password, earlier)
+        db.commutes.insert("town", to_town)
+        change(edit db, edit tx, ann.id)
+      })
+
+      earlier.close()
+    }
+  })
+
+  start([])
+}
+
+test "the reports of someone whom an earlier release disabled stop counting" {
+  install(() => {
+    upgrade_after((db, tx, ann_id) => {
+      db.departures.insert("early", early_bus)
+      db.reports.insert(("early", date("2027-01-04"), ann_id), Report { outcome: :never_came })
+      members.disable(edit tx, ann_id, members.allowed_by_app(), earlier)
+    })
+
+    (admin, record) = (signed_in("admin"), Server.records.of_bus("early"))
+    expect admin.send(record).bus.trips.is_empty()
+    admin.open_tab("/people").click("Enable ann@example.com")
+    expect admin.send(record).bus.trips.size == 1
+  })
+}
