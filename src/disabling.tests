@@ -92,3 +92,15 @@ test "a trip is the worst of the reports that are left" {
     expect rows_of(ann.open_tab("/buses/{bus}")) == ["Mon, Feb 1, 2027 8:04 AM 4 min behind 2"]
   })
 }
+
+test "organizers and riders are told what disabling does, and what it may give away" {
+  play(() => {
+    tab = signed_in("admin").open_tab("/people")
+    for words in ["count toward no trip", "count again", "may work out what they reported"] {
+      expect tab.has_text(css("hgroup"), words)
+    }
+
+    tab.click("My reports")
+    expect tab.has_text(css("hgroup"), "may work out what you reported")
+  })
+}

@@ -17,7 +17,10 @@ view ReportsScreen() at "/reports" in Shell {
   <header>
     <hgroup>
       <h1>"My reports"</h1>
-      <p>"Others see the trips that these add to, but not who reported them."</p>
+      <p>
+        "Others see the trips that these add to, without your name. "
+        "If your account is disabled, these stop counting, and others may work out what you reported."
+      </p>
     </hgroup>
   </header>
   if @mine.is_empty() {
