@@ -45,6 +45,14 @@ spec fn times_late(bus: Bus, deadline: Minute) -> Int {
   bus.trips.count(trip => not (trip.outcome is :arrived(minutes) and minutes <= allowed))
 }
 
+// "Before" in the owner's words, with no help from clock.stet.
+spec fn is_before(leaves: Minute, deadline: Minute) -> Bool {
+  if (leaves - deadline).floor_mod(24 * 60) <= 6 * 60 { return false }
+  if (deadline - leaves).floor_mod(24 * 60) <= 6 * 60 { return true }
+  (leaves_at_night, is_due_at_night) = (leaves < 3 * 60, deadline < 3 * 60)
+  if leaves_at_night == is_due_at_night { leaves < deadline } else { is_due_at_night }
+}
+
 // Returns the latest bus whose record meets the goal. That's the one with the least time to spare.
 pub fn recommend(buses: [Bus], goal: Goal) -> Bus? {
   claim (result is none) == (every bus in buses { not meets(bus, goal) })
@@ -69,7 +77,7 @@ pub fn recommend(buses: [Bus], goal: Goal) -> Bus? {
 
   // Nobody is sent to a bus that leaves after they're due, or that has never been seen to arrive.
   claim if result is some(chosen) {
-    minutes_allowed(chosen.leaves, goal.deadline) > 0
+    is_before(chosen.leaves, goal.deadline)
       and any trip in chosen.trips { trip.outcome is not :never_came }
   }
 

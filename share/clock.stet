@@ -6,6 +6,9 @@ pub const day_minutes = 24 * 60
 // No commute takes this long, so a longer one is a slip, such as PM for AM.
 pub const longest_ride = 6 * 60
 
+// A commute's day runs from 03:00 to 02:59, so a bus that leaves before this ends the evening.
+pub const day_start = 3 * 60
+
 // A time of day, counted from midnight.
 pub type Minute = Int where 0 <= it < day_minutes
 
@@ -38,7 +41,10 @@ pub fn minutes_allowed(leaves: Minute, deadline: Minute) -> Int {
     if (leaves + gap).floor_mod(day_minutes) == deadline { result == gap }
   }
 
-  claim result.abs() <= longest_ride or result == deadline - leaves
+  // Any further apart, and no day begins between them.
+  claim result.abs() <= longest_ride
+    or (leaves - day_start).floor_div(day_minutes)
+      == (leaves + result - day_start).floor_div(day_minutes)
 
   same_day = deadline - leaves
   if same_day + day_minutes <= longest_ride { return same_day + day_minutes }
