@@ -32,7 +32,7 @@ Advice:
 - A bus that never came counts as late.
 - A departure with fewer than five trips is never recommended.
 - I'm told the latest departure that was late no more often than I accept, and I'm told that there's none only when there's none.
-- I'm never told to catch a bus that leaves after I have to arrive.
+- I'm never told to catch a bus that leaves after I have to arrive. Unless those two times are within six hours on the clock, both are placed in one day that runs from 03:00 to 02:59.
 
 ## Other rules that a user would notice
 - Arriving in the very minute that I have to is on time.
@@ -42,7 +42,6 @@ Advice:
 - When a commute's time zone is changed, its departures and reports keep their days and clock times.
 - When the clocks go back, a time in the repeated hour can be reported while the clock shows that time or a later one. So 01:40 is refused from the second 01:00 until the second 01:40. When they go forward, a skipped time can be reported from the jump on.
 - A ride takes from one minute to six hours, which catches a mix-up of AM and PM. It may pass midnight, and belongs to the day on which it left.
-- A departure is taken to be on the same day as the time that I have to arrive, unless the two are within six hours of each other across midnight.
 - "Just now" fills in the day as well as the time, so that the report is of the ride that has just ended. It fills in nothing on a report of an earlier day.
 - I have one report for each bus and day. A second is refused, and I can change the first. If I gave the wrong bus or day, I delete it and report again.
 - A new report has to be for one of the last 90 days, and for a day of the week on which the commute runs. I can change or delete a report however old it is.

@@ -4,6 +4,8 @@ Commuters pool their real arrival times, and the app names the latest bus that g
 
 An organizer enters each commute's timetable. Riders report when a bus got there, or that it never came, and see each departure as a spread of arrival dots. They say when they must arrive and how many late days in twenty they can accept, and can save that so that their bus is on the first screen. NOTES.md has the rules and the open questions.
 
+A commute's day runs from 03:00 to 02:59, so the 00:05 is an evening bus. A departure that's at most six hours before or after the deadline on the clock is taken to be just that far from it. Otherwise both are placed in that one day. So a 22:30 will do for 04:30, but "leaves too late" for 04:31.
+
 ## Starting it
 It's written in Stet, and needs Node 22.15 or later.
 
@@ -50,7 +52,7 @@ For any list of buses and their trips, and any goal (share/advice.stet and share
 - There's no recommendation only if no bus meets that standard.
 - It leaves before the deadline, and has been seen to arrive. If the rider can never be late, it has never failed to come.
 
-"Before" and "latest" put a bus on the deadline's day, unless the two are within six hours across midnight. So for 18:00, the 00:05 counts as that morning's bus, and can be recommended. NOTES.md asks whether it should.
+"Before" and "latest" go by the commute's day, as described at the top.
 
 The page runs that last function on the buses that the server sends. That the page passes it those buses and the rider's goal, and shows its answer, is only tested.
 

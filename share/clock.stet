@@ -20,6 +20,9 @@ pub fn minute_of(of_day: time.TimeOfDay) -> Minute { of_day.hour * 60 + of_day.m
 // What the clock shows at a minute that may be on the day before or the day after.
 pub fn wrapped(minute: Int) -> Minute { minute.floor_mod(day_minutes) }
 
+// Minutes from the midnight before the commute's day, so 00:05 is 24:05.
+pub fn place_in_day(minute: Minute) -> Int { day_start + wrapped(minute - day_start) }
+
 pub fn time_at(minute: Int) -> time.TimeOfDay {
   time.TimeOfDay.from_ms_since_midnight(wrapped(minute) * 60_000)
 }
@@ -34,7 +37,8 @@ pub fn ride_between(leaves: Minute, arrives: Minute) -> RideMinutes? {
 }
 
 // How long a bus has to get there by the deadline, which is negative if it leaves afterward. The
-// two are on the same day unless they're close together across midnight, as 23:50 and 00:20 are.
+// two are in one commute's day unless they're close together across its end, as 02:50 and 03:20
+// are.
 pub fn minutes_allowed(leaves: Minute, deadline: Minute) -> Int {
   claim (leaves + result).floor_mod(day_minutes) == deadline
   claim every gap in -longest_ride..=longest_ride {
@@ -46,7 +50,7 @@ pub fn minutes_allowed(leaves: Minute, deadline: Minute) -> Int {
     or (leaves - day_start).floor_div(day_minutes)
       == (leaves + result - day_start).floor_div(day_minutes)
 
-  same_day = deadline - leaves
+  same_day = place_in_day(deadline) - place_in_day(leaves)
   if same_day + day_minutes <= longest_ride { return same_day + day_minutes }
   if same_day - day_minutes >= -longest_ride { return same_day - day_minutes }
   same_day

@@ -9,13 +9,21 @@ test "a ride may pass midnight, but can't end before it starts or take over six 
   expect ride_between(minute("07:40"), minute(each("07:39", "07:40", "13:41", "20:12"))) is none
 }
 
-test "a bus is on the deadline's day, unless they're close together across midnight" {
+test "a bus and a deadline are in one day from 03:00, unless they're within six hours" {
   expect minutes_allowed(minute("07:40"), minute("08:30")) == 50
   expect minutes_allowed(minute("08:40"), minute("08:30")) == -10
   expect minutes_allowed(minute("07:00"), minute("23:00")) == 16 * 60
   expect minutes_allowed(minute("17:30"), minute("08:30")) == -9 * 60
   expect minutes_allowed(minute("23:50"), minute("00:20")) == 30
   expect minutes_allowed(minute("00:05"), minute("23:55")) == -10
+  expect minutes_allowed(minute("22:30"), minute("04:30")) == 6 * 60
+  expect minutes_allowed(minute("22:30"), minute("04:31")) == -18 * 60 + 1
+  expect minutes_allowed(minute("02:59"), minute("12:00")) == -15 * 60 + 1
+  expect minutes_allowed(minute("03:00"), minute("12:00")) == 9 * 60
+  expect minutes_allowed(minute("12:00"), minute("02:59")) == 15 * 60 - 1
+  expect minutes_allowed(minute("12:00"), minute("03:00")) == -9 * 60
+  expect minutes_allowed(minute("07:30"), minute("01:30")) == -6 * 60
+  expect minutes_allowed(minute("07:30"), minute("01:29")) == 18 * 60 - 1
 }
 
 test "the clock goes round at midnight" {

@@ -5,9 +5,6 @@ import ../../share/advice { Bus }
 import ../../share/clock { Minute }
 import ../../share/trips { Trip }
 
-// A bus that leaves before this is drawn at the end of the evening.
-const day_start = 3 * 60
-
 // Buses that leave more minutes apart than this get separate axes, so that their dots have room.
 const group_span = 120
 
@@ -24,9 +21,7 @@ pub data Group { axis: Axis, rows: List<Row> }
 // `lane` counts from 0 on the row's middle line, in both directions.
 pub data Dot { trip: Trip, minute: Int, lane: Int }
 
-pub fn Row.new(bus: Bus) -> Row {
-  Row { bus, start: day_start + clock.wrapped(bus.leaves - day_start) }
-}
+pub fn Row.new(bus: Bus) -> Row { Row { bus, start: clock.place_in_day(bus.leaves) } }
 
 // Where the deadline is for this bus, whose arrivals after that are late.
 pub fn Row.place_of(self, deadline: Minute) -> Int {
