@@ -1,11 +1,12 @@
 // A commute's day runs from 03:00 to 02:59.
 import test_tabs { css }
-import server/scenarios
+import server/scenarios { checkpoint, move_clock, start }
+import ../share/clock { at, date }
 import ./account { joined }
 import ./departures { timetable }
-import ./main { play }
+import ./main { install, play }
 import ./records { report_days, sign_of }
-import ./reports { reporting }
+import ./reports { report_of, reporting, reports_by }
 
 with scenarios, test_tabs
 
@@ -32,5 +33,38 @@ test "a bus just after midnight is the evening's last, and not the morning's fir
       tab.type("I must arrive by", deadline)
       expect tab.texts(css(".headline")) == [headline]
     }
+  })
+}
+
+fn start_on(day: Str, of_day: Str) {
+  move_clock(Duration.from_ms(date(day).at(at(of_day)).ms() - checkpoint().at))
+  start([])
+}
+
+test "Friday night's bus can be reported on a weekday commute, and Sunday night's can't" {
+  install(() => {
+    start_on("2027-01-11", "12:00")
+    (town, ann) = (timetable(["00:05", "02:59", "03:00"]), joined("ann"))
+    for (bus, arrives) in [(town.bus_ids[0], "00:35"), (town.bus_ids[1], "03:29")] {
+      for day in ["2027-01-09", "2027-01-05"] { ann.send(reporting(bus, day, arrives)) }
+      for day in ["2027-01-10", "2027-01-11"] {
+        expect ann.send(reporting(bus, day, arrives)) fails e
+          and e.message == "That bus leaves after midnight, so it only runs Tuesday to Saturday."
+      }
+    }
+
+    expect ann.send(reporting(town.bus_ids[2], "2027-01-09", "03:30")) fails e
+      and e.message == "That bus only runs Monday to Friday."
+    ann.send(reporting(town.bus_ids[2], "2027-01-11", "03:30"))
+  })
+}
+
+test "“Just now” reports Friday night's bus for the Saturday" {
+  install(() => {
+    start_on("2027-01-16", "00:35")
+    (town, ann) = (timetable(["00:05"]), joined("ann"))
+    tab = ann.open_tab("/buses/{town.bus_ids[0]}")
+    for label in ["Report this bus", "Just now", "Send report"] { tab.click(label) }
+    expect reports_by(ann) == [report_of(town.bus_ids[0], "2027-01-16", "00:35")]
   })
 }
