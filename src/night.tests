@@ -2,7 +2,9 @@
 import test_tabs { css }
 import server/scenarios { checkpoint, move_clock, start }
 import ../share/clock { at, date }
+import ../share/service_days { ServiceDays }
 import ./account { joined }
+import ./commutes { Details, to_town }
 import ./departures { timetable }
 import ./main { install, play }
 import ./records { report_days, sign_of }
@@ -66,5 +68,39 @@ test "“Just now” reports Friday night's bus for the Saturday" {
     tab = ann.open_tab("/buses/{town.bus_ids[0]}")
     for label in ["Report this bus", "Just now", "Send report"] { tab.click(label) }
     expect reports_by(ann) == [report_of(town.bus_ids[0], "2027-01-16", "00:35")]
+  })
+}
+
+// The dates on which a bus leaves in the week from Monday, February 1, and what they're called.
+table dates_of(days: ServiceDays, is_at_night: Bool) -> (Str, Str) {
+  :weekdays       | false => ("12345", "Monday to Friday")
+  :weekdays       | true  => ("23456", "Tuesday to Saturday")
+  :except_sundays | false => ("123456", "Monday to Saturday")
+  :except_sundays | true  => ("234567", "Tuesday to Sunday")
+  :daily          | _     => ("1234567", "Monday to Sunday")
+  :weekends       | false => ("67", "Saturdays and Sundays")
+  :weekends       | true  => ("71", "Sundays and Mondays")
+  :saturdays      | false => ("6", "Saturdays")
+  :saturdays      | true  => ("7", "Sundays")
+  :sundays        | false => ("7", "Sundays")
+  :sundays        | true  => ("1", "Mondays")
+}
+
+test "a bus can be reported for just the dates on which it leaves, and a refusal names them" {
+  days = each(ServiceDays.all)
+  play(() => {
+    town = timetable(["00:00", "02:59", "03:00", "23:59"], Details { ..to_town, days })
+    ann = joined("ann")
+    for i, bus in town.bus_ids {
+      (dates, named) = dates_of(days, i < 2)
+      for day in 1..=7 {
+        report = reporting(bus, "2027-02-0{day}", "never")
+        if dates.contains("{day}") {
+          ann.send(report)
+        } else {
+          expect ann.send(report) fails e and e.message.ends_with("only runs {named}.")
+        }
+      }
+    }
   })
 }
