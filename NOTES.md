@@ -3,7 +3,6 @@
 The brief uses "trip" in two senses. Here a **commute** is a journey from one stop to another, a **departure** is a bus on its timetable, and a **trip** is that bus on one day.
 
 ## Open questions
-- **Does a bus just after midnight belong to the evening before?** For now it belongs to its calendar day. So on an evening commute whose only good bus is the 00:05, a rider who is due at 18:00 is told to catch that, and on a Monday to Friday commute, Friday night's 00:05 can't be reported. Also, a 22:30 bus will do for 04:30, but "leaves too late" for 04:31. The alternative is for the organizer to say when each commute's day begins.
 - **Should a record follow its bus to another line, other stops or other days?** We take those edits as corrections, and every trip still counts. So weekday trips on the 42 to the town hall can end up recommending an X9 to the airport on Sundays, and My reports then says that I rode it. The alternative is to refuse such edits once there are reports, which would also keep a typo for good.
 - **Should old trips stop counting?** The brief doesn't say, so every trip counts, however old.
 - **Is a bus that always arrives late ever good enough?** We assume not, so a rider can accept from 0 to 19 late days in twenty, and not all 20.
@@ -44,10 +43,11 @@ Advice:
 - A ride takes from one minute to six hours, which catches a mix-up of AM and PM. It may pass midnight, and belongs to the day on which it left.
 - "Just now" fills in the day as well as the time, so that the report is of the ride that has just ended. It fills in nothing on a report of an earlier day.
 - I have one report for each bus and day. A second is refused, and I can change the first. If I gave the wrong bus or day, I delete it and report again.
-- A new report has to be for one of the last 90 days, and for a day of the week on which the commute runs. I can change or delete a report however old it is.
+- A new report has to be for one of the last 90 days, and for a date on which that bus leaves. A saved report counts, and I can change or delete it, whatever its date.
+- A bus that leaves from 00:00 to 02:59 runs in the night after each of the commute's days, and its reports carry the calendar date on which it left. So on a Monday to Friday commute, it's reported for Tuesday to Saturday. The form says so, and a refusal names those days.
 - A retired departure isn't drawn or recommended, and takes no new reports. It keeps its record, and can be brought back.
 - A commute can't have two running departures of the same line at the same time, since they'd split one bus's record.
 - A commute can be deleted only when it has no departures. The goals that riders saved for it go with it.
-- The chart lists buses from 03:00 on, whatever my deadline, so those just after midnight come last.
+- The chart lists buses from 03:00 on, whatever my deadline, so those just after midnight come last. The organizer's table and the report form list them from midnight on.
 - An arrival over 45 minutes behind the timetable may be drawn as "off the chart". For a bus with five arrivals or more, that's counted from its middle arrival, if it's later.
 - Until I choose or save a goal, a commute opens at 2 late days in twenty, and the first quarter hour after its middle bus is due.

@@ -60,7 +60,7 @@ About privacy (src/privacy.stet):
 - Saving, changing or forgetting a goal makes no difference to anyone else's reply or refusal from the six queries by which riders read buses, reports and goals. The other queries and the mutations are only tested, and timing isn't covered.
 
 ## What's only tested
-- That a valid change is accepted, that a timetable or a goal is saved as it was given, that a report leaves the rider's others alone, and that an invalid change is refused with a reason. That includes the limit of 90 days, and the days of the week on which a commute runs.
+- That a valid change is accepted, that a timetable or a goal is saved as it was given, that a report leaves the rider's others alone, and that an invalid change is refused with a reason. That includes the limit of 90 days, and the days of the week on which a bus runs, before or after midnight.
 - The order of buses, trips and reports, that no bus or report is sent twice, each trip's count of reports, and the first screen's counts. src/history.tests compares these with plain lists, over drawn histories of reports, corrections, deletions, retirements, changes of zone, and riders being disabled and enabled, on two commutes.
 - Particular days on which the clocks change.
 - That the reports of someone whom an earlier release disabled stop counting when the server starts.

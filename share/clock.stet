@@ -20,6 +20,8 @@ pub fn minute_of(of_day: time.TimeOfDay) -> Minute { of_day.hour * 60 + of_day.m
 // What the clock shows at a minute that may be on the day before or the day after.
 pub fn wrapped(minute: Int) -> Minute { minute.floor_mod(day_minutes) }
 
+pub fn is_after_midnight(minute: Minute) -> Bool { minute < day_start }
+
 // Minutes from the midnight before the commute's day, so 00:05 is 24:05.
 pub fn place_in_day(minute: Minute) -> Int { day_start + wrapped(minute - day_start) }
 

@@ -1,5 +1,6 @@
 // The days of the week on which a commute's timetable applies.
 import time
+import ./clock { Minute }
 
 // `first` and `last` count from 1 for Monday.
 pub table ServiceDays | label: Str              | first: Int | last: Int {
@@ -11,4 +12,19 @@ pub table ServiceDays | label: Str              | first: Int | last: Int {
   sundays             | "Sundays"               | 7          | 7
 }
 
-pub fn ServiceDays.includes(self, day: time.Date) -> Bool { @first <= day.weekday() <= @last }
+// The calendar days on which a bus after midnight leaves.
+pub table ServiceDays.night_label(self) -> Str {
+  :weekdays       => "Tuesday to Saturday"
+  :except_sundays => "Tuesday to Sunday"
+  :daily          => "Monday to Sunday"
+  :weekends       => "Sundays and Mondays"
+  :saturdays      => "Sundays"
+  :sundays        => "Mondays"
+}
+
+// Whether a bus leaves on this date. One after midnight runs in the night after each of these days.
+pub fn ServiceDays.includes(self, day: time.Date, leaves: Minute) -> Bool {
+  day_before = if day.weekday() == 1 { 7 } else { day.weekday() - 1 }
+  weekday = if clock.is_after_midnight(leaves) { day_before } else { day.weekday() }
+  @first <= weekday <= @last
+}

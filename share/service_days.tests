@@ -1,9 +1,9 @@
-import ./clock { date }
+import ./clock { date, minute }
 
 // March 1, 2027 is a Monday, so these are numbered from 1 for Monday.
 fn days_in_a_week(days: ServiceDays) -> Text {
   week = date("2027-03-01").through(date("2027-03-07"))
-  week.filter(day => days.includes(day)).map(day => "{day.day}").join(" ")
+  week.filter(day => days.includes(day, minute("07:30"))).map(day => "{day.day}").join(" ")
 }
 
 test days_in_a_week {

@@ -104,3 +104,15 @@ test "a bus can be reported for just the dates on which it leaves, and a refusal
     }
   })
 }
+
+test "the report form says which date to give, for a bus after midnight only" {
+  play(() => {
+    town = timetable(["02:59", "03:00"])
+    tab = joined("ann").open_tab("/commutes/{town.id}")
+    tab.click("Report a bus")
+    tab.type("Which bus", "2:59 AM, line 42")
+    expect tab.has_text(css("dialog"), "it leaves Tuesday to Saturday. Give the calendar date")
+    tab.type("Which bus", "3:00 AM, line 42")
+    expect not tab.has_text(css("dialog"), "calendar date")
+  })
+}

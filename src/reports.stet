@@ -116,7 +116,14 @@ fn check_reportable(db: State, now: Now, departure: state.Departure, day: time.D
   }
 
   days = commutes.find(db, departure.commute_id).days
-  if not days.includes(day) {
+  if not days.includes(day, departure.leaves) {
+    if clock.is_after_midnight(departure.leaves) {
+      fail calls.invalid(
+        "That bus leaves after midnight, so it only runs {days.night_label()}.",
+        field: "day",
+      )
+    }
+
     fail calls.invalid("That bus only runs {days.label}.", field: "day")
   }
 

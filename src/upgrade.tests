@@ -1,4 +1,5 @@
 // Starts the server on data that an earlier release could save, and this one can't.
+import calls { Edit, Seen }
 import error
 import test_tabs
 import server/members
@@ -6,10 +7,11 @@ import server/rules
 import server/saved_state
 import server/scenarios { start }
 import server/store
-import ../share/clock { date }
+import ../share/clock { at, date }
 import ./account { signed_in }
 import ./main { install }
 import ./records
+import ./reports { report_of, reports_by }
 import ./state { Commute, Departure, DepartureIndexes, Report, ReportIndexes, ReportKey, SavedGoal }
 
 with scenarios, test_tabs
@@ -66,5 +68,23 @@ test "the reports of someone whom an earlier release disabled stop counting" {
     expect admin.send(record).bus.trips.is_empty()
     admin.open_tab("/people").click("Enable ann@example.com")
     expect admin.send(record).bus.trips.size == 1
+  })
+}
+
+test "an earlier report of Sunday night's bus still counts, and can be changed or deleted" {
+  install(() => {
+    monday = date("2027-01-04")
+    upgrade_after((db, _, ann_id) => {
+      db.departures.insert("night", Departure { ..early_bus, leaves: 5 })
+      db.reports.insert(("night", monday, ann_id), Report { outcome: :arrived(30) })
+    })
+
+    (ann, record) = (signed_in("ann"), Server.records.of_bus("night"))
+    saved = report_of("night", "2027-01-04", "00:35")
+    expect reports_by(ann) == [saved] and ann.send(record).bus.trips.map(it => it.day) == [monday]
+    _ = ann.send(Server.reports.update("night", monday, Edit.of(saved.arrival, :at(at("00:40")))))
+    expect ann.send(record).bus.trips.map(it => (it.day, it.outcome)) == [(monday, :arrived(35))]
+    ann.send(Server.reports.delete(Seen.of(reports_by(ann)[0])))
+    expect ann.send(record).bus.trips.is_empty()
   })
 }

@@ -46,13 +46,14 @@ view NewReportDialog(commute: Commute, buses: [Bus], likely_id: Text?, on.close)
     editing.enter(edit new.arrival.at, "")
   })
 
+  live leaves = buses.first_where(it => it.id == @draft.departure_id.text())?.leaves
+
   // When “Just now” was pressed. The day then follows the bus, until the rider chooses their own.
   var got_there: Moment? = none
 
   fn fill_in_day() {
     local = @got_there else return
-    bus: read Bus? = buses.first_where(it => it.id == @draft.departure_id.text())
-    @draft.day.set(bus.map(it => day_left(it.leaves, local)) else time.date(local))
+    @draft.day.set(@leaves.map(it => day_left(it, local)) else time.date(local))
   }
 
   task follow_the_date {
@@ -90,6 +91,12 @@ view NewReportDialog(commute: Commute, buses: [Bus], likely_id: Text?, on.close)
         on.input={@got_there = none}
         required
       />
+      if @leaves is some(leaves) and clock.is_after_midnight(leaves) {
+        <p class="muted">
+          "This bus runs in the night after each of the commute's days, so it leaves "
+          "{commute.days.night_label()}. Give the calendar date on which it left, after midnight."
+        </p>
+      }
       <ArrivalFields
         commute={commute}
         arrival={edit @draft.arrival}
