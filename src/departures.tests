@@ -95,6 +95,20 @@ test "a bus can't be listed twice, by adding it, moving another or bringing one 
   })
 }
 
+test "an invisible character doesn't make a different line" with scenarios {
+  play(() => {
+    town = timetable(["07:30"])
+    for line in ["42\u{200B}", "4\u{AD}2"] {
+      adding = Server.departures.add(town.id, Schedule { ..leaving_at("07:30"), line })
+      expect town.organizer.send(adding) fails e
+        and e.message == "That line already has a bus at that time."
+    }
+
+    other = Schedule { ..leaving_at("07:30"), line: "42A" }
+    _ = town.organizer.send(Server.departures.add(town.id, other))
+  })
+}
+
 test "a commute can't be deleted while it has a departure, or gain one afterward" with scenarios {
   play(() => {
     town = timetable(["07:30"])
