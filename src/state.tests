@@ -135,3 +135,35 @@ test "no bus is listed twice" {
     db.departures.put("second", Departure { ..later_bus, line: "x1" })
   })
 }
+
+table Invisible    | text: Str {
+  zero_width_space | "\u{200B}"
+  non_joiner       | "\u{200C}"
+  joiner           | "\u{200D}"
+  word_joiner      | "\u{2060}"
+  byte_order_mark  | "\u{FEFF}"
+  soft_hyphen      | "\u{AD}"
+}
+
+// " é2 ", perhaps with something unseen in each gap, even the one between the e and its accent.
+fn pasted(gaps: [Invisible?; 6]) -> Text {
+  parts = [" ", "e", "\u{301}", "2", " ", ""]
+  List.filled_by(6, i => "{gaps[i]?.text else ""}{parts[i]}").join("")
+}
+
+test "lines that look the same are the same, whatever is hidden in either" (
+  one: [Invisible?; 6],
+  other: [Invisible?; 6],
+) {
+  for (line, is_twin) in [
+    (pasted(other), true),
+    ("É2", true),
+    (pasted(other).replace("2", "3"), false),
+    (pasted(other).replace("2", "-2"), false),
+  ] {
+    expect is_twin != is_allowed("bo", organizer, db => {
+      db.departures.put("first", Departure { ..later_bus, line: pasted(one) })
+      db.departures.put("second", Departure { ..later_bus, line })
+    })
+  }
+}
