@@ -46,7 +46,8 @@ Advice:
 - A new report has to be for one of the last 90 days, and for a date on which that bus leaves. A saved report counts, and I can change or delete it, whatever its date.
 - A bus that leaves from 00:00 to 02:59 runs in the night after each of the commute's days, and its reports carry the calendar date on which it left. So on a Monday to Friday commute, it's reported for Tuesday to Saturday. The form says so, and a refusal names those days.
 - A retired departure isn't drawn or recommended, and takes no new reports. It keeps its record, and can be brought back.
-- A commute can't have two running departures of the same line at the same time, since they'd split one bus's record.
+- A commute can't have two running departures of the same line at the same time, since they'd split one bus's record. Case, outer spaces, U+200B, U+200C, U+200D, U+2060, U+FEFF and U+00AD don't make a different line.
+- If an earlier release saved a pair that differ only by those invisible characters, both still run. An organizer can retire or rename either, and an edit that would leave them a pair is refused.
 - A commute can be deleted only when it has no departures. The goals that riders saved for it go with it.
 - The chart lists buses from 03:00 on, whatever my deadline, so those just after midnight come last. The organizer's table and the report form list them from midnight on.
 - An arrival over 45 minutes behind the timetable may be drawn as "off the chart". For a bus with five arrivals or more, that's counted from its middle arrival, if it's later.

@@ -27,11 +27,11 @@ For every change that the server can make (src/state.stet):
 - A departure that has reports isn't deleted or moved to another time on the clock, and a commute that has departures isn't deleted.
 - A departure's id always means the same time and commute, so a report from an old screen can't land on a bus that has been moved.
 - A retired departure takes no new reports.
-- A commute never has two running departures of one line at one time. That case and outer spaces don't make a different line is only tested.
+- No departure is added, edited or brought back so that its commute has two running departures of one line at one time. That case, outer spaces and six invisible characters don't make a different line is only tested.
 - A report is saved only if the commute's clocks have reached its arrival, or the departure of a bus that never came. The sums behind that are proved for every zone, while the server's date is between 1970 and 8900. NOTES.md says what that means when the clocks change.
 - A commute's zone isn't changed to one in which any of its reports is still to come.
 
-These rules are also checked as each change is saved. Rows that another release saved are only checked at a start, and only for buses listed twice and for missing commutes and departures. A server that refused everything would keep these rules too, so see the tests below.
+These rules are also checked as each change is saved. Rows that another release saved are only checked at a start, and only for buses listed twice and for missing commutes and departures. A pair whose lines differ by an invisible character passes that check, and runs until an organizer retires one. A server that refused everything would keep these rules too, so see the tests below.
 
 For a rider's own reports (src/reports.stet):
 - A report or a correction that's accepted is on record for the bus, the day and the minute that the server was sent. A deleted one is gone.
@@ -63,7 +63,7 @@ About privacy (src/privacy.stet):
 - That a valid change is accepted, that a timetable or a goal is saved as it was given, that a report leaves the rider's others alone, and that an invalid change is refused with a reason. That includes the limit of 90 days, and the days of the week on which a bus runs, before or after midnight.
 - The order of buses, trips and reports, that no bus or report is sent twice, each trip's count of reports, and the first screen's counts. src/history.tests compares these with plain lists, over drawn histories of reports, corrections, deletions, retirements, changes of zone, and riders being disabled and enabled, on two commutes.
 - Particular days on which the clocks change.
-- That the reports of someone whom an earlier release disabled stop counting when the server starts.
+- Starting on an earlier release's data: someone who was already disabled, a report of Sunday night's bus, and a line that's listed twice (src/upgrade.tests).
 - The day and time that "Just now" fills in.
 - The figures, tables and dots on each screen, the goal that a commute opens at, and the nearest deadline that's offered when no bus will do.
 - That visitors see nothing, and that no reply tells anyone else, even an admin, who reported a bus, unless that person is disabled or enabled. Whoever runs the server can read reports and goals, and in a small group people may guess.

@@ -132,7 +132,7 @@ fn scheduled(commute_id: Str, schedule: Schedule) -> state.Departure {
 }
 
 fn check_no_twin(db: State, id: Str, departure: state.Departure) {
-  if db.has_twin(id, departure) {
+  if not db.twins_of(id, departure).is_empty() {
     fail calls.invalid("That line already has a bus at that time.")
   }
 }

@@ -158,6 +158,14 @@ pub State is saved_state.Stored {
 
     kept_times = tx.keeps_rule("an id always means the same time and commute", keep_their_times)
     proved require kept_times
+
+    have_no_twins = departures.all_changes(before.departures, (id, _, now) => {
+      departure = now else return true
+      after.twins_of(id, departure).is_empty()
+    })
+
+    kept_single = tx.keeps_rule("no bus is listed twice", have_no_twins)
+    proved require kept_single
   }
 
   // These are also tested on all the rows that a new release starts with.
@@ -198,37 +206,60 @@ pub State is saved_state.Stored {
       checks.keeps_rule("every goal's commute exists", goals_have_commutes and goals_go_too)
     proved require kept_goals
 
-    have_no_twins = departures.all_changes(before.departures, (id, _, now) => {
+    have_no_plain_twins = departures.all_changes(before.departures, (id, _, now) => {
       departure = now else return true
-      not after.has_twin(id, departure)
+      not after.has_plain_twin(id, departure)
     })
 
-    kept_single = checks.keeps_rule("no bus is listed twice", have_no_twins)
-    proved require kept_single
+    kept_spellings =
+      checks.keeps_rule("no bus is listed twice with one spelling", have_no_plain_twins)
+    proved require kept_spellings
   }
 }
 
-// Whether another departure is the same running bus. Riders would split its record between the two.
-pub fn State.has_twin(self, id: Str, departure: Departure) -> Bool {
-  claim result == any other_id: Text {
+// The other departures that are the same running bus. Riders would split its record between them.
+pub fn State.twins_of(self, id: Str, departure: Departure) -> List<(Text, Departure)> {
+  claim result.is_empty() != any other_id: Text {
     other_id != id and @departures.row(other_id) is some(other) and are_twins(other, departure)
   }
 
-  if departure.is_retired { return false }
+  if departure.is_retired { return [] }
   timetable = @departures.all_with_key(it => it.commute, departure.commute_id).to_list()
-  timetable.any(((other_id, other)) => {
+  timetable.filter(((other_id, other)) => {
     other_id != id
       and not other.is_retired
       and other.leaves == departure.leaves
-      and unicode.name_key(other.line) == unicode.name_key(departure.line)
+      and line_key(other.line) == line_key(departure.line)
   })
+}
+
+// Only these stop a start, since an earlier release let in twins with an invisible difference.
+fn State.has_plain_twin(self, id: Str, departure: Departure) -> Bool {
+  name = unicode.name_key(departure.line)
+  @twins_of(id, departure).any(((_, twin)) => unicode.name_key(twin.line) == name)
+}
+
+const invisibles: List<Text> = [
+  "\u{200B}",
+  "\u{200C}",
+  "\u{200D}",
+  "\u{2060}",
+  "\u{FEFF}",
+  "\u{AD}",
+]
+
+// The invisible characters go first, since one can shield an outer space, or split off an accent.
+fn line_key(line: Str) -> Text {
+  var visible = Text(line)
+  for invisible in invisibles { visible = visible.replace(invisible, "") }
+  unicode.name_key(visible)
 }
 
 spec fn are_twins(a: Departure, b: Departure) -> Bool {
   not (a.is_retired or b.is_retired)
     and a.commute_id == b.commute_id
     and a.leaves == b.leaves
-    and unicode.name_key(a.line) == unicode.name_key(b.line)
+    and line_key(a.line) == line_key(b.line)
 }
 
 // What the clocks along a commute show.

@@ -1,14 +1,16 @@
-// Starts the server on data that an earlier release could save, and this one can't.
+// Starts the server on data that an earlier release could save, and this one can't. The store
+// doesn't try `State.invariants` on what this stand-in saves, so state.tests covers those.
 import calls { Edit, Seen }
 import error
 import test_tabs
 import server/members
 import server/rules
 import server/saved_state
-import server/scenarios { start }
+import server/scenarios { start_build }
 import server/store
 import ../share/clock { at, date }
 import ./account { signed_in }
+import ./departures { Timetable }
 import ./main { install }
 import ./records
 import ./reports { report_of, reports_by }
@@ -53,7 +55,7 @@ fn upgrade_after(change: pure fn(edit Earlier, edit saved_state.Tx, Text) fails 
     }
   })
 
-  start([])
+  start_build(1, [])
 }
 
 test "the reports of someone whom an earlier release disabled stop counting" {
@@ -86,5 +88,23 @@ test "an earlier report of Sunday night's bus still counts, and can be changed o
     expect ann.send(record).bus.trips.map(it => (it.day, it.outcome)) == [(monday, :arrived(35))]
     ann.send(Server.reports.delete(Seen.of(reports_by(ann)[0])))
     expect ann.send(record).bus.trips.is_empty()
+  })
+}
+
+test "either of an earlier look-alike pair can be retired, but not brought back" {
+  position = each(0, 1)
+  install(() => {
+    upgrade_after((db, _, _) => {
+      db.departures.insert("early", early_bus)
+      db.departures.insert("pasted", Departure { ..early_bus, line: "42\u{200B}" })
+    })
+
+    admin = signed_in("admin")
+    town = Timetable { organizer: admin, id: "town", bus_ids: ["early", "pasted"] }
+    admin.send(Server.departures.set_retired(town.seen(position), true))
+    running = admin.send(Server.records.of_commute("town")).buses
+    expect running.map(bus => bus.id) == [town.bus_ids[1 - position]]
+    expect admin.send(Server.departures.set_retired(town.seen(position), false)) fails e
+      and e.message == "That line already has a bus at that time."
   })
 }
