@@ -23,8 +23,9 @@ pub fn State.trips_of(self, departure_id: Str) -> List<Trip> {
       }
     }
 
-    if @disabled.has(row.key().2) { continue }
-    sightings.push(Sighting { day: row.key().1, outcome: row.value().outcome })
+    (_, day, rider_id) = row.key()
+    if @disabled.has(rider_id) { continue }
+    sightings.push(Sighting { day, outcome: row.value().outcome })
   }
 
   trips.pool(sightings)
