@@ -3,11 +3,7 @@
 The brief uses "trip" in two senses. Here a **commute** is a journey from one stop to another, a **departure** is a bus on its timetable, and a **trip** is that bus on one day.
 
 ## Open questions
-- **Should a record follow its bus to another line, other stops or other days?** We take those edits as corrections, and every trip still counts. So weekday trips on the 42 to the town hall can end up recommending an X9 to the airport on Sundays, and My reports then says that I rode it. The alternative is to refuse such edits once there are reports, which would also keep a typo for good.
-- **Should old trips stop counting?** The brief doesn't say, so every trip counts, however old.
-- **Is a bus that always arrives late ever good enough?** We assume not, so a rider can accept from 0 to 19 late days in twenty, and not all 20.
-- **Should a commute that has reports be able to change its time zone?** We take that as the correction of a mistake, and allow it unless it would put a report in the future.
-- **How long is a ride during which the clocks change?** We go by the clock, as a deadline does. So a ride from 01:45 to 03:15 on the night that they go forward counts as 90 minutes, though it took 30. On the night that they go back, one that ends earlier on the clock than it began can't be reported.
+There are none.
 
 ## Rules that always hold
 Who may do what:
@@ -34,12 +30,15 @@ Advice:
 - I'm never told to catch a bus that leaves after I have to arrive. Unless those two times are within six hours on the clock, both are placed in one day that runs from 03:00 to 02:59.
 
 ## Other rules that a user would notice
+- I can accept from 0 to 19 late days in twenty.
+- A trip stays in the record, however old.
 - Arriving in the very minute that I have to is on time.
 - The share of late trips isn't rounded: 1 late trip in 19 is more than 1 in twenty.
 - Of two good departures that leave in the same minute, the one with the smaller share of late trips is recommended.
 - Times are whole minutes on the clock in the commute's time zone, wherever the rider's device is.
-- When a commute's time zone is changed, its departures and reports keep their days and clock times.
+- Edits of a line, stops, days or zone are corrections, and the record stays. When a commute's time zone is changed, its departures and reports keep their days and clock times.
 - When the clocks go back, a time in the repeated hour can be reported while the clock shows that time or a later one. So 01:40 is refused from the second 01:00 until the second 01:40. When they go forward, a skipped time can be reported from the jump on.
+- A ride goes by the clock, even when the clocks change. So 01:45 to 03:15 counts as 90 minutes on the night that they go forward, and one that ends earlier on the clock than it began can't be reported when they go back.
 - A ride takes from one minute to six hours, which catches a mix-up of AM and PM. It may pass midnight, and belongs to the day on which it left.
 - "Just now" fills in the day as well as the time, so that the report is of the ride that has just ended. It fills in nothing on a report of an earlier day.
 - I have one report for each bus and day. A second is refused, and I can change the first. If I gave the wrong bus or day, I delete it and report again.
@@ -51,4 +50,4 @@ Advice:
 - A commute can be deleted only when it has no departures. The goals that riders saved for it go with it.
 - The chart lists buses from 03:00 on, whatever my deadline, so those just after midnight come last. The organizer's table and the report form list them from midnight on.
 - An arrival over 45 minutes behind the timetable may be drawn as "off the chart". For a bus with five arrivals or more, that's counted from its middle arrival, if it's later.
-- Until I choose or save a goal, a commute opens at 2 late days in twenty, and the first quarter hour after its middle bus is due.
+- Until I choose or save a goal, a commute opens at 2 late days in twenty, and the first quarter hour after its middle bus is due, counting buses from midnight.

@@ -2,7 +2,7 @@
 
 Commuters pool their real arrival times, and the app names the latest bus that gets them there on time often enough.
 
-An organizer enters each commute's timetable. Riders report when a bus got there, or that it never came, and see each departure as a spread of arrival dots. They say when they must arrive and how many late days in twenty they can accept, and can save that so that their bus is on the first screen. NOTES.md has the rules and the open questions.
+An organizer enters each commute's timetable. Riders report when a bus got there, or that it never came, and see each departure as a spread of arrival dots. They say when they must arrive and how many late days in twenty they can accept, and can save that so that their bus is on the first screen. NOTES.md has the rules.
 
 A commute's day runs from 03:00 to 02:59, so the 00:05 is an evening bus. A departure that's at most six hours before or after the deadline on the clock is taken to be just that far from it. Otherwise both are placed in that one day. So a 22:30 will do for 04:30, but "leaves too late" for 04:31.
 
@@ -78,7 +78,7 @@ The page uses Stet's look, tables, dialogs, menus, toasts, tooltips, combobox an
 ## Putting it online
 Stet's pages are experimental, and `stet doc KNOWN.pages` lists their known bugs.
 
-Each query pools its reports afresh, so its work grows with the history. With 100,000 reports on 80 departures, each save cost about 14 ms of CPU for each open first screen. With 200 of those and a report every second, that kept nearly three cores busy, and other calls still took under 20 ms. There's no limit on one account's calls.
+Each query pools its reports afresh, so its work grows with the history. With 100,000 reports on 80 departures, each save cost about 14 ms of CPU for each open first screen. With 200 of those and a report every second, that kept nearly three cores busy, and other calls still took under 20 ms. While anyone is disabled, pooling takes about a fifth longer. There's no limit on one account's calls.
 
 For a hosting service, run `stet release --verify --target x86_64-linux-gnu` and then `stet deploy docker`, which adds a Dockerfile and out/backup. Ship everything in out/, and give it these settings. `stet doc DEPLOY BACKUPS` has the rest.
 - HOST=0.0.0.0 serves other machines, and PORT is 8080 by default. HOSTS lists the names that people call it by, separated by commas, such as notes.example.com or a router's nas.lan or nas.fritz.box. The server refuses any other, apart from an address or a local name such as localhost.

@@ -52,6 +52,7 @@ test "an organizer edits a departure, retires it and deletes it" with scenarios,
     tab = town.organizer.open_tab("/timetable/{town.id}")
     tab.click("Change the 8:00 AM on line 42")
     tab.click("Edit")
+    expect tab.has_text(css("dialog"), "This corrects the departure. Its reports stay with it")
     tab.type(role(:field, "Leaves"), "08:05")
     tab.click("Save")
     tab.click("Change the 8:05 AM on line 42")

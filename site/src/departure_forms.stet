@@ -39,6 +39,9 @@ pub view EditDepartureDialog(departure: Departure, on.close) {
         on.close()
       }
     >
+      <p class="muted">
+        "This corrects the departure. Its reports stay with it, so add a new one for a different bus."
+      </p>
       <Field label="Line" value={edit @draft.line} required/>
       <Field label="Leaves" type="time" value={edit @draft.leaves} required/>
       <Field label="Due to arrive" type="time" value={edit @draft.due} required/>
