@@ -29,19 +29,22 @@ table Zone | title: Str        | minute_now: Int {
 }
 
 // Two slots with the same `bus` are one line at one time.
-table Slot         | line: Str | leaves: Int  | bus: Int {
-  early            | "X1"      | 7 * 60 + 45  | 0
-  early_respelled  | "x1"      | 7 * 60 + 45  | 0
-  early_other_line | "42"      | 7 * 60 + 45  | 1
-  later            | "X1"      | 8 * 60 + 20  | 2
-  night            | "X1"      | 23 * 60 + 50 | 3
+table Slot         | line: Str    | leaves: Int  | bus: Int {
+  early            | "X1"         | 7 * 60 + 45  | 0
+  early_respelled  | "x1"         | 7 * 60 + 45  | 0
+  early_pasted     | "X\u{200B}1" | 7 * 60 + 45  | 0
+  early_other_line | "42"         | 7 * 60 + 45  | 1
+  later            | "X1"         | 8 * 60 + 20  | 2
+  night            | "X1"         | 23 * 60 + 50 | 3
+  after_midnight   | "X1"         | 5            | 4
 }
 
-table Day | text: Str    | is_reportable: Bool {
-  friday  | "2027-02-26" | true
-  today   | "2027-03-01" | true
-  oldest  | "2026-12-01" | true
-  sunday  | "2027-02-28" | false
+table Day  | text: Str    | is_weekday: Bool | follows_weekday: Bool {
+  friday   | "2027-02-26" | true             | true
+  today    | "2027-03-01" | true             | false
+  oldest   | "2026-12-01" | true             | true
+  saturday | "2027-02-27" | false            | true
+  sunday   | "2027-02-28" | false            | false
 }
 
 // From best to worst. `minutes` is how long after the bus leaves this can be known.
@@ -222,7 +225,9 @@ fn World.set_disabled(edit self, rider: Rider, is_disabled: Bool) {
 }
 
 fn World.report(edit self, report: PlainReport) {
-  is_allowed = report.day.is_reportable
+  is_night_bus = @bus(report.bus_id).slot is :after_midnight
+  does_run = if is_night_bus { report.day.follows_weekday } else { report.day.is_weekday }
+  is_allowed = does_run
     and @has_happened(report)
     and not @bus(report.bus_id).is_retired
     and @position_of(report) is none
