@@ -9,14 +9,16 @@ view PeopleScreen() at "/people" in Shell {
   live is_admin = await Server.account.is_admin()
 
   <title>"People"</title>
-  <hgroup>
-    <h1>"People"</h1>
-    <p>
-      "While someone is disabled, they can't sign in, and their reports count toward no trip. "
-      "The reports are kept, and count again if you enable them. "
-      "Whoever compares the records before and after may work out what they reported."
-    </p>
-  </hgroup>
+  <header>
+    <hgroup>
+      <h1>"People"</h1>
+      <p>
+        "While someone is disabled, they can't sign in, and their reports count toward no trip. "
+        "The reports are kept, and count again if you enable them. "
+        "Whoever compares the records before and after may work out what they reported."
+      </p>
+    </hgroup>
+  </header>
   <ul class="list">
     for person in @everyone { <PersonRow person={person} is_admin={@is_admin}/> }
   </ul>
