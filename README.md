@@ -39,7 +39,7 @@ For a rider's own reports (src/reports.stet):
 
 For disabling and enabling (src/people.stet):
 - Neither changes or deletes any report, goal, name or timetable.
-- Afterward, that person's reports are left out if their account is disabled, and count if it isn't.
+- Afterward, that person's reports are left out if their account is disabled, and count if it isn't. That the account ends up as the organizer asked is only tested.
 
 For any saved data (src/records.stet, src/goals.stet, src/access.stet and share/trips.stet):
 - A rider who asks for a commute that exists is sent every departure of it that isn't retired, and no others, with their saved lines and times.
@@ -63,7 +63,7 @@ About privacy (src/privacy.stet):
 - That a valid change is accepted, that a timetable or a goal is saved as it was given, that a report leaves the rider's others alone, and that an invalid change is refused with a reason. That includes the limit of 90 days, and the days of the week on which a bus runs, before or after midnight.
 - The order of buses, trips and reports, that no bus or report is sent twice, each trip's count of reports, and the first screen's counts. src/history.tests compares these with plain lists, over drawn histories of reports, corrections, deletions, retirements, changes of zone, and riders being disabled and enabled, on two commutes.
 - Particular days on which the clocks change.
-- Starting on an earlier release's data: someone who was already disabled, a report of Sunday night's bus, and a line that's listed twice (src/upgrade.tests).
+- Starting on an earlier release's data: someone who was already disabled, a report of Sunday night's bus, and a line that's listed twice (src/upgrade.tests). Those scenes don't reach a start's check of the rows, so its test for buses listed twice is only tried by itself.
 - The day and time that "Just now" fills in.
 - The figures, tables and dots on each screen, the goal that a commute opens at, and the nearest deadline that's offered when no bus will do.
 - That visitors see nothing, and that no reply tells anyone else, even an admin, who reported a bus, unless that person is disabled or enabled. Whoever runs the server can read reports and goals, and in a small group people may guess.
@@ -79,6 +79,8 @@ The page uses Stet's look, tables, dialogs, menus, toasts, tooltips, combobox an
 Stet's pages are experimental, and `stet doc KNOWN.pages` lists their known bugs.
 
 Each query pools its reports afresh, so its work grows with the history. With 100,000 reports on 80 departures, each save cost about 14 ms of CPU for each open first screen. With 200 of those and a report every second, that kept nearly three cores busy, and other calls still took under 20 ms. While anyone is disabled, pooling takes about a fifth longer. There's no limit on one account's calls.
+
+Once anyone has been disabled, a release from before their reports were left out won't start on the data, so take a backup before you upgrade.
 
 For a hosting service, run `stet release --verify --target x86_64-linux-gnu` and then `stet deploy docker`, which adds a Dockerfile and out/backup. Ship everything in out/, and give it these settings. `stet doc DEPLOY BACKUPS` has the rest.
 - HOST=0.0.0.0 serves other machines, and PORT is 8080 by default. HOSTS lists the names that people call it by, separated by commas, such as notes.example.com or a router's nas.lan or nas.fritz.box. The server refuses any other, apart from an address or a local name such as localhost.
