@@ -4,6 +4,7 @@ import ./clock { Minute, RideMinutes, minutes_allowed }
 import ./trips { Trip }
 
 pub const fewest_trips = 5
+pub const recent_trip_count = 5
 
 pub type LateDays = Int where 0 <= it <= 19, "Choose from 0 to 19 late days."
 
@@ -21,6 +22,13 @@ pub data Bus {
 
 pub type Verdict = good_enough | late_too_often | too_few_trips | leaves_too_late
 
+// A `steady` bus is the latest that meets the goal. So is a `slipping` one, but it needs a warning.
+pub type Advice =
+  | no_bus
+  | steady(Bus)
+  | safer(safer: Bus, slipping: Bus)
+  | none_safer(slipping: Bus)
+
 pub fn Bus.missing_count(self) -> Int { @trips.count(trip => trip.outcome is :never_came) }
 
 pub fn Bus.late_count(self, deadline: Minute) -> Int {
@@ -35,6 +43,35 @@ pub fn Bus.verdict(self, goal: Goal) -> Verdict {
   :good_enough
 }
 
+// The five trips with the latest dates, or all of them if there are fewer.
+pub fn Bus.recent_trips(self) -> List<Trip> {
+  claim result.size == min(5, @trips.size)
+  claim every trip in result {
+    result.count(it => it == trip) <= @trips.count(it => it == trip)
+  }
+
+  claim every trip in @trips {
+    result.has(trip) or every recent in result { trip.day <= recent.day }
+  }
+
+  by_day = @trips.sorted_by(trip => trip.day)
+  by_day[max(0, by_day.size - recent_trip_count)..]
+}
+
+pub fn Bus.recent_late_count(self, deadline: Minute) -> Int {
+  allowed = minutes_allowed(@leaves, deadline)
+  @recent_trips().count(trip => trip.outcome.is_late(allowed))
+}
+
+// Whether its whole record is good enough, but its recent trips aren't.
+pub fn Bus.is_slipping(self, goal: Goal) -> Bool {
+  claim result == slips(self, goal)
+
+  if @verdict(goal) is not :good_enough { return false }
+  late = @recent_late_count(goal.deadline)
+  late >= 2 and late * 20 > goal.late_days * recent_trip_count
+}
+
 // The brief's standard, written apart from the code that applies it.
 spec fn meets(bus: Bus, goal: Goal) -> Bool {
   bus.trips.size >= 5 and times_late(bus, goal.deadline) * 20 <= goal.late_days * bus.trips.size
@@ -45,12 +82,70 @@ spec fn times_late(bus: Bus, deadline: Minute) -> Int {
   bus.trips.count(trip => not (trip.outcome is :arrived(minutes) and minutes <= allowed))
 }
 
+// Each late trip of five is 4 in twenty.
+spec fn slips(bus: Bus, goal: Goal) -> Bool {
+  allowed = minutes_allowed(bus.leaves, goal.deadline)
+  late =
+    bus.recent_trips().count(trip => not (trip.outcome is :arrived(minutes) and minutes <= allowed))
+  meets(bus, goal) and late >= 2 and 4 * late > goal.late_days
+}
+
 // "Before" in the owner's words, with no help from clock.stet.
 spec fn is_before(leaves: Minute, deadline: Minute) -> Bool {
   if (leaves - deadline).floor_mod(24 * 60) <= 6 * 60 { return false }
   if (deadline - leaves).floor_mod(24 * 60) <= 6 * 60 { return true }
   (leaves_at_night, is_due_at_night) = (leaves < 3 * 60, deadline < 3 * 60)
   if leaves_at_night == is_due_at_night { leaves < deadline } else { is_due_at_night }
+}
+
+// What a rider is told.
+pub fn advise(buses: [Bus], goal: Goal) -> Advice {
+  claim match result {
+    :no_bus => recommend(buses, goal) is none
+    :steady(bus) => recommend(buses, goal) == bus and not slips(bus, goal)
+    :safer(_, slipping) | :none_safer(slipping) =>
+      recommend(buses, goal) == slipping and slips(slipping, goal)
+  }
+
+  // A safer bus is the best of those that meet the standard and aren't slipping.
+  claim if result is :safer(safer, _) {
+    buses.has(safer) and meets(safer, goal) and not slips(safer, goal) and every bus in buses {
+      if meets(bus, goal) and not slips(bus, goal) { is_as_good(safer, bus, goal.deadline) }
+    }
+  }
+
+  // Nobody is sent to a slipping bus, or to none, while one that isn't slipping would do.
+  claim if any bus in buses { meets(bus, goal) and not slips(bus, goal) } {
+    result.leading_bus() is some(chosen) and not slips(chosen, goal)
+  }
+
+  // Being careful never sends anyone to a bus that leaves after they're due, or is often late.
+  claim if result.leading_bus() is some(chosen) {
+    buses.has(chosen) and meets(chosen, goal) and is_before(chosen.leaves, goal.deadline)
+  }
+
+  latest = recommend(buses, goal) else return :no_bus
+  if not latest.is_slipping(goal) { return :steady(latest) }
+  safer =
+    recommend(buses.filter(bus => not bus.is_slipping(goal)), goal) else return :none_safer(latest)
+
+  :safer(safer, latest)
+}
+
+// It leaves no earlier than the other, and if they leave together, it was late no more often.
+spec fn is_as_good(bus: Bus, other: Bus, deadline: Minute) -> Bool {
+  minutes_allowed(bus.leaves, deadline) <= minutes_allowed(other.leaves, deadline)
+    and if bus.leaves == other.leaves {
+      times_late(bus, deadline) * other.trips.size <= times_late(other, deadline) * bus.trips.size
+    }
+}
+
+// The one to catch.
+pub fn Advice.leading_bus(self) -> Bus? {
+  match self {
+    :no_bus => none
+    :steady(bus) | :safer(bus, _) | :none_safer(bus) => bus
+  }
 }
 
 // Returns the latest bus whose record meets the goal. That's the one with the least time to spare.

@@ -119,3 +119,50 @@ test "the nearest deadline is found across midnight" {
   goal = Goal { deadline: minute(each("23:55", "00:10")), late_days: 0 }
   expect nearest_deadline(buses, goal) == minute("00:20")
 }
+
+// Forty trips that were on time, and then these.
+fn lately(leaves: Str, rides: [Int]) -> Bus { bus_at(leaves, List.filled(40, 30) + rides) }
+
+fn by_twenty_past(late_days: LateDays) -> Goal { Goal { deadline: minute("08:20"), late_days } }
+
+test "a bus slips when two or more of its last five were late, and that's more than I accept" {
+  for (rides, late_days, is_slipping) in [
+    ([30, 30, 30, 30, 50], 1, false),
+    ([30, 30, 30, 35, 50], 1, false),
+    ([30, 30, 30, 36, 50], 1, true),
+    ([0, 30, 30, 30, 0], 7, true),
+    ([0, 30, 30, 30, 0], 8, false),
+    ([0, 30, 30, 30, 0], 0, false),
+    ([50, 50, 50, 30, 30], 11, true),
+    ([50, 50, 50, 30, 30], 12, false),
+    ([50, 50, 50, 50, 50], 19, true),
+  ] {
+    expect lately("07:45", rides).is_slipping(by_twenty_past(late_days)) == is_slipping
+  }
+
+  expect not lately("07:45", [50, 30, 30, 30, 30, 50]).is_slipping(by_twenty_past(2))
+}
+
+test "recent trips go by their dates, in whatever order they're listed" {
+  var bus = bus_at("07:45", [31, 32, 33, 34, 35, 36, 37])
+  bus.trips.swap(each(0..7), each(0..7))
+  expect bus.recent_trips().map(trip => trip.outcome.badness()) == [33, 34, 35, 36, 37]
+  expect bus_at("07:45", [30; 3]).recent_trips().size == 3
+}
+
+test "the safer bus is the latest that meets the goal and isn't slipping" {
+  (early, steady) = (lately("07:00", []), lately("07:15", [0]))
+  (slipping, latest) = (lately("07:30", [0, 0]), lately("07:45", [50, 50]))
+  (untried, goal) = (bus_at("07:20", [30; 4]), by_twenty_past(2))
+  expect advise([latest, early, steady, untried, slipping], goal) == :safer(steady, latest)
+  expect advise([latest, untried, slipping], goal) == :none_safer(latest)
+  expect advise([slipping, lately("07:31", [])], goal) == :steady(lately("07:31", []))
+  expect advise([untried], goal) is :no_bus
+}
+
+test "of two buses that leave together with equal records, the one that isn't slipping leads" {
+  steady = lately("07:45", [50, 50, 30, 30, 30, 30, 30])
+  var buses = [copy steady, lately("07:45", [30, 30, 30, 30, 30, 50, 50])]
+  buses.swap(0, each(0, 1))
+  expect advise(buses, by_twenty_past(2)).leading_bus() == steady
+}
