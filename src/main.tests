@@ -1,5 +1,6 @@
 // Scenes run the real main on a simulated network, disk and clock.
-import server/scenarios
+import server/scenarios { checkpoint, move_clock, start }
+import ../share/clock { at, date }
 import ./account { joined }  // so that stet eval has it
 
 // Starts the server and runs a scene.
@@ -16,4 +17,10 @@ pub fn install(autostart: Bool = false, scene: fn()) {
   ]
 
   scenarios.run(main, autostart: autostart, settings: settings, scene)
+}
+
+// Starts an installed server at this time in UTC.
+pub fn start_on(day: Str, of_day: Str) {
+  move_clock(Duration.from_ms(date(day).at(at(of_day)).ms() - checkpoint().at))
+  start([])
 }

@@ -1,12 +1,11 @@
 // A commute's day runs from 03:00 to 02:59.
 import test_tabs { css }
-import server/scenarios { checkpoint, move_clock, start }
-import ../share/clock { at, date }
+import server/scenarios
 import ../share/service_days { ServiceDays }
 import ./account { joined }
 import ./commutes { Details, to_town }
 import ./departures { timetable }
-import ./main { install, play }
+import ./main { install, play, start_on }
 import ./records { report_days, sign_of }
 import ./reports { report_of, reporting, reports_by }
 
@@ -36,11 +35,6 @@ test "a bus just after midnight is the evening's last, and not the morning's fir
       expect tab.texts(css(".headline")) == [headline]
     }
   })
-}
-
-fn start_on(day: Str, of_day: Str) {
-  move_clock(Duration.from_ms(date(day).at(at(of_day)).ms() - checkpoint().at))
-  start([])
 }
 
 test "Friday night's bus can be reported on a weekday commute, and Sunday night's can't" {

@@ -40,16 +40,20 @@ test "a rider is told the latest bus that meets their goal, which lasts through 
     (town, ann, _) = reported_town()
     tab = ann.open_tab("/commutes/{town.id}")
     tab.type("I must arrive by", "08:30")
-    for (late_days, leaves, on_time) in [
-      (3, "7:30", "5 of its 5"),
-      (4, "7:45", "4 of its 5"),
-      (9, "7:45", "4 of its 5"),
-      (10, "8:00", "3 of its 6"),
-      (19, "8:00", "3 of its 6"),
+    slipping =
+      " / The 8:00 AM on line 42 is slipping. It got there by 8:30 AM on 3 of its 6 trips, "
+        + "but was late on 3 of its last 5."
+    for (late_days, leaves, on_time, warning) in [
+      (3, "7:30", "5 of its 5", ""),
+      (4, "7:45", "4 of its 5", ""),
+      (9, "7:45", "4 of its 5", ""),
+      (10, "7:45", "4 of its 5", slipping[..]),
+      (12, "8:00", "3 of its 6", ""),
+      (19, "8:00", "3 of its 6", ""),
     ] {
       tab.type("Late days in 20", "{late_days}")
       expect sign_of(tab)
-        == "Catch the / {leaves} AM 42 / It got there by 8:30 AM on {on_time} trips."
+        == "Catch the / {leaves} AM 42 / It got there by 8:30 AM on {on_time} trips.{warning}"
       expect tab.count(css(".days .late")) == late_days
     }
 

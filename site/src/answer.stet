@@ -1,14 +1,16 @@
 // The sign that says which bus to catch, or why there's none.
-import ../../share/advice { Bus, Goal }
+import icons { Icon }
+import ../../share/advice { Advice, Bus, Goal }
 import ../../share/clock { Minute }
-import ./wording { standard_text, time_text }
+import ./wording { recent_text, standard_text, time_text }
 
 pub view Answer(buses: [Bus], goal: Goal, on.choose_deadline: Minute) {
-  live chosen = advice.recommend(buses, goal)
+  live told = advice.advise(buses, goal)
 
   <div class="sign" role="status">
-    if @chosen is some(bus) {
+    if @told.leading_bus() is some(bus) {
       <BusToCatch bus={bus} goal={goal}/>
+      <Warning told={@told} goal={goal}/>
     } else {
       <NoBus goal={goal}/>
       if advice.nearest_deadline(buses, goal) is some(deadline) {
@@ -25,11 +27,35 @@ pub view Answer(buses: [Bus], goal: Goal, on.choose_deadline: Minute) {
 }
 
 pub view BusToCatch(bus: Bus, goal: Goal) {
-  live on_time = bus.trips.size - bus.late_count(goal.deadline)
-
   <p class="lead-in">"Catch the"</p>
   <p class="headline">"{time_text(bus.leaves)} " <span class="line">{bus.line}</span></p>
-  <p>"It got there by {time_text(goal.deadline)} on {@on_time} of its {bus.trips.size} trips."</p>
+  <p>"It {on_time_text(bus, goal)}."</p>
+}
+
+// This draws nothing unless the latest bus that meets the goal is slipping.
+pub view Warning(told: Advice, goal: Goal) {
+  match told {
+    :no_bus | :steady(_) => {}
+    :safer(_, slipping) => <p class="slipping">
+      <Icon name={icons.triangle_alert}/>
+      <span>
+        <strong>"The {time_text(slipping.leaves)} on line {slipping.line} is slipping."</strong>
+        " It {on_time_text(slipping, goal)}, but was {recent_text(slipping, goal)}."
+      </span>
+    </p>
+    :none_safer(slipping) => <p class="slipping">
+      <Icon name={icons.triangle_alert}/>
+      <span>
+        <strong>"It's slipping."</strong>
+        " It was {recent_text(slipping, goal)}, but there's none safer."
+      </span>
+    </p>
+  }
+}
+
+fn on_time_text(bus: Bus, goal: Goal) -> Text {
+  on_time = bus.trips.size - bus.late_count(goal.deadline)
+  "got there by {time_text(goal.deadline)} on {on_time} of its {bus.trips.size} trips"
 }
 
 pub view NoBus(goal: Goal) {

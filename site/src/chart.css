@@ -36,6 +36,7 @@
 .bus small { display: flex; flex-basis: 100%; align-items: center; gap: 0.25rem; color: var(--muted-foreground) }
 .verdict-good_enough small { color: var(--on-time) }
 .verdict-late_too_often small { color: var(--late) }
+.bus small.slipping { color: var(--late); font-weight: 600 }
 .bus .missing { color: var(--late); font-weight: 650 }
 
 .single { display: grid; grid-template-rows: auto minmax(6.25rem, 1fr) }

@@ -4,7 +4,7 @@ import locale
 import ../../share/advice { Bus, Goal }
 import ../../share/clock { Minute }
 import ./spread { Axis, Row }
-import ./wording { record_text, time_text }
+import ./wording { recent_text, record_text, time_text }
 
 pub view Chart(buses: [Bus], goal: Goal, chosen_id: Text?, on.choose_deadline: Minute) {
   <div class="card chart">
@@ -100,6 +100,11 @@ view BusRow(row: Row, axis: Axis, goal: Goal, is_chosen: Bool) {
         if @bus.verdict(goal) is :good_enough { <Icon name={icons.check}/> }
         {record_text(@bus, goal)}
       </small>
+      if @bus.is_slipping(goal) {
+        <small class="slipping">
+          <Icon name={icons.triangle_alert}/>"slipping: {recent_text(@bus, goal)}"
+        </small>
+      }
     </div>
     <Dots row={row} axis={axis} deadline={goal.deadline}/>
     <span class="missing">

@@ -26,7 +26,7 @@ view CommuteScreen(
     late_days: @late else @first_goal.late_days,
   }
 
-  live chosen_id = advice.recommend(@record.buses, @goal)?.id
+  live chosen_id = advice.advise(@record.buses, @goal).leading_bus()?.id
 
   fn choose(chosen: Goal) {
     @arrive = clock.time_at(chosen.deadline)

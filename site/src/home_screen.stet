@@ -4,7 +4,7 @@ import ../../share/advice
 import ../../src/account
 import ../../src/goals { Usual }
 import ../../src/records { Summary }
-import ./answer { BusToCatch, NoBus }
+import ./answer { BusToCatch, NoBus, Warning }
 import ./chart { SingleSpread }
 import ./layout { Shell }
 import ./report_forms { ReportButton }
@@ -44,7 +44,8 @@ view HomeScreen() at "/" in Shell {
 
 view UsualCard(usual: Usual) {
   live commute = usual.commute
-  live chosen = advice.recommend(usual.buses, usual.goal)
+  live told = advice.advise(usual.buses, usual.goal)
+  live chosen = @told.leading_bus()
 
   <article class="card usual">
     <hgroup>
@@ -53,7 +54,10 @@ view UsualCard(usual: Usual) {
     </hgroup>
     if @chosen is some(bus) {
       <div class="sign-and-spread">
-        <div class="sign"><BusToCatch bus={bus} goal={usual.goal}/></div>
+        <div class="sign">
+          <BusToCatch bus={bus} goal={usual.goal}/>
+          <Warning told={@told} goal={usual.goal}/>
+        </div>
         <SingleSpread bus={bus} deadline={usual.goal.deadline} prefix="By "/>
       </div>
     } else {

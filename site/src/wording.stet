@@ -27,4 +27,8 @@ pub fn record_text(bus: Bus, goal: Goal) -> Text {
   }
 }
 
+pub fn recent_text(bus: Bus, goal: Goal) -> Text {
+  "late on {bus.recent_late_count(goal.deadline)} of its last {advice.recent_trip_count}"
+}
+
 pub fn day_text(day: time.Date) -> Text { "{locale.date(day, :short_weekday)}, {locale.date(day)}" }

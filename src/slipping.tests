@@ -1,0 +1,157 @@
+// What a rider is told while a disruption lasts.
+import test_tabs { BrowserTab, css }
+import server/scenarios { TestClient, becomes_true }
+import ../share/advice { Goal, LateDays }
+import ../share/clock { date, minute }
+import ./account { joined }
+import ./departures { Schedule, Timetable, leaving_at, timetable }
+import ./goals
+import ./main { install, start_on }
+import ./people { invited }
+import ./records { sign_of }
+import ./reports { reporting }
+
+with scenarios, test_tabs
+
+// The 40 weekdays before Monday, January 11.
+pub fn winter_days() -> List<Text> {
+  days = date("2026-11-16").through(date("2027-01-08"))
+  days.filter(day => day.weekday() <= 5).map(day => "{day}")
+}
+
+// A commute with a 07:30 and a 07:45, which Ann rides.
+pub data Winter { town: Timetable, ann: TestClient }
+
+// It's noon on Monday, January 11. Ann is due at 08:20, and accepts 2 late days in twenty.
+pub fn play_winter(scene: fn(Winter)) {
+  install(() => {
+    start_on("2027-01-11", "12:00")
+    winter = Winter { town: timetable(["07:30", "07:45"]), ann: joined("ann") }
+    winter.accept(2)
+    scene(winter)
+  })
+}
+
+pub fn Winter.accept(self, late_days: LateDays) {
+  @ann.send(Server.goals.save(@town.id, Goal { deadline: minute("08:20"), late_days }))
+}
+
+// Ann reports these days as late, at 08:35, or as missed, and then the other days as `usually`.
+fn Winter.report_bus(self, bus_id: Str, usually: Str, late: [Text], missed: [Text]) {
+  for day in late { @ann.send(reporting(bus_id, day, "08:35")) }
+  for day in missed { @ann.send(reporting(bus_id, day, "never")) }
+  for day in winter_days() {
+    if not (late.has(day) or missed.has(day)) { @ann.send(reporting(bus_id, day, usually)) }
+  }
+}
+
+// The 07:30 was always on time, and so was the 07:45 but for these days.
+pub fn Winter.report(self, late: List<Text>) {
+  @report_bus(@town.bus_ids[0], "08:00", [], [])
+  @report_bus(@town.bus_ids[1], "08:15", late, [])
+}
+
+pub fn Winter.open_commute(self) -> BrowserTab { @ann.open_tab("/commutes/{@town.id}") }
+
+// The commute's screen and the first screen have to agree.
+pub fn Winter.answer(self) -> Text {
+  (commute, first) = (@open_commute(), @ann.open_tab("/"))
+  told = sign_of(commute)
+  expect sign_of(first) == told
+  commute.close()
+  first.close()
+  told
+}
+
+// `record` is such as "38 of its 40".
+pub fn catch_the(bus: Str, record: Str) -> Text {
+  "Catch the / {bus} / It got there by 8:20 AM on {record} trips."
+}
+
+pub fn warning_of_quarter_to(record: Str) -> Text {
+  " / The 7:45 AM on line 42 is slipping. It got there by 8:20 AM on {record} trips, "
+    + "but was late on 2 of its last 5."
+}
+
+test "a slipping bus is named below a safer one, unless I accept that much, or none of it" {
+  are_reported_first = each(false, true)
+  play_winter(winter => {
+    (town, ann) = (winter.town, winter.ann)
+    winter.report_bus(town.bus_ids[0], "08:00", [], [])
+    if are_reported_first {
+      winter.report_bus(town.bus_ids[1], "08:15", ["2027-01-07"], ["2027-01-08"])
+    } else {
+      for day in winter_days()[..38] { ann.send(reporting(town.bus_ids[1], day, "08:15")) }
+      ann.send(reporting(town.bus_ids[1], "2027-01-07", "08:35"))
+      ann.send(reporting(town.bus_ids[1], "2027-01-08", "never"))
+    }
+
+    safer = catch_the("7:30 AM 42", "40 of its 40")
+    for (late_days, told, chosen, slipping_rows) in [
+      (2, safer + warning_of_quarter_to("38 of its 40"), "7:30 AM", 1),
+      (7, safer + warning_of_quarter_to("38 of its 40"), "7:30 AM", 1),
+      (8, catch_the("7:45 AM 42", "38 of its 40"), "7:45 AM", 0),
+      (0, copy safer, "7:30 AM", 0),
+    ] {
+      winter.accept(late_days)
+      expect winter.answer() == told
+      tab = winter.open_commute()
+      expect tab.texts(css(".bus:has(.badge) strong")) == [chosen]
+      expect tab.count(css(".bus .slipping")) == slipping_rows
+    }
+  })
+}
+
+test "the first screen draws the safer bus, and both screens offer to report it" {
+  play_winter(winter => {
+    winter.report(["2027-01-07", "2027-01-08"])
+    first = winter.ann.open_tab("/")
+    expect first.attribute(css("svg.plot"), "aria-label") == "40 arrivals, from 8:00 AM to 8:00 AM"
+    for tab in [first, winter.open_commute()] {
+      tab.click("Report a bus")
+      expect tab.value("Which bus") == winter.town.bus_ids[0]
+    }
+  })
+}
+
+test "a bus starts and stops slipping as reports come in, or stop counting" {
+  play_winter(winter => {
+    (bus, (bo, bo_id)) = (winter.town.bus_ids[1], invited("bo"))
+    winter.report(["2027-01-04", "2027-01-08"])
+    safer = catch_the("7:30 AM 42", "40 of its 40")
+    expect winter.answer() == safer + warning_of_quarter_to("38 of its 40")
+
+    left_open = winter.open_commute()
+    winter.ann.send(reporting(bus, "2027-01-11", "08:15"))
+    recovered = catch_the("7:45 AM 42", "39 of its 41")
+    expect winter.answer() == recovered and becomes_true(15s, () => sign_of(left_open) == recovered)
+
+    bo.send(reporting(bus, "2027-01-11", "never"))
+    expect winter.answer() == safer + warning_of_quarter_to("38 of its 41")
+    winter.town.organizer.send(Server.people.set_disabled(bo_id, true))
+    expect winter.answer() == recovered
+  })
+}
+
+test "if every good bus is slipping, I'm told that there's none safer, until there is" {
+  play_winter(winter => {
+    town = winter.town
+    missed: List<Text> = ["2027-01-07", "2027-01-08"]
+    winter.report_bus(town.bus_ids[0], "08:00", [], missed)
+    winter.report_bus(town.bus_ids[1], "08:15", [], missed)
+    expect winter.answer()
+      == catch_the("7:45 AM 42", "38 of its 40")
+        + " / It's slipping. It was late on 2 of its last 5, but there's none safer."
+    tab = winter.open_commute()
+    expect tab.texts(css(".bus .slipping")) == ["slipping: late on 2 of its last 5"; 2]
+    expect tab.texts(css(".chosen strong")) == ["7:45 AM"]
+
+    nine = Schedule { ..leaving_at("07:45"), line: "9" }
+    nine_id = town.organizer.send(Server.departures.add(town.id, nine))
+    winter.report_bus(nine_id, "08:15", ["2026-11-16", "2026-11-17", "2026-11-18"], [])
+    expect winter.answer()
+      == catch_the("7:45 AM 9", "37 of its 40") + warning_of_quarter_to("38 of its 40")
+    tab.reload()
+    expect tab.texts(css(".chosen .line")) == ["9"] and tab.count(css(".chosen .slipping")) == 0
+  })
+}
