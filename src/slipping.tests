@@ -155,3 +155,25 @@ test "if every good bus is slipping, I'm told that there's none safer, until the
     expect tab.texts(css(".chosen .line")) == ["9"] and tab.count(css(".chosen .slipping")) == 0
   })
 }
+
+test "the last five trips are drawn apart from the older ones, and the key says so" {
+  play_winter(winter => {
+    bus = winter.town.bus_ids[1]
+    winter.report_bus(bus, "08:15", ["2026-12-01", "2027-01-07"], ["2026-12-02", "2027-01-08"])
+    for address in ["/", "/commutes/{winter.town.id}", "/buses/{bus}"] {
+      tab = winter.ann.open_tab(address)
+      expect tab.count(css(".older circle")) == 34 and tab.count(css(".older .late")) == 1
+      expect tab.count(css(".recent circle")) == 4 and tab.count(css(".recent .late")) == 1
+      for day in [4, 5, 6, 7] {
+        expect tab.count(css(".recent circle[data-tip$='Jan {day}, 2027']")) == 1
+      }
+
+      expect tab.attribute(css(".recent .cross"), "data-tip") == "Never came on Jan 8, 2027"
+      expect tab.texts(css(".recent-trips"))
+        == ["Recent trips, oldest first: 8:15 AM, 8:15 AM, 8:15 AM, 8:35 AM, never came"]
+      for words in ["The last five trips, ringed", "One of those five that never came"] {
+        expect tab.has_text(css(".legend"), words)
+      }
+    }
+  })
+}

@@ -11,6 +11,6 @@
 }
 .headline .line { font-size: 0.45em; line-height: 1.5 }
 .headline.no-bus { font-size: 1.8rem }
-.slipping { display: flex; gap: 0.5rem; margin-top: 0.4rem; padding-top: 0.7rem; border-top: 1px solid color-mix(in srgb, var(--sign-text) 25%, transparent) }
+p.slipping { display: flex; gap: 0.5rem; margin-top: 0.4rem; padding-top: 0.7rem; border-top: 1px solid color-mix(in srgb, var(--sign-text) 25%, transparent) }
 .slipping :global(svg) { flex: none; margin-top: 0.2em; color: var(--sign-lit) }
 button { align-self: start; margin-top: 0.4rem; background: var(--sign-text); color: var(--sign) }

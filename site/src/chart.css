@@ -36,16 +36,18 @@
 .bus small { display: flex; flex-basis: 100%; align-items: center; gap: 0.25rem; color: var(--muted-foreground) }
 .verdict-good_enough small { color: var(--on-time) }
 .verdict-late_too_often small { color: var(--late) }
-.bus small.slipping { color: var(--late); font-weight: 600 }
+.bus small.slipping { color: var(--late) }
 .bus .missing { color: var(--late); font-weight: 650 }
 
 .single { display: grid; grid-template-rows: auto minmax(6.25rem, 1fr) }
 .single .plot { grid-area: auto }
 .single svg.plot { border-block: 1px solid var(--border) }
+.single .legend { margin-top: 0.4rem; padding: 0 }
 .single small { display: flex; align-items: center; justify-content: end; gap: 0.25rem; margin-top: 0.4rem; color: var(--late) }
 
 svg.plot { height: 100%; overflow: visible; contain: size }
-.dots { overflow: visible }
+.dots, .cross { overflow: visible }
+.recent-strip { fill: var(--foreground); opacity: 0.045 }
 .too-late { fill: var(--late); opacity: 0.07 }
 .grid { stroke: var(--border) }
 .deadline { stroke: var(--foreground); stroke-width: 1.5 }
@@ -54,12 +56,17 @@ circle { color: var(--on-time); fill: currentColor; stroke: var(--card) }
 .crowded circle { r: 3.5px; stroke-width: 0.5 }
 circle.late { color: var(--late) }
 circle.off-axis { fill: var(--card); stroke: currentColor; stroke-width: 2 }
+.older circle { fill-opacity: 0.65 }
+.recent circle { stroke: var(--foreground); stroke-width: 2 }
+.cross rect { fill: var(--late); stroke: var(--foreground); stroke-width: 1.5 }
+.cross path { stroke: var(--card); stroke-width: 2; stroke-linecap: round }
 circle:hover { stroke: var(--foreground) }
 
 .legend { display: flex; flex-wrap: wrap; gap: 0.3rem 1.25rem; margin: 0; padding: 0 0.75rem; color: var(--muted-foreground); font-size: 0.8rem }
 .legend li { display: flex; align-items: center; gap: 0.4rem; margin: 0 }
 .legend :global(svg) { color: var(--late) }
 .swatch { width: 10px; height: 10px; border-radius: 50%; background: var(--on-time) }
+.swatch.recent { flex: none; width: 14px; height: 14px; border: 2px solid var(--foreground) }
 .swatch.late { background: var(--late) }
 .swatch.off-axis { border: 2px solid var(--late); background: none }
 .swatch.due { width: 0; height: 14px; border-left: 2px dotted; border-radius: 0; background: none }
@@ -71,5 +78,4 @@ circle:hover { stroke: var(--foreground) }
   .scale .name, .scale .missing, .tick:nth-of-type(even) { display: none }
   .bus .name { padding-inline: 0 }
   .bus small { flex-basis: auto }
-  circle { r: 4px }
 }

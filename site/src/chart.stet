@@ -40,6 +40,9 @@ pub view SingleSpread(bus: Bus, deadline: Minute, prefix: Str) {
         <Icon name={icons.x}/>"Never came on {bus.missing_count().with_noun("day", "days")}"
       </small>
     }
+    <ul class="legend">
+      <RecentKey has_cross={bus.recent_trips().any(trip => trip.outcome is :never_came)}/>
+    </ul>
   </div>
 }
 
@@ -115,43 +118,68 @@ view BusRow(row: Row, axis: Axis, goal: Goal, is_chosen: Bool) {
   </div>
 }
 
+// The recent trips' lanes are this many pixels apart, however many older trips there are.
+const recent_pitch = 15.0
+
 view Dots(row: Row, axis: Axis, deadline: Minute) {
-  live dots = spread.dots(row, axis)
+  live strips = spread.strips(row, axis)
   live limit = row.place_of(deadline)
   live line_at = axis.percent(@limit)
+  live top_lane = @strips.recent.map(dot => dot.lane).min() else 0
+  live bottom_lane = @strips.recent.map(dot => dot.lane).max() else 0
+  live recent_height = F64(@bottom_lane - @top_lane) * recent_pitch + 22.0
 
   // A tall pile makes its row taller, up to a point, and then its dots close up.
-  live lanes = F64(max(2, @dots.map(dot => dot.lane.abs()).max() else 0))
+  live lanes = F64(max(1, @strips.older.map(dot => dot.lane.abs()).max() else 0))
   live pitch = min(10.0, 40.0 / @lanes)
-  live height = 2.0 * @lanes * @pitch + 20.0
+  live height = @recent_height + 2.0 * @lanes * @pitch + 20.0
 
-  <svg class="plot" style.min-height="{@height}px" role="img" aria-label={describe(@dots)}>
+  <svg class="plot" style.min-height="{@height}px" role="img" aria-label={describe(@strips.arrivals())}>
+    if not @strips.recent.is_empty() {
+      <rect class="recent-strip" width="100%" height={@recent_height}/>
+    }
     <rect class="too-late" x="{@line_at}%" width="{100.0 - @line_at}%" height="100%"/>
     for tick in axis.ticks() key tick { <Upright class="grid" at={axis.percent(tick)}/> }
     if axis.has(@limit) { <Upright class="deadline" at={@line_at}/> }
     <Upright class="due" at={axis.percent(row.due())}/>
-    <svg class="dots" class.crowded={@pitch < 6.0} y="50%">
-      for dot in @dots key dot.trip.day {
-        <ArrivalDot
-          dot={dot}
-          axis={axis}
-          pitch={@pitch}
-          is_late={dot.trip.outcome.is_late(@limit - row.start)}
-        />
+    <svg class="dots older" class.crowded={@pitch < 6.0} y="50%">
+      for dot in @strips.older key dot.trip.day {
+        y = @recent_height / 2.0 + F64(dot.lane) * @pitch
+        <ArrivalDot dot={dot} axis={axis} limit={@limit} y={y} radius={4}/>
+      }
+    </svg>
+    <svg class="dots recent" y="11">
+      for dot in @strips.recent key dot.trip.day {
+        y = F64(dot.lane - @top_lane) * recent_pitch
+        if dot.trip.outcome is :never_came {
+          <Cross x="{axis.percent(dot.minute)}%" y={y} data-tip="Never came on {locale.date(dot.trip.day)}"/>
+        } else {
+          <ArrivalDot dot={dot} axis={axis} limit={@limit} y={y} radius={6}/>
+        }
       }
     </svg>
   </svg>
+  if not @strips.recent.is_empty() { <span class="sr-only recent-trips">{describe_recent(row.bus)}</span> }
 }
 
-view ArrivalDot(dot: spread.Dot, axis: Axis, pitch: F64, is_late: Bool) {
+// An arrival after `limit` is late.
+view ArrivalDot(dot: spread.Dot, axis: Axis, limit: Int, y: F64, radius: Int) {
   <circle
-    class.late={is_late}
+    class.late={dot.minute > limit}
     class.off-axis={not axis.has(dot.minute)}
     cx="{axis.percent(dot.minute)}%"
-    cy={F64(dot.lane) * pitch}
-    r="5"
+    cy={y}
+    r={radius}
     data-tip="{time_text(dot.minute)} on {locale.date(dot.trip.day)}"
   />
+}
+
+// A recent trip that never came.
+view Cross(...svg) {
+  <svg class="cross" ...>
+    <rect x="-6" y="-6" width="12" height="12" rx="2"/>
+    <path d="M-3 -3 3 3M3 -3 -3 3"/>
+  </svg>
 }
 
 view Upright(at: F64, ...line) {<line x1="{at}%" x2="{at}%" y2="100%" .../>}
@@ -162,12 +190,32 @@ fn describe(dots: [spread.Dot]) -> Text {
   "{count}, from {time_text(first.minute)} to {time_text(last.minute)}"
 }
 
+fn describe_recent(bus: Bus) -> Text {
+  outcomes = bus.recent_trips().map(trip => match trip.outcome {
+    :arrived(ride) => time_text(bus.leaves + ride)
+    :never_came => "never came"
+  })
+
+  "Recent trips, oldest first: {outcomes.join(", ")}"
+}
+
 view Legend() {
   <ul class="legend">
     <li><span class="swatch"></span>"On time"</li>
     <li><span class="swatch late"></span>"Late"</li>
     <li><Icon name={icons.x}/>"Never came, which counts as late"</li>
+    <RecentKey has_cross={true}/>
     <li><span class="swatch off-axis"></span>"Off the chart"</li>
     <li><span class="swatch due"></span>"When it's due"</li>
   </ul>
+}
+
+view RecentKey(has_cross: Bool) {
+  <li><span class="swatch recent"></span>"The last five trips, ringed, above the older ones"</li>
+  if has_cross {
+    <li>
+      <svg viewBox="-7 -7 14 14" width="14" height="14" aria-hidden="true"><Cross/></svg>
+      "One of those five that never came"
+    </li>
+  }
 }

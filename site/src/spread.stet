@@ -14,12 +14,19 @@ const longest_drawn_delay = 45
 // Dots that are closer than this, in percent of the axis, would overlap.
 const dot_width = 1.2
 
+// A recent trip's dot is larger, and has to stand clear even on a narrow phone.
+const recent_dot_width = 5.5
+
 pub data Row { bus: Bus, start: Int }
 pub data Axis { first: Int, last: Int, step: Int }
 pub data Group { axis: Axis, rows: List<Row> }
 
-// `lane` counts from 0 on the row's middle line, in both directions.
+// `lane` counts from 0 on its strip's middle line, in both directions.
 pub data Dot { trip: Trip, minute: Int, lane: Int }
+
+// The recent trips have a strip of their own, so that no pile of older dots can bury them. One that
+// never came is at the end of the axis. The older ones are only those that arrived.
+pub data Strips { recent: List<Dot>, older: List<Dot> }
 
 pub fn Row.new(bus: Bus) -> Row { Row { bus, start: clock.place_in_day(bus.leaves) } }
 
@@ -97,13 +104,27 @@ table step_for(span: Int) -> Int {
   else      => 60
 }
 
-// Each arrival takes the lane nearest the middle in which it has room.
-pub fn dots(row: Row, axis: Axis) -> List<Dot> {
+pub fn strips(row: Row, axis: Axis) -> Strips {
+  recent = row.bus.recent_trips()
+  older = row.bus.trips.filter(trip => trip.outcome is :arrived(_) and not recent.has(trip))
+  Strips {
+    recent: in_lanes(recent, row, axis, recent_dot_width),
+    older: in_lanes(older, row, axis, dot_width),
+  }
+}
+
+// The dots of the trips that arrived, earliest first.
+pub fn Strips.arrivals(self) -> List<Dot> {
+  (@older + @recent.filter(dot => dot.trip.outcome is :arrived(_))).sorted_by(dot => dot.minute)
+}
+
+// Each trip takes the lane nearest the middle in which it has room.
+fn in_lanes(trips: [Trip], row: Row, axis: Axis, width: F64) -> List<Dot> {
   var placed = List<Dot>(), lane_ends = List<F64>()
-  for trip in row.bus.trips.sorted_by(it => it.outcome.badness()) {
-    minute = row.start + (trip.outcome.minutes() else continue)
+  for trip in trips.sorted_by(it => it.outcome.badness()) {
+    minute = if trip.outcome is :arrived(ride) { row.start + ride } else { axis.last }
     x = axis.percent(minute)
-    free = lane_ends.find_where(end => x - end >= dot_width) else lane_ends.size
+    free = lane_ends.find_where(end => x - end >= width) else lane_ends.size
     if free == lane_ends.size { lane_ends.push(x) } else { lane_ends[free] = x }
     placed.push(Dot { trip, minute, lane: if free % 2 == 0 { free / 2 } else { -(free + 1) / 2 } })
   }

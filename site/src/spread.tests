@@ -16,7 +16,7 @@ test "one very late arrival is put at the end of the axis, and doesn't squash th
 test "a bus that's always an hour behind its timetable still has a spread of dots" {
   row = Row(bus_at("07:30", [85, 90, 95, 100, 110]))
   axis = axis_for([row])
-  expect dots(row, axis).count(dot => axis.has(dot.minute)) == 5
+  expect strips(row, axis).arrivals().count(dot => axis.has(dot.minute)) == 5
 }
 
 test "a bus with five arrivals or more has at least half of them drawn at their own times" (
@@ -32,11 +32,25 @@ test "a bus with five arrivals or more has at least half of them drawn at their 
 
 test "every arrival gets a dot, and no dot hides another" (rides: List<u8>) {
   group = copy groups([bus_at("08:00", rides.map(ride => Int(ride)))])[0]
-  places = dots(group.rows[0], group.axis).map(dot => (dot.lane, group.axis.percent(dot.minute)))
-  expect places.size == rides.count(ride => ride > 0)
+  drawn = strips(group.rows[0], group.axis)
+  expect drawn.arrivals().size == rides.count(ride => ride > 0)
+  expect_apart(drawn.older, group.axis, 1.0)
+
+  // A ringed dot is 14 pixels wide, and the narrowest phone has 264 for the axis.
+  expect_apart(drawn.recent, group.axis, 100.0 * 14.0 / 264.0)
+}
+
+fn expect_apart(dots: [Dot], axis: Axis, percent: F64) {
+  places = dots.map(dot => (dot.lane, axis.percent(dot.minute)))
   for i, (lane, x) in places {
-    expect places[..i].all(other => other.0 != lane or (other.1 - x).abs() >= 1.0)
+    expect places[..i].all(other => other.0 != lane or (other.1 - x).abs() >= percent)
   }
+}
+
+test "the recent strip has the last five trips, even those that never came" (rides: List<u8>) {
+  row = Row(bus_at("08:00", rides.map(ride => Int(ride))))
+  recent = strips(row, axis_for([row])).recent.map(dot => dot.trip)
+  expect recent.sorted_by(trip => trip.day) == row.bus.trips[max(0, rides.size - 5)..]
 }
 
 test "wherever a slider is dragged, its flag stays there" (
@@ -56,6 +70,7 @@ test "the dots past a row's line are the trips that count as late" (
   deadline: Minute,
 ) {
   row = Row(bus_at("{clock.time_at(leaves)}", rides.map(ride => Int(ride))))
-  past_line = dots(row, axis_for([row])).count(dot => dot.minute > row.place_of(deadline))
+  past_line =
+    strips(row, axis_for([row])).arrivals().count(dot => dot.minute > row.place_of(deadline))
   expect past_line == row.bus.late_count(deadline)
 }
