@@ -86,6 +86,7 @@ export mutation delete(_: Staff, edit db: State, seen: Seen<Commute>) {
 
   db.commutes.remove(id)
   db.remove_goals_for(id)
+  _ = db.ranges.remove_range(:under(id))
 }
 
 fn shown(id: Str, saved: state.Commute) -> Commute {

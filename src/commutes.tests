@@ -22,7 +22,8 @@ test "an organizer adds a commute, corrects it and deletes it" with scenarios, t
     tab.type("From", "Mill Lane")
     tab.type("To", "Town")
     tab.click("Add commute")
-    expect tab.texts(css("hgroup > *")) == ["Mill Lane → Town", "Monday to Friday · Europe/Dublin"]
+    expect tab.texts(css("header hgroup > *"))
+      == ["Mill Lane → Town", "Monday to Friday · Europe/Dublin"]
 
     tab.click("Edit commute")
     tab.type("To", "Town Hall")
@@ -30,7 +31,8 @@ test "an organizer adds a commute, corrects it and deletes it" with scenarios, t
     tab.type("Time zone", "new york")
     tab.click("America/New York")
     tab.click("Save")
-    expect tab.texts(css("hgroup > *")) == ["Mill Lane → Town Hall", "Sundays · America/New_York"]
+    expect tab.texts(css("header hgroup > *"))
+      == ["Mill Lane → Town Hall", "Sundays · America/New_York"]
 
     tab.click("Delete commute")
     tab.click("Delete")

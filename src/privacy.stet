@@ -71,6 +71,18 @@ pub fn hidden_from_bus(
   hides(edit db, viewer, owner, change, it => records.of_bus(viewer, it, id))
 }
 
+pub fn hidden_from_days_set_aside(
+  edit db: State,
+  viewer: User,
+  owner: User,
+  change: Change,
+  id: Text,
+) -> ProofOnly<Bool> fails nothing {
+  claim result
+
+  hides(edit db, viewer, owner, change, it => records.days_set_aside(viewer, it, id))
+}
+
 pub fn hidden_from_my_reports(
   edit db: State,
   viewer: User,

@@ -11,6 +11,7 @@ import ./main { play }
 import ./people { invited }
 import ./records
 import ./reports { report_of, reporting, reports_by }
+import ./set_aside { setting_aside }
 
 with scenarios
 
@@ -150,5 +151,21 @@ test "if a rider corrects a report on one device and deletes it on another, one 
       race(delays, i => if i == 0 { ann.post_call(correcting) } else { ann.post_call(deleting) })
     expect worked[0] != worked[1]
     expect reports_by(ann) == if worked[0] { [report_of(bus, "2027-02-26", "08:14")] } else { [] }
+  })
+}
+
+test "of two organizers who add overlapping ranges at once, just one succeeds" (
+  delays: [DelayMs; 2],
+) {
+  play(() => {
+    (town, (olga, _)) = (timetable([]), invited("olga", :organizer))
+    worked = race(delays, i => match i {
+      0 => town.organizer.post_call(setting_aside(town.id, "2026-11-30", "2026-12-11", "Roadworks"))
+      else => olga.post_call(setting_aside(town.id, "2026-12-11", "2026-12-14", "Snow"))
+    })
+
+    expect worked[0] != worked[1]
+    expect olga.send(Server.records.days_set_aside(town.id)).map(it => copy it.reason)
+      == [if worked[0] { "Roadworks" } else { "Snow" }]
   })
 }

@@ -1,6 +1,7 @@
 // The pooled record of each departure, which every rider can read.
 import server/backend { User }
 import ../share/advice { Bus }
+import ../share/ranges { Range }
 import ./commutes
 import ./commutes { Commute }
 import ./departures
@@ -35,6 +36,10 @@ export query of_bus(_: User, db: State, id: Text) -> BusRecord {
     bus: with_trips(db, id, departure),
     is_retired: departure.is_retired,
   }
+}
+
+export query days_set_aside(_: User, db: State, commute_id: Text) -> List<Range> {
+  db.ranges_of(commute_id)
 }
 
 pub fn running_buses(db: State, commute_id: Str) -> List<Bus> {

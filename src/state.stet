@@ -12,6 +12,7 @@ import server/saved_state
 import server/store
 import ../share/advice { Goal, LateDays }
 import ../share/clock { Minute, RideMinutes }
+import ../share/ranges { Range }
 import ../share/service_days { ServiceDays }
 import ../share/trips { Outcome, Sighting, Trip }
 import ./roles { Role }
@@ -25,6 +26,9 @@ pub type StopName = Text
 
 pub type LineName = Text
   where not it.is_blank() and it.char_count() <= 12, "Name the line, in up to 12 characters."
+
+pub type Reason = Text
+  where not it.is_blank() and it.char_count() <= 60, "Give a reason, in up to 60 characters."
 
 // `zone` is the name of the time zone that its timetable is in, such as Europe/Dublin.
 pub data Commute { origin: StopName, destination: StopName, days: ServiceDays, zone: Text }
@@ -55,11 +59,19 @@ pub ReportIndexes is store.Indexes<ReportKey, Report> {
 
 pub data SavedGoal { deadline: Minute, late_days: LateDays }
 
+// Days that are set aside, from `first` to `last`, both included.
+pub data SavedRange { first: time.Date, last: time.Date, reason: Reason } where first <= last
+
+pub fn SavedRange.shown(self, id: Str) -> Range {
+  Range { id, first: @first, last: @last, reason: @reason }
+}
+
 pub type State {
   // By user id. Show these to others, and not email addresses.
   pub names: store.Table<Text, UserName> = store.Table(),
   pub commutes: store.Table<Text, Commute> = store.Table(),  // by id
   pub departures: store.Table<Text, Departure, store.InMemory, DepartureIndexes> = store.Table(),
+  pub ranges: store.Table<(Text, Text), SavedRange> = store.Table(),  // by commute id and its own
 
   // Only access.stet can reach these. `Private` rows wouldn't do, since their keys are secret too.
   reports: store.Table<ReportKey, Report, store.InMemory, ReportIndexes> = store.Table(),
@@ -91,7 +103,7 @@ pub State is saved_state.Stored {
   // This runs after every change, whichever mutation, job or sign-up made it. If a rule is broken,
   // nothing is saved. Each `proved require` shows that no mutation can get that far.
   fn rules(before: State, after: State, edit tx: saved_state.Tx) {
-    State { names, commutes, departures, reports, goals, disabled } = after
+    State { names, commutes, departures, ranges, reports, goals, disabled } = after
     is_organizer = tx.role >= Role.organizer.rank()
 
     only_own_name = names.all_changes(before.names, (member_id, _, _) => member_id == tx.user_id)
@@ -104,6 +116,11 @@ pub State is saved_state.Stored {
     kept_timetable =
       tx.keeps_rule("only an organizer can change the timetable", is_organizer or is_same_timetable)
     proved require kept_timetable
+
+    has_same_ranges = ranges.all_changes(before.ranges, (_, _, _) => false)
+    kept_ranges =
+      tx.keeps_rule("only an organizer can add or remove a range", is_organizer or has_same_ranges)
+    proved require kept_ranges
 
     only_own_reports =
       reports.all_changes(before.reports, ((_, _, rider_id), _, _) => rider_id == tx.user_id)
@@ -170,7 +187,7 @@ pub State is saved_state.Stored {
 
   // These are also tested on all the rows that a new release starts with.
   fn invariants(before: State, after: State, edit checks: saved_state.Checks) {
-    State { commutes, departures, reports, goals, .. } = after
+    State { commutes, departures, ranges, reports, goals, .. } = after
 
     have_commutes =
       departures.all_new_values(before.departures, it => it.commute_id, id => commutes.has(id))
@@ -205,6 +222,26 @@ pub State is saved_state.Stored {
     kept_goals =
       checks.keeps_rule("every goal's commute exists", goals_have_commutes and goals_go_too)
     proved require kept_goals
+
+    ranges_have_commutes = ranges.all_changes(before.ranges, ((commute_id, _), _, range) => {
+      range is none or commutes.has(commute_id)
+    })
+
+    ranges_go_too = commutes.all_changes(before.commutes, (id, _, _) => {
+      commutes.has(id) or ranges.count_under(id) == 0
+    })
+
+    kept_ranges =
+      checks.keeps_rule("every range's commute exists", ranges_have_commutes and ranges_go_too)
+    proved require kept_ranges
+
+    share_no_day = ranges.all_changes(before.ranges, ((commute_id, id), _, now) => {
+      range = now else return true
+      after.ranges_meeting(commute_id, range.first, range.last).all(other => other.id == id)
+    })
+
+    kept_apart = checks.keeps_rule("no two ranges of a commute share a day", share_no_day)
+    proved require kept_apart
 
     have_no_plain_twins = departures.all_changes(before.departures, (id, _, now) => {
       departure = now else return true
@@ -260,6 +297,34 @@ spec fn are_twins(a: Departure, b: Departure) -> Bool {
     and a.commute_id == b.commute_id
     and a.leaves == b.leaves
     and line_key(a.line) == line_key(b.line)
+}
+
+// A commute's ranges, earliest first.
+pub fn State.ranges_of(self, commute_id: Str) -> List<Range> {
+  claim every range in result {
+    @ranges.row((commute_id, range.id))?.shown(range.id) == range
+  }
+
+  claim every id: Text {
+    if @ranges.row((commute_id, id)) is some(saved) { result.has(saved.shown(id)) }
+  }
+
+  rows = @ranges.all().under(commute_id).to_list()
+  rows.map((((_, id), saved)) => saved.shown(id)).sorted_by(range => range.first)
+}
+
+// Those that have any of the days from `first` to `last`.
+pub fn State.ranges_meeting(
+  self,
+  commute_id: Str,
+  first: time.Date,
+  last: time.Date,
+) -> List<Range> {
+  @ranges_of(commute_id).filter(range => range.first <= last and first <= range.last)
+}
+
+pub spec fn State.is_same_but_for_ranges(self, before: State) -> Bool {
+  identical(self, State { ..before, ranges: @ranges })
 }
 
 // What the clocks along a commute show.

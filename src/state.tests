@@ -9,8 +9,10 @@ const later_bus = Departure { ..early_bus, leaves: 8 * 60 }
 const retired_bus = Departure { ..early_bus, is_retired: true }
 const today = date("2027-03-01")
 const no_show = Report { outcome: :never_came }
+const snow = SavedRange { first: date("2027-02-08"), last: date("2027-02-10"), reason: "Snow" }
 
 // Ann has reported today's early bus and a retired one, and has a goal for a commute with no buses.
+// Another has days set aside.
 fn sample_state() -> State {
   var sample = State {}
   sample.commutes.insert("town", to_town)
@@ -21,6 +23,8 @@ fn sample_state() -> State {
   sample.departures.insert("unreported", Departure { ..early_bus, line: "7" })
   sample.commutes.insert("new", to_town)
   sample.goals.insert(("new", "ann"), SavedGoal { deadline: 9 * 60, late_days: 1 })
+  sample.commutes.insert("hill", to_town)
+  sample.ranges.insert(("hill", "snow"), snow)
   sample
 }
 
@@ -43,6 +47,31 @@ test "only an organizer can change the timetable" {
   role = each(0, organizer)
   expect is_allowed("bo", role, db => db.commutes.put("other", to_town)) == (role == organizer)
   expect is_allowed("bo", role, db => db.departures.put("other", later_bus)) == (role == organizer)
+}
+
+test "only an organizer can add or remove a range" {
+  role = each(0, organizer)
+  expect is_allowed("bo", role, db => db.ranges.put(("new", "snow"), snow)) == (role == organizer)
+  expect is_allowed("bo", role, db => db.ranges.remove(("hill", "snow"))) == (role == organizer)
+}
+
+test "every range's commute exists" {
+  expect not is_allowed("bo", organizer, db => db.ranges.put(("nowhere", "snow"), snow))
+  expect not is_allowed("bo", organizer, db => db.commutes.remove("hill"))
+}
+
+test "no two ranges of a commute share a day" {
+  (first, last) = (each(6..13), each(6..13))
+  if last < first { return }
+  other = SavedRange {
+    first: snow.first.with_day(first),
+    last: snow.first.with_day(last),
+    reason: "Ice",
+  }
+
+  shares_a_day = [8, 9, 10].any(day => first <= day <= last)
+  expect is_allowed("bo", organizer, db => db.ranges.put(("hill", "ice"), other)) != shares_a_day
+  expect is_allowed("bo", organizer, db => db.ranges.put(("town", "ice"), other))
 }
 
 test "every departure's commute exists" {

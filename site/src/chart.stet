@@ -134,7 +134,12 @@ view Dots(row: Row, axis: Axis, deadline: Minute) {
   live pitch = min(10.0, 40.0 / @lanes)
   live height = @recent_height + 2.0 * @lanes * @pitch + 20.0
 
-  <svg class="plot" style.min-height="{@height}px" role="img" aria-label={describe(@strips.arrivals())}>
+  <svg
+    class="plot"
+    style.min-height="{@height}px"
+    role="img"
+    aria-label={describe(@strips.arrivals())}
+  >
     if not @strips.recent.is_empty() {
       <rect class="recent-strip" width="100%" height={@recent_height}/>
     }
@@ -152,14 +157,20 @@ view Dots(row: Row, axis: Axis, deadline: Minute) {
       for dot in @strips.recent key dot.trip.day {
         y = F64(dot.lane - @top_lane) * recent_pitch
         if dot.trip.outcome is :never_came {
-          <Cross x="{axis.percent(dot.minute)}%" y={y} data-tip="Never came on {locale.date(dot.trip.day)}"/>
+          <Cross
+            x="{axis.percent(dot.minute)}%"
+            y={y}
+            data-tip="Never came on {locale.date(dot.trip.day)}"
+          />
         } else {
           <ArrivalDot dot={dot} axis={axis} limit={@limit} y={y} radius={6}/>
         }
       }
     </svg>
   </svg>
-  if not @strips.recent.is_empty() { <span class="sr-only recent-trips">{describe_recent(row.bus)}</span> }
+  if not @strips.recent.is_empty() {
+    <span class="sr-only recent-trips">{describe_recent(row.bus)}</span>
+  }
 }
 
 // An arrival after `limit` is late.

@@ -9,6 +9,7 @@ import ./answer { Answer }
 import ./chart { Chart }
 import ./goal_picker { GoalPicker }
 import ./layout { Shell }
+import ./range_table { RangeTable }
 import ./report_forms { ReportButton }
 import ./wording { commute_name }
 
@@ -20,6 +21,7 @@ view CommuteScreen(
 ) at "/commutes/{id}" in Shell {
   live record = await Server.records.of_commute(id)
   live usual = await Server.goals.for_commute(id)
+  live ranges = await Server.records.days_set_aside(id)
   live first_goal = @usual else suggested_goal(@record.buses)
   live goal = Goal {
     deadline: @arrive.map(clock.minute_of) else @first_goal.deadline,
@@ -71,6 +73,13 @@ view CommuteScreen(
       chosen_id={@chosen_id}
       on.choose_deadline={choose(Goal { ..@goal, deadline: value })}
     />
+  }
+  if not @ranges.is_empty() {
+    <hgroup>
+      <h2>"Days set aside"</h2>
+      <p>"Trips on these days count toward nothing, but each bus's own table still has them."</p>
+    </hgroup>
+    <RangeTable commute_id={id} rows={@ranges}/>
   }
 }
 

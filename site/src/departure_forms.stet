@@ -1,7 +1,8 @@
-// The forms in which an organizer adds a departure or edits one.
+// The forms in which an organizer adds a departure, edits one, or sets days aside.
 import editing { Draft }
 import widgets/dialog
 import ../../src/departures { Departure, Schedule }
+import ../../src/set_aside
 import ./layout { DialogButtons, Field }
 
 // A timetable is typed in one go, so this offers the line of the last departure and keeps the
@@ -48,4 +49,22 @@ pub view EditDepartureDialog(departure: Departure, on.close) {
       <DialogButtons label="Save" on.cancel={on.close()}/>
     </form>
   </dialog.Dialog>
+}
+
+pub view NewRangeForm(commute_id: Text) {
+  <form
+    class="card"
+    aria-label="Set days aside"
+    on.submit={
+      _ = await Server.set_aside.add(commute_id, form)
+      form.reset()
+    }
+  >
+    <div class="field-row">
+      <Field label="First day" name="first" type="date" required/>
+      <Field label="Last day" name="last" type="date" required/>
+      <Field label="Reason" name="reason" placeholder="Snow" required autocomplete="off"/>
+      <button>"Set aside"</button>
+    </div>
+  </form>
 }

@@ -5,10 +5,12 @@ import router
 import widgets/dialog
 import ../../src/commutes { Commute }
 import ../../src/departures
+import ../../src/records
 import ./commute_forms { EditCommuteDialog, NewCommuteDialog }
-import ./departure_forms { NewDepartureForm }
+import ./departure_forms { NewDepartureForm, NewRangeForm }
 import ./departure_table { DepartureTable }
 import ./layout { Shell }
+import ./range_table { RangeTable }
 import ./wording { commute_name }
 
 view TimetablesScreen() at "/timetable" in Shell {
@@ -44,12 +46,24 @@ view TimetablesScreen() at "/timetable" in Shell {
 view TimetableScreen(id: Text) at "/timetable/{id}" in Shell {
   live commute = await Server.commutes.one(id)
   live rows = await Server.departures.list(id)
+  live ranges = await Server.records.days_set_aside(id)
   live newest = @rows.max_by(row => row.id[..])
 
   <title>"Timetable for {commute_name(@commute)}"</title>
   <CommuteHeader commute={@commute} may_delete={@rows.is_empty()}/>
   <NewDepartureForm commute_id={id} last_line={@newest?.schedule.line else ""}/>
   <DepartureTable rows={@rows}/>
+  <hgroup>
+    <h2>"Days set aside"</h2>
+    <p>
+      "Trips on these days count toward nothing, for every bus of this commute. "
+      "A day runs from 03:00 to 02:59, so it takes in the buses just after midnight."
+    </p>
+  </hgroup>
+  <NewRangeForm commute_id={id}/>
+  if not @ranges.is_empty() {
+    <RangeTable commute_id={id} rows={@ranges} may_remove={true}/>
+  }
 }
 
 view CommuteHeader(commute: Commute, may_delete: Bool) {

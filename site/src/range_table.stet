@@ -1,0 +1,48 @@
+// The ranges of days that are set aside on a commute.
+import calls
+import locale
+import extra/data_table
+import widgets/dialog
+import ../../share/ranges { Range }
+import ../../src/set_aside
+import ./wording { day_text }
+
+pub view RangeTable(commute_id: Text, rows: List<Range>, may_remove: Bool = false) {
+  live columns = [
+    data_table.column("reason", "Reason", cell_class: "wrap"),
+    data_table.column("first", "First day"),
+    data_table.column("last", "Last day"),
+    data_table.actions_column("Actions"),
+  ].filter(column => may_remove or not column.is_actions)
+  live table = data_table.table(rows, range => range.id, @columns, default_sort: "-first")
+
+  <data_table.Table table={@table} label="Days set aside">
+    view cell(range, field) {
+      match field {
+        "reason" => "{range.reason}"
+        "first" => "{day_text(range.first)}"
+        "last" => "{day_text(range.last)}"
+        else => <RemoveButton commute_id={commute_id} range={range}/>
+      }
+    }
+  </data_table.Table>
+  if rows.size > 25 or @table.page_count > 1 { <data_table.Footer table={@table}/> }
+}
+
+view RemoveButton(commute_id: Text, range: Range) {
+  live decision = calls.deciding_on(range)
+  live name = "“{range.reason}” from {locale.date(range.first)}"
+
+  <button
+    class="ghost small"
+    aria-label="Remove {@name}"
+    on.click={
+      question = "Remove {@name}? Its trips will count again."
+      if await dialog.confirm(question, accept: "Remove", is_destructive: true) {
+        await Server.set_aside.remove(commute_id, @decision.seen)
+      }
+    }
+  >
+    "Remove"
+  </button>
+}
