@@ -18,6 +18,7 @@ pub data Bus {
   leaves: Minute,
   scheduled_ride: RideMinutes,
   trips: List<Trip>,
+  set_aside_trips: List<Trip> = [],  // These aren't among `trips`, and count toward nothing.
 }
 
 pub type Verdict = good_enough | late_too_often | too_few_trips | leaves_too_late

@@ -1,8 +1,30 @@
 // The days of a commute that an organizer has set aside, as for roadworks or snow.
 import fields
 import time
+import ./clock { Minute }
 
 // These are the commute's days, which run from 03:00 to 02:59. Both ends are included.
 pub data Range { key id: Text, first: time.Date, last: time.Date, reason: Text }
 
 pub Range is fields.Fields
+
+// The range that sets aside the trip that leaves at this time, on this date of the calendar.
+pub fn covering(ranges: [Range], day: time.Date, leaves: Minute) -> read Range? {
+  from ranges
+
+  claim (result is none)
+    == (every range in ranges { not covers(range.first, range.last, day, leaves) })
+  claim if result is some(range) {
+    ranges.has(range) and covers(range.first, range.last, day, leaves)
+  }
+
+  commute_day = if clock.is_after_midnight(leaves) { try day.plus_days(-1) } else { day }
+  ranges.first_where(range => range.first <= commute_day <= range.last)
+}
+
+// The trip leaves from 03:00 on the first day, and before 03:00 on the morning after the last.
+pub spec fn covers(first: time.Date, last: time.Date, day: time.Date, leaves: Int) -> Bool {
+  time.epoch_day(first) * 1440 + 180
+    <= time.epoch_day(day) * 1440 + leaves
+    < (time.epoch_day(last) + 1) * 1440 + 180
+}

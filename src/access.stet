@@ -7,9 +7,9 @@ pub data OwnReport { departure_id: Text, day: time.Date, outcome: Outcome }
 // ## What any rider may know
 
 // A departure's record, oldest first. It doesn't say who reported, and leaves out the reports of
-// anyone who is disabled.
+// anyone who is disabled. It has the days that are set aside, which records.stet takes out.
 pub fn State.trips_of(self, departure_id: Str) -> List<Trip> {
-  claim @is_record_of(departure_id, result)
+  claim @is_record_of(departure_id, result, _ => true)
 
   var sightings = List<Sighting>()
   for row in @reports.all().under(departure_id) {
@@ -42,21 +42,30 @@ spec fn State.was_reported(self, departure_id: Text, day: time.Date, outcome: Ou
   }
 }
 
-// A record is made from this departure's reports that count, all of them, and no others.
-pub spec fn State.is_record_of(self, departure_id: Text, record: [Trip]) -> Bool {
+// A record is made from this departure's reports that count, all of them, and no others. It's as if
+// nobody had reported on a day that isn't included.
+pub spec fn State.is_record_of(
+  self,
+  departure_id: Text,
+  record: [Trip],
+  includes: fn(time.Date) -> Bool,
+) -> Bool {
   has_each_day_once = every i in 0..record.size {
     every j in 0..i { record[i].day != record[j].day }
   }
 
   has_every_report = every key: ReportKey {
-    if key.0 == departure_id and @counted_report(key) is some(report) {
+    if key.0 == departure_id and includes(key.1) and @counted_report(key) is some(report) {
       any trip in record {
         trip.day == key.1 and trips.is_as_bad(trip.outcome, report.outcome)
       }
     }
   }
 
-  has_nothing_else = every trip in record { @was_reported(departure_id, trip.day, trip.outcome) }
+  has_nothing_else = every trip in record {
+    includes(trip.day) and @was_reported(departure_id, trip.day, trip.outcome)
+  }
+
   has_each_day_once and has_every_report and has_nothing_else
 }
 

@@ -1,4 +1,5 @@
 // The pooled record of each departure, which every rider can read.
+import time
 import server/backend { User }
 import ../share/advice { Bus }
 import ../share/ranges { Range }
@@ -9,7 +10,7 @@ import ./state { State }
 
 // `buses` are those that are running, earliest first.
 pub data CommuteRecord { commute: Commute, buses: List<Bus> }
-pub data BusRecord { commute: Commute, bus: Bus, is_retired: Bool }
+pub data BusRecord { commute: Commute, bus: Bus, is_retired: Bool, ranges: List<Range> }
 pub data Summary { commute: Commute, bus_count: Int, trip_count: Int }
 
 export query summaries(_: User, db: State) -> List<Summary> {
@@ -31,10 +32,12 @@ export query of_bus(_: User, db: State, id: Text) -> BusRecord {
   claim if succeeds { result.bus.id == id and is_as_saved(db, result.bus) }
 
   departure = departures.find(db, id)
+  commute_ranges = db.ranges_of(departure.commute_id)
   BusRecord {
     commute: commutes.find(db, departure.commute_id),
-    bus: with_trips(db, id, departure),
+    bus: with_trips(db, id, departure, commute_ranges),
     is_retired: departure.is_retired,
+    ranges: commute_ranges,
   }
 }
 
@@ -45,17 +48,29 @@ export query days_set_aside(_: User, db: State, commute_id: Text) -> List<Range>
 pub fn running_buses(db: State, commute_id: Str) -> List<Bus> {
   claim are_running_buses(db, commute_id, result)
 
+  commute_ranges = db.ranges_of(commute_id)
   departures.of_commute(db, commute_id)
     .filter(((_, departure)) => not departure.is_retired)
-    .map(((id, departure)) => with_trips(db, id, departure))
+    .map(((id, departure)) => with_trips(db, id, departure, commute_ranges))
 }
 
-fn with_trips(db: State, id: Str, departure: state.Departure) -> Bus {
+fn with_trips(db: State, id: Str, departure: state.Departure, commute_ranges: [Range]) -> Bus {
+  proved require db.are_ranges_of(departure.commute_id, commute_ranges)
   claim result.id == id
   claim if db.departures.row(id) == departure { is_as_saved(db, result) }
 
   state.Departure { line, leaves, scheduled_ride, .. } = departure
-  Bus { id, line, leaves, scheduled_ride, trips: db.trips_of(id) }
+  reported = db.trips_of(id)
+  Bus {
+    id,
+    line,
+    leaves,
+    scheduled_ride,
+    trips: reported.filter(trip => ranges.covering(commute_ranges, trip.day, leaves) is none),
+    set_aside_trips: reported.filter(
+      trip => ranges.covering(commute_ranges, trip.day, leaves) is not none
+    ),
+  }
 }
 
 // These are all of the commute's departures that aren't retired, and no others.
@@ -77,5 +92,13 @@ spec fn is_as_saved(db: State, bus: Bus) -> Bool {
     and bus.line == saved.line
     and bus.leaves == saved.leaves
     and bus.scheduled_ride == saved.scheduled_ride
-    and db.is_record_of(bus.id, bus.trips)
+    and db.is_record_of(bus.id, bus.trips, day => not is_set_aside(db, saved, day))
+    and db.is_record_of(bus.id, bus.set_aside_trips, day => is_set_aside(db, saved, day))
+}
+
+spec fn is_set_aside(db: State, departure: state.Departure, day: time.Date) -> Bool {
+  any id: Text {
+    db.ranges.row((departure.commute_id, id)) is some(range)
+      and ranges.covers(range.first, range.last, day, departure.leaves)
+  }
 }

@@ -1,11 +1,14 @@
 import calls { ExportCall }
 import test_tabs { BrowserTab, css, role }
-import server/scenarios { TestClient }
+import server/scenarios { TestClient, becomes_true, kill, start }
 import ../share/clock { date }
 import ./account { joined }
 import ./departures { rows_of, timetable }
 import ./main { play }
-import ./records
+import ./people { invited }
+import ./records { sign_of }
+import ./reports { reporting, reports_by }
+import ./slipping { Winter, catch_the, play_winter, warning_of_quarter_to, winter_days }
 
 with scenarios, test_tabs
 
@@ -108,5 +111,97 @@ test "a deleted commute takes its ranges with it, and no others" {
     expect ranges_seen_by(admin, town.id).is_empty() and ranges_seen_by(admin, other.id).size == 1
     expect admin.send(setting_aside(town.id, "2027-01-06", "2027-01-06", "Snow")) fails e
       and e.kind is :not_found
+  })
+}
+
+// ## What setting days aside does
+
+fn set_days_aside(winter: Winter, first: Str, last: Str, reason: Reason) {
+  _ = winter.town.organizer.send(setting_aside(winter.town.id, first, last, reason))
+}
+
+fn remove_first_range(winter: Winter) {
+  (organizer, id) = (winter.town.organizer, winter.town.id)
+  organizer.send(Server.set_aside.remove(id, Seen.of(ranges_seen_by(organizer, id)[0])))
+}
+
+test "trips on days that are set aside count toward nothing, until the range is removed" {
+  play_winter(winter => {
+    (town, ann, other) = (winter.town, winter.ann, timetable(["07:45"]))
+    roadworks = winter_days()[10..20].map(day => copy day)
+    winter.report(roadworks)
+    for day in roadworks {
+      other.organizer.send(reporting(other.bus_ids[0], day, "08:35"))
+    }
+
+    (as_made, left_open) = (reports_by(ann), winter.open_commute())
+    expect winter.answer() == catch_the("7:30 AM 42", "40 of its 40")
+
+    set_days_aside(winter, "2026-11-30", "2026-12-11", "Roadworks")
+    told = catch_the("7:45 AM 42", "30 of its 30") + " / That's not counting 10 trips set aside."
+    expect becomes_true(15s, () => sign_of(left_open) == told)
+    for is_restarted in [false, true] {
+      if is_restarted {
+        kill()
+        start([])
+      }
+
+      expect winter.answer() == told and winter.open_commute().count(css(".chosen circle")) == 30
+      expect town.organizer.open_tab("/").texts(css(".commute small")) == [
+        "Monday to Friday · 2 buses · 60 trips reported",
+        "Monday to Friday · 1 bus · 10 trips reported",
+      ]
+      expect as_made.size == 80 and reports_by(ann) == as_made
+
+      tab = ann.open_tab("/buses/{town.bus_ids[1]}")
+      expect tab.texts(css("dd")) == ["30", "8:15 AM", "8:15 AM", "0"]
+      expect tab.count(css(".dots circle")) == 30
+      tab.type("Rows per page", "50")
+      marked = rows_of(tab).filter(row => row.ends_with("Roadworks"))
+      expect rows_of(tab).size == 40 and marked == rows_of(tab)[20..30]
+      expect marked[0] == "Fri, Dec 11, 2026 8:35 AM 20 min behind 1 Roadworks"
+    }
+
+    remove_first_range(winter)
+    expect winter.answer() == catch_the("7:30 AM 42", "40 of its 40") and reports_by(ann) == as_made
+  })
+}
+
+test "a trip that's set aside isn't a recent one, nor one of the five that a bus needs" {
+  play_winter(winter => {
+    winter.report(["2027-01-01", "2027-01-07"])
+    expect winter.answer() == catch_the("7:45 AM 42", "38 of its 40")
+
+    set_days_aside(winter, "2027-01-05", "2027-01-05", "Snow")
+    expect winter.answer()
+      == catch_the("7:30 AM 42", "39 of its 39")
+        + " / That's not counting 1 trip set aside."
+        + warning_of_quarter_to("37 of its 39")
+
+    remove_first_range(winter)
+    set_days_aside(winter, "2026-11-16", "2027-01-04", "Roadworks")
+    tab = winter.open_commute()
+    expect tab.texts(css(".bus small")) == ["needs 1 more trip"; 2]
+    expect sign_of(tab).starts_with("No bus to count on") and tab.count(css(".sign button")) == 0
+    expect sign_of(tab).ends_with("Trips on the days that are set aside don't count.")
+    expect sign_of(winter.ann.open_tab("/")).starts_with("No bus to count on")
+  })
+}
+
+test "a disabled rider's reports stay out of the trips that are set aside" {
+  play_winter(winter => {
+    (bus, (bo, bo_id)) = (winter.town.bus_ids[0], invited("bo"))
+    set_days_aside(winter, "2027-01-04", "2027-01-05", "Snow")
+    winter.ann.send(reporting(bus, "2027-01-04", "08:10"))
+    for day in ["2027-01-04", "2027-01-05"] { bo.send(reporting(bus, day, "never")) }
+    tab = winter.ann.open_tab("/buses/{bus}")
+    expect rows_of(tab)
+      == ["Tue, Jan 5, 2027 Never came – 1 Snow", "Mon, Jan 4, 2027 Never came – 2 Snow"]
+    expect tab.texts(css("dd"))
+      == ["0", "–", "Too few trips to say", "–", "Too few trips to say", "0"]
+
+    winter.town.organizer.send(Server.people.set_disabled(bo_id, true))
+    tab.reload()
+    expect rows_of(tab) == ["Mon, Jan 4, 2027 8:10 AM 10 min behind 1 Snow"]
   })
 }

@@ -301,16 +301,20 @@ spec fn are_twins(a: Departure, b: Departure) -> Bool {
 
 // A commute's ranges, earliest first.
 pub fn State.ranges_of(self, commute_id: Str) -> List<Range> {
-  claim every range in result {
-    @ranges.row((commute_id, range.id))?.shown(range.id) == range
-  }
-
-  claim every id: Text {
-    if @ranges.row((commute_id, id)) is some(saved) { result.has(saved.shown(id)) }
-  }
+  claim @are_ranges_of(commute_id, result)
 
   rows = @ranges.all().under(commute_id).to_list()
   rows.map((((_, id), saved)) => saved.shown(id)).sorted_by(range => range.first)
+}
+
+// These are all of the commute's ranges, as they were saved, and no others.
+pub spec fn State.are_ranges_of(self, commute_id: Text, listed: [Range]) -> Bool {
+  (every range in listed {
+    @ranges.row((commute_id, range.id))?.shown(range.id) == range
+  })
+    and every id: Text {
+      if @ranges.row((commute_id, id)) is some(saved) { listed.has(saved.shown(id)) }
+    }
 }
 
 // Those that have any of the days from `first` to `last`.

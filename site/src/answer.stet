@@ -19,6 +19,9 @@ pub view Answer(buses: [Bus], goal: Goal, on.choose_deadline: Minute) {
         </button>
       } else if buses.all(bus => bus.trips.size < advice.fewest_trips) {
         <p>"A bus needs five reported trips before we'll recommend it, and none has that yet."</p>
+        if buses.any(bus => not bus.set_aside_trips.is_empty()) {
+          <p>"Trips on the days that are set aside don't count."</p>
+        }
       } else {
         <p>"The buses that have five trips or more have failed to come too often."</p>
       }
@@ -30,6 +33,9 @@ pub view BusToCatch(bus: Bus, goal: Goal) {
   <p class="lead-in">"Catch the"</p>
   <p class="headline">"{time_text(bus.leaves)} " <span class="line">{bus.line}</span></p>
   <p>"It {on_time_text(bus, goal)}."</p>
+  if not bus.set_aside_trips.is_empty() {
+    <p>"That's not counting {bus.set_aside_trips.size.with_noun("trip", "trips")} set aside."</p>
+  }
 }
 
 // This draws nothing unless the latest bus that meets the goal is slipping.

@@ -1,8 +1,12 @@
 // One departure's whole record, trip by trip.
+import fields
 import icons { Icon }
+import time
 import extra/data_table
 import ../../share/advice { Bus, LateDays }
 import ../../share/clock
+import ../../share/ranges { Range }
+import ../../share/trips { Outcome }
 import ../../src/records
 import ./chart { SingleSpread }
 import ./layout { Shell }
@@ -44,9 +48,12 @@ view BusScreen(id: Text) at "/buses/{id}" in Shell {
   if not @bus.trips.is_empty() {
     <div class="card"><SingleSpread bus={@bus} deadline={@due} prefix="Due at "/></div>
   }
-  <TripTable bus={@bus}/>
+  <TripTable bus={@bus} commute_ranges={@record.ranges}/>
   <p class="muted">
     "When several riders report the same day, the worst outcome is the one that counts."
+    if not @bus.set_aside_trips.is_empty() {
+      " A trip that's set aside isn't in the figures or the dots."
+    }
   </p>
 }
 
@@ -68,14 +75,27 @@ view DependableTime(bus: Bus, late_days: LateDays, label: Str) {
   </div>
 }
 
-view TripTable(bus: Bus) {
+// `reason` is why its day is set aside, if it is.
+data TripRow { day: time.Date, outcome: Outcome, report_count: Int, reason: Text? }
+
+TripRow is fields.Fields
+
+view TripTable(bus: Bus, commute_ranges: [Range]) {
+  live rows = (bus.trips + bus.set_aside_trips).map(trip => TripRow {
+    day: trip.day,
+    outcome: trip.outcome,
+    report_count: trip.report_count,
+    reason: ranges.covering(commute_ranges, trip.day, bus.leaves)?.reason,
+  })
+
   live columns = [
     data_table.column("day", "Day"),
     data_table.column("arrival", "Got there", has_data: false),
     data_table.column("delay", "Delay", has_data: false),
     data_table.column("report_count", "Reports"),
-  ]
-  live table = data_table.table(bus.trips, trip => "{trip.day}", @columns, default_sort: "-day")
+    data_table.column("reason", "Set aside for", cell_class: "wrap"),
+  ].filter(column => column.field != "reason" or not bus.set_aside_trips.is_empty())
+  live table = data_table.table(@rows, trip => "{trip.day}", @columns, default_sort: "-day")
 
   <data_table.Table table={@table} label="Trips" empty="Nobody has reported this bus yet.">
     view cell(trip, field) {
@@ -85,11 +105,14 @@ view TripTable(bus: Bus) {
         ("arrival", :never_came) => <span class="badge danger">"Never came"</span>
         ("delay", :arrived(ride)) => "{delay_text(ride - bus.scheduled_ride)}"
         ("delay", :never_came) => "–"
+        ("reason", _) => if trip.reason is some(reason) {
+          <strong class="warning">{reason}</strong>
+        }
         else => "{trip.report_count}"
       }
     }
   </data_table.Table>
-  if bus.trips.size > 25 or @table.page_count > 1 { <data_table.Footer table={@table}/> }
+  if @rows.size > 25 or @table.page_count > 1 { <data_table.Footer table={@table}/> }
 }
 
 fn delay_text(minutes: Int) -> Text {
