@@ -1,9 +1,9 @@
-import calls { ExportCall }
+import calls { Edit, ExportCall }
 import test_tabs { BrowserTab, css, role }
 import server/scenarios { TestClient, becomes_true, kill, start }
 import ../share/clock { date }
 import ./account { joined }
-import ./departures { rows_of, timetable }
+import ./departures { leaving_at, rows_of, timetable }
 import ./main { play }
 import ./people { invited }
 import ./records { sign_of }
@@ -203,5 +203,67 @@ test "a disabled rider's reports stay out of the trips that are set aside" {
     winter.town.organizer.send(Server.people.set_disabled(bo_id, true))
     tab.reload()
     expect rows_of(tab) == ["Mon, Jan 4, 2027 8:10 AM 10 min behind 1 Snow"]
+  })
+}
+
+const snow_note =
+  "This day is set aside for “Snow”. Your report is kept, but won't count while it is."
+
+test "setting Friday aside covers its night's buses, and the form says so for just those trips" {
+  play_winter(winter => {
+    (town, ann) = (winter.town, winter.ann)
+    night = ["00:05", "02:59", "03:00"].map(leaves => {
+      town.organizer.send(Server.departures.add(town.id, leaving_at(leaves)))
+    })
+
+    set_days_aside(winter, "2027-01-08", "2027-01-08", "Snow")
+    tab = winter.open_commute()
+    for (bus, day, arrives, is_set_aside) in [
+      ("12:05", "2027-01-08", "00:35", false),
+      ("2:59", "2027-01-08", "03:29", false),
+      ("3:00", "2027-01-08", "03:30", true),
+      ("12:05", "2027-01-09", "00:35", true),
+      ("2:59", "2027-01-09", "03:29", true),
+    ] {
+      tab.click("Report a bus")
+      tab.type("Which bus", "{bus} AM, line 42")
+      expect not tab.is_visible(snow_note)
+      tab.type("Day it was due to leave", day)
+      expect tab.is_visible(snow_note) == is_set_aside
+      tab.type("Reached Town Hall at", arrives)
+      tab.click("Send report")
+    }
+
+    expect reports_by(ann).size == 5
+    buses = night.map(id => copy ann.send(Server.records.of_bus(id)).bus)
+    expect buses.map(bus => bus.trips.map(trip => trip.day.day)) == [[8], [8], []]
+    expect buses.map(bus => bus.set_aside_trips.map(trip => trip.day.day)) == [[9], [9], [8]]
+
+    expect town.organizer.send(Server.departures.delete(town.seen(2))) fails e
+      and e.message.contains("Retire it instead")
+    move = Edit.of(leaving_at("03:00"), leaving_at("03:05"))
+    expect town.organizer.send(Server.departures.update(night[2], move)) fails e
+      and e.message.contains("its time can't change")
+  })
+}
+
+test "a report of a day that's set aside is changed or deleted like any other" {
+  play_winter(winter => {
+    (bus, ann) = (winter.town.bus_ids[0], winter.ann)
+    for day in ["2027-01-07", "2027-01-08"] { ann.send(reporting(bus, day, "08:00")) }
+    set_days_aside(winter, "2027-01-08", "2027-01-08", "Snow")
+    tab = ann.open_tab("/reports")
+    for day in [7, 8] {
+      tab.click("Change your report of the 7:30 AM on Jan {day}, 2027")
+      tab.click("Edit")
+      expect tab.is_visible(snow_note) == (day == 8)
+      tab.type("Reached Town Hall at", "08:40")
+      tab.click("Save")
+    }
+
+    record = Server.records.of_bus(bus)
+    expect ann.send(record).bus.set_aside_trips.map(trip => trip.outcome) == [:arrived(70)]
+    ann.send(Server.reports.delete(Seen.of(reports_by(ann)[0])))
+    expect ann.send(record).bus.set_aside_trips.is_empty()
   })
 }

@@ -6,7 +6,9 @@ import widgets/dialog
 import widgets/toasts
 import ../../share/advice { Bus }
 import ../../share/clock
+import ../../share/ranges
 import ../../src/commutes { Commute }
+import ../../src/records
 import ../../src/reports { Arrival, ListedReport, Report }
 import ./layout { DialogButtons, Field }
 import ./wording { commute_name, time_text }
@@ -97,6 +99,11 @@ view NewReportDialog(commute: Commute, buses: [Bus], likely_id: Text?, on.close)
           "{commute.days.night_label()}. Give the calendar date on which it left, after midnight."
         </p>
       }
+      <SetAsideNote
+        commute_id={commute.id}
+        day={time.Date.parse(@draft.day.text())}
+        leaves={@leaves}
+      />
       <ArrivalFields
         commute={commute}
         arrival={edit @draft.arrival}
@@ -130,6 +137,11 @@ pub view EditReportDialog(listed: ListedReport, on.close) {
         on.close()
       }
     >
+      <SetAsideNote
+        commute_id={listed.commute.id}
+        day={@report.day}
+        leaves={clock.minute_of(listed.leaves)}
+      />
       <ArrivalFields
         commute={listed.commute}
         arrival={edit @draft}
@@ -144,6 +156,19 @@ pub view EditReportDialog(listed: ListedReport, on.close) {
       <DialogButtons label="Save" on.cancel={on.close()}/>
     </form>
   </dialog.Dialog>
+}
+
+// Until a bus is chosen, the day is taken as the commute's own.
+view SetAsideNote(commute_id: Text, day: time.Date?, leaves: clock.Minute?) {
+  live commute_ranges = Server.records.days_set_aside(commute_id)
+
+  if @commute_ranges is some(listed)
+      and day is some(chosen)
+      and ranges.covering(listed, chosen, leaves else clock.day_start) is some(range) {
+    <p class="alert warning set-aside" role="status">
+      "This day is set aside for “{range.reason}”. Your report is kept, but won't count while it is."
+    </p>
+  }
 }
 
 // The time starts blank. The worst report wins, so a default that was sent unread would do harm.
