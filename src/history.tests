@@ -5,6 +5,7 @@ import time
 import server/scenarios { TestClient, kill, start }
 import ../share/advice { Bus, Goal }
 import ../share/clock { date }
+import ../share/ranges { Range }
 import ../share/trips { Outcome, Trip }
 import ./account { signed_in }
 import ./commutes { Details, to_town }
@@ -14,6 +15,7 @@ import ./main { play }
 import ./people { invited }
 import ./records
 import ./reports { Arrival, Report, reports_by }
+import ./set_aside { setting_aside }
 
 with scenarios
 
@@ -39,12 +41,13 @@ table Slot         | line: Str    | leaves: Int  | bus: Int {
   after_midnight   | "X1"         | 5            | 4
 }
 
-table Day  | text: Str    | is_weekday: Bool | follows_weekday: Bool {
-  friday   | "2027-02-26" | true             | true
-  today    | "2027-03-01" | true             | false
-  oldest   | "2026-12-01" | true             | true
-  saturday | "2027-02-27" | false            | true
-  sunday   | "2027-02-28" | false            | false
+// `offset` is how many days after today it is.
+table Day  | text: Str    | is_weekday: Bool | follows_weekday: Bool | offset: Int {
+  friday   | "2027-02-26" | true             | true                  | -3
+  today    | "2027-03-01" | true             | false                 | 0
+  oldest   | "2026-12-01" | true             | true                  | -90
+  saturday | "2027-02-27" | false            | true                  | -2
+  sunday   | "2027-02-28" | false            | false                 | -1
 }
 
 // From best to worst. `minutes` is how long after the bus leaves this can be known.
@@ -55,7 +58,7 @@ table Ride | minutes: Int {
   missing  | 0
 }
 
-// Chooses one of the departures or reports that there are.
+// Chooses one of the departures, reports or ranges that there are.
 type Pick = Int where 0 <= it < 12
 
 type Step =
@@ -70,15 +73,18 @@ type Step =
   | change_zone(Route, Zone)
   | set_goal(Rider, Route, Goal?)
   | set_disabled(Rider, Bool)
+  | add_range(Route, Day, Day)
+  | remove_range(Pick)
 
 // A drawn list would often be too short for its steps to meet.
-type History = [Step; 44]
+type History = [Step; 52]
 
 // ## The plain lists
 
 data PlainCommute { id: Text, zone: Zone }
 data PlainBus { id: Text, route: Route, slot: Slot, is_retired: Bool = false }
 data PlainReport { rider: Rider, bus_id: Text, day: Day, ride: Ride }
+data PlainRange { id: Text, route: Route, first: Day, last: Day }
 
 data World {
   organizer: TestClient,
@@ -89,6 +95,7 @@ data World {
   reports: List<PlainReport> = [],
   goals: Map<(Rider, Route), Goal> = Map(),
   disabled: List<Rider> = [],
+  ranges: List<PlainRange> = [],
 }
 
 fn World.bus(self, id: Str) -> PlainBus {
@@ -113,21 +120,34 @@ fn World.position_of(self, report: PlainReport) -> Int? {
   @reports.find_where(it => PlainReport { ..it, ride: report.ride } == report)
 }
 
-fn World.record_of(self, bus: PlainBus) -> Bus {
-  counted = @reports.filter(it => not @disabled.has(it.rider))
-  record = Day.all.sorted_by(day => date(day.text)).filter_map(day => {
-    rides = counted.filter(it => it.bus_id == bus.id and it.day == day).map(it => it.ride)
+fn World.is_set_aside(self, route: Route, offset: Int) -> Bool {
+  @ranges.any(it => it.route == route and it.first.offset <= offset <= it.last.offset)
+}
+
+// A bus after midnight belongs to the day before its date.
+fn World.is_on_day_set_aside(self, report: PlainReport) -> Bool {
+  bus = @bus(report.bus_id)
+  @is_set_aside(bus.route, report.day.offset - if bus.slot is :after_midnight { 1 } else { 0 })
+}
+
+fn trips_from(reported: [PlainReport], bus: PlainBus) -> List<Trip> {
+  Day.all.sorted_by(day => date(day.text)).filter_map(day => {
+    rides = reported.filter(it => it.bus_id == bus.id and it.day == day).map(it => it.ride)
     worst = try rides.max_by(ride => Int(ride))
     outcome: Outcome = if worst is :missing { :never_came } else { :arrived(worst.minutes) }
     some(Trip { day: date(day.text), outcome, report_count: rides.size })
   })
+}
 
+fn World.record_of(self, bus: PlainBus) -> Bus {
+  shown = @reports.filter(it => not @disabled.has(it.rider))
   Bus {
     id: bus.id,
     line: bus.slot.line,
     leaves: bus.slot.leaves,
     scheduled_ride: 30,
-    trips: record,
+    trips: trips_from(shown.filter(it => not @is_on_day_set_aside(it)), bus),
+    set_aside_trips: trips_from(shown.filter(it => @is_on_day_set_aside(it)), bus),
   }
 }
 
@@ -136,7 +156,15 @@ fn World.running_on(self, route: Route) -> List<Bus> {
   running.sorted_by(bus => bus.slot.leaves).map(bus => @record_of(bus))
 }
 
+fn World.ranges_on(self, route: Route) -> List<Range> {
+  @ranges.filter(it => it.route == route).sorted_by(it => it.first.offset).map(it => it.shown())
+}
+
 // ## What the calls take
+
+fn PlainRange.shown(self) -> Range {
+  Range { id: @id, first: date(@first.text), last: date(@last.text), reason: "Snow" }
+}
 
 fn on_clock(minute: Int) -> time.TimeOfDay {
   time.TimeOfDay.from_ms_since_midnight(minute * 60_000)
@@ -206,6 +234,8 @@ fn World.take_step(edit self, step: Step) {
     :change_zone(route, zone) => @change_zone(route, zone)
     :set_goal(rider, route, goal) => @set_goal(rider, route, goal)
     :set_disabled(rider, is_disabled) => @set_disabled(rider, is_disabled)
+    :add_range(route, first, last) => @add_range(PlainRange { id: "", route, first, last })
+    :remove_range(pick) => if picked(@ranges, pick) is some(range) { @remove_range(range) }
   }
 }
 
@@ -318,6 +348,18 @@ fn World.set_goal(edit self, rider: Rider, route: Route, goal: Goal?) {
   }
 }
 
+fn World.add_range(edit self, range: PlainRange) {
+  offsets = List.filled_by(91, i => -i).filter(it => range.first.offset <= it <= range.last.offset)
+  is_allowed = not offsets.is_empty() and not offsets.any(it => @is_set_aside(range.route, it))
+  call = setting_aside(@commutes[Int(range.route)].id, range.first.text, range.last.text, "Snow")
+  if attempt(@organizer, call, is_allowed) is some(id) { @ranges.push(PlainRange { ..range, id }) }
+}
+
+fn World.remove_range(edit self, range: PlainRange) {
+  @organizer.send(Server.set_aside.remove(@commutes[Int(range.route)].id, Seen.of(range.shown())))
+  @ranges.retain(it => it != range)
+}
+
 // ## The comparisons
 
 fn World.expect_same_records(self) {
@@ -333,6 +375,11 @@ fn World.expect_same_for(self, rider: Rider) {
     shown = client.send(Server.records.of_bus(bus.id))
     expect shown.bus == @record_of(bus) and shown.is_retired == bus.is_retired
     expect shown.commute.id == @commutes[Int(bus.route)].id
+    expect shown.ranges == @ranges_on(bus.route)
+  }
+
+  for route in Route.all {
+    expect client.send(Server.records.days_set_aside(@commutes[Int(route)].id)) == @ranges_on(route)
   }
 
   running = Route.all.map(route => @running_on(route))
@@ -350,6 +397,7 @@ fn World.expect_same_for(self, rider: Rider) {
 }
 
 // Both commutes have a bus of the same line at the same time, and three riders were on one trip.
+// Friday night's bus has been reported.
 const opening: List<Step> = [
   :add_bus(:inbound, :later),
   :add_bus(:outbound, :early),
@@ -358,9 +406,11 @@ const opening: List<Step> = [
   :report(:ann, 1, :friday, :slow),
   :report(:bo, 1, :friday, :missing),
   :report(:cy, 1, :friday, :quick),
+  :add_bus(:outbound, :after_midnight),
+  :report(:bo, 3, :saturday, :slow),
 ]
 
-test "after any history, a bus's record is all its reports by riders who aren't disabled" (
+test "after any history, a record leaves out just the disabled riders and the days set aside" (
   history: History,
 ) {
   set_time_limit(5m)
