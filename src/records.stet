@@ -30,6 +30,7 @@ export query of_commute(_: User, db: State, id: Text) -> CommuteRecord {
 export query of_bus(_: User, db: State, id: Text) -> BusRecord {
   claim succeeds == (db.departures.row(id) is some(saved) and db.commutes.has(saved.commute_id))
   claim if succeeds { result.bus.id == id and is_as_saved(db, result.bus) }
+  claim if succeeds { db.are_ranges_of(result.commute.id, result.ranges) }
 
   departure = departures.find(db, id)
   commute_ranges = db.ranges_of(departure.commute_id)
@@ -42,6 +43,8 @@ export query of_bus(_: User, db: State, id: Text) -> BusRecord {
 }
 
 export query days_set_aside(_: User, db: State, commute_id: Text) -> List<Range> {
+  claim succeeds and db.are_ranges_of(commute_id, result)
+
   db.ranges_of(commute_id)
 }
 

@@ -324,6 +324,16 @@ pub fn State.ranges_meeting(
   first: time.Date,
   last: time.Date,
 ) -> List<Range> {
+  claim every id: Text {
+    every day: time.Date {
+      if @ranges.row((commute_id, id)) is some(saved)
+          and saved.first <= day <= saved.last
+          and first <= day <= last {
+        result.has(saved.shown(id))
+      }
+    }
+  }
+
   @ranges_of(commute_id).filter(range => range.first <= last and first <= range.last)
 }
 
