@@ -2,6 +2,7 @@
 import fields
 import time
 import ./clock { Minute }
+import ./trips { Trip }
 
 // These are the commute's days, which run from 03:00 to 02:59. Both ends are included.
 pub data Range { key id: Text, first: time.Date, last: time.Date, reason: Text }
@@ -20,6 +21,23 @@ pub fn covering(ranges: [Range], day: time.Date, leaves: Minute) -> read Range? 
 
   commute_day = if clock.is_after_midnight(leaves) { try day.plus_days(-1) } else { day }
   ranges.first_where(range => range.first <= commute_day <= range.last)
+}
+
+// Returns the trips that count, and then those that are set aside.
+pub fn split(ranges: [Range], reported: [Trip], leaves: Minute) -> (List<Trip>, List<Trip>) {
+  claim result.0 == reported.filter(trip => covering(ranges, trip.day, leaves) is none)
+  claim result.1 == reported.filter(trip => covering(ranges, trip.day, leaves) is not none)
+
+  var counted = List<Trip>(), set_aside = List<Trip>()
+  for trip in reported {
+    if covering(ranges, trip.day, leaves) is none {
+      counted.push(trip)
+    } else {
+      set_aside.push(trip)
+    }
+  }
+
+  (counted, set_aside)
 }
 
 // The trip leaves from 03:00 on the first day, and before 03:00 on the morning after the last.

@@ -63,17 +63,8 @@ fn with_trips(db: State, id: Str, departure: state.Departure, commute_ranges: [R
   claim if db.departures.row(id) == departure { is_as_saved(db, result) }
 
   state.Departure { line, leaves, scheduled_ride, .. } = departure
-  reported = db.trips_of(id)
-  Bus {
-    id,
-    line,
-    leaves,
-    scheduled_ride,
-    trips: reported.filter(trip => ranges.covering(commute_ranges, trip.day, leaves) is none),
-    set_aside_trips: reported.filter(
-      trip => ranges.covering(commute_ranges, trip.day, leaves) is not none
-    ),
-  }
+  (trips, set_aside_trips) = ranges.split(commute_ranges, db.trips_of(id), leaves)
+  Bus { id, line, leaves, scheduled_ride, trips, set_aside_trips }
 }
 
 // These are all of the commute's departures that aren't retired, and no others.
