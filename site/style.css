@@ -46,6 +46,7 @@
 
 .flow > hgroup { margin-top: 2rem }
 .account-name { max-width: 10rem; overflow: hidden; text-overflow: ellipsis; white-space: nowrap }
+.reason { overflow-wrap: anywhere }
 .short-form { max-width: 30rem }
 
 .sign-in { width: 100%; max-width: 24rem; margin-inline: auto }

@@ -106,7 +106,7 @@ view TripTable(bus: Bus, commute_ranges: [Range]) {
         ("delay", :arrived(ride)) => "{delay_text(ride - bus.scheduled_ride)}"
         ("delay", :never_came) => "–"
         ("reason", _) => if trip.reason is some(reason) {
-          <strong class="warning">{reason}</strong>
+          <strong class="reason warning">{reason}</strong>
         }
         else => "{trip.report_count}"
       }

@@ -1,5 +1,6 @@
 // The ranges of days that are set aside on a commute.
 import calls
+import icons { Icon }
 import locale
 import extra/data_table
 import widgets/dialog
@@ -19,7 +20,7 @@ pub view RangeTable(commute_id: Text, rows: List<Range>, may_remove: Bool = fals
   <data_table.Table table={@table} label="Days set aside">
     view cell(range, field) {
       match field {
-        "reason" => "{range.reason}"
+        "reason" => <span class="reason">{range.reason}</span>
         "first" => "{day_text(range.first)}"
         "last" => "{day_text(range.last)}"
         else => <RemoveButton commute_id={commute_id} range={range}/>
@@ -34,8 +35,9 @@ view RemoveButton(commute_id: Text, range: Range) {
   live name = "“{range.reason}” from {locale.date(range.first)}"
 
   <button
-    class="ghost small"
+    class="ghost icon small"
     aria-label="Remove {@name}"
+    data-tip="Remove"
     on.click={
       question = "Remove {@name}? Its trips will count again."
       if await dialog.confirm(question, accept: "Remove", is_destructive: true) {
@@ -43,6 +45,6 @@ view RemoveButton(commute_id: Text, range: Range) {
       }
     }
   >
-    "Remove"
+    <Icon name={icons.trash}/>
   </button>
 }

@@ -3,3 +3,4 @@
 .outcomes label:has(:checked) { border-color: var(--primary); background: color-mix(in srgb, var(--primary) 8%, transparent) }
 .arrival-time { display: grid; gap: 0.4rem }
 .arrival-time button { justify-self: start }
+.set-aside { margin: 0; overflow-wrap: anywhere }
