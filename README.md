@@ -4,6 +4,8 @@ Commuters pool their real arrival times, and the app names the latest bus that g
 
 An organizer enters each commute's timetable. Riders report when a bus got there, or that it never came, and see each departure as a spread of arrival dots. They say when they must arrive and how many late days in twenty they can accept, and can save that so that their bus is on the first screen. NOTES.md has the rules.
 
+During a disruption, a bus whose last five trips fall short is called slipping, and the answer leads with a safer one. Organizers can set the disrupted days aside on the commute's timetable, so that their trips count toward nothing.
+
 A commute's day runs from 03:00 to 02:59, so the 00:05 is an evening bus. A departure that's at most six hours before or after the deadline on the clock is taken to be just that far from it. Otherwise both are placed in that one day. So a 22:30 will do for 04:30, but "leaves too late" for 04:31.
 
 ## Starting it
@@ -23,7 +25,8 @@ The proofs trust Stet's store, sign-in and time zone data, and say nothing of a 
 For every change that the server can make (src/state.stet):
 - Nobody makes, changes or deletes someone else's report. The same goes for a saved goal, except that it always goes when its commute is deleted.
 - Someone's reports stop counting only when their account is disabled, and count again only when it isn't.
-- Only organizers and admins change the timetable, or someone else's name.
+- Only organizers and admins change the timetable, the days that are set aside, or someone else's name.
+- No two ranges of a commute share a day, and none outlives its commute.
 - A departure that has reports isn't deleted or moved to another time on the clock, and a commute that has departures isn't deleted.
 - A departure's id always means the same time and commute, so a report from an old screen can't land on a bus that has been moved.
 - A retired departure takes no new reports.
@@ -31,7 +34,7 @@ For every change that the server can make (src/state.stet):
 - A report is saved only if the commute's clocks have reached its arrival, or the departure of a bus that never came. The sums behind that are proved for every zone, while the server's date is between 1970 and 8900. NOTES.md says what that means when the clocks change.
 - A commute's zone isn't changed to one in which any of its reports is still to come.
 
-These rules are also checked as each change is saved. Rows that another release saved are only checked at a start, and only for buses listed twice and for missing commutes and departures. A pair whose lines differ by an invisible character passes that check, and runs until an organizer retires one. A server that refused everything would keep these rules too, so see the tests below.
+These rules are also checked as each change is saved. Rows that another release saved are only checked at a start, and only for buses listed twice, for ranges that share a day, and for missing commutes and departures. A pair whose lines differ by an invisible character passes that check, and runs until an organizer retires one. A server that refused everything would keep these rules too, so see the tests below.
 
 For a rider's own reports (src/reports.stet):
 - A report or a correction that's accepted is on record for the bus, the day and the minute that the server was sent. A deleted one is gone.
@@ -41,34 +44,40 @@ For disabling and enabling (src/people.stet):
 - Neither changes or deletes any report, goal, name or timetable.
 - Afterward, that person's reports are left out if their account is disabled, and count if it isn't. That the account ends up as the organizer asked is only tested.
 
-For any saved data (src/records.stet, src/goals.stet, src/access.stet and share/trips.stet):
+Adding or removing a range changes nothing but the ranges, so it never changes or deletes a report (src/set_aside.stet).
+
+For any saved data (src/records.stet, src/goals.stet, src/access.stet, share/trips.stet and share/ranges.stet):
 - A rider who asks for a commute that exists is sent every departure of it that isn't retired, and no others, with their saved lines and times.
-- A bus's record has exactly one trip for each day on which that bus has a report that counts, and no others. Each trip's outcome is the worst of those reports.
+- A bus's record has exactly one trip for each day on which that bus has a report that counts, and no others. Each trip's outcome is the worst of those reports. A report counts unless its rider is disabled or its day is set aside.
+- A trip is set aside just when it was due to leave from 03:00 on the first day of one of its commute's ranges to 02:59 after the last. Those trips are sent apart from the record, made in the same way, and without a disabled rider's reports.
+- A rider who asks for a commute's ranges, or for one of its buses, is sent all of those ranges and no others.
 - The first screen is sent each commute for which the rider has saved a goal, with that goal and those same buses.
 
 For any list of buses and their trips, and any goal (share/advice.stet and share/clock.stet):
-- The bus that's recommended has at least five trips, was late no more often than the rider accepts, and is the latest such bus. One that never came counts as late.
+- The answer names a bus that has at least five trips, was late no more often than the rider accepts, and is the latest such bus. One that never came counts as late.
 - No such bus that leaves in the same minute has a smaller share of late trips.
-- There's no recommendation only if no bus meets that standard.
-- It leaves before the deadline, and has been seen to arrive. If the rider can never be late, it has never failed to come.
+- It names none only if no bus meets that standard.
+- That bus leaves before the deadline, and has been seen to arrive. If the rider can never be late, it has never failed to come.
+- The answer warns of that bus just when it's slipping: two or more of its five latest trips were late, and that's a larger share than the rider accepts. If it isn't, it leads the answer.
+- A safer bus meets the standard, isn't slipping, leaves before the deadline, and is the latest such bus, with a tie settled as above. The answer leads with a slipping bus only if every bus that meets the standard is slipping.
 
 "Before" and "latest" go by the commute's day, as described at the top.
 
 The page runs that last function on the buses that the server sends. That the page passes it those buses and the rider's goal, and shows its answer, is only tested.
 
 About privacy (src/privacy.stet):
-- Saving, changing or forgetting a goal makes no difference to anyone else's reply or refusal from the six queries by which riders read buses, reports and goals. The other queries and the mutations are only tested, and timing isn't covered.
+- Saving, changing or forgetting a goal makes no difference to anyone else's reply or refusal from the seven queries by which riders read buses, ranges, reports and goals. The other queries and the mutations are only tested, and timing isn't covered.
 
 ## What's only tested
-- That a valid change is accepted, that a timetable or a goal is saved as it was given, that a report leaves the rider's others alone, and that an invalid change is refused with a reason. That includes the limit of 90 days, and the days of the week on which a bus runs, before or after midnight.
-- The order of buses, trips and reports, that no bus or report is sent twice, each trip's count of reports, and the first screen's counts. src/history.tests compares these with plain lists, over drawn histories of reports, corrections, deletions, retirements, changes of zone, and riders being disabled and enabled, on two commutes.
+- That a valid change is accepted, that a timetable, a range or a goal is saved as it was given, that removing a range removes just that one, that a report leaves the rider's others alone, and that an invalid change is refused with a reason. That includes the limit of 90 days, and the days of the week on which a bus runs, before or after midnight.
+- The order of buses, trips and reports, that no bus or report is sent twice, each trip's count of reports, and the first screen's counts. src/history.tests compares these with plain lists, over drawn histories of reports, corrections, deletions, retirements, changes of zone, ranges being added and removed, and riders being disabled and enabled, on two commutes.
 - Particular days on which the clocks change.
 - Starting on an earlier release's data: someone who was already disabled, a report of Sunday night's bus, and a line that's listed twice (src/upgrade.tests). Those scenes don't reach a start's check of the rows, so its test for buses listed twice is only tried by itself.
 - The day and time that "Just now" fills in.
-- The figures, tables and dots on each screen, the goal that a commute opens at, and the nearest deadline that's offered when no bus will do.
+- The figures, tables and dots on each screen, including which dots are ringed, the reason beside a trip, and the forms' note that a day is set aside. Also the goal that a commute opens at, and the nearest deadline that's offered when no bus will do.
 - That visitors see nothing, and that no reply tells anyone else, even an admin, who reported a bus, unless that person is disabled or enabled. Whoever runs the server can read reports and goals, and in a small group people may guess.
 - Accounts, and who may invite, disable or give a role.
-- People acting at once, old screens, lost replies, crashes and restarts. With `--thorough`, each of the eight races in src/races.tests has about 200 runs, which is a sample of the possible orders.
+- People acting at once, old screens, lost replies, crashes and restarts. With `--thorough`, each of the nine races in src/races.tests has about 200 runs, which is a sample of the possible orders.
 
 ## The code
 share/ has the rules that are plain functions. src/ is the server: start at state.stet for the data and access.stet for who sees what. site/src/ is the page, which starts in app.stet. Most tests are scenes in src/, which drive the page against the server.
@@ -78,9 +87,9 @@ The page uses Stet's look, tables, dialogs, menus, toasts, tooltips, combobox an
 ## Putting it online
 Stet's pages are experimental, and `stet doc KNOWN.pages` lists their known bugs.
 
-Each query pools its reports afresh, so its work grows with the history. With 100,000 reports on 80 departures, each save cost about 14 ms of CPU for each open first screen. With 200 of those and a report every second, that kept nearly three cores busy, and other calls still took under 20 ms. While anyone is disabled, pooling takes about a fifth longer. There's no limit on one account's calls.
+Each query pools its reports afresh, so its work grows with the history. With 100,000 reports on 80 departures, each save cost about 14 ms of CPU for each open first screen. With 200 of those and a report every second, that kept nearly three cores busy, and other calls still took under 20 ms. While anyone is disabled, pooling takes about a fifth longer. Each trip is also compared with its commute's ranges. With 100,000 trips, a commute's query took 43 ms with none, 53 ms with 100 ranges, and 177 ms with 1,000. There's no limit on one account's calls.
 
-Once anyone has been disabled, a release from before their reports were left out won't start on the data, so take a backup before you upgrade.
+Once anyone has been disabled, or any days have been set aside, a release from before that feature won't start on the data, so take a backup before you upgrade.
 
 For a hosting service, run `stet release --verify --target x86_64-linux-gnu` and then `stet deploy docker`, which adds a Dockerfile and out/backup. Ship everything in out/, and give it these settings. `stet doc DEPLOY BACKUPS` has the rest.
 - HOST=0.0.0.0 serves other machines, and PORT is 8080 by default. HOSTS lists the names that people call it by, separated by commas, such as notes.example.com or a router's nas.lan or nas.fritz.box. The server refuses any other, apart from an address or a local name such as localhost.
