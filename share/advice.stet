@@ -187,6 +187,16 @@ pub fn recommend(buses: [Bus], goal: Goal) -> Bus? {
   least_often_late(good.filter(bus => bus.leaves == latest.leaves), goal.deadline)
 }
 
+// The best chance for a rider who has missed `leading`, even if it doesn't meet their goal.
+pub fn fallback(buses: [Bus], leading: Bus, deadline: Minute) -> Bus? {
+  time_left = minutes_allowed(leading.leaves, deadline)
+  later = buses.filter(bus => {
+    bus.trips.size >= fewest_trips and 0 <= minutes_allowed(bus.leaves, deadline) < time_left
+  })
+
+  least_often_late(later.sorted_by(bus => -minutes_allowed(bus.leaves, deadline)), deadline)
+}
+
 // Of several that are as good as each other, this returns the first.
 fn least_often_late(buses: [Bus], deadline: Minute) -> Bus? {
   proved require every bus in buses { bus.trips.size > 0 }
