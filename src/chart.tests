@@ -5,7 +5,7 @@ import ./account { joined }
 import ./departures { timetable }
 import ./goals { half_past_eight }
 import ./main { play }
-import ./records { reported_town, sign_of }
+import ./records { no_fallback, reported_town, sign_of }
 
 with scenarios, test_tabs
 
@@ -63,7 +63,8 @@ test "dragging the deadline changes the answer" {
     tab = ann.open_tab("/commutes/{town.id}?arrive=08:30&late=4")
     tab.type("Move the deadline", "{8 * 60 + 50}")
     expect tab.value("I must arrive by") == "08:50" and tab.count(css("circle.late")) == 0
-    expect sign_of(tab) == "Catch the / 8:00 AM 42 / It got there by 8:50 AM on 5 of its 6 trips."
+    expect sign_of(tab)
+      == "Catch the / 8:00 AM 42 / It got there by 8:50 AM on 5 of its 6 trips." + no_fallback
   })
 }
 

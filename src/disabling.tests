@@ -9,7 +9,7 @@ import ./commutes { Details, to_town }
 import ./departures { leaving_at, rows_of, timetable }
 import ./main { play }
 import ./people { invited }
-import ./records { report_days, sign_of }
+import ./records { no_fallback, report_days, sign_of }
 import ./reports { reporting, reports_by }
 import ./goals
 
@@ -38,7 +38,7 @@ test "false reports stop counting while their rider is disabled, and count again
 
     // Screens that are already open follow.
     town.organizer.send(Server.people.set_disabled(bo_id, true))
-    told = "Catch the / 7:45 AM 42 / It got there by 8:20 AM on 10 of its 10 trips."
+    told = "Catch the / 7:45 AM 42 / It got there by 8:20 AM on 10 of its 10 trips." + no_fallback
     expect becomes_true(15s, () => tabs.all(tab => sign_of(tab) == told))
 
     kill()

@@ -35,6 +35,13 @@ pub fn reported_town() -> (Timetable, TestClient, TestClient) {
 
 pub fn sign_of(tab: BrowserTab) -> Text { tab.texts(css(".sign p")).join(" / ") }
 
+// The last line of a sign. `record` is such as "38 of its 40".
+pub fn or_else_catch(bus: Str, deadline: Str, record: Str) -> Text {
+  " / If you miss it, catch the {bus}. It got there by {deadline} on {record} trips."
+}
+
+pub const no_fallback = " / If you miss it, there's no bus to fall back on."
+
 test "a rider is told the latest bus that meets their goal, which lasts through a reload" {
   play(() => {
     (town, ann, _) = reported_town()
@@ -43,17 +50,20 @@ test "a rider is told the latest bus that meets their goal, which lasts through 
     slipping =
       " / The 8:00 AM on line 42 is slipping. It got there by 8:30 AM on 3 of its 6 trips, "
         + "but was late on 3 of its last 5."
-    for (late_days, leaves, on_time, warning) in [
-      (3, "7:30", "5 of its 5", ""),
-      (4, "7:45", "4 of its 5", ""),
-      (9, "7:45", "4 of its 5", ""),
-      (10, "7:45", "4 of its 5", slipping[..]),
-      (12, "8:00", "3 of its 6", ""),
-      (19, "8:00", "3 of its 6", ""),
+    or_quarter_to = or_else_catch("7:45 AM on line 42", "8:30 AM", "4 of its 5")
+    or_eight = or_else_catch("8:00 AM on line 42", "8:30 AM", "3 of its 6")
+    for (late_days, leaves, on_time, warning, fallback) in [
+      (3, "7:30", "5 of its 5", "", or_quarter_to[..]),
+      (4, "7:45", "4 of its 5", "", or_eight[..]),
+      (9, "7:45", "4 of its 5", "", or_eight[..]),
+      (10, "7:45", "4 of its 5", slipping[..], or_eight[..]),
+      (12, "8:00", "3 of its 6", "", no_fallback),
+      (19, "8:00", "3 of its 6", "", no_fallback),
     ] {
       tab.type("Late days in 20", "{late_days}")
       expect sign_of(tab)
         == "Catch the / {leaves} AM 42 / It got there by 8:30 AM on {on_time} trips.{warning}"
+          + fallback
       expect tab.count(css(".days .late")) == late_days
     }
 
@@ -120,7 +130,7 @@ test "a disabled rider's reports don't count, and are theirs again if they come 
 
     town.organizer.send(Server.people.set_disabled(cy_id, false))
     expect ann.send(Server.records.of_commute(town.id)) == with_cy
-    expect sign_of(ann.open_tab(address)).contains("8:05 AM")
+    expect sign_of(ann.open_tab(address)).starts_with("Catch the / 8:05 AM")
     signed_in("cy").send(deleting)
     expect sign_of(ann.open_tab(address)).starts_with("No bus to count on")
   })

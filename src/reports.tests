@@ -134,8 +134,8 @@ test "a fifth trip makes a bus the one to catch, on another rider's screen too" 
     tab.type("Reached Town Hall at", "08:27")
     tab.click("Send report")
     expect reports_by(ann)[0] == report_of(town.bus_ids[3], "2027-03-01", "08:27")
-    expect sign_of(tab).contains("8:05 AM")
-    expect scenarios.becomes_true(15s, () => sign_of(watching).contains("8:05 AM"))
+    expect sign_of(tab).starts_with("Catch the / 8:05 AM")
+    expect scenarios.becomes_true(15s, () => sign_of(watching).starts_with("Catch the / 8:05 AM"))
   })
 }
 

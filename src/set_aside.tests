@@ -6,9 +6,11 @@ import ./account { joined }
 import ./departures { leaving_at, rows_of, timetable }
 import ./main { play }
 import ./people { invited }
-import ./records { sign_of }
+import ./records { no_fallback, sign_of }
 import ./reports { reporting, reports_by }
-import ./slipping { Winter, catch_the, play_winter, warning_of_quarter_to, winter_days }
+import ./slipping {
+  Winter, catch_the, or_quarter_to, play_winter, warning_of_quarter_to, winter_days,
+}
 
 with scenarios, test_tabs
 
@@ -135,10 +137,13 @@ test "trips on days that are set aside count toward nothing, until the range is 
     }
 
     (as_made, left_open) = (reports_by(ann), winter.open_commute())
-    expect winter.answer() == catch_the("7:30 AM 42", "40 of its 40")
+    at_first = catch_the("7:30 AM 42", "40 of its 40") + or_quarter_to("30 of its 40")
+    expect winter.answer() == at_first
 
     set_days_aside(winter, "2026-11-30", "2026-12-11", "Roadworks")
-    told = catch_the("7:45 AM 42", "30 of its 30") + " / That's not counting 10 trips set aside."
+    told = catch_the("7:45 AM 42", "30 of its 30")
+      + " / That's not counting 10 trips set aside."
+      + no_fallback
     expect becomes_true(15s, () => sign_of(left_open) == told)
     for is_restarted in [false, true] {
       if is_restarted {
@@ -163,20 +168,21 @@ test "trips on days that are set aside count toward nothing, until the range is 
     }
 
     remove_first_range(winter)
-    expect winter.answer() == catch_the("7:30 AM 42", "40 of its 40") and reports_by(ann) == as_made
+    expect winter.answer() == at_first and reports_by(ann) == as_made
   })
 }
 
 test "a trip that's set aside isn't a recent one, nor one of the five that a bus needs" {
   play_winter(winter => {
     winter.report(["2027-01-01", "2027-01-07"])
-    expect winter.answer() == catch_the("7:45 AM 42", "38 of its 40")
+    expect winter.answer() == catch_the("7:45 AM 42", "38 of its 40") + no_fallback
 
     set_days_aside(winter, "2027-01-05", "2027-01-05", "Snow")
     expect winter.answer()
       == catch_the("7:30 AM 42", "39 of its 39")
         + " / That's not counting 1 trip set aside."
         + warning_of_quarter_to("37 of its 39")
+        + or_quarter_to("37 of its 39")
 
     remove_first_range(winter)
     set_days_aside(winter, "2026-11-16", "2027-01-04", "Roadworks")

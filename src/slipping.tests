@@ -8,7 +8,7 @@ import ./departures { Schedule, Timetable, leaving_at, timetable }
 import ./goals
 import ./main { install, start_on }
 import ./people { invited }
-import ./records { sign_of }
+import ./records { no_fallback, or_else_catch, sign_of }
 import ./reports { reporting }
 
 with scenarios, test_tabs
@@ -73,6 +73,8 @@ pub fn warning_of_quarter_to(record: Str) -> Text {
     + "but was late on 2 of its last 5."
 }
 
+pub fn or_quarter_to(record: Str) -> Text { or_else_catch("7:45 AM on line 42", "8:20 AM", record) }
+
 test "a slipping bus is named below a safer one, unless I accept that much, or none of it" {
   are_reported_first = each(false, true)
   play_winter(winter => {
@@ -86,12 +88,12 @@ test "a slipping bus is named below a safer one, unless I accept that much, or n
       ann.send(reporting(town.bus_ids[1], "2027-01-08", "never"))
     }
 
-    safer = catch_the("7:30 AM 42", "40 of its 40")
+    (safer, fallback) = (catch_the("7:30 AM 42", "40 of its 40"), or_quarter_to("38 of its 40"))
     for (late_days, told, chosen, slipping_rows) in [
-      (2, safer + warning_of_quarter_to("38 of its 40"), "7:30 AM", 1),
-      (7, safer + warning_of_quarter_to("38 of its 40"), "7:30 AM", 1),
-      (8, catch_the("7:45 AM 42", "38 of its 40"), "7:45 AM", 0),
-      (0, copy safer, "7:30 AM", 0),
+      (2, safer + warning_of_quarter_to("38 of its 40") + fallback, "7:30 AM", 1),
+      (7, safer + warning_of_quarter_to("38 of its 40") + fallback, "7:30 AM", 1),
+      (8, catch_the("7:45 AM 42", "38 of its 40") + no_fallback, "7:45 AM", 0),
+      (0, safer + fallback, "7:30 AM", 0),
     ] {
       winter.accept(late_days)
       expect winter.answer() == told
@@ -119,15 +121,17 @@ test "a bus starts and stops slipping as reports come in, or stop counting" {
     (bus, (bo, bo_id)) = (winter.town.bus_ids[1], invited("bo"))
     winter.report(["2027-01-04", "2027-01-08"])
     safer = catch_the("7:30 AM 42", "40 of its 40")
-    expect winter.answer() == safer + warning_of_quarter_to("38 of its 40")
+    expect winter.answer()
+      == safer + warning_of_quarter_to("38 of its 40") + or_quarter_to("38 of its 40")
 
     left_open = winter.open_commute()
     winter.ann.send(reporting(bus, "2027-01-11", "08:15"))
-    recovered = catch_the("7:45 AM 42", "39 of its 41")
+    recovered = catch_the("7:45 AM 42", "39 of its 41") + no_fallback
     expect winter.answer() == recovered and becomes_true(15s, () => sign_of(left_open) == recovered)
 
     bo.send(reporting(bus, "2027-01-11", "never"))
-    expect winter.answer() == safer + warning_of_quarter_to("38 of its 41")
+    expect winter.answer()
+      == safer + warning_of_quarter_to("38 of its 41") + or_quarter_to("38 of its 41")
     winter.town.organizer.send(Server.people.set_disabled(bo_id, true))
     expect winter.answer() == recovered
   })
@@ -142,6 +146,7 @@ test "if every good bus is slipping, I'm told that there's none safer, until the
     expect winter.answer()
       == catch_the("7:45 AM 42", "38 of its 40")
         + " / It's slipping. It was late on 2 of its last 5, but there's none safer."
+        + no_fallback
     tab = winter.open_commute()
     expect tab.texts(css(".bus .slipping")) == ["slipping: late on 2 of its last 5"; 2]
     expect tab.texts(css(".chosen strong")) == ["7:45 AM"]
@@ -150,7 +155,9 @@ test "if every good bus is slipping, I'm told that there's none safer, until the
     nine_id = town.organizer.send(Server.departures.add(town.id, nine))
     winter.report_bus(nine_id, "08:15", ["2026-11-16", "2026-11-17", "2026-11-18"], [])
     expect winter.answer()
-      == catch_the("7:45 AM 9", "37 of its 40") + warning_of_quarter_to("38 of its 40")
+      == catch_the("7:45 AM 9", "37 of its 40")
+        + warning_of_quarter_to("38 of its 40")
+        + no_fallback
     tab.reload()
     expect tab.texts(css(".chosen .line")) == ["9"] and tab.count(css(".chosen .slipping")) == 0
   })

@@ -11,6 +11,7 @@ pub view Answer(buses: [Bus], goal: Goal, on.choose_deadline: Minute) {
     if @told.leading_bus() is some(bus) {
       <BusToCatch bus={bus} goal={goal}/>
       <Warning told={@told} goal={goal}/>
+      <Fallback buses={buses} leading={bus} goal={goal}/>
     } else {
       <NoBus goal={goal}/>
       if advice.nearest_deadline(buses, goal) is some(deadline) {
@@ -57,6 +58,18 @@ pub view Warning(told: Advice, goal: Goal) {
       </span>
     </p>
   }
+}
+
+pub view Fallback(buses: [Bus], leading: Bus, goal: Goal) {
+  <p class="fallback">
+    if advice.fallback(buses, leading, goal.deadline) is some(bus) {
+      "If you miss it, catch the "
+      <strong>"{time_text(bus.leaves)} on line {bus.line}"</strong>
+      ". It {on_time_text(bus, goal)}."
+    } else {
+      "If you miss it, there's no bus to fall back on."
+    }
+  </p>
 }
 
 fn on_time_text(bus: Bus, goal: Goal) -> Text {

@@ -4,7 +4,7 @@ import ../../share/advice
 import ../../src/account
 import ../../src/goals { Usual }
 import ../../src/records { Summary }
-import ./answer { BusToCatch, NoBus, Warning }
+import ./answer { BusToCatch, Fallback, NoBus, Warning }
 import ./chart { SingleSpread }
 import ./layout { Shell }
 import ./report_forms { ReportButton }
@@ -57,6 +57,7 @@ view UsualCard(usual: Usual) {
         <div class="sign">
           <BusToCatch bus={bus} goal={usual.goal}/>
           <Warning told={@told} goal={usual.goal}/>
+          <Fallback buses={usual.buses} leading={bus} goal={usual.goal}/>
         </div>
         <SingleSpread bus={bus} deadline={usual.goal.deadline} prefix="By "/>
       </div>
