@@ -118,11 +118,11 @@ test "a deleted commute takes its ranges with it, and no others" {
 
 // ## What setting days aside does
 
-fn set_days_aside(winter: Winter, first: Str, last: Str, reason: Reason) {
+pub fn set_days_aside(winter: Winter, first: Str, last: Str, reason: Reason) {
   _ = winter.town.organizer.send(setting_aside(winter.town.id, first, last, reason))
 }
 
-fn remove_first_range(winter: Winter) {
+pub fn remove_first_range(winter: Winter) {
   (organizer, id) = (winter.town.organizer, winter.town.id)
   organizer.send(Server.set_aside.remove(id, Seen.of(ranges_seen_by(organizer, id)[0])))
 }

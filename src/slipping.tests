@@ -37,7 +37,7 @@ pub fn Winter.accept(self, late_days: LateDays) {
 }
 
 // Ann reports these days as late, at 08:35, or as missed, and then the other days as `usually`.
-fn Winter.report_bus(self, bus_id: Str, usually: Str, late: [Text], missed: [Text]) {
+pub fn Winter.report_bus(self, bus_id: Str, usually: Str, late: [Text], missed: [Text]) {
   for day in late { @ann.send(reporting(bus_id, day, "08:35")) }
   for day in missed { @ann.send(reporting(bus_id, day, "never")) }
   for day in winter_days() {

@@ -1,0 +1,164 @@
+// What a rider is told to catch if they miss their bus.
+import calls { Edit }
+import test_tabs { css }
+import server/scenarios { becomes_true }
+import ../share/advice { Goal }
+import ../share/clock { at, date, minute }
+import ./commutes { Details, to_town }
+import ./departures { Schedule, leaving_at, timetable }
+import ./people { invited }
+import ./records { no_fallback, or_else_catch, sign_of }
+import ./reports { reporting }
+import ./set_aside { remove_first_range, set_days_aside }
+import ./slipping {
+  Winter, catch_the, or_quarter_to, play_winter, warning_of_quarter_to, winter_days,
+}
+import ./goals
+
+with scenarios, test_tabs
+
+// The ten weekdays from November 30 to December 11.
+fn roadworks() -> List<Text> { winter_days()[10..20] }
+
+// The winter's commute also has an 08:00. Every ride took half an hour, but for the 07:45's on
+// these days.
+fn play_three_buses(late: List<Text>, scene: fn(Winter)) {
+  play_winter(winter => {
+    winter.report(late)
+    winter.report_bus(add_bus(winter, "42", "08:00"), "08:30", [], [])
+    scene(winter)
+  })
+}
+
+fn add_bus(winter: Winter, line: Str, leaves: Str) -> Text {
+  schedule = Schedule { ..leaving_at(leaves), line }
+  winter.town.organizer.send(Server.departures.add(winter.town.id, schedule))
+}
+
+fn be_due_at(winter: Winter, deadline: Str) {
+  goal = Goal { deadline: minute(deadline), late_days: 2 }
+  winter.ann.send(Server.goals.save(winter.town.id, goal))
+}
+
+fn catch_half_past() -> Text { catch_the("7:30 AM 42", "40 of its 40") }
+
+test "both screens end with the fallback, whose figures follow the reports that count" {
+  play_three_buses(roadworks(), winter => {
+    told = catch_half_past()
+      + " / If you miss it, catch the 7:45 AM on line 42. "
+      + "It got there by 8:20 AM on 30 of its 40 trips."
+    expect winter.answer() == told
+
+    ((bo, bo_id), left_open) = (invited("bo"), [winter.open_commute(), winter.ann.open_tab("/")])
+    bo.send(reporting(winter.town.bus_ids[1], "2026-11-16", "never"))
+    with_bo = catch_half_past() + or_quarter_to("29 of its 40")
+    expect becomes_true(15s, () => left_open.all(tab => sign_of(tab) == with_bo))
+
+    winter.town.organizer.send(Server.people.set_disabled(bo_id, true))
+    expect becomes_true(15s, () => left_open.all(tab => sign_of(tab) == told))
+  })
+}
+
+test "the fallback follows my deadline, and there's no such line without a bus to count on" {
+  play_three_buses(roadworks(), winter => {
+    tab = winter.open_commute()
+    for (deadline, told) in [
+      (
+        "08:10",
+        "Catch the / 7:30 AM 42 / It got there by 8:10 AM on 40 of its 40 trips."
+          + or_else_catch("7:45 AM on line 42", "8:10 AM", "0 of its 40"),
+      ),
+      (
+        "08:35",
+        "Catch the / 8:00 AM 42 / It got there by 8:35 AM on 40 of its 40 trips." + no_fallback,
+      ),
+      (
+        "07:50",
+        Text(
+          "No bus to count on / None has shown that it gets there by 7:50 AM and is late at most 2 days in 20."
+        ),
+      ),
+    ] {
+      tab.type("I must arrive by", deadline)
+      expect sign_of(tab) == told
+      be_due_at(winter, deadline)
+      expect winter.answer() == told
+    }
+  })
+}
+
+test "the fallback may be on another line, and goes by its share of late trips" {
+  play_three_buses(roadworks(), winter => {
+    nine = add_bus(winter, "9", "07:55")
+    for i, day in winter_days()[20..] {
+      winter.ann.send(reporting(nine, day, if i < 4 { "08:35" } else { "08:15" }))
+    }
+
+    expect winter.answer()
+      == catch_half_past() + or_else_catch("7:55 AM on line 9", "8:20 AM", "16 of its 20")
+
+    to_late = Edit.of(reports.Arrival.at(at("08:15")), :at(at("08:35")))
+    _ = winter.ann.send(Server.reports.update(nine, date("2026-12-18"), to_late))
+    expect winter.answer() == catch_half_past() + or_quarter_to("30 of its 40")
+  })
+}
+
+test "a bus that leaves in the same minute as the leading one isn't the fallback" {
+  play_three_buses(roadworks(), winter => {
+    winter.report_bus(add_bus(winter, "9", "07:30"), "08:00", winter_days()[..3], [])
+    expect winter.answer() == catch_half_past() + or_quarter_to("30 of its 40")
+  })
+}
+
+test "the fallback leaves out days that are set aside, and buses that are retired" {
+  play_three_buses(roadworks(), winter => {
+    set_days_aside(winter, "2026-11-30", "2026-12-11", "Roadworks")
+    expect winter.answer()
+      == catch_the("7:45 AM 42", "30 of its 30")
+        + " / That's not counting 10 trips set aside."
+        + or_else_catch("8:00 AM on line 42", "8:20 AM", "0 of its 30")
+
+    remove_first_range(winter)
+    winter.town.organizer.send(Server.departures.set_retired(winter.town.seen(1), true))
+    expect winter.answer()
+      == catch_half_past() + or_else_catch("8:00 AM on line 42", "8:20 AM", "0 of its 40")
+  })
+}
+
+test "a slipping bus can be the fallback, below its warning" {
+  play_three_buses(["2027-01-07", "2027-01-08"], winter => {
+    expect winter.answer()
+      == catch_half_past() + warning_of_quarter_to("38 of its 40") + or_quarter_to("38 of its 40")
+  })
+}
+
+test "a bus just after midnight is the fallback for one just before it" {
+  play_winter(winter => {
+    night = Winter { town: timetable([], Details { ..to_town, days: :daily }), ann: winter.ann }
+    (before, after) = (add_bus(night, "N1", "23:50"), add_bus(night, "N1", "00:05"))
+    for day in 4..=8 {
+      night.ann.send(reporting(before, "2027-01-0{day}", "00:20"))
+      night.ann.send(reporting(after, "2027-01-0{day}", if day <= 5 { "00:50" } else { "00:35" }))
+    }
+
+    winter.ann.send(Server.goals.forget(winter.town.id))
+    be_due_at(night, "00:40")
+    expect night.answer()
+      == "Catch the / 11:50 PM N1 / It got there by 12:40 AM on 5 of its 5 trips."
+        + or_else_catch("12:05 AM on line N1", "12:40 AM", "3 of its 5")
+  })
+}
+
+test "I'm not sent to a bus that leaves after I'm due, nor to one before its fifth trip" {
+  play_winter(winter => {
+    winter.report([])
+    winter.report_bus(add_bus(winter, "42", "08:21"), "08:51", [], [])
+    nine = add_bus(winter, "9", "07:55")
+    for day in winter_days()[..4] { winter.ann.send(reporting(nine, day, "08:35")) }
+    leading = catch_the("7:45 AM 42", "40 of its 40")
+    expect winter.answer() == leading + no_fallback
+
+    winter.ann.send(reporting(nine, "2027-01-08", "08:15"))
+    expect winter.answer() == leading + or_else_catch("7:55 AM on line 9", "8:20 AM", "1 of its 5")
+  })
+}
