@@ -184,17 +184,60 @@ pub fn recommend(buses: [Bus], goal: Goal) -> Bus? {
 
   good = buses.filter(bus => bus.verdict(goal) is :good_enough)
   latest = try good.min_by(bus => minutes_allowed(bus.leaves, goal.deadline))
-  least_often_late(good.filter(bus => bus.leaves == latest.leaves), goal.deadline)
+  tied = good.filter(bus => bus.leaves == latest.leaves)
+  prove every bus in buses {
+    if meets(bus, goal) and bus.leaves == latest.leaves { tied.has(bus) }
+  }
+
+  least_often_late(tied, goal.deadline)
 }
 
 // The best chance for a rider who has missed `leading`, even if it doesn't meet their goal.
 pub fn fallback(buses: [Bus], leading: Bus, deadline: Minute) -> Bus? {
+  claim (result is none) == (every bus in buses { not may_follow(bus, leading, deadline) })
+  claim if result is some(chosen) {
+    buses.has(chosen) and may_follow(chosen, leading, deadline) and every bus in buses {
+      if may_follow(bus, leading, deadline) { is_as_likely(chosen, bus, deadline) }
+    }
+  }
+
+  // Nobody is sent to a bus that has already gone. Waiting by the clock from when the missed one
+  // left, they see the fallback leave no later than they're due.
+  claim if result is some(chosen) {
+    0
+      < (chosen.leaves - leading.leaves).floor_mod(24 * 60)
+      <= (deadline - leading.leaves).floor_mod(24 * 60)
+  }
+
+  claim if result is some(chosen) {
+    is_before(chosen.leaves, deadline) or chosen.leaves == deadline
+  }
+
   time_left = minutes_allowed(leading.leaves, deadline)
   later = buses.filter(bus => {
     bus.trips.size >= fewest_trips and 0 <= minutes_allowed(bus.leaves, deadline) < time_left
   })
 
-  least_often_late(later.sorted_by(bus => -minutes_allowed(bus.leaves, deadline)), deadline)
+  in_order = later.sorted_by(bus => -minutes_allowed(bus.leaves, deadline))
+  best = try least_often_late(in_order, deadline)
+  prove every bus in in_order { is_as_likely(best, bus, deadline) }
+  best
+}
+
+// It leaves later than the leading bus, and no rule forbids telling a rider to catch it.
+spec fn may_follow(bus: Bus, leading: Bus, deadline: Minute) -> Bool {
+  minutes_allowed(bus.leaves, deadline) < minutes_allowed(leading.leaves, deadline)
+    and bus.trips.size >= 5
+    and (is_before(bus.leaves, deadline) or bus.leaves == deadline)
+}
+
+// It was late on a smaller share of its trips, or on the same share and leaves no later.
+spec fn is_as_likely(bus: Bus, other: Bus, deadline: Minute) -> Bool {
+  share = times_late(bus, deadline) * other.trips.size
+  other_share = times_late(other, deadline) * bus.trips.size
+  share < other_share
+    or (share == other_share
+      and minutes_allowed(bus.leaves, deadline) >= minutes_allowed(other.leaves, deadline))
 }
 
 // Of several that are as good as each other, this returns the first.
@@ -205,11 +248,20 @@ fn least_often_late(buses: [Bus], deadline: Minute) -> Bus? {
     buses.has(best) and every bus in buses { not bus.is_late_less_often(best, deadline) }
   }
 
+  claim if result is some(best) {
+    any at in 0..buses.size {
+      buses[at] == best and every i in 0..at { best.is_late_less_often(buses[i], deadline) }
+    }
+  }
+
   if buses.is_empty() { return none }
   var best = 0
   for done, bus in buses {
     // None of the buses so far beats the best one.
     invariant every i in 0..done { not buses[i].is_late_less_often(buses[best], deadline) }
+
+    // It beats all those before it.
+    invariant every i in 0..best { buses[best].is_late_less_often(buses[i], deadline) }
 
     if bus.is_late_less_often(buses[best], deadline) { best = done }
   }
