@@ -2,7 +2,7 @@
 
 Commuters pool their real arrival times, and the app names the latest bus that gets them there on time often enough.
 
-An organizer enters each commute's timetable. Riders report when a bus got there, or that it never came, and see each departure as a spread of arrival dots. They say when they must arrive and how many late days in twenty they can accept, and can save that so that their bus is on the first screen. NOTES.md has the rules.
+An organizer enters each commute's timetable. Riders report when a bus got there, or that it never came, and see each departure as a spread of arrival dots. They say when they must arrive and how many late days in twenty they can accept, and can save that so that their bus is on the first screen. The answer ends with a fallback, which is their best chance if they miss that bus. NOTES.md has the rules.
 
 During a disruption, a bus whose last five trips fall short is called slipping, and the answer leads with a safer one. Organizers can set the disrupted days aside on the commute's timetable, so that their trips count toward nothing.
 
@@ -60,10 +60,11 @@ For any list of buses and their trips, and any goal (share/advice.stet and share
 - That bus leaves before the deadline, and has been seen to arrive. If the rider can never be late, it has never failed to come.
 - The answer warns of that bus just when it's slipping: two or more of its five latest trips were late, and that's a larger share than the rider accepts. If it isn't, it leads the answer.
 - A safer bus meets the standard, isn't slipping, leaves before the deadline, and is the latest such bus, with a tie settled as above. The answer leads with a slipping bus only if every bus that meets the standard is slipping.
+- A fallback leaves later than the bus that it's for, and not after the deadline, and has at least five trips. No such bus was late on a smaller share of its trips, or on the same share and leaves sooner. There's none only if there's no such bus.
 
-"Before" and "latest" go by the commute's day, as described at the top.
+"Before", "later" and "latest" go by the commute's day, as described at the top.
 
-The page runs that last function on the buses that the server sends. That the page passes it those buses and the rider's goal, and shows its answer, is only tested.
+The page works these out from the buses that the server sends. It finds the fallback last, so that can't change the leading bus or the warning. That the page uses those buses and the rider's goal, asks for the leading bus's fallback, and shows each bus with its own figures, is only tested.
 
 About privacy (src/privacy.stet):
 - Saving, changing or forgetting a goal makes no difference to anyone else's reply or refusal from the seven queries by which riders read buses, ranges, reports and goals. The other queries and the mutations are only tested, and timing isn't covered.
