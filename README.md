@@ -24,17 +24,19 @@ The proofs trust Stet's store, sign-in and time zone data, and say nothing of a 
 
 For every change that the server can make (src/state.stet):
 - Nobody makes, changes or deletes someone else's report. The same goes for a saved goal, except that it always goes when its commute is deleted.
-- Someone's reports stop counting only when their account is disabled, and count again only when it isn't.
+- A rider is left out of the records only when their account is disabled, and is put back only when it isn't.
 - Only organizers and admins change the timetable, the days that are set aside, or someone else's name.
 - No two ranges of a commute share a day, and none outlives its commute.
 - A departure that has reports isn't deleted or moved to another time on the clock, and a commute that has departures isn't deleted.
 - A departure's id always means the same time and commute, so a report from an old screen can't land on a bus that has been moved.
 - A retired departure takes no new reports.
-- No departure is added, edited or brought back so that its commute has two running departures of one line at one time. That case, outer spaces and six invisible characters don't make a different line is only tested.
+- No departure is added, edited or brought back so that its commute has two running departures of one line at one time. Comparing lines, which ignores capitals, outer spaces and six invisible characters, is only tested.
 - A report is saved only if the commute's clocks have reached its arrival, or the departure of a bus that never came. The sums behind that are proved for every zone, while the server's date is between 1970 and 8900. NOTES.md says what that means when the clocks change.
 - A commute's zone isn't changed to one in which any of its reports is still to come.
 
-These rules are also checked as each change is saved. Rows that another release saved are only checked at a start, and only for buses listed twice, for ranges that share a day, and for missing commutes and departures. A pair whose lines differ by an invisible character passes that check, and runs until an organizer retires one. A server that refused everything would keep these rules too, so see the tests below.
+These rules are also checked as each change is saved. A server that refused everything would keep them too, so see the tests below.
+
+The proofs don't cover what another release saved. That's checked when the server starts, but only for buses listed twice, ranges that share a day, and missing commutes and departures. Two buses whose lines differ by an invisible character pass that check, and both run until an organizer retires one.
 
 For a rider's own reports (src/reports.stet):
 - A report or a correction that's accepted is on record for the bus, the day and the minute that the server was sent. A deleted one is gone.
@@ -42,32 +44,33 @@ For a rider's own reports (src/reports.stet):
 
 For disabling and enabling (src/people.stet):
 - Neither changes or deletes any report, goal, name or timetable.
-- Afterward, that person's reports are left out if their account is disabled, and count if it isn't. That the account ends up as the organizer asked is only tested.
+- Afterward, that person is left out of the records if their account is disabled, and otherwise isn't. That the account ends up as the organizer asked is only tested.
 
 Adding or removing a range changes nothing but the ranges, so it never changes or deletes a report (src/set_aside.stet).
 
 For any saved data (src/records.stet, src/goals.stet, src/access.stet, share/trips.stet and share/ranges.stet):
 - A rider who asks for a commute that exists is sent every departure of it that isn't retired, and no others, with their saved lines and times.
 - A bus's record has exactly one trip for each day on which that bus has a report that counts, and no others. Each trip's outcome is the worst of those reports. A report counts unless its rider is disabled or its day is set aside.
-- A trip is set aside just when it was due to leave from 03:00 on the first day of one of its commute's ranges to 02:59 after the last. Those trips are sent apart from the record, made in the same way, and without a disabled rider's reports.
+- A trip is set aside exactly when its bus was due to leave during one of its commute's ranges, which runs from 03:00 on the first day to 02:59 after the last. Such trips are kept apart from the record. They too take the worst report, and leave out disabled riders.
 - A rider who asks for a commute's ranges, or for one of its buses, is sent all of those ranges and no others.
-- The first screen is sent each commute for which the rider has saved a goal, with that goal and those same buses.
+- The first screen is sent each commute for which the rider has saved a goal, with that goal and the commute's running buses.
 
-For any list of buses and their trips, and any goal (share/advice.stet and share/clock.stet):
-- The answer names a bus that has at least five trips, was late no more often than the rider accepts, and is the latest such bus. One that never came counts as late.
-- No such bus that leaves in the same minute has a smaller share of late trips.
-- It names none only if no bus meets that standard.
-- That bus leaves before the deadline, and has been seen to arrive. If the rider can never be late, it has never failed to come.
-- The answer warns of that bus just when it's slipping: two or more of its five latest trips were late, and that's a larger share than the rider accepts. If it isn't, it leads the answer.
-- A safer bus meets the standard, isn't slipping, leaves before the deadline, and is the latest such bus, with a tie settled as above. The answer leads with a slipping bus only if every bus that meets the standard is slipping.
-- A fallback leaves later than the bus that it's for, and not after the deadline, and has at least five trips. No such bus was late on a smaller share of its trips, or on the same share and leaves sooner. There's none only if there's no such bus.
+A bus is *good enough* if it has at least five trips, and was late no more often than the rider accepts. One that never came counts as late. Only trips that count are looked at, and "before", "later" and "latest" go by the commute's day, as described at the top.
 
-"Before", "later" and "latest" go by the commute's day, as described at the top.
+For any buses and any goal (share/advice.stet and share/clock.stet):
+- The answer names the latest bus that's good enough. Of two that leave together, it's the one that was late on a smaller share of its trips.
+- That bus leaves before the deadline, and has been seen to arrive. If the rider can never be late, it came on every one of its trips.
+- The answer warns of that bus exactly when it's *slipping*: two or more of its five latest trips were late, and that's a larger share than the rider accepts. If it isn't slipping, it leads the answer.
+- If it is, a safer bus leads, whenever there is one. That's the latest bus that's good enough and isn't slipping, with a tie settled as above. It too leaves before the deadline.
+- The answer is "No bus to count on" only if none is good enough. One case of that is only tested: when every good bus is slipping, the latest of them still leads.
+- The fallback is chosen from the buses that have at least five trips, and leave later than the missed one but not after the deadline. It's the one that was late on the smallest share of its trips, and then the first to leave. There's none only if there's none to choose from.
 
-The page works these out from the buses that the server sends. It finds the fallback last, so that can't change the leading bus or the warning. That the page uses those buses and the rider's goal, asks for the leading bus's fallback, and shows each bus with its own figures, is only tested.
+The page works out the answer from the buses that the server sends. How it does so is only tested: that it uses those buses and the rider's goal, shows each bus with its own figures, and gives the leading bus's fallback without changing that bus or the warning.
 
 About privacy (src/privacy.stet):
-- Saving, changing or forgetting a goal makes no difference to anyone else's reply or refusal from the seven queries by which riders read buses, ranges, reports and goals. The other queries and the mutations are only tested, and timing isn't covered.
+- When I save, change or forget a goal, nobody else gets a different reply from the seven queries that read buses, ranges, reports and goals. The server's other calls are only tested, and how long a reply takes isn't covered.
+
+That nobody is shown who reported a bus is only tested.
 
 ## What's only tested
 - That a valid change is accepted, that a timetable, a range or a goal is saved as it was given, that removing a range removes just that one, that a report leaves the rider's others alone, and that an invalid change is refused with a reason. That includes the limit of 90 days, and the days of the week on which a bus runs, before or after midnight.
