@@ -1,5 +1,39 @@
 # Reviews
 
+## 8 January 2027, second review, at 55419ac
+Two bugs, both small. Each was seen on the built server, with the page in Chromium 156.
+
+### Bugs
+1. **A departure can be saved on a line that the organizer didn't choose.**
+   - Input: a commute has a 42 at 07:30, so "Add a departure" shows the line 42. Ann leaves that, and types 07:45 and 08:15. Meanwhile Bo, another organizer, adds a 9 at 08:20. Ann presses Enter.
+   - Right answer: a 42 at 07:45, which is the form that she filled in. Two organizers who each type in one line's timetable shouldn't get each other's lines.
+   - What it did: her Line field turned to 9 while she was in "Due to arrive". Her times stayed, there was no notice, and **a 9 at 07:45** was saved.
+   - It also happens if she typed 42 herself for the departure before, though not if she typed it for this one. One organizer is enough: with 42, 09:00 and 09:30 in the form, she corrected a 9 from 08:20 to 08:21 in the table. "Add departure" then saved a 9 at 09:00.
+2. **"Just now" is an hour off the server's clock on a commute in Havana.**
+   - Input: a daily commute in America/Havana has a bus that leaves at 08:11 and is due at 09:26. At 13:26 UTC on 8 January 2027, a rider presses "Just now" and sends the report. The server's clock for that commute is 09:26: it accepts an arrival at 09:26, and refuses one at 09:28.
+   - Right answer: 09:26. NOTES.md says that times go by the commute's clock, and that "Just now" reports the ride that has just ended.
+   - What it did: it filled in **08:26**, which was saved as "60 min ahead". So a late bus can go on record as early. For a bus that left at 08:56, the report was refused with "A bus arrives after it leaves".
+   - I couldn't check Havana's real time from here. If it was 08:26, then the server accepts arrivals that are an hour in the future, which NOTES.md also rules out. Of the 596 zone names that I tried, only this one and its alias Cuba disagreed.
+
+### What I tried
+I looked where the first review didn't, and found nothing else wrong.
+- **Years of history:** five years of 80 buses, or 146,080 trips, entered through a scratch build with no limit of 90 days and then served by the real one. The figures in the answer and the fallback matched a separate count, and a five-year-old report could be changed. A commute of 20 buses opened in 2.4 s, and a new deadline took under 0.8 s. With the browser slowed four times, as on a phone, those were 9 s and 3 to 4 s.
+- **Earlier releases:** data saved by the builds of c97fb9a and 7266445, with a disabled rider and night buses. The first also had three look-alike lines, and a report that a change of zone had put in the future. I upgraded each under a half-written report, and tried to go back. Nothing was lost. A second server on the same data, and a log that was cut in half, were both refused at the start.
+- **Clock changes,** in scenes: "Just now" on the nights that they change in New York, Santiago and Lord Howe, and over a new year and a leap day.
+- **Accounts:** two admins demoting each other at once, 200 times, an organizer taking over an admin's invitation, a disabled invitation, a disabled rider joining again, and ADMIN_EMAIL naming an existing member.
+- **The page:** one report changed on two devices, rows that move under an open form or question, a session that ends during a report, Back after signing out, two-digit years, sorting, and six languages.
+
+I didn't try Safari, Firefox, a real mail relay, or restoring a backup.
+
+### For the owner to decide
+These follow the rules as written, but could hurt a rider. In the first two, she's due at 08:20 and accepts 2 late days in twenty.
+
+1. **The fallback can be a bus that has stopped coming, with no warning.** A 07:45 was on time for 70 days, and never came on the last ten. A 07:50 was on time on 68 of 80, including the last twenty. She's told "If you miss it, catch the 7:45 AM", "on 70 of its 80 trips". Its row doesn't say "slipping" either, since it falls short of her standard. Should the line mention its recent trips?
+2. **A record from years ago can lead the answer.** A 07:45 has just five trips, all three years old, and a 07:30 was on time on each of the last 40 days. She's told to catch the 07:45, "on 5 of its 5 trips", and the answer doesn't say how old those are. Should it?
+3. **The nights on which clocks change skew a night bus's record.** A 01:45 that takes its usual 30 minutes is recorded as "60 min behind" when they go forward. When they go back, its true arrival at 01:15 is refused. NOTES.md names both. Setting the day aside removes the first, but also takes out that day's other buses.
+
+One blemish: searching the time zones for "London " with a space after it, as a phone's keyboard may leave, gives "No matches".
+
 ## 8 January 2027, at ed5c0ff
 No bug found.
 
