@@ -1,0 +1,121 @@
+// Whatever happens to a timetable, “Add a departure” holds what the organizer left in it.
+import calls { Edit, Seen }
+import test_tabs { BrowserTab, css }
+import server/scenarios { TestClient, wait }
+import ../share/clock { at }
+import ./departures { Schedule, Timetable, leaving_at, new_departure_in, timetable }
+import ./main { play }
+import ./people { invited }
+
+with scenarios, test_tabs
+
+table Line | text: Str {
+  usual    | "42"
+  nine     | "9"
+  express  | "X1"
+}
+
+// The first three are the organizer's own. The rest are a colleague's, on the last bus to leave.
+type Step =
+  | type_line(Line)
+  | type_times
+  | send
+  | add(Line)
+  | rename(Line)
+  | move
+  | retire_or_restore
+  | delete
+
+// `time` is one that no bus has yet.
+fn change_timetable(colleague: TestClient, commute_id: Str, step: Step, time: Str) {
+  if step is :add(line) {
+    schedule = Schedule { ..leaving_at(time), line: line.text }
+    _ = colleague.send(Server.departures.add(commute_id, schedule))
+    return
+  }
+
+  bus = copy colleague.send(Server.departures.list(commute_id)).last() else return
+  edited = match step {
+    :rename(line) => Schedule { ..bus.schedule, line: line.text }
+    :move => Schedule { ..leaving_at(time), line: bus.schedule.line }
+    :retire_or_restore =>
+      return colleague.send(Server.departures.set_retired(Seen.of(bus), not bus.is_retired))
+    else => return colleague.send(Server.departures.delete(Seen.of(bus)))
+  }
+
+  _ = colleague.send(Server.departures.update(bus.id, Edit.of(bus.schedule, edited)))
+}
+
+fn type_times(tab: BrowserTab, leaves: Str, due: Str) {
+  tab.type(css("input[name=leaves]"), leaves)
+  tab.type(css("input[name=due]"), due)
+}
+
+fn schedules_of(town: Timetable) -> List<Schedule> {
+  town.organizer.send(Server.departures.list(town.id)).map(bus => copy bus.schedule)
+}
+
+test "a departure is saved as it was filled in, whatever happens to the timetable meanwhile" (
+  starts_empty: Bool,
+  steps: [Step; 12],
+) {
+  set_time_limit(5m)
+  play(() => {
+    town = if starts_empty { timetable([]) } else { timetable(["07:30"]) }
+    ((colleague, _), tab) =
+      (invited("bo", :organizer), town.organizer.open_tab("/timetable/{town.id}"))
+    var line: Text = if starts_empty { "" } else { "42" }
+    var leaves = "", due = ""
+    for i, step in steps {
+      match step {
+        :type_line(typed) => {
+          line = typed.text
+          tab.type(css("input[name=line]"), line)
+        }
+        :type_times => {
+          leaves = "08:{10 + i}"
+          due = "09:{10 + i}"
+          type_times(tab, leaves, due)
+        }
+        :send => if not (line.is_empty() or leaves.is_empty()) {
+          tab.click("Add departure")
+          expect schedules_of(town).has(Schedule { line, leaves: at(leaves), due: at(due) })
+          leaves = ""
+          due = ""
+        }
+        else => change_timetable(colleague, town.id, step, "08:{10 + i}")
+      }
+
+      wait(2s)
+      expect new_departure_in(tab) == [line, leaves, due]
+    }
+  })
+}
+
+type When = not_at_all | before_typing | after_typing
+
+test "times that are put back after leaving the screen are never beside another line" {
+  (is_reloaded, nine_is_added) = (each(false, true), each(When.all))
+  play(() => {
+    (town, (colleague, _)) = (timetable(["07:30"]), invited("bo", :organizer))
+    tab = town.organizer.open_tab("/timetable/{town.id}")
+    if nine_is_added is :before_typing {
+      change_timetable(colleague, town.id, :add(:nine), "08:20")
+    }
+
+    wait(2s)
+    type_times(tab, "08:30", "09:00")
+    if not is_reloaded { tab.click("My reports") }
+    if nine_is_added is :after_typing { change_timetable(colleague, town.id, :add(:nine), "08:20") }
+    wait(2s)
+    if is_reloaded { tab.reload() } else { tab.back() }
+    wait(2s)
+    expected: List<Text> = if nine_is_added is :not_at_all {
+      ["42", "08:30", "09:00"]
+    } else {
+      ["9", "", ""]
+    }
+
+    expect new_departure_in(tab) == expected
+  })
+}
