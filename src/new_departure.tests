@@ -80,6 +80,7 @@ test "a departure is saved as it was filled in, whatever happens to the timetabl
         :send => if not (line.is_empty() or leaves.is_empty()) {
           tab.click("Add departure")
           expect schedules_of(town).has(Schedule { line, leaves: at(leaves), due: at(due) })
+          expect tab.is_focused(css("input[name=leaves]"))
           leaves = ""
           due = ""
         }
@@ -117,5 +118,26 @@ test "times that are put back after leaving the screen are never beside another 
     }
 
     expect new_departure_in(tab) == expected
+  })
+}
+
+test "the next departure's times last through a reload, or are quoted if I've changed line" {
+  line = each("42", "X1")
+  play(() => {
+    town = timetable(["07:30"])
+    tab = town.organizer.open_tab("/timetable/{town.id}")
+    tab.type(css("input[name=line]"), line)
+    type_times(tab, "08:30", "09:00")
+    tab.press("enter")
+    expect new_departure_in(tab) == [line, "", ""] and tab.count(css("#notices > *")) == 0
+
+    type_times(tab, "08:45", "09:15")
+    tab.reload()
+    if line == "42" {
+      expect new_departure_in(tab) == ["42", "08:45", "09:15"]
+    } else {
+      expect new_departure_in(tab) == ["X1", "", ""]
+      expect tab.texts(css("#notices > *"))[0].contains("You had typed: “08:45 09:15”")
+    }
   })
 }

@@ -5,21 +5,28 @@ import ../../src/departures { Departure, Schedule }
 import ../../src/set_aside
 import ./layout { DialogButtons, Field }
 
-// A timetable is typed in one go, so this offers the line of the last departure and keeps the
-// focus.
+// A timetable is typed in one go, so this opens with the line of the last departure, and keeps its
+// line and the focus after each one.
 pub view NewDepartureForm(commute_id: Text, last_line: Text) {
-  // allow(unchecked-edit): The line is only a suggestion, and this form replaces nothing.
+  // This is a var so that a change to the timetable can't change the line.
+  var line = last_line
+
+  // After Back or a reload, typing is only put back in a form that begins with the same line.
+  var first_line = last_line
+
   <form
     class="card"
     aria-label="Add a departure"
+    key={@first_line}
     on.submit={
       _ = await Server.departures.add(commute_id, form)
       form.reset()
+      @first_line = @line
       Window.focus("new-leaves")
     }
   >
     <div class="field-row">
-      <Field label="Line" name="line" value={last_line} required autocomplete="off"/>
+      <Field label="Line" name="line" value={edit @line} required autocomplete="off"/>
       <Field label="Leaves" name="leaves" type="time" id="new-leaves" required/>
       <Field label="Due to arrive" name="due" type="time" required/>
       <button class="primary">"Add departure"</button>
