@@ -162,3 +162,58 @@ test "I'm not sent to a bus that leaves after I'm due, nor to one before its fif
     expect winter.answer() == leading + or_else_catch("7:55 AM on line 9", "8:20 AM", "1 of its 5")
   })
 }
+
+// ## A bus that can't get me there
+
+// The 07:45 never came in the last week, and the 08:00 always arrived at 08:21.
+pub fn play_missing_week(scene: fn(Winter)) {
+  play_winter(winter => {
+    winter.report_bus(winter.town.bus_ids[0], "08:00", [], [])
+    winter.report_bus(winter.town.bus_ids[1], "08:15", [], winter_days()[35..])
+    winter.report_bus(add_bus(winter, "42", "08:00"), "08:21", [], [])
+    scene(winter)
+  })
+}
+
+test "a bus that came on none of its recent trips is passed over, until one is corrected" {
+  play_missing_week(winter => {
+    or_eight = or_else_catch("8:00 AM on line 42", "8:20 AM", "0 of its 40")
+    warning =
+      " / The 7:45 AM on line 42 is slipping. It got there by 8:20 AM on 35 of its 40 trips, "
+        + "but was late on 5 of its last 5."
+    expect winter.answer() == catch_half_past() + or_eight
+    winter.accept(3)
+    expect winter.answer() == catch_half_past() + warning + or_eight
+
+    it_came = Edit.of(reports.Arrival.never_came, :at(at("08:35")))
+    _ = winter.ann.send(Server.reports.update(winter.town.bus_ids[1], date("2027-01-04"), it_came))
+    expect winter.answer() == catch_half_past() + warning + or_quarter_to("35 of its 40")
+    winter.accept(2)
+    expect winter.answer() == catch_half_past() + or_quarter_to("35 of its 40")
+  })
+}
+
+test "a trip that's set aside isn't one of the five on which the fallback has to have come" {
+  play_missing_week(winter => {
+    set_days_aside(winter, "2027-01-08", "2027-01-08", "Snow")
+    expect winter.answer()
+      == catch_the("7:30 AM 42", "39 of its 39")
+        + " / That's not counting 1 trip set aside."
+        + or_quarter_to("35 of its 39")
+  })
+}
+
+test "a bus that leaves in the minute that I'm due is passed over" {
+  play_missing_week(winter => {
+    winter.town.organizer.send(Server.departures.set_retired(winter.town.seen(2), true))
+    (twenty_past, ten_to) = (add_bus(winter, "42", "08:20"), add_bus(winter, "42", "07:50"))
+    for day in winter_days()[30..] { winter.ann.send(reporting(twenty_past, day, "08:50")) }
+    for day in winter_days()[36..] { winter.ann.send(reporting(ten_to, day, "08:15")) }
+    expect winter.answer() == catch_half_past() + no_fallback
+
+    be_due_at(winter, "08:21")
+    expect winter.answer()
+      == "Catch the / 7:30 AM 42 / It got there by 8:21 AM on 40 of its 40 trips."
+        + or_else_catch("8:20 AM on line 42", "8:21 AM", "0 of its 10")
+  })
+}
