@@ -202,15 +202,22 @@ pub fn fallback(buses: [Bus], leading: Bus, deadline: Minute) -> Bus? {
   }
 
   // Nobody is sent to a bus that has already gone. Waiting by the clock from when the missed one
-  // left, they see the fallback leave no later than they're due.
+  // left, they see the fallback leave before they're due.
   claim if result is some(chosen) {
     0
       < (chosen.leaves - leading.leaves).floor_mod(24 * 60)
-      <= (deadline - leading.leaves).floor_mod(24 * 60)
+      < (deadline - leading.leaves).floor_mod(24 * 60)
+  }
+
+  // Nor to one whose row says that it leaves too late, or that has stopped coming.
+  claim if result is some(chosen) {
+    every late_days: LateDays {
+      chosen.verdict(Goal { deadline, late_days }) is not :leaves_too_late
+    }
   }
 
   claim if result is some(chosen) {
-    is_before(chosen.leaves, deadline) or chosen.leaves == deadline
+    any trip in chosen.recent_trips() { trip.outcome is :arrived(_) }
   }
 
   time_left = minutes_allowed(leading.leaves, deadline)
@@ -228,7 +235,8 @@ pub fn fallback(buses: [Bus], leading: Bus, deadline: Minute) -> Bus? {
 spec fn may_follow(bus: Bus, leading: Bus, deadline: Minute) -> Bool {
   minutes_allowed(bus.leaves, deadline) < minutes_allowed(leading.leaves, deadline)
     and bus.trips.size >= 5
-    and (is_before(bus.leaves, deadline) or bus.leaves == deadline)
+    and is_before(bus.leaves, deadline)
+    and not (every trip in bus.recent_trips() { trip.outcome is :never_came })
 }
 
 // It was late on a smaller share of its trips, or on the same share and leaves no later.
