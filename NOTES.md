@@ -3,8 +3,7 @@
 The brief uses "trip" in two senses. Here a **commute** is a journey from one stop to another, a **departure** is a bus on its timetable, and a **trip** is that bus on one day. A **range** is some days of a commute that an organizer has set aside.
 
 ## Open questions
-- **May the fallback have fewer than five trips, or leave after I have to arrive?** Its ticket chooses among all the later running buses, but two rules that always hold forbid telling me to catch those, and it names neither. We keep the rules and pass over such buses, so the line can say that there's no bus to fall back on while a later one runs.
-- **May the fallback leave in the very minute that I have to arrive?** That isn't after it, so we follow the ticket and allow it, if no other bus can be the fallback. But it's on time on none of its trips, and its row in the chart says "leaves too late".
+None.
 
 ## Rules that always hold
 Who may do what:
@@ -35,6 +34,7 @@ Advice:
 - A **safer bus** meets my standard, isn't slipping, and is the latest such bus. I'm told that there's none only when there's none.
 - I'm never told to catch a bus that leaves after I have to arrive. Unless those two times are within six hours on the clock, both are placed in one day that runs from 03:00 to 02:59.
 - The **fallback** is the bus to catch if I miss the one that leads the answer. It leaves later than that one, in the order that "latest" goes by, so never in the same minute.
+- The fallback leaves before I'm due, and came on at least one of its recent trips.
 - The fallback's figures are those of its own record, for my deadline.
 - The fallback never changes which bus leads the answer, or the warning.
 
@@ -51,7 +51,7 @@ Days set aside:
 - The share of late trips isn't rounded: 1 late trip in 19 is more than 1 in twenty.
 - Of two good departures that leave in the same minute, the one with the smaller share of late trips is recommended.
 - The bus that leads the answer has the chart's "Catch this", is drawn on the first screen, and is the one that the report form offers. Each slipping bus's row says so.
-- Of the later running buses that have five trips and don't leave after I have to arrive, the fallback is the one that was late on the smallest share of its trips, unrounded. Of equal shares it's the first to leave, and if those leave together, either. It may be on any line, be slipping, or be late more often than I accept, even every time.
+- Of the later running buses that have five trips, came on one of their recent trips and leave before I have to arrive, the fallback is the one that was late on the smallest share of its trips, unrounded. Of equal shares it's the first to leave, and if those leave together, either. It may be on any line, be slipping, or be late more often than I accept, even every time.
 - On the commute's screen and the first screen, an answer that leads with a bus ends with its fallback, or says that there's no bus to fall back on. "No bus to count on" has no such line.
 - Wherever a bus's dots are drawn, its recent trips are larger, ringed, and in a strip of their own above the older ones. One that never came is a cross at the end of that strip.
 - A range has a first day, a last day that isn't before it, and a reason of 1 to 60 characters that isn't blank. It can be of any length, past or to come, and can be removed but not edited. If it would share a day with others, the refusal names the earliest.

@@ -222,7 +222,9 @@ pub fn fallback(buses: [Bus], leading: Bus, deadline: Minute) -> Bus? {
 
   time_left = minutes_allowed(leading.leaves, deadline)
   later = buses.filter(bus => {
-    bus.trips.size >= fewest_trips and 0 <= minutes_allowed(bus.leaves, deadline) < time_left
+    bus.trips.size >= fewest_trips
+      and 0 < minutes_allowed(bus.leaves, deadline) < time_left
+      and bus.recent_trips().any(trip => trip.outcome is not :never_came)
   })
 
   in_order = later.sorted_by(bus => -minutes_allowed(bus.leaves, deadline))

@@ -200,17 +200,29 @@ test "the fallback goes by the exact share of late trips, however long the recor
 }
 
 test "a bus needs five trips to be the fallback" {
-  (leading, poor) = (bus_at("07:30", [30; 5]), bus_at("07:50", [0; 5]))
+  (leading, poor) = (bus_at("07:30", [30; 5]), bus_at("07:50", [50; 5]))
   untried = bus_at("07:45", List.filled(each(0, 1, 4), 30))
   expect after_missing([leading, untried], "08:20") is none
   expect after_missing([leading, untried, poor], "08:20") == minute("07:50")
   expect after_missing([leading, bus_at("07:45", [30; 5]), poor], "08:20") == minute("07:45")
 }
 
-test "the fallback never leaves after I have to arrive" {
+test "the fallback leaves before I have to arrive" {
   buses = [bus_at("07:30", [30; 5]), bus_at("08:20", [30; 5])]
-  expect after_missing(buses, "08:19") is none
-  expect after_missing(buses, each("08:20", "08:21")) == minute("08:20")
+  expect after_missing(buses, each("08:19", "08:20")) is none
+  expect after_missing(buses, "08:21") == minute("08:20")
+}
+
+test "a bus that has stopped coming isn't the fallback, however good its older trips were" {
+  (leading, poor) = (bus_at("07:30", [30; 5]), bus_at("07:50", [50; 5]))
+  var stopped = lately("07:45", [0; 5])
+  stopped.trips.swap(0, each(0, 44))
+  expect after_missing([leading, stopped, poor], "08:20") == minute("07:50")
+  expect after_missing([leading, stopped, bus_at("07:50", [0; 5])], "08:20") is none
+
+  var rides = [0; 5]
+  rides[each(0..5)] = 50
+  expect after_missing([leading, lately("07:45", rides), poor], "08:20") == minute("07:45")
 }
 
 test "later goes on past midnight, and past 03:00, as it does in the advice" {
