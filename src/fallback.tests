@@ -217,3 +217,25 @@ test "a bus that leaves in the minute that I'm due is passed over" {
         + or_else_catch("8:20 AM on line 42", "8:21 AM", "0 of its 10")
   })
 }
+
+// ## The line's words
+
+test "the line names the bus that I'd miss, since a warning above it may name another" {
+  play_winter(winter => {
+    winter.report(["2027-01-07", "2027-01-08"])
+    winter.report_bus(add_bus(winter, "42", "08:00"), "08:21", [], [])
+    expect winter.answer()
+      == catch_half_past()
+        + warning_of_quarter_to("38 of its 40")
+        + " / If you miss the 7:30 AM, catch the 7:45 AM on line 42. "
+        + "It got there by 8:20 AM on 38 of its 40 trips."
+  })
+}
+
+test "the line doesn't say that there's no later bus when one is passed over" {
+  play_missing_week(winter => {
+    winter.town.organizer.send(Server.departures.set_retired(winter.town.seen(2), true))
+    expect winter.answer()
+      == catch_half_past() + " / If you miss the 7:30 AM, we can't recommend a later bus."
+  })
+}
