@@ -2,7 +2,7 @@
 import calls { Edit }
 import test_tabs { css }
 import server/scenarios { becomes_true }
-import ../share/advice { Goal }
+import ../share/advice { Goal, LateDays }
 import ../share/clock { at, date, minute }
 import ./commutes { Details, to_town }
 import ./departures { Schedule, leaving_at, timetable }
@@ -237,5 +237,71 @@ test "the line doesn't say that there's no later bus when one is passed over" {
     winter.town.organizer.send(Server.departures.set_retired(winter.town.seen(2), true))
     expect winter.answer()
       == catch_half_past() + " / If you miss the 7:30 AM, we can't recommend a later bus."
+  })
+}
+
+// Ann is due at 08:20.
+table Slot    | line: Str | leaves: Str | shown: Str {
+  half_past   | "42"      | "07:30"     | "7:30 AM"
+  quarter_to  | "42"      | "07:45"     | "7:45 AM"
+  eight       | "9"       | "08:00"     | "8:00 AM"
+  twenty_past | "42"      | "08:20"     | "8:20 AM"
+}
+
+table Ride | arrives: Str {
+  on_time  | "08:15"
+  late     | "08:35"
+  missing  | "never"
+}
+
+// Seven trips, oldest first, or just four of them.
+data Record { rides: [Ride; 7], is_new: Bool }
+
+// The 08:20 can't have arrived on time.
+fn Record.rides_of(self, slot: Slot) -> List<Ride> {
+  @rides[..if @is_new { 4 } else { 7 }].map(ride => {
+    if slot is :twenty_past and ride is :on_time { Ride.late } else { ride }
+  })
+}
+
+// The ticket's words, with none of the page's functions.
+fn line_after_missing(missed: Slot, records: [Record]) -> Text {
+  var line = "If you miss the {missed.shown}, we can't recommend a later bus."
+  var most_on_time = -1
+  for slot in Slot.all {
+    rides = records[Int(slot)].rides_of(slot)
+    if not (missed.leaves < slot.leaves < "08:20") or rides.size < 5 { continue }
+    on_time = rides.count(ride => ride is :on_time)
+    if on_time <= most_on_time or rides[2..].all(ride => ride is :missing) { continue }
+    most_on_time = on_time
+    line = "If you miss the {missed.shown}, catch the {slot.shown} on line {slot.line}. "
+      + "It got there by 8:20 AM on {on_time} of its 7 trips."
+  }
+
+  line
+}
+
+test "whatever the records, an answer ends by naming its own bus, and what to do if I miss that" (
+  later: [Record; 3],
+  late_days: LateDays,
+) {
+  set_time_limit(5m)
+
+  // The 07:30 was always on time, so there's always a bus to catch.
+  records = [Record { rides: [:on_time; 7], is_new: false }, later[0], later[1], later[2]]
+  play_winter(winter => {
+    winter.accept(late_days)
+    for slot in Slot.all {
+      id = winter.town.bus_ids.get(Int(slot)) else add_bus(winter, slot.line, slot.leaves)
+      for i, ride in records[Int(slot)].rides_of(slot) {
+        winter.ann.send(reporting(id, winter_days()[i], ride.arrives))
+      }
+    }
+
+    told = winter.answer()
+    leading = Slot.all.first_where(slot => told.starts_with("Catch the / {slot.shown}"))
+      else panic("no bus leads")
+
+    expect told.ends_with(" / {line_after_missing(leading, records)}")
   })
 }
