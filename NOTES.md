@@ -52,7 +52,7 @@ Days set aside:
 - Of two good departures that leave in the same minute, the one with the smaller share of late trips is recommended.
 - The bus that leads the answer has the chart's "Catch this", is drawn on the first screen, and is the one that the report form offers. Each slipping bus's row says so.
 - Of the later running buses that have five trips, came on one of their recent trips and leave before I have to arrive, the fallback is the one that was late on the smallest share of its trips, unrounded. Of equal shares it's the first to leave, and if those leave together, either. It may be on any line, be slipping, or be late more often than I accept, even every time.
-- On the commute's screen and the first screen, an answer that leads with a bus ends with its fallback, or says that there's no bus to fall back on. "No bus to count on" has no such line.
+- On the commute's screen and the first screen, an answer that leads with a bus ends with "If you miss the 7:30 AM", giving that bus's time, and then its fallback or "we can't recommend a later bus". "No bus to count on" has no such line.
 - Wherever a bus's dots are drawn, its recent trips are larger, ringed, and in a strip of their own above the older ones. One that never came is a cross at the end of that strip.
 - A range has a first day, a last day that isn't before it, and a reason of 1 to 60 characters that isn't blank. It can be of any length, past or to come, and can be removed but not edited. If it would share a day with others, the refusal names the earliest.
 - A trip that's set aside stays in its bus's table with the reason, unless only disabled riders reported it. An answer says how many of its leading bus's trips were set aside.

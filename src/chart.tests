@@ -64,7 +64,8 @@ test "dragging the deadline changes the answer" {
     tab.type("Move the deadline", "{8 * 60 + 50}")
     expect tab.value("I must arrive by") == "08:50" and tab.count(css("circle.late")) == 0
     expect sign_of(tab)
-      == "Catch the / 8:00 AM 42 / It got there by 8:50 AM on 5 of its 6 trips." + no_fallback
+      == "Catch the / 8:00 AM 42 / It got there by 8:50 AM on 5 of its 6 trips."
+        + no_fallback("8:00 AM")
   })
 }
 

@@ -38,7 +38,8 @@ test "false reports stop counting while their rider is disabled, and count again
 
     // Screens that are already open follow.
     town.organizer.send(Server.people.set_disabled(bo_id, true))
-    told = "Catch the / 7:45 AM 42 / It got there by 8:20 AM on 10 of its 10 trips." + no_fallback
+    told = "Catch the / 7:45 AM 42 / It got there by 8:20 AM on 10 of its 10 trips."
+      + no_fallback("7:45 AM")
     expect becomes_true(15s, () => tabs.all(tab => sign_of(tab) == told))
 
     kill()

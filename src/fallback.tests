@@ -45,7 +45,7 @@ fn catch_half_past() -> Text { catch_the("7:30 AM 42", "40 of its 40") }
 test "both screens end with the fallback, whose figures follow the reports that count" {
   play_three_buses(roadworks(), winter => {
     told = catch_half_past()
-      + " / If you miss it, catch the 7:45 AM on line 42. "
+      + " / If you miss the 7:30 AM, catch the 7:45 AM on line 42. "
       + "It got there by 8:20 AM on 30 of its 40 trips."
     expect winter.answer() == told
 
@@ -66,11 +66,12 @@ test "the fallback follows my deadline, and there's no such line without a bus t
       (
         "08:10",
         "Catch the / 7:30 AM 42 / It got there by 8:10 AM on 40 of its 40 trips."
-          + or_else_catch("7:45 AM on line 42", "8:10 AM", "0 of its 40"),
+          + or_else_catch("7:30 AM", "7:45 AM on line 42", "8:10 AM", "0 of its 40"),
       ),
       (
         "08:35",
-        "Catch the / 8:00 AM 42 / It got there by 8:35 AM on 40 of its 40 trips." + no_fallback,
+        "Catch the / 8:00 AM 42 / It got there by 8:35 AM on 40 of its 40 trips."
+          + no_fallback("8:00 AM"),
       ),
       (
         "07:50",
@@ -95,7 +96,8 @@ test "the fallback may be on another line, and goes by its share of late trips" 
     }
 
     expect winter.answer()
-      == catch_half_past() + or_else_catch("7:55 AM on line 9", "8:20 AM", "16 of its 20")
+      == catch_half_past()
+        + or_else_catch("7:30 AM", "7:55 AM on line 9", "8:20 AM", "16 of its 20")
 
     to_late = Edit.of(reports.Arrival.at(at("08:15")), :at(at("08:35")))
     _ = winter.ann.send(Server.reports.update(nine, date("2026-12-18"), to_late))
@@ -116,12 +118,13 @@ test "the fallback leaves out days that are set aside, and buses that are retire
     expect winter.answer()
       == catch_the("7:45 AM 42", "30 of its 30")
         + " / That's not counting 10 trips set aside."
-        + or_else_catch("8:00 AM on line 42", "8:20 AM", "0 of its 30")
+        + or_else_catch("7:45 AM", "8:00 AM on line 42", "8:20 AM", "0 of its 30")
 
     remove_first_range(winter)
     winter.town.organizer.send(Server.departures.set_retired(winter.town.seen(1), true))
     expect winter.answer()
-      == catch_half_past() + or_else_catch("8:00 AM on line 42", "8:20 AM", "0 of its 40")
+      == catch_half_past()
+        + or_else_catch("7:30 AM", "8:00 AM on line 42", "8:20 AM", "0 of its 40")
   })
 }
 
@@ -145,7 +148,7 @@ test "a bus just after midnight is the fallback for one just before it" {
     be_due_at(night, "00:40")
     expect night.answer()
       == "Catch the / 11:50 PM N1 / It got there by 12:40 AM on 5 of its 5 trips."
-        + or_else_catch("12:05 AM on line N1", "12:40 AM", "3 of its 5")
+        + or_else_catch("11:50 PM", "12:05 AM on line N1", "12:40 AM", "3 of its 5")
   })
 }
 
@@ -156,10 +159,11 @@ test "I'm not sent to a bus that leaves after I'm due, nor to one before its fif
     nine = add_bus(winter, "9", "07:55")
     for day in winter_days()[..4] { winter.ann.send(reporting(nine, day, "08:35")) }
     leading = catch_the("7:45 AM 42", "40 of its 40")
-    expect winter.answer() == leading + no_fallback
+    expect winter.answer() == leading + no_fallback("7:45 AM")
 
     winter.ann.send(reporting(nine, "2027-01-08", "08:15"))
-    expect winter.answer() == leading + or_else_catch("7:55 AM on line 9", "8:20 AM", "1 of its 5")
+    expect winter.answer()
+      == leading + or_else_catch("7:45 AM", "7:55 AM on line 9", "8:20 AM", "1 of its 5")
   })
 }
 
@@ -177,7 +181,7 @@ pub fn play_missing_week(scene: fn(Winter)) {
 
 test "a bus that came on none of its recent trips is passed over, until one is corrected" {
   play_missing_week(winter => {
-    or_eight = or_else_catch("8:00 AM on line 42", "8:20 AM", "0 of its 40")
+    or_eight = or_else_catch("7:30 AM", "8:00 AM on line 42", "8:20 AM", "0 of its 40")
     warning =
       " / The 7:45 AM on line 42 is slipping. It got there by 8:20 AM on 35 of its 40 trips, "
         + "but was late on 5 of its last 5."
@@ -209,12 +213,12 @@ test "a bus that leaves in the minute that I'm due is passed over" {
     (twenty_past, ten_to) = (add_bus(winter, "42", "08:20"), add_bus(winter, "42", "07:50"))
     for day in winter_days()[30..] { winter.ann.send(reporting(twenty_past, day, "08:50")) }
     for day in winter_days()[36..] { winter.ann.send(reporting(ten_to, day, "08:15")) }
-    expect winter.answer() == catch_half_past() + no_fallback
+    expect winter.answer() == catch_half_past() + no_fallback("7:30 AM")
 
     be_due_at(winter, "08:21")
     expect winter.answer()
       == "Catch the / 7:30 AM 42 / It got there by 8:21 AM on 40 of its 40 trips."
-        + or_else_catch("8:20 AM on line 42", "8:21 AM", "0 of its 10")
+        + or_else_catch("7:30 AM", "8:20 AM on line 42", "8:21 AM", "0 of its 10")
   })
 }
 

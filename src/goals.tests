@@ -32,7 +32,7 @@ test "a saved goal puts its bus on that rider's first screen, until they forget 
     tab.click("Commutes")
     expect sign_of(tab)
       == "Catch the / 7:45 AM 42 / It got there by 8:30 AM on 4 of its 5 trips."
-        + or_else_catch("8:00 AM on line 42", "8:30 AM", "3 of its 6")
+        + or_else_catch("7:45 AM", "8:00 AM on line 42", "8:30 AM", "3 of its 6")
     expect tab.is_visible("By 8:30 AM, and late at most 4 days in 20")
     expect tab.count(css(".commute")) == 0 and bo.send(Server.goals.mine()).is_empty()
 

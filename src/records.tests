@@ -36,11 +36,13 @@ pub fn reported_town() -> (Timetable, TestClient, TestClient) {
 pub fn sign_of(tab: BrowserTab) -> Text { tab.texts(css(".sign p")).join(" / ") }
 
 // The last line of a sign. `record` is such as "38 of its 40".
-pub fn or_else_catch(bus: Str, deadline: Str, record: Str) -> Text {
-  " / If you miss it, catch the {bus}. It got there by {deadline} on {record} trips."
+pub fn or_else_catch(missed: Str, bus: Str, deadline: Str, record: Str) -> Text {
+  " / If you miss the {missed}, catch the {bus}. It got there by {deadline} on {record} trips."
 }
 
-pub const no_fallback = " / If you miss it, there's no bus to fall back on."
+pub fn no_fallback(missed: Str) -> Text {
+  " / If you miss the {missed}, we can't recommend a later bus."
+}
 
 test "a rider is told the latest bus that meets their goal, which lasts through a reload" {
   play(() => {
@@ -50,15 +52,16 @@ test "a rider is told the latest bus that meets their goal, which lasts through 
     slipping =
       " / The 8:00 AM on line 42 is slipping. It got there by 8:30 AM on 3 of its 6 trips, "
         + "but was late on 3 of its last 5."
-    or_quarter_to = or_else_catch("7:45 AM on line 42", "8:30 AM", "4 of its 5")
-    or_eight = or_else_catch("8:00 AM on line 42", "8:30 AM", "3 of its 6")
+    or_quarter_to = or_else_catch("7:30 AM", "7:45 AM on line 42", "8:30 AM", "4 of its 5")
+    or_eight = or_else_catch("7:45 AM", "8:00 AM on line 42", "8:30 AM", "3 of its 6")
+    or_none = no_fallback("8:00 AM")
     for (late_days, leaves, on_time, warning, fallback) in [
       (3, "7:30", "5 of its 5", "", or_quarter_to[..]),
       (4, "7:45", "4 of its 5", "", or_eight[..]),
       (9, "7:45", "4 of its 5", "", or_eight[..]),
       (10, "7:45", "4 of its 5", slipping[..], or_eight[..]),
-      (12, "8:00", "3 of its 6", "", no_fallback),
-      (19, "8:00", "3 of its 6", "", no_fallback),
+      (12, "8:00", "3 of its 6", "", or_none[..]),
+      (19, "8:00", "3 of its 6", "", or_none[..]),
     ] {
       tab.type("Late days in 20", "{late_days}")
       expect sign_of(tab)

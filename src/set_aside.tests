@@ -143,7 +143,7 @@ test "trips on days that are set aside count toward nothing, until the range is 
     set_days_aside(winter, "2026-11-30", "2026-12-11", "Roadworks")
     told = catch_the("7:45 AM 42", "30 of its 30")
       + " / That's not counting 10 trips set aside."
-      + no_fallback
+      + no_fallback("7:45 AM")
     expect becomes_true(15s, () => sign_of(left_open) == told)
     for is_restarted in [false, true] {
       if is_restarted {
@@ -175,7 +175,7 @@ test "trips on days that are set aside count toward nothing, until the range is 
 test "a trip that's set aside isn't a recent one, nor one of the five that a bus needs" {
   play_winter(winter => {
     winter.report(["2027-01-01", "2027-01-07"])
-    expect winter.answer() == catch_the("7:45 AM 42", "38 of its 40") + no_fallback
+    expect winter.answer() == catch_the("7:45 AM 42", "38 of its 40") + no_fallback("7:45 AM")
 
     set_days_aside(winter, "2027-01-05", "2027-01-05", "Snow")
     expect winter.answer()

@@ -73,7 +73,9 @@ pub fn warning_of_quarter_to(record: Str) -> Text {
     + "but was late on 2 of its last 5."
 }
 
-pub fn or_quarter_to(record: Str) -> Text { or_else_catch("7:45 AM on line 42", "8:20 AM", record) }
+pub fn or_quarter_to(record: Str) -> Text {
+  or_else_catch("7:30 AM", "7:45 AM on line 42", "8:20 AM", record)
+}
 
 test "a slipping bus is named below a safer one, unless I accept that much, or none of it" {
   are_reported_first = each(false, true)
@@ -92,7 +94,7 @@ test "a slipping bus is named below a safer one, unless I accept that much, or n
     for (late_days, told, chosen, slipping_rows) in [
       (2, safer + warning_of_quarter_to("38 of its 40") + fallback, "7:30 AM", 1),
       (7, safer + warning_of_quarter_to("38 of its 40") + fallback, "7:30 AM", 1),
-      (8, catch_the("7:45 AM 42", "38 of its 40") + no_fallback, "7:45 AM", 0),
+      (8, catch_the("7:45 AM 42", "38 of its 40") + no_fallback("7:45 AM"), "7:45 AM", 0),
       (0, safer + fallback, "7:30 AM", 0),
     ] {
       winter.accept(late_days)
@@ -126,7 +128,7 @@ test "a bus starts and stops slipping as reports come in, or stop counting" {
 
     left_open = winter.open_commute()
     winter.ann.send(reporting(bus, "2027-01-11", "08:15"))
-    recovered = catch_the("7:45 AM 42", "39 of its 41") + no_fallback
+    recovered = catch_the("7:45 AM 42", "39 of its 41") + no_fallback("7:45 AM")
     expect winter.answer() == recovered and becomes_true(15s, () => sign_of(left_open) == recovered)
 
     bo.send(reporting(bus, "2027-01-11", "never"))
@@ -146,7 +148,7 @@ test "if every good bus is slipping, I'm told that there's none safer, until the
     expect winter.answer()
       == catch_the("7:45 AM 42", "38 of its 40")
         + " / It's slipping. It was late on 2 of its last 5, but there's none safer."
-        + no_fallback
+        + no_fallback("7:45 AM")
     tab = winter.open_commute()
     expect tab.texts(css(".bus .slipping")) == ["slipping: late on 2 of its last 5"; 2]
     expect tab.texts(css(".chosen strong")) == ["7:45 AM"]
@@ -157,7 +159,7 @@ test "if every good bus is slipping, I'm told that there's none safer, until the
     expect winter.answer()
       == catch_the("7:45 AM 9", "37 of its 40")
         + warning_of_quarter_to("38 of its 40")
-        + no_fallback
+        + no_fallback("7:45 AM")
     tab.reload()
     expect tab.texts(css(".chosen .line")) == ["9"] and tab.count(css(".chosen .slipping")) == 0
   })

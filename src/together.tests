@@ -97,7 +97,7 @@ test "timetables, reports and goals last through a restart" with test_tabs {
     start([])
     expect sign_of(ann.open_tab("/"))
       == "Catch the / 7:45 AM 42 / It got there by 8:30 AM on 4 of its 5 trips."
-        + or_else_catch("8:00 AM on line 42", "8:30 AM", "3 of its 6")
+        + or_else_catch("7:45 AM", "8:00 AM on line 42", "8:30 AM", "3 of its 6")
     expect reports_by(bo).size == 7
   })
 }

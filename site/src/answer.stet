@@ -62,12 +62,13 @@ pub view Warning(told: Advice, goal: Goal) {
 
 pub view Fallback(buses: [Bus], leading: Bus, goal: Goal) {
   <p class="fallback">
+    "If you miss the {time_text(leading.leaves)}, "
     if advice.fallback(buses, leading, goal.deadline) is some(bus) {
-      "If you miss it, catch the "
+      "catch the "
       <strong>"{time_text(bus.leaves)} on line {bus.line}"</strong>
       ". It {on_time_text(bus, goal)}."
     } else {
-      "If you miss it, there's no bus to fall back on."
+      "we can't recommend a later bus."
     }
   </p>
 }
