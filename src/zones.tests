@@ -12,7 +12,7 @@ import ./reports { Arrival, report_of, reporting, reports_by }
 
 with scenarios
 
-fn daily_in(zone: Str) -> Details { Details { ..to_town, days: :daily, zone } }
+pub fn daily_in(zone: Str) -> Details { Details { ..to_town, days: :daily, zone } }
 
 // Expects a report to be refused just before a time in UTC, such as "2027-03-02 09:00", and to be
 // saved at that time.
