@@ -1,12 +1,16 @@
 // A commute has one clock, which is the one that reports are accepted by.
-import test_tabs { BrowserTab }
-import server/scenarios { host }
+import calls { Edit }
+import test_tabs { BrowserTab, css }
+import time
+import tzdata
+import server/scenarios { checkpoint, host, move_clock, wait }
+import ../share/clock { date }
 import ./account { joined }
 import ./departures { timetable }
 import ./main { install, start_on }
 import ./records
-import ./reports { report_of, reports_by }
-import ./zones { daily_in }
+import ./reports { report_of, reporting, reports_by }
+import ./zones { daily_in, moving }
 
 with scenarios, test_tabs
 
@@ -41,5 +45,83 @@ test "“Just now” doesn't go by a phone whose clock is ten minutes slow" {
     })
 
     expect reports_by(ann) == [report_of(bus, "2027-01-08", "08:10")]
+  })
+}
+
+// What the server's own rules make of its own time, as "2027-01-08 09:42".
+fn server_time_in(zone: Str) -> Text {
+  now = Moment.checked_from_ms(checkpoint().at) else panic("not a time")
+  tzdata.load(zone)?.format("%F %H:%M", now) else panic("not a zone")
+}
+
+test "“Just now” goes by the server's rules in every zone, in winter and in summer" {
+  set_time_limit(5m)
+  day = each("2027-01-08", "2027-07-08")
+  install(() => {
+    start_on(day, "13:42")
+    town = timetable(["07:30"], daily_in("UTC"))
+    tab = joined("ann").open_tab("/commutes/{town.id}")
+    tab.click("Report a bus")
+    var last_zone = "UTC", wrong = List<Text>()
+    for zone in tzdata.names() {
+      _ = town.organizer.send(moving(town, last_zone, zone))
+      last_zone = zone
+      wait(1s)
+      before = server_time_in(zone)
+      tab.click("Just now")
+      if not [before, server_time_in(zone)].has(filled_in(tab)) { wrong.push(zone) }
+    }
+
+    expect wrong == []
+  })
+}
+
+table Zone | title: Str {
+  havana   | "America/Havana"
+  new_york | "America/New_York"
+  nepal    | "Asia/Kathmandu"
+  samoa    | "Pacific/Pago_Pago"
+}
+
+// Up to two days either way.
+type MinutesOff = Int where -2880 <= it <= 2880
+type DayOfYear = Int where 0 <= it < 365
+
+test "whatever my device's clock says, “Just now” is the last minute that can be reported" (
+  zone: Zone,
+  day: DayOfYear,
+  minute: clock.Minute,
+  phone_is_off_by: MinutesOff,
+  is_correction: Bool,
+) {
+  set_time_limit(5m)
+  install(() => {
+    start_on(
+      "{date("2027-01-01").plus_days(day) else panic("not a day")}",
+      "{clock.time_at(minute)}",
+    )
+    now = time.parse("{server_time_in(zone.title)}:00Z") else panic("not a time")
+    (left, arrives) = (now - 30m, "{time.time_of_day(now)}")
+    bus = copy timetable(["{time.time_of_day(left)}"], daily_in(zone.title)).bus_ids[0]
+    (ann, phone, day_left) = (joined("ann"), host("phone"), "{time.date(left)}")
+    too_soon = reporting(bus, day_left, "{time.time_of_day(now + 1m)}")
+    expect ann.send(too_soon) fails e and e.message.contains("still to come")
+
+    if is_correction { ann.send(reporting(bus, day_left, "never")) }
+    phone.move_clock(1m * phone_is_off_by)
+    phone.run_function(() => {
+      if is_correction {
+        tab = ann.open_tab("/reports")
+        tab.click(css(`button[aria-label^="Change your report"]`))
+        for label in ["Edit", "It got there", "Just now", "Save"] { tab.click(label) }
+      } else {
+        tab = ann.open_tab("/buses/{bus}")
+        tab.click("Report this bus")
+        expect tab.value("Day it was due to leave") == "{time.date(now)}"
+        for label in ["Just now", "Send report"] { tab.click(label) }
+      }
+    })
+
+    expect reports_by(ann) == [report_of(bus, day_left, arrives)]
   })
 }

@@ -67,7 +67,7 @@ test "the last 90 days are counted on the commute's calendar" {
 
 // ## A change of zone
 
-fn moving(town: Timetable, old_zone: Str, new_zone: Str) -> ExportCall<Details> {
+pub fn moving(town: Timetable, old_zone: Str, new_zone: Str) -> ExportCall<Details> {
   Server.commutes.update(town.id, Edit.of(daily_in(old_zone), daily_in(new_zone)))
 }
 

@@ -1,6 +1,7 @@
 // The page. Each screen is a view with an address. To add one, write it in a file of its own and
 // import that file here.
 import calls { CallError }
+import locale
 import site
 import ./layout { Layout }
 import ./account_screen
@@ -12,6 +13,9 @@ import ./reports_screen
 import ./reset_screens
 import ./timetable_screens
 import ./welcome { Welcome }
+
+// A browser's rules for a time zone may not be the server's.
+claim never uses locale.utc_offset
 
 // The page's settings, which an ordinary app leaves as they are.
 const config = site.Config {}
