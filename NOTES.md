@@ -15,6 +15,9 @@ Who may do what:
 Timetables:
 - A departure is saved as I filled it in. Once "Add a departure" has opened, only I change what's in it.
 
+Clocks:
+- A commute has one clock, whatever device I use. It's the one that reports are accepted by, and "Just now" and the day that the report form offers go by it.
+
 Reports:
 - Only I can make, change or delete my reports. Not even an organizer can.
 - Nobody else is shown which buses I've reported, or when I have to arrive. But if I'm disabled, whoever compares the records before and after may work out what I reported.
@@ -62,7 +65,7 @@ Days set aside:
 - When the clocks go back, a time in the repeated hour can be reported while the clock shows that time or a later one. So 01:40 is refused from the second 01:00 until the second 01:40. When they go forward, a skipped time can be reported from the jump on.
 - A ride goes by the clock, even when the clocks change. So 01:45 to 03:15 counts as 90 minutes on the night that they go forward, and one that ends earlier on the clock than it began can't be reported when they go back.
 - A ride takes from one minute to six hours, which catches a mix-up of AM and PM. It may pass midnight, and belongs to the day on which it left.
-- "Just now" fills in the day as well as the time, so that the report is of the ride that has just ended. It fills in nothing on a report of an earlier day.
+- "Just now" fills in the day as well as the time, so that the report is of the ride that has just ended. It fills in nothing on a report of an earlier day. It can't be pressed until the page has had the commute's clock from the server, and then works with no signal too.
 - I have one report for each bus and day. A second is refused, and I can change the first. If I gave the wrong bus or day, I delete it and report again.
 - A new report has to be for one of the last 90 days, and for a date on which that bus leaves. Whatever a saved report's date, I can change or delete it, and it counts unless its day is set aside.
 - A bus that leaves from 00:00 to 02:59 runs in the night after each of the commute's days, and its reports carry the calendar date on which it left. So on a Monday to Friday commute, it's reported for Tuesday to Saturday. The form says so, and a refusal names those days.

@@ -8,6 +8,8 @@ During a disruption, a bus whose last five trips fall short is called slipping, 
 
 A commute's day runs from 03:00 to 02:59, so the 00:05 is an evening bus. A departure that's at most six hours before or after the deadline on the clock is taken to be just that far from it. Otherwise both are placed in that one day. So a 22:30 will do for 04:30, but "leaves too late" for 04:31.
 
+A commute's clock is the server's time, in the commute's zone. The zone rules come from the copy of IANA's tz database that Stet builds into the server, which is now 2026f (`stet doc tzdata`), and never from a browser or the server's system. They can go out of date: if a country changes its clocks, its commutes are wrong, with no warning, until the server is built with a newer copy. The page is sent those rules, and asks for the server's time every 30 seconds, so a device's own clock and zone needn't be right.
+
 ## Starting it
 It's written in Stet, and needs Node 22.15 or later.
 
@@ -68,7 +70,7 @@ For any buses and any goal (share/advice.stet and share/clock.stet):
 The page works out the answer from the buses that the server sends. How it does so is only tested: that it uses those buses and the rider's goal, shows each bus with its own figures, and gives the leading bus's fallback without changing that bus or the warning.
 
 About privacy (src/privacy.stet):
-- When I save, change or forget a goal, nobody else gets a different reply from the seven queries that read buses, ranges, reports and goals. The server's other calls are only tested, and how long a reply takes isn't covered.
+- When I save, change or forget a goal, nobody else gets a different reply from the eight queries that read buses, ranges, zone rules, reports and goals. The server's other calls are only tested, and how long a reply takes isn't covered.
 
 That nobody is shown who reported a bus is only tested.
 
@@ -77,7 +79,7 @@ That nobody is shown who reported a bus is only tested.
 - The order of buses, trips and reports, that no bus or report is sent twice, each trip's count of reports, and the first screen's counts. src/history.tests compares these with plain lists, over drawn histories of reports, corrections, deletions, retirements, changes of zone, ranges being added and removed, and riders being disabled and enabled, on two commutes.
 - Particular days on which the clocks change.
 - Starting on an earlier release's data: someone who was already disabled, a report of Sunday night's bus, and a line that's listed twice (src/upgrade.tests). Those scenes don't reach a start's check of the rows, so its test for buses listed twice is only tried by itself.
-- The day and time that "Just now" fills in.
+- The day and time that "Just now" fills in, in every zone, and on a device whose clock is wrong (src/one_clock.tests). The compiler checks that the page never asks the browser for a zone's offset, and that only one of its files calls `Clock.now`.
 - The figures, tables and dots on each screen, including which dots are ringed, the reason beside a trip, and the forms' note that a day is set aside. Also the goal that a commute opens at, and the nearest deadline that's offered when no bus will do.
 - That visitors see nothing, and that no reply tells anyone else, even an admin, who reported a bus, unless that person is disabled or enabled. Whoever runs the server can read reports and goals, and in a small group people may guess.
 - Accounts, and who may invite, disable or give a role.

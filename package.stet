@@ -13,6 +13,8 @@ limits src/main.stet
 // The sites that the page may load from or send to. It checks each address against this as it runs (stet doc NEEDS, Pages).
 limits site
   may connect to self
+  // The device's clock may be wrong, so only this file reads it, and corrects it by the server's.
+  only site/src/commute_clock may use Clock.now
 
 ui site/
 shared share/  // Both the server and the page may import these files, so anyone can read them.

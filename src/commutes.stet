@@ -19,6 +19,13 @@ pub data Commute {
 
 pub Commute is fields.Fields
 
+// When a zone's clocks change, as a TZif file. A browser's own rules may differ from the server's.
+pub type ZoneRules = List<u8>
+
+pub fn Commute.zone_rules(self) -> ZoneRules {
+  tzdata.tzif(@zone) else panic("a commute's zone was checked when it was saved")
+}
+
 // What the form holds. `zone` is none until one has been picked.
 pub data Details {
   origin: StopName,

@@ -2,11 +2,11 @@
 import server/backend { User }
 import ../share/advice { Bus, Goal }
 import ./commutes
-import ./commutes { Commute }
+import ./commutes { Commute, ZoneRules }
 import ./records
 import ./state { State }
 
-pub data Usual { commute: Commute, goal: Goal, buses: List<Bus> }
+pub data Usual { commute: Commute, zone_rules: ZoneRules, goal: Goal, buses: List<Bus> }
 
 export query mine(user: User, db: State) -> List<Usual> {
   claim succeeds and every usual in result {
@@ -24,7 +24,12 @@ export query mine(user: User, db: State) -> List<Usual> {
   commutes.all(db)
     .map(commute => (commute, db.own_goal(user, commute.id)))
     .filter_map(((commute, goal)) => some((commute, try goal)))
-    .map(((commute, goal)) => Usual { commute, goal, buses: records.running_buses(db, commute.id) })
+    .map(((commute, goal)) => Usual {
+      commute,
+      zone_rules: commute.zone_rules(),
+      goal,
+      buses: records.running_buses(db, commute.id),
+    })
 }
 
 export query for_commute(user: User, db: State, commute_id: Text) -> Goal? {

@@ -1,5 +1,6 @@
 // A commute has one clock, which is the one that reports are accepted by.
 import calls { Edit }
+import test_server
 import test_tabs { BrowserTab, css }
 import time
 import tzdata
@@ -123,5 +124,67 @@ test "whatever my device's clock says, “Just now” is the last minute that ca
     })
 
     expect reports_by(ann) == [report_of(bus, day_left, arrives)]
+  })
+}
+
+test "“Just now” keeps the server's time with no signal, and as the clocks go forward" {
+  install(() => {
+    // New York's clocks go from 02:00 to 03:00 at 07:00 UTC.
+    start_on("2027-03-14", "06:58")
+    bus = copy timetable(["01:45"], daily_in("America/New_York")).bus_ids[0]
+    (ann, phone) = (joined("ann"), host("phone"))
+    phone.move_clock(-10m)
+    phone.run_function(() => {
+      tab = ann.open_tab("/buses/{bus}")
+      tab.set_network(:offline)
+      wait(3m)
+      for label in ["Report this bus", "Just now"] { tab.click(label) }
+      expect filled_in(tab) == "2027-03-14 03:01"
+    })
+  })
+}
+
+test "an open form keeps the server's time when the device's clock is put right" {
+  (phone_is_off_by, was_hidden) = (each(-25h, 25h), each(false, true))
+  install(() => {
+    start_on("2027-01-08", "08:10")
+    (bus, ann, phone) = (copy timetable(["07:30"]).bus_ids[0], joined("ann"), host("phone"))
+    phone.move_clock(phone_is_off_by)
+    tab = phone.run_function(() => ann.open_tab("/buses/{bus}"))
+
+    // Outside `run_function`, and during any `wait`, a tab has the server's own clock.
+    tab.click("Report this bus")
+    if was_hidden {
+      tab.hide()
+      tab.show()
+    } else {
+      wait(35s)
+    }
+
+    expect tab.value("Day it was due to leave") == "2027-01-08"
+    tab.click("Just now")
+    expect filled_in(tab) == "2027-01-08 08:10"
+  })
+}
+
+test "“Just now” waits for the server's time, and a slow answer doesn't put that behind" {
+  install(() => {
+    start_on("2027-01-08", "08:10")
+    (bus, ann) = (copy timetable(["07:30"]).bus_ids[0], joined("ann"))
+    tab = ann.open_tab("/buses/{bus}")
+    tab.set_network(:lost_request(test_server.every_time), only: "time_now")
+    tab.reload()
+    tab.click("Report this bus")
+    expect tab.is_disabled("Just now")
+
+    tab.set_network(:ok)
+    next_minute = date("2027-01-08").at(clock.at("08:11"))
+    wait(Duration.from_ms(next_minute.ms() - checkpoint().at) - 3s)
+    tab.hide()
+    tab.set_network(:late_reply(1500ms), only: "time_now")
+    tab.show()
+    wait(3s)
+    tab.click("Just now")
+    expect filled_in(tab) == "2027-01-08 08:11"
   })
 }

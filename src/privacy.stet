@@ -83,6 +83,18 @@ pub fn hidden_from_days_set_aside(
   hides(edit db, viewer, owner, change, it => records.days_set_aside(viewer, it, id))
 }
 
+pub fn hidden_from_zone_rules(
+  edit db: State,
+  viewer: User,
+  owner: User,
+  change: Change,
+  id: Text,
+) -> ProofOnly<Bool> fails nothing {
+  claim result
+
+  hides(edit db, viewer, owner, change, it => records.zone_rules(viewer, it, id))
+}
+
 pub fn hidden_from_my_reports(
   edit db: State,
   viewer: User,

@@ -1,16 +1,24 @@
 // The pooled record of each departure, which every rider can read.
 import time
-import server/backend { User }
+import server/backend { Now, User }
 import ../share/advice { Bus }
 import ../share/ranges { Range }
 import ./commutes
-import ./commutes { Commute }
+import ./commutes { Commute, ZoneRules }
 import ./departures
 import ./state { State }
 
 // `buses` are those that are running, earliest first.
-pub data CommuteRecord { commute: Commute, buses: List<Bus> }
-pub data BusRecord { commute: Commute, bus: Bus, is_retired: Bool, ranges: List<Range> }
+pub data CommuteRecord { commute: Commute, zone_rules: ZoneRules, buses: List<Bus> }
+
+pub data BusRecord {
+  commute: Commute,
+  zone_rules: ZoneRules,
+  bus: Bus,
+  is_retired: Bool,
+  ranges: List<Range>,
+}
+
 pub data Summary { commute: Commute, bus_count: Int, trip_count: Int }
 
 export query summaries(_: User, db: State) -> List<Summary> {
@@ -24,7 +32,8 @@ export query of_commute(_: User, db: State, id: Text) -> CommuteRecord {
   claim succeeds == db.commutes.has(id)
   claim if succeeds { are_running_buses(db, id, result.buses) }
 
-  CommuteRecord { commute: commutes.find(db, id), buses: running_buses(db, id) }
+  commute = commutes.find(db, id)
+  CommuteRecord { commute, zone_rules: commute.zone_rules(), buses: running_buses(db, id) }
 }
 
 export query of_bus(_: User, db: State, id: Text) -> BusRecord {
@@ -34,8 +43,10 @@ export query of_bus(_: User, db: State, id: Text) -> BusRecord {
 
   departure = departures.find(db, id)
   commute_ranges = db.ranges_of(departure.commute_id)
+  commute = commutes.find(db, departure.commute_id)
   BusRecord {
-    commute: commutes.find(db, departure.commute_id),
+    commute,
+    zone_rules: commute.zone_rules(),
     bus: with_trips(db, id, departure, commute_ranges),
     is_retired: departure.is_retired,
     ranges: commute_ranges,
@@ -47,6 +58,13 @@ export query days_set_aside(_: User, db: State, commute_id: Text) -> List<Range>
 
   db.ranges_of(commute_id)
 }
+
+export query zone_rules(_: User, db: State, commute_id: Text) -> ZoneRules {
+  commutes.find(db, commute_id).zone_rules()
+}
+
+// This is a query of its own, since one that takes `now` and is shown runs every 2 seconds.
+export query time_now(_: User, now: Now) -> Moment { now }
 
 pub fn running_buses(db: State, commute_id: Str) -> List<Bus> {
   claim are_running_buses(db, commute_id, result)

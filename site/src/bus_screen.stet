@@ -31,6 +31,7 @@ view BusScreen(id: Text) at "/buses/{id}" in Shell {
       <ReportButton
         key={id}
         commute={@record.commute}
+        zone_rules={@record.zone_rules}
         buses={[@bus]}
         likely_id={id}
         class="primary"

@@ -42,6 +42,7 @@ view CommuteScreen(
       <ReportButton
         key={id}
         commute={@record.commute}
+        zone_rules={@record.zone_rules}
         buses={@record.buses}
         likely_id={@chosen_id}
         class="primary"

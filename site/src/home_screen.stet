@@ -69,6 +69,7 @@ view UsualCard(usual: Usual) {
         <ReportButton
           key={@commute.id}
           commute={@commute}
+          zone_rules={usual.zone_rules}
           buses={usual.buses}
           likely_id={@chosen?.id}
         >

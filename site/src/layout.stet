@@ -6,6 +6,7 @@ import widgets/dialog
 import widgets/menus
 import widgets/toasts
 import widgets/tooltips
+import ./commute_clock { FollowServerClock }
 import ./sign_in { SignInAgain }
 import ../../src/account
 
@@ -52,6 +53,7 @@ pub view Shell(children: view()) in Layout {
     </header>
     <main class="flow">children()</main>
   </div>
+  <FollowServerClock/>
   <dialog.ConfirmDialog/>
   <toasts.ToastList/>
   <tooltips.Tooltips/>

@@ -7,15 +7,18 @@ import widgets/toasts
 import ../../share/advice { Bus }
 import ../../share/clock
 import ../../share/ranges
-import ../../src/commutes { Commute }
+import ../../src/commutes { Commute, ZoneRules }
 import ../../src/records
 import ../../src/reports { Arrival, ListedReport, Report }
+import ./commute_clock
+import ./commute_clock { local_now }
 import ./layout { DialogButtons, Field }
 import ./wording { commute_name, time_text }
 
 // `likely_id` is the bus to offer first.
 pub view ReportButton(
   commute: Commute,
+  zone_rules: ZoneRules,
   buses: [Bus],
   likely_id: Text?,
   children: view(),
@@ -27,6 +30,7 @@ pub view ReportButton(
   if @is_open {
     <NewReportDialog
       commute={commute}
+      zone_rules={zone_rules}
       buses={buses}
       likely_id={likely_id}
       on.close={@is_open = false}
@@ -34,8 +38,14 @@ pub view ReportButton(
   }
 }
 
-view NewReportDialog(commute: Commute, buses: [Bus], likely_id: Text?, on.close) {
-  var today = time.date(local_now(commute))
+view NewReportDialog(
+  commute: Commute,
+  zone_rules: ZoneRules,
+  buses: [Bus],
+  likely_id: Text?,
+  on.close,
+) {
+  var today = time.date(local_now(zone_rules))
 
   // This is a var so that someone else's report can't change the bus while the dialog is open.
   var first_id: Text = likely_id else ""
@@ -59,9 +69,11 @@ view NewReportDialog(commute: Commute, buses: [Bus], likely_id: Text?, on.close)
   }
 
   task follow_the_date {
+    restart on commute_clock.server_lead, zone_rules
+
     loop {
+      @today = time.date(local_now(zone_rules))
       await sleep(1m)
-      @today = time.date(local_now(commute))
     }
   }
 
@@ -106,6 +118,7 @@ view NewReportDialog(commute: Commute, buses: [Bus], likely_id: Text?, on.close)
       />
       <ArrivalFields
         commute={commute}
+        zone_rules={zone_rules}
         arrival={edit @draft.arrival}
         on.just_now={
           @draft.arrival.at.set(whole_minute(value))
@@ -121,6 +134,7 @@ view NewReportDialog(commute: Commute, buses: [Bus], likely_id: Text?, on.close)
 
 pub view EditReportDialog(listed: ListedReport, on.close) {
   live report = listed.report
+  live zone_rules = Server.records.zone_rules(listed.commute.id)
   var draft = Draft.of(listed.report.arrival)
   var is_too_old = false
 
@@ -144,6 +158,7 @@ pub view EditReportDialog(listed: ListedReport, on.close) {
       />
       <ArrivalFields
         commute={listed.commute}
+        zone_rules={@zone_rules}
         arrival={edit @draft}
         on.just_now={
           @is_too_old = day_left(clock.minute_of(listed.leaves), value) != @report.day
@@ -173,7 +188,12 @@ view SetAsideNote(commute_id: Text, day: time.Date?, leaves: clock.Minute?) {
 
 // The time starts blank. The worst report wins, so a default that was sent unread would do harm.
 // `on.just_now` is sent `local_now`, since a time means nothing without its day.
-view ArrivalFields(commute: Commute, edit arrival: Draft<Arrival>, on.just_now: Moment) {
+view ArrivalFields(
+  commute: Commute,
+  zone_rules: read ZoneRules?,
+  edit arrival: Draft<Arrival>,
+  on.just_now: Moment,
+) {
   <fieldset class="outcomes">
     <legend>"What happened"</legend>
     <label><input type="radio" value="at" checked={edit @arrival}/>"It got there"</label>
@@ -187,17 +207,16 @@ view ArrivalFields(commute: Commute, edit arrival: Draft<Arrival>, on.just_now: 
         value={edit @arrival.at}
         required
       />
-      <button type="button" class="link" on.click={on.just_now(local_now(commute))}>
+      <button
+        type="button"
+        class="link"
+        disabled={zone_rules is none or commute_clock.server_lead is none}
+        on.click={if zone_rules is some(rules) { on.just_now(local_now(rules)) }}
+      >
         "Just now"
       </button>
     </div>
   }
-}
-
-// A Moment whose date and time in UTC are those on the commute's clocks.
-fn local_now(commute: Commute) -> Moment {
-  now = Clock.now()
-  now + (locale.utc_offset(now, commute.zone) else locale.utc_offset(now) else 0s)
 }
 
 fn whole_minute(local: Moment) -> time.TimeOfDay {
