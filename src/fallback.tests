@@ -35,7 +35,7 @@ fn add_bus(winter: Winter, line: Str, leaves: Str) -> Text {
   winter.town.organizer.send(Server.departures.add(winter.town.id, schedule))
 }
 
-fn be_due_at(winter: Winter, deadline: Str) {
+pub fn be_due_at(winter: Winter, deadline: Str) {
   goal = Goal { deadline: minute(deadline), late_days: 2 }
   winter.ann.send(Server.goals.save(winter.town.id, goal))
 }
