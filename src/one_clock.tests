@@ -50,7 +50,7 @@ test "“Just now” doesn't go by a phone whose clock is ten minutes slow" {
 }
 
 // What the server's own rules make of its own time, as "2027-01-08 09:42".
-fn server_time_in(zone: Str) -> Text {
+pub fn server_time_in(zone: Str) -> Text {
   now = Moment.checked_from_ms(checkpoint().at) else panic("not a time")
   tzdata.load(zone)?.format("%F %H:%M", now) else panic("not a zone")
 }
@@ -77,7 +77,7 @@ test "“Just now” goes by the server's rules in every zone, in winter and in 
   })
 }
 
-table Zone | title: Str {
+pub table Zone | title: Str {
   havana   | "America/Havana"
   new_york | "America/New_York"
   nepal    | "Asia/Kathmandu"
@@ -85,7 +85,7 @@ table Zone | title: Str {
 }
 
 // Up to two days either way.
-type MinutesOff = Int where -2880 <= it <= 2880
+pub type MinutesOff = Int where -2880 <= it <= 2880
 type DayOfYear = Int where 0 <= it < 365
 
 test "whatever my device's clock says, “Just now” is the last minute that can be reported" (
