@@ -16,7 +16,7 @@ Timetables:
 - A departure is saved as I filled it in. Once "Add a departure" has opened, only I change what's in it.
 
 Clocks:
-- A commute has one clock, whatever device I use. It's the one that reports are accepted by, and "Just now" and the day that the report form offers go by it.
+- A commute has one clock, whatever device I use. It's the one that reports are accepted by, and "Just now", the day that the report form offers and whether today is set aside go by it.
 
 Reports:
 - Only I can make, change or delete my reports. Not even an organizer can.
@@ -59,6 +59,7 @@ Days set aside:
 - Wherever a bus's dots are drawn, its recent trips are larger, ringed, and in a strip of their own above the older ones. One that never came is a cross at the end of that strip.
 - A range has a first day, a last day that isn't before it, and a reason of 1 to 60 characters that isn't blank. It can be of any length, past or to come, and can be removed but not edited. If it would share a day with others, the refusal names the earliest.
 - A trip that's set aside stays in its bus's table with the reason, unless only disabled riders reported it. An answer says how many of its leading bus's trips were set aside.
+- While a range covers the present moment, its commute's answer says that today is set aside, and why, whether or not buses run today. That's on both screens, below any warning and above the fallback, and "No bus to count on" has it too. An open screen follows the clock within a minute. The line changes no bus, figure or warning.
 - I can make, change and delete reports for a day that's set aside, and the forms for making and changing one say that it is.
 - Times are whole minutes on the clock in the commute's time zone, wherever the rider's device is.
 - Edits of a line, stops, days or zone are corrections, and the record stays. When a commute's time zone is changed, its departures, reports and ranges keep their days and clock times.

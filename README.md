@@ -4,7 +4,7 @@ Commuters pool their real arrival times, and the app names the latest bus that g
 
 An organizer enters each commute's timetable. Riders report when a bus got there, or that it never came, and see each departure as a spread of arrival dots. They say when they must arrive and how many late days in twenty they can accept, and can save that so that their bus is on the first screen. The answer ends with a fallback, which is their best chance if they miss that bus. NOTES.md has the rules.
 
-During a disruption, a bus whose last five trips fall short is called slipping, and the answer leads with a safer one. Organizers can set the disrupted days aside on the commute's timetable, so that their trips count toward nothing.
+During a disruption, a bus whose last five trips fall short is called slipping, and the answer leads with a safer one. Organizers can set the disrupted days aside on the commute's timetable, so that their trips count toward nothing. While today is one of those, the answer says so.
 
 A commute's day runs from 03:00 to 02:59, so the 00:05 is an evening bus. A departure that's at most six hours before or after the deadline on the clock is taken to be just that far from it. Otherwise both are placed in that one day. So a 22:30 will do for 04:30, but "leaves too late" for 04:31.
 
@@ -55,7 +55,7 @@ For any saved data (src/records.stet, src/goals.stet, src/access.stet, share/tri
 - A bus's record has exactly one trip for each day on which that bus has a report that counts, and no others. Each trip's outcome is the worst of those reports. A report counts unless its rider is disabled or its day is set aside.
 - A trip is set aside exactly when its bus was due to leave during one of its commute's ranges, which runs from 03:00 on the first day to 02:59 after the last. Such trips are kept apart from the record. They too take the worst report, and leave out disabled riders.
 - A rider who asks for a commute's ranges, or for one of its buses, is sent all of those ranges and no others.
-- The first screen is sent each commute for which the rider has saved a goal, with that goal and the commute's running buses.
+- The first screen is sent each commute for which the rider has saved a goal, with that goal, the commute's running buses and its ranges.
 
 A bus is *good enough* if it has at least five trips, and was late no more often than the rider accepts. One that never came counts as late. Only trips that count are looked at, and "before", "later" and "latest" go by the commute's day, as described at the top.
 
@@ -80,6 +80,7 @@ That nobody is shown who reported a bus is only tested.
 - Particular days on which the clocks change.
 - Starting on an earlier release's data: someone who was already disabled, a report of Sunday night's bus, and a line that's listed twice (src/upgrade.tests). Those scenes don't reach a start's check of the rows, so its test for buses listed twice is only tried by itself.
 - The day and time that "Just now" fills in, in every zone, and on a device whose clock is wrong (src/one_clock.tests). The compiler checks that the page never asks the browser for a zone's offset, and that only one of its files calls `Clock.now`.
+- That an answer says when today is set aside, and only then (src/today.tests). That a new departure's form holds what its organizer left in it (src/new_departure.tests).
 - The figures, tables and dots on each screen, including which dots are ringed, the reason beside a trip, and the forms' note that a day is set aside. Also the goal that a commute opens at, and the nearest deadline that's offered when no bus will do.
 - That visitors see nothing, and that no reply tells anyone else, even an admin, who reported a bus, unless that person is disabled or enabled. Whoever runs the server can read reports and goals, and in a small group people may guess.
 - Accounts, and who may invite, disable or give a role.

@@ -9,7 +9,7 @@ pub data Range { key id: Text, first: time.Date, last: time.Date, reason: Text }
 
 pub Range is fields.Fields
 
-// The range that sets aside the trip that leaves at this time, on this date of the calendar.
+// The range that covers this time, on this date of the calendar. A trip goes by when it leaves.
 pub fn covering(ranges: [Range], day: time.Date, leaves: Minute) -> read Range? {
   from ranges
 

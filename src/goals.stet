@@ -1,17 +1,25 @@
 // The goal that a rider usually has for a commute, which only they can see.
 import server/backend { User }
 import ../share/advice { Bus, Goal }
+import ../share/ranges { Range }
 import ./commutes
 import ./commutes { Commute, ZoneRules }
 import ./records
 import ./state { State }
 
-pub data Usual { commute: Commute, zone_rules: ZoneRules, goal: Goal, buses: List<Bus> }
+pub data Usual {
+  commute: Commute,
+  zone_rules: ZoneRules,
+  goal: Goal,
+  buses: List<Bus>,
+  ranges: List<Range>,
+}
 
 export query mine(user: User, db: State) -> List<Usual> {
   claim succeeds and every usual in result {
     db.own_goal(user, usual.commute.id) == usual.goal
       and records.are_running_buses(db, usual.commute.id, usual.buses)
+      and db.are_ranges_of(usual.commute.id, usual.ranges)
   }
 
   claim every id: Text {
@@ -29,6 +37,7 @@ export query mine(user: User, db: State) -> List<Usual> {
       zone_rules: commute.zone_rules(),
       goal,
       buses: records.running_buses(db, commute.id),
+      ranges: db.ranges_of(commute.id),
     })
 }
 

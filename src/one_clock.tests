@@ -78,10 +78,10 @@ test "“Just now” goes by the server's rules in every zone, in winter and in 
 }
 
 pub table Zone | title: Str {
-  havana   | "America/Havana"
-  new_york | "America/New_York"
-  nepal    | "Asia/Kathmandu"
-  samoa    | "Pacific/Pago_Pago"
+  havana       | "America/Havana"
+  new_york     | "America/New_York"
+  nepal        | "Asia/Kathmandu"
+  samoa        | "Pacific/Pago_Pago"
 }
 
 // Up to two days either way.

@@ -11,9 +11,9 @@
 }
 .headline .line { font-size: 0.45em; line-height: 1.5 }
 .headline.no-bus { font-size: 1.8rem }
-p.slipping, p.fallback { margin-top: 0.4rem; padding-top: 0.7rem; border-top: 1px solid color-mix(in srgb, var(--sign-text) 25%, transparent) }
-p.slipping { display: flex; gap: 0.5rem }
-.slipping :global(svg) { flex: none; margin-top: 0.2em; color: var(--sign-lit) }
+p.caution, p.fallback { margin-top: 0.4rem; padding-top: 0.7rem; border-top: 1px solid color-mix(in srgb, var(--sign-text) 25%, transparent) }
+p.caution { display: flex; gap: 0.5rem }
+.caution :global(svg) { flex: none; margin-top: 0.2em; color: var(--sign-lit) }
 .fallback { color: color-mix(in srgb, var(--sign-text) 85%, var(--sign)) }
 .fallback strong { font-weight: 600 }
 button { align-self: start; margin-top: 0.4rem; background: var(--sign-text); color: var(--sign) }

@@ -1,16 +1,27 @@
 // The sign that says which bus to catch, or why there's none.
 import icons { Icon }
+import time
 import ../../share/advice { Advice, Bus, Goal }
 import ../../share/clock { Minute }
+import ../../share/ranges { Range }
+import ../../src/commutes { ZoneRules }
+import ./commute_clock { running_clock }
 import ./wording { recent_text, standard_text, time_text }
 
-pub view Answer(buses: [Bus], goal: Goal, on.choose_deadline: Minute) {
+pub view Answer(
+  buses: [Bus],
+  goal: Goal,
+  commute_ranges: [Range],
+  zone_rules: ZoneRules,
+  on.choose_deadline: Minute,
+) {
   live told = advice.advise(buses, goal)
 
   <div class="sign" role="status">
     if @told.leading_bus() is some(bus) {
       <BusToCatch bus={bus} goal={goal}/>
       <Warning told={@told} goal={goal}/>
+      <TodaySetAside commute_ranges={commute_ranges} zone_rules={zone_rules}/>
       <Fallback buses={buses} leading={bus} goal={goal}/>
     } else {
       <NoBus goal={goal}/>
@@ -26,6 +37,7 @@ pub view Answer(buses: [Bus], goal: Goal, on.choose_deadline: Minute) {
       } else {
         <p>"The buses that have five trips or more have failed to come too often."</p>
       }
+      <TodaySetAside commute_ranges={commute_ranges} zone_rules={zone_rules}/>
     }
   </div>
 }
@@ -43,18 +55,34 @@ pub view BusToCatch(bus: Bus, goal: Goal) {
 pub view Warning(told: Advice, goal: Goal) {
   match told {
     :no_bus | :steady(_) => {}
-    :safer(_, slipping) => <p class="slipping">
+    :safer(_, slipping) => <p class="caution slipping">
       <Icon name={icons.triangle_alert}/>
       <span>
         <strong>"The {time_text(slipping.leaves)} on line {slipping.line} is slipping."</strong>
         " It {on_time_text(slipping, goal)}, but was {recent_text(slipping, goal)}."
       </span>
     </p>
-    :none_safer(slipping) => <p class="slipping">
+    :none_safer(slipping) => <p class="caution slipping">
       <Icon name={icons.triangle_alert}/>
       <span>
         <strong>"It's slipping."</strong>
         " It was {recent_text(slipping, goal)}, but there's none safer."
+      </span>
+    </p>
+  }
+}
+
+// This draws nothing unless one of the ranges covers the present moment.
+pub view TodaySetAside(commute_ranges: [Range], zone_rules: ZoneRules) {
+  live clocks = running_clock(zone_rules)
+  live minute = clock.minute_of(time.time_of_day(@clocks.local))
+
+  if ranges.covering(commute_ranges, time.date(@clocks.local), @minute) is some(range) {
+    <p class="caution">
+      <Icon name={icons.triangle_alert}/>
+      <span>
+        <strong class="reason">"Today is set aside for “{range.reason}”."</strong>
+        " This answer is for ordinary days."
       </span>
     </p>
   }

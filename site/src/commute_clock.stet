@@ -34,3 +34,20 @@ pub fn local_now(rules: ZoneRules) -> Moment {
   clocks = zone.parse_tzif(rules) else panic("the server sends valid rules")
   now + 1s * clocks.offset_at(now).seconds
 }
+
+// Keeps `local_now` up to date for a view that shows it.
+pub helper running_clock(rules: ZoneRules) {
+  var last_read = local_now(rules)
+  pub live local = @last_read
+
+  pub fn catch_up() { @last_read = local_now(rules) }
+
+  task tick {
+    restart on rules, @server_lead, tab.visible
+
+    loop {
+      catch_up()
+      await sleep(10s)
+    }
+  }
+}

@@ -61,6 +61,8 @@ view CommuteScreen(
       <Answer
         buses={@record.buses}
         goal={@goal}
+        commute_ranges={@ranges}
+        zone_rules={@record.zone_rules}
         on.choose_deadline={choose(Goal { ..@goal, deadline: value })}
       />
     </div>

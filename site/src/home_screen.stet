@@ -4,7 +4,7 @@ import ../../share/advice
 import ../../src/account
 import ../../src/goals { Usual }
 import ../../src/records { Summary }
-import ./answer { BusToCatch, Fallback, NoBus, Warning }
+import ./answer { BusToCatch, Fallback, NoBus, TodaySetAside, Warning }
 import ./chart { SingleSpread }
 import ./layout { Shell }
 import ./report_forms { ReportButton }
@@ -57,12 +57,16 @@ view UsualCard(usual: Usual) {
         <div class="sign">
           <BusToCatch bus={bus} goal={usual.goal}/>
           <Warning told={@told} goal={usual.goal}/>
+          <TodaySetAside commute_ranges={usual.ranges} zone_rules={usual.zone_rules}/>
           <Fallback buses={usual.buses} leading={bus} goal={usual.goal}/>
         </div>
         <SingleSpread bus={bus} deadline={usual.goal.deadline} prefix="By "/>
       </div>
     } else {
-      <div class="sign"><NoBus goal={usual.goal}/></div>
+      <div class="sign">
+        <NoBus goal={usual.goal}/>
+        <TodaySetAside commute_ranges={usual.ranges} zone_rules={usual.zone_rules}/>
+      </div>
     }
     <div class="row">
       if not usual.buses.is_empty() {

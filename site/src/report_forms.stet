@@ -11,7 +11,7 @@ import ../../src/commutes { Commute, ZoneRules }
 import ../../src/records
 import ../../src/reports { Arrival, ListedReport, Report }
 import ./commute_clock
-import ./commute_clock { local_now }
+import ./commute_clock { local_now, running_clock }
 import ./layout { DialogButtons, Field }
 import ./wording { commute_name, time_text }
 
@@ -45,7 +45,8 @@ view NewReportDialog(
   likely_id: Text?,
   on.close,
 ) {
-  var today = time.date(local_now(zone_rules))
+  live clocks = running_clock(zone_rules)
+  live today = time.date(@clocks.local)
 
   // This is a var so that someone else's report can't change the bus while the dialog is open.
   var first_id: Text = likely_id else ""
@@ -66,15 +67,6 @@ view NewReportDialog(
   fn fill_in_day() {
     local = @got_there else return
     @draft.day.set(@leaves.map(it => day_left(it, local)) else time.date(local))
-  }
-
-  task follow_the_date {
-    restart on commute_clock.server_lead, zone_rules
-
-    loop {
-      @today = time.date(local_now(zone_rules))
-      await sleep(1m)
-    }
   }
 
   <dialog.Dialog aria-label="New report" on.close={on.close()}>
@@ -122,7 +114,7 @@ view NewReportDialog(
         arrival={edit @draft.arrival}
         on.just_now={
           @draft.arrival.at.set(whole_minute(value))
-          @today = time.date(value)  // On a phone that has just woken, the task is behind.
+          @clocks.catch_up()  // On a phone that has just woken, it may be behind.
           @got_there = value
           fill_in_day()
         }
