@@ -70,7 +70,7 @@ Days set aside:
 - I have one report for each bus and day. A second is refused, and I can change the first. If I gave the wrong bus or day, I delete it and report again.
 - A new report has to be for one of the last 90 days, and for a date on which that bus leaves. Whatever a saved report's date, I can change or delete it, and it counts unless its day is set aside.
 - A bus that leaves from 00:00 to 02:59 runs in the night after each of the commute's days, and its reports carry the calendar date on which it left. So on a Monday to Friday commute, it's reported for Tuesday to Saturday. The form says so, and a refusal names those days.
-- "Add a departure" opens with the line of the departure that was last added or moved. After I add one, it clears the times and keeps my line. After Back or a reload, what I had typed is only quoted if the form might now have another line.
+- "Add a departure" opens with the line of the departure that was last added or moved. After I add one, it clears the times and keeps my line. After Back or a reload, what I had typed is quoted, and not put back, if the form now opens with another line, or if I had added a bus on a new one.
 - A retired departure isn't drawn or recommended, and takes no new reports. It keeps its record, and can be brought back.
 - A commute can't have two running departures of the same line at the same time, since they'd split one bus's record. Case, outer spaces, U+200B, U+200C, U+200D, U+2060, U+FEFF and U+00AD don't make a different line.
 - If an earlier release saved a pair that differ only by those invisible characters, both still run. An organizer can retire or rename either, and an edit that would leave them a pair is refused.

@@ -8,7 +8,7 @@ During a disruption, a bus whose last five trips fall short is called slipping, 
 
 A commute's day runs from 03:00 to 02:59, so the 00:05 is an evening bus. A departure that's at most six hours before or after the deadline on the clock is taken to be just that far from it. Otherwise both are placed in that one day. So a 22:30 will do for 04:30, but "leaves too late" for 04:31.
 
-A commute's clock is the server's time, in the commute's zone. The zone rules come from the copy of IANA's tz database that Stet builds into the server, which is now 2026f (`stet doc tzdata`), and never from a browser or the server's system. They can go out of date: if a country changes its clocks, its commutes are wrong, with no warning, until the server is built with a newer copy. The page is sent those rules, and asks for the server's time every 30 seconds, so a device's own clock and zone needn't be right.
+A commute's clock is the server's time, in the commute's zone. The zone rules come from the copy of IANA's tz database that Stet builds into the server, which is now 2026f (`stet doc tzdata`), and never from a browser or the server's system. They can go out of date: if a country changes its clocks, its commutes are wrong, with no warning, until the server is built with a newer copy. The page is sent those rules, and asks for the server's time every 30 seconds, so a device's own clock and zone needn't be right. Between two answers it counts on by the device's clock, so if that's reset, the page is off until the next one.
 
 ## Starting it
 It's written in Stet, and needs Node 22.15 or later.
@@ -67,7 +67,7 @@ For any buses and any goal (share/advice.stet and share/clock.stet):
 - The answer is "No bus to count on" only if none is good enough. One case of that is only tested: when every good bus is slipping, the latest of them still leads.
 - The fallback is chosen from the buses that have at least five trips, came on at least one of their five latest, and leave later than the missed one but before the deadline. It's the one that was late on the smallest share of its trips, and then the first to leave. There's none only if there's none to choose from.
 
-The page works out the answer from the buses that the server sends. How it does so is only tested: that it uses those buses and the rider's goal, shows each bus with its own figures, and gives the leading bus's fallback without changing that bus or the warning.
+The page works out the answer from the buses that the server sends. How it does so is only tested: that it uses those buses and the rider's goal, shows each bus with its own figures, and names the leading bus and its fallback in the last line, without changing that bus or the warning.
 
 About privacy (src/privacy.stet):
 - When I save, change or forget a goal, nobody else gets a different reply from the eight queries that read buses, ranges, zone rules, reports and goals. The server's other calls are only tested, and how long a reply takes isn't covered.
