@@ -5,7 +5,8 @@ import ../share/service_days { ServiceDays }
 import ./account { joined }
 import ./commutes { Details, to_town }
 import ./departures { timetable }
-import ./main { install, play, start_on }
+import ./helpers/clocks { start_on }
+import ./main { install, play }
 import ./records { report_days, sign_of }
 import ./reports { report_of, reporting, reports_by }
 

@@ -4,11 +4,12 @@ import test_server
 import test_tabs { BrowserTab, css }
 import time
 import tzdata
-import server/scenarios { checkpoint, host, move_clock, wait }
+import server/scenarios { host, wait }
 import ../share/clock { date }
 import ./account { joined }
 import ./departures { timetable }
-import ./main { install, start_on }
+import ./helpers/clocks { MinutesOff, Zone, server_time_in, start_on, time_until, utc }
+import ./main { install }
 import ./records
 import ./reports { report_of, reporting, reports_by }
 import ./zones { daily_in, moving }
@@ -49,12 +50,6 @@ test "“Just now” doesn't go by a phone whose clock is ten minutes slow" {
   })
 }
 
-// What the server's own rules make of its own time, as "2027-01-08 09:42".
-pub fn server_time_in(zone: Str) -> Text {
-  now = Moment.checked_from_ms(checkpoint().at) else panic("not a time")
-  tzdata.load(zone)?.format("%F %H:%M", now) else panic("not a zone")
-}
-
 test "“Just now” goes by the server's rules in every zone, in winter and in summer" {
   set_time_limit(5m)
   day = each("2027-01-08", "2027-07-08")
@@ -77,15 +72,6 @@ test "“Just now” goes by the server's rules in every zone, in winter and in 
   })
 }
 
-pub table Zone | title: Str {
-  havana       | "America/Havana"
-  new_york     | "America/New_York"
-  nepal        | "Asia/Kathmandu"
-  samoa        | "Pacific/Pago_Pago"
-}
-
-// Up to two days either way.
-pub type MinutesOff = Int where -2880 <= it <= 2880
 type DayOfYear = Int where 0 <= it < 365
 
 test "whatever my device's clock says, “Just now” is the last minute that can be reported" (
@@ -101,7 +87,7 @@ test "whatever my device's clock says, “Just now” is the last minute that ca
       "{date("2027-01-01").plus_days(day) else panic("not a day")}",
       "{clock.time_at(minute)}",
     )
-    now = time.parse("{server_time_in(zone.title)}:00Z") else panic("not a time")
+    now = utc(server_time_in(zone.title))
     (left, arrives) = (now - 30m, "{time.time_of_day(now)}")
     bus = copy timetable(["{time.time_of_day(left)}"], daily_in(zone.title)).bus_ids[0]
     (ann, phone, day_left) = (joined("ann"), host("phone"), "{time.date(left)}")
@@ -178,8 +164,7 @@ test "“Just now” waits for the server's time, and a slow answer doesn't put 
     expect tab.is_disabled("Just now")
 
     tab.set_network(:ok)
-    next_minute = date("2027-01-08").at(clock.at("08:11"))
-    wait(Duration.from_ms(next_minute.ms() - checkpoint().at) - 3s)
+    wait(time_until(utc("2027-01-08 08:11")) - 3s)
     tab.hide()
     tab.set_network(:late_reply(1500ms), only: "time_now")
     tab.show()

@@ -1,11 +1,12 @@
 // A scene starts on Monday, March 1, 2027, just after 09:00 UTC.
 import calls { ExportCall }
 import test_tabs { css }
-import server/scenarios { TestClient, checkpoint, move_clock, wait }
+import server/scenarios { TestClient, move_clock, wait }
 import ../share/clock { at, date }
 import ./account { joined }
 import ./commutes { to_town }
 import ./departures { leaving_at, rows_of, timetable }
+import ./helpers/clocks { move_clock_to }
 import ./main { play }
 import ./records { reported_town, sign_of }
 
@@ -184,7 +185,7 @@ fn daily_bus(leaves: Str) -> Text {
 // Goes to the end of a ride that left on March 3, and returns what the clocks then show.
 fn ride_on_march_3(leaves: Str, ride: clock.RideMinutes) -> Text {
   arrives = date("2027-03-03").at(at(leaves)) + 1m * ride
-  move_clock(Duration.from_ms(arrives.ms() - checkpoint().at))
+  move_clock_to(arrives)
   "{time.time_of_day(arrives)}"
 }
 

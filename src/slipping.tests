@@ -6,7 +6,8 @@ import ../share/clock { date, minute }
 import ./account { joined }
 import ./departures { Schedule, Timetable, leaving_at, timetable }
 import ./goals
-import ./main { install, start_on }
+import ./helpers/clocks { start_on }
+import ./main { install }
 import ./people { invited }
 import ./records { no_fallback, or_else_catch, sign_of }
 import ./reports { reporting }

@@ -1,19 +1,19 @@
 // What an answer says while today is set aside.
 import test_tabs { BrowserTab, css }
-import server/scenarios { becomes_true, checkpoint, host, move_clock, wait }
+import server/scenarios { becomes_true, host, wait }
 import ../share/advice { Goal }
-import ../share/clock { Minute, at, date, minute }
+import ../share/clock { Minute, at, minute }
 import ./account { joined }
 import ./commutes { Details, to_town }
 import ./departures { timetable }
 import ./fallback { be_due_at, play_missing_week }
 import ./goals
-import ./main { install, start_on }
-import ./one_clock { MinutesOff, Zone, server_time_in }
+import ./helpers/clocks { MinutesOff, Zone, server_time_in, start_on }
+import ./main { install }
 import ./records { or_else_catch, sign_of }
 import ./reports { reporting }
 import ./set_aside { remove_first_range, set_days_aside, setting_aside }
-import ./slipping { Winter, catch_the, or_quarter_to, play_winter, warning_of_quarter_to }
+import ./slipping { catch_the, or_quarter_to, play_winter, warning_of_quarter_to }
 import ./zones { daily_in }
 
 with scenarios, test_tabs

@@ -1,11 +1,11 @@
 // What has happened yet, on the days when the clocks change, and when a commute's zone does.
 import calls { Edit, ExportCall }
-import time
-import server/scenarios { TestClient, checkpoint, move_clock }
+import server/scenarios { move_clock }
 import ../share/clock { at, date }
 import ./account { joined }
 import ./commutes { Details, to_town }
 import ./departures { Timetable, timetable }
+import ./helpers/clocks { move_clock_to, utc }
 import ./main { play }
 import ./records
 import ./reports { Arrival, report_of, reporting, reports_by }
@@ -16,10 +16,9 @@ pub fn daily_in(zone: Str) -> Details { Details { ..to_town, days: :daily, zone 
 
 // Expects a report to be refused just before a time in UTC, such as "2027-03-02 09:00", and to be
 // saved at that time.
-fn expect_first_known(zone: Str, day: Str, leaves: Str, arrives: Str, utc: Str) {
+fn expect_first_known(zone: Str, day: Str, leaves: Str, arrives: Str, first_known: Str) {
   bus = copy timetable([leaves], daily_in(zone)).bus_ids[0]
-  first_known = time.parse("{utc}:00Z") else panic("not a time")
-  move_clock(Duration.from_ms(first_known.ms() - checkpoint().at) - 20s)
+  move_clock_to(utc(first_known) - 20s)
   ann = joined("ann")
   reason = if arrives == "never" { "isn't due to leave yet" } else { "still to come" }
   expect ann.send(reporting(bus, day, arrives)) fails e and e.message.contains(reason)
