@@ -3,11 +3,11 @@ import server/access_test { Customer }
 import server/scenarios { TestClient, anonymous }
 import server/two_worlds
 import ./account { joined, signed_in }
-import ./departures { Timetable, timetable }
-import ./goals { half_past_eight }
+import ./helpers/town { Timetable, half_past_eight, report_of, reporting, timetable }
 import ./main { play }
 import ./people { invited }
-import ./reports { report_of, reporting }
+import ./goals
+import ./reports
 
 // This fails if a user can see or change what's another's, or use what's only for organizers. It
 // finds each export by itself. If the app is meant to share something, list that here.

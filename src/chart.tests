@@ -2,10 +2,11 @@
 import test_tabs { BrowserTab, css }
 import server/scenarios
 import ./account { joined }
-import ./departures { timetable }
-import ./goals { half_past_eight }
+import ./helpers/screen { sign_of }
+import ./helpers/town { half_past_eight, reported_town, timetable }
 import ./main { play }
-import ./records { no_fallback, reported_town, sign_of }
+import ./records { no_fallback }
+import ./goals
 
 with scenarios, test_tabs
 

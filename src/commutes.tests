@@ -1,16 +1,10 @@
 import test_tabs { css, open_blank_tab }
-import server/scenarios { TestClient, anonymous }
+import server/scenarios { anonymous }
 import ./account { joined, sign_in_by_form, signed_in }
+import ./helpers/town { to_town }
 import ./main { play }
 import ./people { invited }
 import ./records
-
-pub const to_town = Details {
-  origin: "Mill Lane",
-  destination: "Town Hall",
-  days: :weekdays,
-  zone: "UTC",
-}
 
 test "an organizer adds a commute, corrects it and deletes it" with scenarios, test_tabs {
   play(() => {

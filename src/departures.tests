@@ -1,33 +1,10 @@
 import test_tabs { BrowserTab, css, role }
-import server/scenarios { TestClient, becomes_true, wait }
-import ../share/clock { at }
-import ./account { joined, signed_in }
-import ./commutes { to_town }
+import server/scenarios { becomes_true, wait }
+import ./account { joined }
+import ./helpers/screen { rows_of }
+import ./helpers/town { leaving_at, timetable, to_town }
 import ./main { play }
 import ./people { invited }
-
-// A bus on line 42 that's due half an hour after it leaves.
-pub fn leaving_at(leaves: Str) -> Schedule {
-  Schedule { line: "42", leaves: at(leaves), due: at(leaves).plus(30m) }
-}
-
-pub data Timetable { organizer: TestClient, id: Text, bus_ids: List<Text> }
-
-// Adds a commute that has these departures.
-pub fn timetable(times: [Str], details: commutes.Details = to_town) -> Timetable {
-  organizer = signed_in("admin")
-  id = organizer.send(Server.commutes.add(details))
-  bus_ids = times.map(leaves => organizer.send(Server.departures.add(id, leaving_at(leaves))))
-  Timetable { organizer, id, bus_ids }
-}
-
-pub fn Timetable.seen(self, position: Int) -> Seen<Departure> {
-  Seen.of(@organizer.send(Server.departures.list(@id))[position])
-}
-
-pub fn rows_of(tab: BrowserTab) -> List<Text> {
-  tab.texts(css("tbody tr")).filter(row => not row.is_empty())
-}
 
 test "an organizer enters departures, which are listed by time" with scenarios, test_tabs {
   play(() => {

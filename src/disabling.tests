@@ -5,13 +5,14 @@ import server/scenarios { TestClient, becomes_true, kill, start }
 import ../share/advice { Goal }
 import ../share/clock { minute }
 import ./account { joined, signed_in }
-import ./commutes { Details, to_town }
-import ./departures { leaving_at, rows_of, timetable }
+import ./commutes { Details }
+import ./helpers/screen { rows_of, sign_of }
+import ./helpers/town { leaving_at, report_days, reporting, reports_by, timetable, to_town }
 import ./main { play }
 import ./people { invited }
-import ./records { no_fallback, report_days, sign_of }
-import ./reports { reporting, reports_by }
+import ./records { no_fallback }
 import ./goals
+import ./departures
 
 with scenarios, test_tabs
 

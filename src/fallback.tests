@@ -1,19 +1,21 @@
 // What a rider is told to catch if they miss their bus.
 import calls { Edit }
-import test_tabs { css }
+import test_tabs
 import server/scenarios { becomes_true }
 import ../share/advice { Goal, LateDays }
 import ../share/clock { at, date, minute }
-import ./commutes { Details, to_town }
-import ./departures { Schedule, leaving_at, timetable }
+import ./commutes { Details }
+import ./departures { Schedule }
+import ./helpers/screen { sign_of }
+import ./helpers/town { leaving_at, reporting, timetable, to_town }
 import ./people { invited }
-import ./records { no_fallback, or_else_catch, sign_of }
-import ./reports { reporting }
+import ./records { no_fallback, or_else_catch }
 import ./set_aside { remove_first_range, set_days_aside }
 import ./slipping {
   Winter, catch_the, or_quarter_to, play_winter, warning_of_quarter_to, winter_days,
 }
 import ./goals
+import ./reports
 
 with scenarios, test_tabs
 

@@ -2,14 +2,14 @@ import calls { Seen }
 import test_tabs { css }
 import server/scenarios { becomes_true }
 import ./account { joined }
-import ./departures { timetable }
+import ./helpers/screen { sign_of }
+import ./helpers/town {
+  half_past_eight, report_of, reported_town, reporting, reports_by, timetable,
+}
 import ./main { play }
-import ./records { or_else_catch, reported_town, sign_of }
-import ./reports { report_of, reporting, reports_by }
+import ./records { or_else_catch }
 
 with scenarios, test_tabs
-
-pub const half_past_eight = Goal { deadline: 8 * 60 + 30, late_days: 4 }
 
 test "with no goal, a commute opens at the first quarter hour after its middle bus is due" {
   (middle, deadline) = each(("07:40", "08:15"), ("07:45", "08:30"), ("23:20", "00:00"))

@@ -8,14 +8,15 @@ import ../share/clock { date }
 import ../share/ranges { Range }
 import ../share/trips { Outcome, Trip }
 import ./account { signed_in }
-import ./commutes { Details, to_town }
+import ./commutes { Details }
 import ./departures { Departure, Schedule }
 import ./goals
+import ./helpers/town { reports_by, setting_aside, to_town }
 import ./main { play }
 import ./people { invited }
 import ./records
-import ./reports { Arrival, Report, reports_by }
-import ./set_aside { setting_aside }
+import ./reports { Arrival, Report }
+import ./set_aside
 
 with scenarios
 

@@ -3,7 +3,8 @@ import calls { Edit, Seen }
 import test_tabs { BrowserTab, css }
 import server/scenarios { TestClient, wait }
 import ../share/clock { at }
-import ./departures { Schedule, Timetable, leaving_at, new_departure_in, timetable }
+import ./departures { Schedule, new_departure_in }
+import ./helpers/town { Timetable, leaving_at, timetable }
 import ./main { play }
 import ./people { invited }
 

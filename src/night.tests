@@ -3,12 +3,11 @@ import test_tabs { css }
 import server/scenarios
 import ../share/service_days { ServiceDays }
 import ./account { joined }
-import ./commutes { Details, to_town }
-import ./departures { timetable }
+import ./commutes { Details }
 import ./helpers/clocks { start_on }
+import ./helpers/screen { sign_of }
+import ./helpers/town { report_days, report_of, reporting, reports_by, timetable, to_town }
 import ./main { install, play }
-import ./records { report_days, sign_of }
-import ./reports { report_of, reporting, reports_by }
 
 with scenarios, test_tabs
 

@@ -7,12 +7,10 @@ import tzdata
 import server/scenarios { host, wait }
 import ../share/clock { date }
 import ./account { joined }
-import ./departures { timetable }
 import ./helpers/clocks { MinutesOff, Zone, server_time_in, start_on, time_until, utc }
+import ./helpers/town { daily_in, moving, report_of, reporting, reports_by, timetable }
 import ./main { install }
 import ./records
-import ./reports { report_of, reporting, reports_by }
-import ./zones { daily_in, moving }
 
 with scenarios, test_tabs
 

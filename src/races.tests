@@ -5,13 +5,15 @@ import tasks
 import server/scenarios { Reply, wait }
 import ../share/clock { at }
 import ./account { joined }
-import ./commutes { Details, to_town }
-import ./departures { Timetable, leaving_at, timetable }
+import ./commutes { Details }
+import ./helpers/town {
+  Timetable, leaving_at, report_of, reporting, reports_by, setting_aside, timetable, to_town,
+}
 import ./main { play }
 import ./people { invited }
 import ./records
-import ./reports { report_of, reporting, reports_by }
-import ./set_aside { setting_aside }
+import ./departures
+import ./reports
 
 with scenarios
 

@@ -1,39 +1,14 @@
 import calls { Seen }
-import test_tabs { BrowserTab, css }
-import server/scenarios { TestClient, kill, start }
-import ../share/clock { date }
+import test_tabs { css }
+import server/scenarios { kill, start }
 import ./account { joined, signed_in }
-import ./departures { Timetable, rows_of, timetable }
+import ./helpers/screen { rows_of, sign_of }
+import ./helpers/town { report_days, report_of, reported_town, timetable }
 import ./main { play }
 import ./people { invited }
-import ./reports { report_of, reporting, reports_by }
+import ./reports
 
 with scenarios, test_tabs
-
-// Reports these arrivals, such as "08:01 never", on the weekdays from Monday, February 1.
-pub fn report_days(rider: TestClient, bus_id: Str, arrivals: Str) {
-  days = date("2027-02-01").through(date("2027-02-28")).filter(day => day.weekday() <= 5)
-  for i, arrives in arrivals.split(' ').list() {
-    rider.send(reporting(bus_id, "{days[i]}", arrives))
-  }
-}
-
-// For 08:30, the 07:30 is never late. The 07:45 is late on 1 of 5, but only by Bo's report. The
-// 08:00 is late on 3 of 6. The 08:05 has six reports, but only four trips, and the 08:40 has none.
-pub fn reported_town() -> (Timetable, TestClient, TestClient) {
-  town = timetable(["07:30", "07:45", "08:00", "08:05", "08:40"])
-  (ann, bo) = (joined("ann"), joined("bo"))
-  report_days(ann, town.bus_ids[0], "08:00 08:02 08:02 08:10 08:20")
-  report_days(ann, town.bus_ids[1], "08:15 08:16 08:18 08:30 08:25")
-  report_days(bo, town.bus_ids[1], "08:14 08:31")
-  report_days(ann, town.bus_ids[2], "08:28 08:29 never 08:30 08:35 08:50")
-  report_days(bo, town.bus_ids[2], "08:28 08:29 08:29")
-  report_days(ann, town.bus_ids[3], "08:25 08:25 08:25 08:25")
-  report_days(bo, town.bus_ids[3], "08:25 08:25")
-  (town, ann, bo)
-}
-
-pub fn sign_of(tab: BrowserTab) -> Text { tab.texts(css(".sign p")).join(" / ") }
 
 // The last line of a sign. `record` is such as "38 of its 40".
 pub fn or_else_catch(missed: Str, bus: Str, deadline: Str, record: Str) -> Text {

@@ -1,30 +1,17 @@
 // A scene starts on Monday, March 1, 2027, just after 09:00 UTC.
-import calls { ExportCall }
+import calls
 import test_tabs { css }
-import server/scenarios { TestClient, move_clock, wait }
+import server/scenarios { move_clock, wait }
 import ../share/clock { at, date }
 import ./account { joined }
-import ./commutes { to_town }
-import ./departures { leaving_at, rows_of, timetable }
 import ./helpers/clocks { move_clock_to }
+import ./helpers/screen { rows_of, sign_of }
+import ./helpers/town {
+  leaving_at, report_of, reported_town, reporting, reports_by, timetable, to_town,
+}
 import ./main { play }
-import ./records { reported_town, sign_of }
 
 with scenarios
-
-// `arrives` is a time, or "never".
-pub fn report_of(departure_id: Str, day: Str, arrives: Str) -> Report {
-  arrival: Arrival = if arrives == "never" { :never_came } else { :at(at(arrives)) }
-  Report { departure_id, day: date(day), arrival }
-}
-
-pub fn reporting(departure_id: Str, day: Str, arrives: Str) -> ExportCall<()> {
-  Server.reports.add(report_of(departure_id, day, arrives))
-}
-
-pub fn reports_by(rider: TestClient) -> List<Report> {
-  rider.send(Server.reports.mine()).map(it => copy it.report)
-}
 
 test "a report that can't be right is refused, with the reason" {
   play(() => {

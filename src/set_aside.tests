@@ -1,26 +1,21 @@
-import calls { Edit, ExportCall }
+import calls { Edit }
 import test_tabs { BrowserTab, css, role }
-import server/scenarios { TestClient, becomes_true, kill, start }
-import ../share/clock { date }
+import server/scenarios { becomes_true, kill, start }
 import ./account { joined }
-import ./departures { leaving_at, rows_of, timetable }
+import ./helpers/screen { rows_of, sign_of }
+import ./helpers/town {
+  leaving_at, ranges_seen_by, reporting, reports_by, setting_aside, timetable,
+}
 import ./main { play }
 import ./people { invited }
-import ./records { no_fallback, sign_of }
-import ./reports { reporting, reports_by }
+import ./records { no_fallback }
 import ./slipping {
   Winter, catch_the, or_quarter_to, play_winter, warning_of_quarter_to, winter_days,
 }
+import ./departures
+import ./reports
 
 with scenarios, test_tabs
-
-pub fn setting_aside(commute_id: Str, first: Str, last: Str, reason: Reason) -> ExportCall<Text> {
-  Server.set_aside.add(commute_id, NewRange { first: date(first), last: date(last), reason })
-}
-
-fn ranges_seen_by(rider: TestClient, commute_id: Str) -> List<Range> {
-  rider.send(Server.records.days_set_aside(commute_id))
-}
 
 fn set_aside_by_form(tab: BrowserTab, first: Str, last: Str, reason: Str) {
   tab.type(role(:field, "First day"), first)

@@ -4,13 +4,14 @@ import server/scenarios { TestClient, becomes_true }
 import ../share/advice { Goal, LateDays }
 import ../share/clock { date, minute }
 import ./account { joined }
-import ./departures { Schedule, Timetable, leaving_at, timetable }
+import ./departures { Schedule }
 import ./goals
 import ./helpers/clocks { start_on }
+import ./helpers/screen { sign_of }
+import ./helpers/town { Timetable, leaving_at, reporting, timetable }
 import ./main { install }
 import ./people { invited }
-import ./records { no_fallback, or_else_catch, sign_of }
-import ./reports { reporting }
+import ./records { no_fallback, or_else_catch }
 
 with scenarios, test_tabs
 

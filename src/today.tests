@@ -4,17 +4,16 @@ import server/scenarios { becomes_true, host, wait }
 import ../share/advice { Goal }
 import ../share/clock { Minute, at, minute }
 import ./account { joined }
-import ./commutes { Details, to_town }
-import ./departures { timetable }
+import ./commutes { Details }
 import ./fallback { be_due_at, play_missing_week }
 import ./goals
 import ./helpers/clocks { MinutesOff, Zone, server_time_in, start_on }
+import ./helpers/screen { sign_of }
+import ./helpers/town { daily_in, reporting, setting_aside, timetable, to_town }
 import ./main { install }
-import ./records { or_else_catch, sign_of }
-import ./reports { reporting }
-import ./set_aside { remove_first_range, set_days_aside, setting_aside }
+import ./records { or_else_catch }
+import ./set_aside { remove_first_range, set_days_aside }
 import ./slipping { catch_the, or_quarter_to, play_winter, warning_of_quarter_to }
-import ./zones { daily_in }
 
 with scenarios, test_tabs
 

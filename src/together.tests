@@ -4,11 +4,15 @@ import test_tabs { css }
 import server/scenarios { kill, start, wait }
 import ../share/clock { at }
 import ./account { joined }
-import ./departures { leaving_at, timetable }
-import ./goals { half_past_eight }
+import ./helpers/screen { sign_of }
+import ./helpers/town {
+  half_past_eight, leaving_at, report_of, reported_town, reporting, reports_by, timetable,
+}
 import ./main { play }
-import ./records { or_else_catch, reported_town, sign_of }
-import ./reports { report_of, reporting, reports_by }
+import ./records { or_else_catch }
+import ./departures
+import ./reports
+import ./goals
 
 with scenarios
 

@@ -1,18 +1,16 @@
 // What has happened yet, on the days when the clocks change, and when a commute's zone does.
-import calls { Edit, ExportCall }
+import calls { Edit }
 import server/scenarios { move_clock }
 import ../share/clock { at, date }
 import ./account { joined }
-import ./commutes { Details, to_town }
-import ./departures { Timetable, timetable }
 import ./helpers/clocks { move_clock_to, utc }
+import ./helpers/town { daily_in, moving, report_of, reporting, reports_by, timetable }
 import ./main { play }
 import ./records
-import ./reports { Arrival, report_of, reporting, reports_by }
+import ./reports { Arrival }
+import ./departures
 
 with scenarios
-
-pub fn daily_in(zone: Str) -> Details { Details { ..to_town, days: :daily, zone } }
 
 // Expects a report to be refused just before a time in UTC, such as "2027-03-02 09:00", and to be
 // saved at that time.
@@ -65,10 +63,6 @@ test "the last 90 days are counted on the commute's calendar" {
 }
 
 // ## A change of zone
-
-pub fn moving(town: Timetable, old_zone: Str, new_zone: Str) -> ExportCall<Details> {
-  Server.commutes.update(town.id, Edit.of(daily_in(old_zone), daily_in(new_zone)))
-}
 
 test "reports keep their days and times in a new zone, and its clocks judge the next ones" {
   play(() => {
