@@ -2,12 +2,14 @@
 import calls { Edit }
 import test_tabs { css }
 import server/scenarios { TestClient, becomes_true, kill, start }
-import ../share/advice { Goal }
-import ../share/clock { minute }
+import ../share/advice
+import ../share/clock
 import ./account { joined, signed_in }
 import ./commutes { Details }
 import ./helpers/screen { rows_of, sign_of }
-import ./helpers/town { leaving_at, report_days, reporting, reports_by, timetable, to_town }
+import ./helpers/town {
+  leaving_at, report_days, reporting, reports_by, saving_goal, timetable, to_town,
+}
 import ./main { play }
 import ./people { invited }
 import ./records { no_fallback }
@@ -32,7 +34,7 @@ test "false reports stop counting while their rider is disabled, and count again
     }
 
     as_made = reports_by(bo)
-    ann.send(Server.goals.save(town.id, Goal { deadline: minute("08:20"), late_days: 2 }))
+    ann.send(saving_goal(town.id, "08:20", 2))
     tabs = [ann.open_tab("/"), ann.open_tab("/commutes/{town.id}")]
     expect tabs.all(tab => sign_of(tab).starts_with("No bus to count on"))
     expect town.bus_ids.map(bus => report_counts(ann, bus).size) == [11, 11]

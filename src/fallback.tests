@@ -2,18 +2,17 @@
 import calls { Edit }
 import test_tabs
 import server/scenarios { becomes_true }
-import ../share/advice { Goal, LateDays }
+import ../share/advice { LateDays }
 import ../share/clock { at, date, minute }
 import ./commutes { Details }
-import ./departures { Schedule }
+import ./departures
 import ./helpers/screen { sign_of }
-import ./helpers/town { leaving_at, reporting, timetable, to_town }
+import ./helpers/town { reporting, timetable, to_town }
+import ./helpers/winter { Winter, play_missing_week, play_winter, winter_days }
 import ./people { invited }
 import ./records { no_fallback, or_else_catch }
-import ./set_aside { remove_first_range, set_days_aside }
-import ./slipping {
-  Winter, catch_the, or_quarter_to, play_winter, warning_of_quarter_to, winter_days,
-}
+import ./set_aside
+import ./slipping { catch_the, or_quarter_to, warning_of_quarter_to }
 import ./goals
 import ./reports
 
@@ -27,19 +26,9 @@ fn roadworks() -> List<Text> { winter_days()[10..20] }
 fn play_three_buses(late: List<Text>, scene: fn(Winter)) {
   play_winter(winter => {
     winter.report(late)
-    winter.report_bus(add_bus(winter, "42", "08:00"), "08:30", [], [])
+    winter.report_bus(winter.add_bus("42", "08:00"), "08:30", [], [])
     scene(winter)
   })
-}
-
-fn add_bus(winter: Winter, line: Str, leaves: Str) -> Text {
-  schedule = Schedule { ..leaving_at(leaves), line }
-  winter.town.organizer.send(Server.departures.add(winter.town.id, schedule))
-}
-
-pub fn be_due_at(winter: Winter, deadline: Str) {
-  goal = Goal { deadline: minute(deadline), late_days: 2 }
-  winter.ann.send(Server.goals.save(winter.town.id, goal))
 }
 
 fn catch_half_past() -> Text { catch_the("7:30 AM 42", "40 of its 40") }
@@ -84,7 +73,7 @@ test "the fallback follows my deadline, and there's no such line without a bus t
     ] {
       tab.type("I must arrive by", deadline)
       expect sign_of(tab) == told
-      be_due_at(winter, deadline)
+      winter.save_goal(deadline, 2)
       expect winter.answer() == told
     }
   })
@@ -92,7 +81,7 @@ test "the fallback follows my deadline, and there's no such line without a bus t
 
 test "the fallback may be on another line, and goes by its share of late trips" {
   play_three_buses(roadworks(), winter => {
-    nine = add_bus(winter, "9", "07:55")
+    nine = winter.add_bus("9", "07:55")
     for i, day in winter_days()[20..] {
       winter.ann.send(reporting(nine, day, if i < 4 { "08:35" } else { "08:15" }))
     }
@@ -109,20 +98,20 @@ test "the fallback may be on another line, and goes by its share of late trips" 
 
 test "a bus that leaves in the same minute as the leading one isn't the fallback" {
   play_three_buses(roadworks(), winter => {
-    winter.report_bus(add_bus(winter, "9", "07:30"), "08:00", winter_days()[..3], [])
+    winter.report_bus(winter.add_bus("9", "07:30"), "08:00", winter_days()[..3], [])
     expect winter.answer() == catch_half_past() + or_quarter_to("30 of its 40")
   })
 }
 
 test "the fallback leaves out days that are set aside, and buses that are retired" {
   play_three_buses(roadworks(), winter => {
-    set_days_aside(winter, "2026-11-30", "2026-12-11", "Roadworks")
+    winter.set_aside("2026-11-30", "2026-12-11", "Roadworks")
     expect winter.answer()
       == catch_the("7:45 AM 42", "30 of its 30")
         + " / That's not counting 10 trips set aside."
         + or_else_catch("7:45 AM", "8:00 AM on line 42", "8:20 AM", "0 of its 30")
 
-    remove_first_range(winter)
+    winter.remove_first_range()
     winter.town.organizer.send(Server.departures.set_retired(winter.town.seen(1), true))
     expect winter.answer()
       == catch_half_past()
@@ -140,14 +129,14 @@ test "a slipping bus can be the fallback, below its warning" {
 test "a bus just after midnight is the fallback for one just before it" {
   play_winter(winter => {
     night = Winter { town: timetable([], Details { ..to_town, days: :daily }), ann: winter.ann }
-    (before, after) = (add_bus(night, "N1", "23:50"), add_bus(night, "N1", "00:05"))
+    (before, after) = (night.add_bus("N1", "23:50"), night.add_bus("N1", "00:05"))
     for day in 4..=8 {
       night.ann.send(reporting(before, "2027-01-0{day}", "00:20"))
       night.ann.send(reporting(after, "2027-01-0{day}", if day <= 5 { "00:50" } else { "00:35" }))
     }
 
     winter.ann.send(Server.goals.forget(winter.town.id))
-    be_due_at(night, "00:40")
+    night.save_goal("00:40", 2)
     expect night.answer()
       == "Catch the / 11:50 PM N1 / It got there by 12:40 AM on 5 of its 5 trips."
         + or_else_catch("11:50 PM", "12:05 AM on line N1", "12:40 AM", "3 of its 5")
@@ -157,8 +146,8 @@ test "a bus just after midnight is the fallback for one just before it" {
 test "I'm not sent to a bus that leaves after I'm due, nor to one before its fifth trip" {
   play_winter(winter => {
     winter.report([])
-    winter.report_bus(add_bus(winter, "42", "08:21"), "08:51", [], [])
-    nine = add_bus(winter, "9", "07:55")
+    winter.report_bus(winter.add_bus("42", "08:21"), "08:51", [], [])
+    nine = winter.add_bus("9", "07:55")
     for day in winter_days()[..4] { winter.ann.send(reporting(nine, day, "08:35")) }
     leading = catch_the("7:45 AM 42", "40 of its 40")
     expect winter.answer() == leading + no_fallback("7:45 AM")
@@ -171,16 +160,6 @@ test "I'm not sent to a bus that leaves after I'm due, nor to one before its fif
 
 // ## A bus that can't get me there
 
-// The 07:45 never came in the last week, and the 08:00 always arrived at 08:21.
-pub fn play_missing_week(scene: fn(Winter)) {
-  play_winter(winter => {
-    winter.report_bus(winter.town.bus_ids[0], "08:00", [], [])
-    winter.report_bus(winter.town.bus_ids[1], "08:15", [], winter_days()[35..])
-    winter.report_bus(add_bus(winter, "42", "08:00"), "08:21", [], [])
-    scene(winter)
-  })
-}
-
 test "a bus that came on none of its recent trips is passed over, until one is corrected" {
   play_missing_week(winter => {
     or_eight = or_else_catch("7:30 AM", "8:00 AM on line 42", "8:20 AM", "0 of its 40")
@@ -188,20 +167,20 @@ test "a bus that came on none of its recent trips is passed over, until one is c
       " / The 7:45 AM on line 42 is slipping. It got there by 8:20 AM on 35 of its 40 trips, "
         + "but was late on 5 of its last 5."
     expect winter.answer() == catch_half_past() + or_eight
-    winter.accept(3)
+    winter.save_goal("08:20", 3)
     expect winter.answer() == catch_half_past() + warning + or_eight
 
     it_came = Edit.of(reports.Arrival.never_came, :at(at("08:35")))
     _ = winter.ann.send(Server.reports.update(winter.town.bus_ids[1], date("2027-01-04"), it_came))
     expect winter.answer() == catch_half_past() + warning + or_quarter_to("35 of its 40")
-    winter.accept(2)
+    winter.save_goal("08:20", 2)
     expect winter.answer() == catch_half_past() + or_quarter_to("35 of its 40")
   })
 }
 
 test "a trip that's set aside isn't one of the five on which the fallback has to have come" {
   play_missing_week(winter => {
-    set_days_aside(winter, "2027-01-08", "2027-01-08", "Snow")
+    winter.set_aside("2027-01-08", "2027-01-08", "Snow")
     expect winter.answer()
       == catch_the("7:30 AM 42", "39 of its 39")
         + " / That's not counting 1 trip set aside."
@@ -212,12 +191,12 @@ test "a trip that's set aside isn't one of the five on which the fallback has to
 test "a bus that leaves in the minute that I'm due is passed over" {
   play_missing_week(winter => {
     winter.town.organizer.send(Server.departures.set_retired(winter.town.seen(2), true))
-    (twenty_past, ten_to) = (add_bus(winter, "42", "08:20"), add_bus(winter, "42", "07:50"))
+    (twenty_past, ten_to) = (winter.add_bus("42", "08:20"), winter.add_bus("42", "07:50"))
     for day in winter_days()[30..] { winter.ann.send(reporting(twenty_past, day, "08:50")) }
     for day in winter_days()[36..] { winter.ann.send(reporting(ten_to, day, "08:15")) }
     expect winter.answer() == catch_half_past() + no_fallback("7:30 AM")
 
-    be_due_at(winter, "08:21")
+    winter.save_goal("08:21", 2)
     expect winter.answer()
       == "Catch the / 7:30 AM 42 / It got there by 8:21 AM on 40 of its 40 trips."
         + or_else_catch("7:30 AM", "8:20 AM on line 42", "8:21 AM", "0 of its 10")
@@ -229,7 +208,7 @@ test "a bus that leaves in the minute that I'm due is passed over" {
 test "the line names the bus that I'd miss, since a warning above it may name another" {
   play_winter(winter => {
     winter.report(["2027-01-07", "2027-01-08"])
-    winter.report_bus(add_bus(winter, "42", "08:00"), "08:21", [], [])
+    winter.report_bus(winter.add_bus("42", "08:00"), "08:21", [], [])
     expect winter.answer()
       == catch_half_past()
         + warning_of_quarter_to("38 of its 40")
@@ -296,9 +275,9 @@ test "whatever the records, an answer ends by naming its own bus, and what to do
   // The 07:30 was always on time, so there's always a bus to catch.
   records = [Record { rides: [:on_time; 7], is_new: false }, later[0], later[1], later[2]]
   play_winter(winter => {
-    winter.accept(late_days)
+    winter.save_goal("08:20", late_days)
     for slot in Slot.all {
-      id = winter.town.bus_ids.get(Int(slot)) else add_bus(winter, slot.line, slot.leaves)
+      id = winter.town.bus_ids.get(Int(slot)) else winter.add_bus(slot.line, slot.leaves)
       for i, ride in records[Int(slot)].rides_of(slot) {
         winter.ann.send(reporting(id, winter_days()[i], ride.arrives))
       }

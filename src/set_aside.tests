@@ -6,12 +6,11 @@ import ./helpers/screen { rows_of, sign_of }
 import ./helpers/town {
   leaving_at, ranges_seen_by, reporting, reports_by, setting_aside, timetable,
 }
+import ./helpers/winter { play_winter, winter_days }
 import ./main { play }
 import ./people { invited }
 import ./records { no_fallback }
-import ./slipping {
-  Winter, catch_the, or_quarter_to, play_winter, warning_of_quarter_to, winter_days,
-}
+import ./slipping { catch_the, or_quarter_to, warning_of_quarter_to }
 import ./departures
 import ./reports
 
@@ -113,15 +112,6 @@ test "a deleted commute takes its ranges with it, and no others" {
 
 // ## What setting days aside does
 
-pub fn set_days_aside(winter: Winter, first: Str, last: Str, reason: Reason) {
-  _ = winter.town.organizer.send(setting_aside(winter.town.id, first, last, reason))
-}
-
-pub fn remove_first_range(winter: Winter) {
-  (organizer, id) = (winter.town.organizer, winter.town.id)
-  organizer.send(Server.set_aside.remove(id, Seen.of(ranges_seen_by(organizer, id)[0])))
-}
-
 test "trips on days that are set aside count toward nothing, until the range is removed" {
   play_winter(winter => {
     (town, ann, other) = (winter.town, winter.ann, timetable(["07:45"]))
@@ -135,7 +125,7 @@ test "trips on days that are set aside count toward nothing, until the range is 
     at_first = catch_the("7:30 AM 42", "40 of its 40") + or_quarter_to("30 of its 40")
     expect winter.answer() == at_first
 
-    set_days_aside(winter, "2026-11-30", "2026-12-11", "Roadworks")
+    winter.set_aside("2026-11-30", "2026-12-11", "Roadworks")
     told = catch_the("7:45 AM 42", "30 of its 30")
       + " / That's not counting 10 trips set aside."
       + no_fallback("7:45 AM")
@@ -162,7 +152,7 @@ test "trips on days that are set aside count toward nothing, until the range is 
       expect marked[0] == "Fri, Dec 11, 2026 8:35 AM 20 min behind 1 Roadworks"
     }
 
-    remove_first_range(winter)
+    winter.remove_first_range()
     expect winter.answer() == at_first and reports_by(ann) == as_made
   })
 }
@@ -172,15 +162,15 @@ test "a trip that's set aside isn't a recent one, nor one of the five that a bus
     winter.report(["2027-01-01", "2027-01-07"])
     expect winter.answer() == catch_the("7:45 AM 42", "38 of its 40") + no_fallback("7:45 AM")
 
-    set_days_aside(winter, "2027-01-05", "2027-01-05", "Snow")
+    winter.set_aside("2027-01-05", "2027-01-05", "Snow")
     expect winter.answer()
       == catch_the("7:30 AM 42", "39 of its 39")
         + " / That's not counting 1 trip set aside."
         + warning_of_quarter_to("37 of its 39")
         + or_quarter_to("37 of its 39")
 
-    remove_first_range(winter)
-    set_days_aside(winter, "2026-11-16", "2027-01-04", "Roadworks")
+    winter.remove_first_range()
+    winter.set_aside("2026-11-16", "2027-01-04", "Roadworks")
     tab = winter.open_commute()
     expect tab.texts(css(".bus small")) == ["needs 1 more trip"; 2]
     expect sign_of(tab).starts_with("No bus to count on") and tab.count(css(".sign button")) == 0
@@ -192,7 +182,7 @@ test "a trip that's set aside isn't a recent one, nor one of the five that a bus
 test "a disabled rider's reports stay out of the trips that are set aside" {
   play_winter(winter => {
     (bus, (bo, bo_id)) = (winter.town.bus_ids[0], invited("bo"))
-    set_days_aside(winter, "2027-01-04", "2027-01-05", "Snow")
+    winter.set_aside("2027-01-04", "2027-01-05", "Snow")
     winter.ann.send(reporting(bus, "2027-01-04", "08:10"))
     for day in ["2027-01-04", "2027-01-05"] { bo.send(reporting(bus, day, "never")) }
     tab = winter.ann.open_tab("/buses/{bus}")
@@ -213,11 +203,8 @@ const snow_note =
 test "setting Friday aside covers its night's buses, and the form says so for just those trips" {
   play_winter(winter => {
     (town, ann) = (winter.town, winter.ann)
-    night = ["00:05", "02:59", "03:00"].map(leaves => {
-      town.organizer.send(Server.departures.add(town.id, leaving_at(leaves)))
-    })
-
-    set_days_aside(winter, "2027-01-08", "2027-01-08", "Snow")
+    night = ["00:05", "02:59", "03:00"].map(leaves => winter.add_bus("42", leaves))
+    winter.set_aside("2027-01-08", "2027-01-08", "Snow")
     tab = winter.open_commute()
     for (bus, day, arrives, is_set_aside) in [
       ("12:05", "2027-01-08", "00:35", false),
@@ -252,7 +239,7 @@ test "a report of a day that's set aside is changed or deleted like any other" {
   play_winter(winter => {
     (bus, ann) = (winter.town.bus_ids[0], winter.ann)
     for day in ["2027-01-07", "2027-01-08"] { ann.send(reporting(bus, day, "08:00")) }
-    set_days_aside(winter, "2027-01-08", "2027-01-08", "Snow")
+    winter.set_aside("2027-01-08", "2027-01-08", "Snow")
     tab = ann.open_tab("/reports")
     for day in [7, 8] {
       tab.click("Change your report of the 7:30 AM on Jan {day}, 2027")

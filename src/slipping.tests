@@ -1,69 +1,20 @@
 // What a rider is told while a disruption lasts.
-import test_tabs { BrowserTab, css }
-import server/scenarios { TestClient, becomes_true }
-import ../share/advice { Goal, LateDays }
-import ../share/clock { date, minute }
-import ./account { joined }
-import ./departures { Schedule }
+import test_tabs { css }
+import server/scenarios { becomes_true }
+import ../share/advice
+import ../share/clock
+import ./account
+import ./departures
 import ./goals
-import ./helpers/clocks { start_on }
+import ./helpers/clocks
 import ./helpers/screen { sign_of }
-import ./helpers/town { Timetable, leaving_at, reporting, timetable }
-import ./main { install }
+import ./helpers/town { reporting }
+import ./helpers/winter { play_winter, winter_days }
+import ./main
 import ./people { invited }
 import ./records { no_fallback, or_else_catch }
 
 with scenarios, test_tabs
-
-// The 40 weekdays before Monday, January 11.
-pub fn winter_days() -> List<Text> {
-  days = date("2026-11-16").through(date("2027-01-08"))
-  days.filter(day => day.weekday() <= 5).map(day => "{day}")
-}
-
-// A commute with a 07:30 and a 07:45, which Ann rides.
-pub data Winter { town: Timetable, ann: TestClient }
-
-// It's noon on Monday, January 11. Ann is due at 08:20, and accepts 2 late days in twenty.
-pub fn play_winter(scene: fn(Winter)) {
-  install(() => {
-    start_on("2027-01-11", "12:00")
-    winter = Winter { town: timetable(["07:30", "07:45"]), ann: joined("ann") }
-    winter.accept(2)
-    scene(winter)
-  })
-}
-
-pub fn Winter.accept(self, late_days: LateDays) {
-  @ann.send(Server.goals.save(@town.id, Goal { deadline: minute("08:20"), late_days }))
-}
-
-// Ann reports these days as late, at 08:35, or as missed, and then the other days as `usually`.
-pub fn Winter.report_bus(self, bus_id: Str, usually: Str, late: [Text], missed: [Text]) {
-  for day in late { @ann.send(reporting(bus_id, day, "08:35")) }
-  for day in missed { @ann.send(reporting(bus_id, day, "never")) }
-  for day in winter_days() {
-    if not (late.has(day) or missed.has(day)) { @ann.send(reporting(bus_id, day, usually)) }
-  }
-}
-
-// The 07:30 was always on time, and so was the 07:45 but for these days.
-pub fn Winter.report(self, late: List<Text>) {
-  @report_bus(@town.bus_ids[0], "08:00", [], [])
-  @report_bus(@town.bus_ids[1], "08:15", late, [])
-}
-
-pub fn Winter.open_commute(self) -> BrowserTab { @ann.open_tab("/commutes/{@town.id}") }
-
-// The commute's screen and the first screen have to agree.
-pub fn Winter.answer(self) -> Text {
-  (commute, first) = (@open_commute(), @ann.open_tab("/"))
-  told = sign_of(commute)
-  expect sign_of(first) == told
-  commute.close()
-  first.close()
-  told
-}
 
 // `record` is such as "38 of its 40".
 pub fn catch_the(bus: Str, record: Str) -> Text {
@@ -99,7 +50,7 @@ test "a slipping bus is named below a safer one, unless I accept that much, or n
       (8, catch_the("7:45 AM 42", "38 of its 40") + no_fallback("7:45 AM"), "7:45 AM", 0),
       (0, safer + fallback, "7:30 AM", 0),
     ] {
-      winter.accept(late_days)
+      winter.save_goal("08:20", late_days)
       expect winter.answer() == told
       tab = winter.open_commute()
       expect tab.texts(css(".bus:has(.badge) strong")) == [chosen]
@@ -155,9 +106,8 @@ test "if every good bus is slipping, I'm told that there's none safer, until the
     expect tab.texts(css(".bus .slipping")) == ["slipping: late on 2 of its last 5"; 2]
     expect tab.texts(css(".chosen strong")) == ["7:45 AM"]
 
-    nine = Schedule { ..leaving_at("07:45"), line: "9" }
-    nine_id = town.organizer.send(Server.departures.add(town.id, nine))
-    winter.report_bus(nine_id, "08:15", ["2026-11-16", "2026-11-17", "2026-11-18"], [])
+    nine = winter.add_bus("9", "07:45")
+    winter.report_bus(nine, "08:15", ["2026-11-16", "2026-11-17", "2026-11-18"], [])
     expect winter.answer()
       == catch_the("7:45 AM 9", "37 of its 40")
         + warning_of_quarter_to("38 of its 40")

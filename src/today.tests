@@ -1,19 +1,20 @@
 // What an answer says while today is set aside.
 import test_tabs { BrowserTab, css }
 import server/scenarios { becomes_true, host, wait }
-import ../share/advice { Goal }
-import ../share/clock { Minute, at, minute }
+import ../share/advice
+import ../share/clock { Minute, at }
 import ./account { joined }
 import ./commutes { Details }
-import ./fallback { be_due_at, play_missing_week }
+import ./fallback
 import ./goals
 import ./helpers/clocks { MinutesOff, Zone, server_time_in, start_on }
 import ./helpers/screen { sign_of }
-import ./helpers/town { daily_in, reporting, setting_aside, timetable, to_town }
+import ./helpers/town { daily_in, reporting, saving_goal, setting_aside, timetable, to_town }
+import ./helpers/winter { play_missing_week, play_winter }
 import ./main { install }
 import ./records { or_else_catch }
-import ./set_aside { remove_first_range, set_days_aside }
-import ./slipping { catch_the, or_quarter_to, play_winter, warning_of_quarter_to }
+import ./set_aside
+import ./slipping { catch_the, or_quarter_to, warning_of_quarter_to }
 
 with scenarios, test_tabs
 
@@ -24,14 +25,14 @@ fn today_is(reason: Str) -> Text {
 test "an answer says that today is set aside, above its fallback, and is otherwise the same" {
   (last, line) = each(("2027-01-15", today_is("Roadworks")), ("2027-01-08", Text("")))
   play_missing_week(winter => {
-    set_days_aside(winter, "2027-01-04", last, "Roadworks")
+    winter.set_aside("2027-01-04", last, "Roadworks")
     expect winter.answer()
       == catch_the("7:45 AM 42", "35 of its 35")
         + " / That's not counting 5 trips set aside."
         + line
         + or_else_catch("7:45 AM", "8:00 AM on line 42", "8:20 AM", "0 of its 35")
 
-    be_due_at(winter, "07:50")
+    winter.save_goal("07:50", 2)
     expect winter.answer()
       == "No bus to count on / "
         + "None has shown that it gets there by 7:50 AM and is late at most 2 days in 20."
@@ -47,11 +48,11 @@ test "an open screen follows the ranges, and the line leaves a slipping bus's wa
     left_open = [winter.open_commute(), winter.ann.open_tab("/")]
     warned = catch_the("7:30 AM 42", "40 of its 40") + warning_of_quarter_to("38 of its 40")
     fallback = or_quarter_to("38 of its 40")
-    set_days_aside(winter, "2027-01-11", "2027-01-11", "Snow")
+    winter.set_aside("2027-01-11", "2027-01-11", "Snow")
     told = warned + today_is("Snow") + fallback
     expect becomes_true(15s, () => left_open.all(tab => sign_of(tab) == told))
 
-    remove_first_range(winter)
+    winter.remove_first_range()
     expect becomes_true(15s, () => left_open.all(tab => sign_of(tab) == warned + fallback))
   })
 }
@@ -68,9 +69,7 @@ test "the line comes and goes at 03:00 by its own commute's clock, on a screen t
 
     _ = town.organizer.send(setting_aside(town.id, "2027-01-11", "2027-01-11", "Snow"))
     ann = joined("ann")
-    for id in [town.id, other.id] {
-      ann.send(Server.goals.save(id, Goal { deadline: minute("08:20"), late_days: 2 }))
-    }
+    for id in [town.id, other.id] { ann.send(saving_goal(id, "08:20", 2)) }
 
     (commute, first, others) =
       (ann.open_tab("/commutes/{town.id}"), ann.open_tab("/"), ann.open_tab("/commutes/{other.id}"))
@@ -101,7 +100,7 @@ test "every answer names the range that covers the commute's present moment, and
     start_on(january(today), "{clock.time_at(now)}")
     town = timetable(["07:30"], Details { ..to_town, zone: zone.title })
     (ann, phone) = (joined("ann"), host("phone"))
-    ann.send(Server.goals.save(town.id, Goal { deadline: minute("08:20"), late_days: 2 }))
+    ann.send(saving_goal(town.id, "08:20", 2))
     if has_bus_to_catch {
       for day in 14..=18 {
         ann.send(reporting(town.bus_ids[0], "2026-12-{day}", "08:00"))

@@ -1,12 +1,13 @@
-// Sets up commutes, buses, ranges and reports through the server's own calls.
+// Sets up commutes, buses, ranges, reports and goals through the server's own calls.
 import calls { Edit, ExportCall, Seen }
 import server/scenarios { TestClient }
-import ../../share/advice { Goal }
-import ../../share/clock { at, date }
+import ../../share/advice { Goal, LateDays }
+import ../../share/clock { at, date, minute }
 import ../../share/ranges { Range }
 import ../account { joined, signed_in }
 import ../commutes { Details }
 import ../departures { Departure, Schedule }
+import ../goals
 import ../records
 import ../reports { Arrival, Report }
 import ../set_aside { NewRange, Reason }
@@ -53,7 +54,7 @@ pub fn ranges_seen_by(rider: TestClient, commute_id: Str) -> List<Range> {
   rider.send(Server.records.days_set_aside(commute_id))
 }
 
-// ## Reports
+// ## Reports and goals
 
 // `arrives` is a time, or "never".
 pub fn report_of(departure_id: Str, day: Str, arrives: Str) -> Report {
@@ -75,6 +76,10 @@ pub fn report_days(rider: TestClient, bus_id: Str, arrivals: Str) {
   for i, arrives in arrivals.split(' ').list() {
     rider.send(reporting(bus_id, "{days[i]}", arrives))
   }
+}
+
+pub fn saving_goal(commute_id: Str, deadline: Str, late_days: LateDays) -> ExportCall<()> {
+  Server.goals.save(commute_id, Goal { deadline: minute(deadline), late_days })
 }
 
 // ## A commute whose answers were worked out by hand
