@@ -3,10 +3,10 @@ import server/access_test { Customer }
 import server/scenarios { TestClient, anonymous }
 import server/two_worlds
 import ./account { joined, signed_in }
+import ./goals
 import ./helpers/town { Timetable, half_past_eight, report_of, reporting, timetable }
 import ./main { play }
 import ./people { invited }
-import ./goals
 import ./reports
 
 // This fails if a user can see or change what's another's, or use what's only for organizers. It

@@ -2,11 +2,10 @@
 import test_tabs { BrowserTab, css }
 import server/scenarios
 import ./account { joined }
-import ./helpers/screen { sign_of }
+import ./goals
+import ./helpers/screen { catch_the, no_fallback, sign_of }
 import ./helpers/town { half_past_eight, reported_town, timetable }
 import ./main { play }
-import ./records { no_fallback }
-import ./goals
 
 with scenarios, test_tabs
 
@@ -64,9 +63,7 @@ test "dragging the deadline changes the answer" {
     tab = ann.open_tab("/commutes/{town.id}?arrive=08:30&late=4")
     tab.type("Move the deadline", "{8 * 60 + 50}")
     expect tab.value("I must arrive by") == "08:50" and tab.count(css("circle.late")) == 0
-    expect sign_of(tab)
-      == "Catch the / 8:00 AM 42 / It got there by 8:50 AM on 5 of its 6 trips."
-        + no_fallback("8:00 AM")
+    expect sign_of(tab) == catch_the("8:00 AM 42", "8:50 AM", "5 of its 6") + no_fallback("8:00 AM")
   })
 }
 

@@ -2,19 +2,16 @@
 import calls { Edit }
 import test_tabs { css }
 import server/scenarios { TestClient, becomes_true, kill, start }
-import ../share/advice
-import ../share/clock
 import ./account { joined, signed_in }
 import ./commutes { Details }
-import ./helpers/screen { rows_of, sign_of }
+import ./departures
+import ./helpers/screen { catch_the, no_fallback, rows_of, sign_of }
 import ./helpers/town {
   leaving_at, report_days, reporting, reports_by, saving_goal, timetable, to_town,
 }
 import ./main { play }
 import ./people { invited }
-import ./records { no_fallback }
-import ./goals
-import ./departures
+import ./records
 
 with scenarios, test_tabs
 
@@ -41,8 +38,7 @@ test "false reports stop counting while their rider is disabled, and count again
 
     // Screens that are already open follow.
     town.organizer.send(Server.people.set_disabled(bo_id, true))
-    told = "Catch the / 7:45 AM 42 / It got there by 8:20 AM on 10 of its 10 trips."
-      + no_fallback("7:45 AM")
+    told = catch_the("7:45 AM 42", "8:20 AM", "10 of its 10") + no_fallback("7:45 AM")
     expect becomes_true(15s, () => tabs.all(tab => sign_of(tab) == told))
 
     kill()

@@ -6,14 +6,13 @@ import ../share/advice { LateDays }
 import ../share/clock { at, date, minute }
 import ./commutes { Details }
 import ./departures
-import ./helpers/screen { sign_of }
-import ./helpers/town { reporting, timetable, to_town }
-import ./helpers/winter { Winter, play_missing_week, play_winter, winter_days }
-import ./people { invited }
-import ./records { no_fallback, or_else_catch }
-import ./set_aside
-import ./slipping { catch_the, or_quarter_to, warning_of_quarter_to }
 import ./goals
+import ./helpers/screen {
+  catch_the, no_bus, no_fallback, not_counting, or_else_catch, sign_of, warning_of,
+}
+import ./helpers/town { reporting, timetable, to_town }
+import ./helpers/winter { Winter, or_quarter_to, play_missing_week, play_winter, winter_days }
+import ./people { invited }
 import ./reports
 
 with scenarios, test_tabs
@@ -31,18 +30,16 @@ fn play_three_buses(late: List<Text>, scene: fn(Winter)) {
   })
 }
 
-fn catch_half_past() -> Text { catch_the("7:30 AM 42", "40 of its 40") }
+fn catch_half_past() -> Text { catch_the("7:30 AM 42", "8:20 AM", "40 of its 40") }
 
 test "both screens end with the fallback, whose figures follow the reports that count" {
   play_three_buses(roadworks(), winter => {
-    told = catch_half_past()
-      + " / If you miss the 7:30 AM, catch the 7:45 AM on line 42. "
-      + "It got there by 8:20 AM on 30 of its 40 trips."
+    told = catch_half_past() + or_quarter_to("8:20 AM", "30 of its 40")
     expect winter.answer() == told
 
     ((bo, bo_id), left_open) = (invited("bo"), [winter.open_commute(), winter.ann.open_tab("/")])
     bo.send(reporting(winter.town.bus_ids[1], "2026-11-16", "never"))
-    with_bo = catch_half_past() + or_quarter_to("29 of its 40")
+    with_bo = catch_half_past() + or_quarter_to("8:20 AM", "29 of its 40")
     expect becomes_true(15s, () => left_open.all(tab => sign_of(tab) == with_bo))
 
     winter.town.organizer.send(Server.people.set_disabled(bo_id, true))
@@ -56,20 +53,11 @@ test "the fallback follows my deadline, and there's no such line without a bus t
     for (deadline, told) in [
       (
         "08:10",
-        "Catch the / 7:30 AM 42 / It got there by 8:10 AM on 40 of its 40 trips."
-          + or_else_catch("7:30 AM", "7:45 AM on line 42", "8:10 AM", "0 of its 40"),
+        catch_the("7:30 AM 42", "8:10 AM", "40 of its 40")
+          + or_quarter_to("8:10 AM", "0 of its 40"),
       ),
-      (
-        "08:35",
-        "Catch the / 8:00 AM 42 / It got there by 8:35 AM on 40 of its 40 trips."
-          + no_fallback("8:00 AM"),
-      ),
-      (
-        "07:50",
-        Text(
-          "No bus to count on / None has shown that it gets there by 7:50 AM and is late at most 2 days in 20."
-        ),
-      ),
+      ("08:35", catch_the("8:00 AM 42", "8:35 AM", "40 of its 40") + no_fallback("8:00 AM")),
+      ("07:50", no_bus("7:50 AM", "late at most 2 days in 20")),
     ] {
       tab.type("I must arrive by", deadline)
       expect sign_of(tab) == told
@@ -92,14 +80,14 @@ test "the fallback may be on another line, and goes by its share of late trips" 
 
     to_late = Edit.of(reports.Arrival.at(at("08:15")), :at(at("08:35")))
     _ = winter.ann.send(Server.reports.update(nine, date("2026-12-18"), to_late))
-    expect winter.answer() == catch_half_past() + or_quarter_to("30 of its 40")
+    expect winter.answer() == catch_half_past() + or_quarter_to("8:20 AM", "30 of its 40")
   })
 }
 
 test "a bus that leaves in the same minute as the leading one isn't the fallback" {
   play_three_buses(roadworks(), winter => {
     winter.report_bus(winter.add_bus("9", "07:30"), "08:00", winter_days()[..3], [])
-    expect winter.answer() == catch_half_past() + or_quarter_to("30 of its 40")
+    expect winter.answer() == catch_half_past() + or_quarter_to("8:20 AM", "30 of its 40")
   })
 }
 
@@ -107,8 +95,8 @@ test "the fallback leaves out days that are set aside, and buses that are retire
   play_three_buses(roadworks(), winter => {
     winter.set_aside("2026-11-30", "2026-12-11", "Roadworks")
     expect winter.answer()
-      == catch_the("7:45 AM 42", "30 of its 30")
-        + " / That's not counting 10 trips set aside."
+      == catch_the("7:45 AM 42", "8:20 AM", "30 of its 30")
+        + not_counting("10 trips")
         + or_else_catch("7:45 AM", "8:00 AM on line 42", "8:20 AM", "0 of its 30")
 
     winter.remove_first_range()
@@ -122,7 +110,9 @@ test "the fallback leaves out days that are set aside, and buses that are retire
 test "a slipping bus can be the fallback, below its warning" {
   play_three_buses(["2027-01-07", "2027-01-08"], winter => {
     expect winter.answer()
-      == catch_half_past() + warning_of_quarter_to("38 of its 40") + or_quarter_to("38 of its 40")
+      == catch_half_past()
+        + warning_of("7:45 AM on line 42", "8:20 AM", "38 of its 40", 2)
+        + or_quarter_to("8:20 AM", "38 of its 40")
   })
 }
 
@@ -138,7 +128,7 @@ test "a bus just after midnight is the fallback for one just before it" {
     winter.ann.send(Server.goals.forget(winter.town.id))
     night.save_goal("00:40", 2)
     expect night.answer()
-      == "Catch the / 11:50 PM N1 / It got there by 12:40 AM on 5 of its 5 trips."
+      == catch_the("11:50 PM N1", "12:40 AM", "5 of its 5")
         + or_else_catch("11:50 PM", "12:05 AM on line N1", "12:40 AM", "3 of its 5")
   })
 }
@@ -149,7 +139,7 @@ test "I'm not sent to a bus that leaves after I'm due, nor to one before its fif
     winter.report_bus(winter.add_bus("42", "08:21"), "08:51", [], [])
     nine = winter.add_bus("9", "07:55")
     for day in winter_days()[..4] { winter.ann.send(reporting(nine, day, "08:35")) }
-    leading = catch_the("7:45 AM 42", "40 of its 40")
+    leading = catch_the("7:45 AM 42", "8:20 AM", "40 of its 40")
     expect winter.answer() == leading + no_fallback("7:45 AM")
 
     winter.ann.send(reporting(nine, "2027-01-08", "08:15"))
@@ -163,18 +153,16 @@ test "I'm not sent to a bus that leaves after I'm due, nor to one before its fif
 test "a bus that came on none of its recent trips is passed over, until one is corrected" {
   play_missing_week(winter => {
     or_eight = or_else_catch("7:30 AM", "8:00 AM on line 42", "8:20 AM", "0 of its 40")
-    warning =
-      " / The 7:45 AM on line 42 is slipping. It got there by 8:20 AM on 35 of its 40 trips, "
-        + "but was late on 5 of its last 5."
+    warning = warning_of("7:45 AM on line 42", "8:20 AM", "35 of its 40", 5)
     expect winter.answer() == catch_half_past() + or_eight
     winter.save_goal("08:20", 3)
     expect winter.answer() == catch_half_past() + warning + or_eight
 
     it_came = Edit.of(reports.Arrival.never_came, :at(at("08:35")))
     _ = winter.ann.send(Server.reports.update(winter.town.bus_ids[1], date("2027-01-04"), it_came))
-    expect winter.answer() == catch_half_past() + warning + or_quarter_to("35 of its 40")
+    expect winter.answer() == catch_half_past() + warning + or_quarter_to("8:20 AM", "35 of its 40")
     winter.save_goal("08:20", 2)
-    expect winter.answer() == catch_half_past() + or_quarter_to("35 of its 40")
+    expect winter.answer() == catch_half_past() + or_quarter_to("8:20 AM", "35 of its 40")
   })
 }
 
@@ -182,9 +170,9 @@ test "a trip that's set aside isn't one of the five on which the fallback has to
   play_missing_week(winter => {
     winter.set_aside("2027-01-08", "2027-01-08", "Snow")
     expect winter.answer()
-      == catch_the("7:30 AM 42", "39 of its 39")
-        + " / That's not counting 1 trip set aside."
-        + or_quarter_to("35 of its 39")
+      == catch_the("7:30 AM 42", "8:20 AM", "39 of its 39")
+        + not_counting("1 trip")
+        + or_quarter_to("8:20 AM", "35 of its 39")
   })
 }
 
@@ -198,12 +186,12 @@ test "a bus that leaves in the minute that I'm due is passed over" {
 
     winter.save_goal("08:21", 2)
     expect winter.answer()
-      == "Catch the / 7:30 AM 42 / It got there by 8:21 AM on 40 of its 40 trips."
+      == catch_the("7:30 AM 42", "8:21 AM", "40 of its 40")
         + or_else_catch("7:30 AM", "8:20 AM on line 42", "8:21 AM", "0 of its 10")
   })
 }
 
-// ## The line's words
+// ## The line's words, which these tests spell out
 
 test "the line names the bus that I'd miss, since a warning above it may name another" {
   play_winter(winter => {
@@ -211,7 +199,7 @@ test "the line names the bus that I'd miss, since a warning above it may name an
     winter.report_bus(winter.add_bus("42", "08:00"), "08:21", [], [])
     expect winter.answer()
       == catch_half_past()
-        + warning_of_quarter_to("38 of its 40")
+        + warning_of("7:45 AM on line 42", "8:20 AM", "38 of its 40", 2)
         + " / If you miss the 7:30 AM, catch the 7:45 AM on line 42. "
         + "It got there by 8:20 AM on 38 of its 40 trips."
   })
@@ -249,7 +237,7 @@ fn Record.rides_of(self, slot: Slot) -> List<Ride> {
   })
 }
 
-// The ticket's words, with none of the page's functions.
+// The rule in NOTES.md, with none of the page's functions.
 fn line_after_missing(missed: Slot, records: [Record]) -> Text {
   var line = "If you miss the {missed.shown}, we can't recommend a later bus."
   var most_on_time = -1

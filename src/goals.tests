@@ -2,12 +2,11 @@ import calls { Seen }
 import test_tabs { css }
 import server/scenarios { becomes_true }
 import ./account { joined }
-import ./helpers/screen { sign_of }
+import ./helpers/screen { catch_the, or_else_catch, sign_of }
 import ./helpers/town {
   half_past_eight, report_of, reported_town, reporting, reports_by, timetable,
 }
 import ./main { play }
-import ./records { or_else_catch }
 
 with scenarios, test_tabs
 
@@ -31,7 +30,7 @@ test "a saved goal puts its bus on that rider's first screen, until they forget 
     tab.click("Save as my usual")
     tab.click("Commutes")
     expect sign_of(tab)
-      == "Catch the / 7:45 AM 42 / It got there by 8:30 AM on 4 of its 5 trips."
+      == catch_the("7:45 AM 42", "8:30 AM", "4 of its 5")
         + or_else_catch("7:45 AM", "8:00 AM on line 42", "8:30 AM", "3 of its 6")
     expect tab.is_visible("By 8:30 AM, and late at most 4 days in 20")
     expect tab.count(css(".commute")) == 0 and bo.send(Server.goals.mine()).is_empty()

@@ -4,11 +4,11 @@ import test_tabs { BrowserTab }
 import server/scenarios { wait }
 import ../share/clock { date }
 import ./account { joined }
+import ./departures
 import ./helpers/screen { rows_of }
 import ./helpers/town { reporting, reports_by, timetable }
 import ./main { play }
 import ./reports
-import ./departures
 
 with scenarios, test_tabs
 

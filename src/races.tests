@@ -6,13 +6,13 @@ import server/scenarios { Reply, wait }
 import ../share/clock { at }
 import ./account { joined }
 import ./commutes { Details }
+import ./departures
 import ./helpers/town {
   Timetable, leaving_at, report_of, reporting, reports_by, setting_aside, timetable, to_town,
 }
 import ./main { play }
 import ./people { invited }
 import ./records
-import ./departures
 import ./reports
 
 with scenarios

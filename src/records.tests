@@ -2,7 +2,9 @@ import calls { Seen }
 import test_tabs { css }
 import server/scenarios { kill, start }
 import ./account { joined, signed_in }
-import ./helpers/screen { rows_of, sign_of }
+import ./helpers/screen {
+  catch_the, no_bus, no_fallback, or_else_catch, rows_of, sign_of, warning_of,
+}
 import ./helpers/town { report_days, report_of, reported_town, timetable }
 import ./main { play }
 import ./people { invited }
@@ -10,23 +12,12 @@ import ./reports
 
 with scenarios, test_tabs
 
-// The last line of a sign. `record` is such as "38 of its 40".
-pub fn or_else_catch(missed: Str, bus: Str, deadline: Str, record: Str) -> Text {
-  " / If you miss the {missed}, catch the {bus}. It got there by {deadline} on {record} trips."
-}
-
-pub fn no_fallback(missed: Str) -> Text {
-  " / If you miss the {missed}, we can't recommend a later bus."
-}
-
 test "a rider is told the latest bus that meets their goal, which lasts through a reload" {
   play(() => {
     (town, ann, _) = reported_town()
     tab = ann.open_tab("/commutes/{town.id}")
     tab.type("I must arrive by", "08:30")
-    slipping =
-      " / The 8:00 AM on line 42 is slipping. It got there by 8:30 AM on 3 of its 6 trips, "
-        + "but was late on 3 of its last 5."
+    slipping = warning_of("8:00 AM on line 42", "8:30 AM", "3 of its 6", 3)
     or_quarter_to = or_else_catch("7:30 AM", "7:45 AM on line 42", "8:30 AM", "4 of its 5")
     or_eight = or_else_catch("7:45 AM", "8:00 AM on line 42", "8:30 AM", "3 of its 6")
     or_none = no_fallback("8:00 AM")
@@ -39,9 +30,7 @@ test "a rider is told the latest bus that meets their goal, which lasts through 
       (19, "8:00", "3 of its 6", "", or_none[..]),
     ] {
       tab.type("Late days in 20", "{late_days}")
-      expect sign_of(tab)
-        == "Catch the / {leaves} AM 42 / It got there by 8:30 AM on {on_time} trips.{warning}"
-          + fallback
+      expect sign_of(tab) == catch_the("{leaves} AM 42", "8:30 AM", on_time) + warning + fallback
       expect tab.count(css(".days .late")) == late_days
     }
 
@@ -54,8 +43,7 @@ test "if no bus will do, the rider is offered the nearest time that one would" {
   play(() => {
     (town, ann, _) = reported_town()
     tab = ann.open_tab("/commutes/{town.id}?arrive=08:00&late=0")
-    expect sign_of(tab)
-      == "No bus to count on / None has shown that it gets there by 8:00 AM and is never late."
+    expect sign_of(tab) == no_bus("8:00 AM", "never late")
     tab.click("Try arriving by 8:20 AM")
     expect sign_of(tab).contains("7:30 AM") and tab.value("I must arrive by") == "08:20"
   })

@@ -2,16 +2,15 @@ import calls { Edit }
 import test_tabs { BrowserTab, css, role }
 import server/scenarios { becomes_true, kill, start }
 import ./account { joined }
-import ./helpers/screen { rows_of, sign_of }
+import ./departures
+import ./helpers/screen { catch_the, no_fallback, not_counting, rows_of, sign_of, warning_of }
 import ./helpers/town {
   leaving_at, ranges_seen_by, reporting, reports_by, setting_aside, timetable,
 }
-import ./helpers/winter { play_winter, winter_days }
+import ./helpers/winter { or_quarter_to, play_winter, winter_days }
 import ./main { play }
 import ./people { invited }
-import ./records { no_fallback }
-import ./slipping { catch_the, or_quarter_to, warning_of_quarter_to }
-import ./departures
+import ./records
 import ./reports
 
 with scenarios, test_tabs
@@ -122,12 +121,13 @@ test "trips on days that are set aside count toward nothing, until the range is 
     }
 
     (as_made, left_open) = (reports_by(ann), winter.open_commute())
-    at_first = catch_the("7:30 AM 42", "40 of its 40") + or_quarter_to("30 of its 40")
+    at_first =
+      catch_the("7:30 AM 42", "8:20 AM", "40 of its 40") + or_quarter_to("8:20 AM", "30 of its 40")
     expect winter.answer() == at_first
 
     winter.set_aside("2026-11-30", "2026-12-11", "Roadworks")
-    told = catch_the("7:45 AM 42", "30 of its 30")
-      + " / That's not counting 10 trips set aside."
+    told = catch_the("7:45 AM 42", "8:20 AM", "30 of its 30")
+      + not_counting("10 trips")
       + no_fallback("7:45 AM")
     expect becomes_true(15s, () => sign_of(left_open) == told)
     for is_restarted in [false, true] {
@@ -160,14 +160,15 @@ test "trips on days that are set aside count toward nothing, until the range is 
 test "a trip that's set aside isn't a recent one, nor one of the five that a bus needs" {
   play_winter(winter => {
     winter.report(["2027-01-01", "2027-01-07"])
-    expect winter.answer() == catch_the("7:45 AM 42", "38 of its 40") + no_fallback("7:45 AM")
+    expect winter.answer()
+      == catch_the("7:45 AM 42", "8:20 AM", "38 of its 40") + no_fallback("7:45 AM")
 
     winter.set_aside("2027-01-05", "2027-01-05", "Snow")
     expect winter.answer()
-      == catch_the("7:30 AM 42", "39 of its 39")
-        + " / That's not counting 1 trip set aside."
-        + warning_of_quarter_to("37 of its 39")
-        + or_quarter_to("37 of its 39")
+      == catch_the("7:30 AM 42", "8:20 AM", "39 of its 39")
+        + not_counting("1 trip")
+        + warning_of("7:45 AM on line 42", "8:20 AM", "37 of its 39", 2)
+        + or_quarter_to("8:20 AM", "37 of its 39")
 
     winter.remove_first_range()
     winter.set_aside("2026-11-16", "2027-01-04", "Roadworks")

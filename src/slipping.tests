@@ -1,34 +1,12 @@
 // What a rider is told while a disruption lasts.
 import test_tabs { css }
 import server/scenarios { becomes_true }
-import ../share/advice
-import ../share/clock
-import ./account
-import ./departures
-import ./goals
-import ./helpers/clocks
-import ./helpers/screen { sign_of }
+import ./helpers/screen { catch_the, no_fallback, none_safer, sign_of, warning_of }
 import ./helpers/town { reporting }
-import ./helpers/winter { play_winter, winter_days }
-import ./main
+import ./helpers/winter { or_quarter_to, play_winter, winter_days }
 import ./people { invited }
-import ./records { no_fallback, or_else_catch }
 
 with scenarios, test_tabs
-
-// `record` is such as "38 of its 40".
-pub fn catch_the(bus: Str, record: Str) -> Text {
-  "Catch the / {bus} / It got there by 8:20 AM on {record} trips."
-}
-
-pub fn warning_of_quarter_to(record: Str) -> Text {
-  " / The 7:45 AM on line 42 is slipping. It got there by 8:20 AM on {record} trips, "
-    + "but was late on 2 of its last 5."
-}
-
-pub fn or_quarter_to(record: Str) -> Text {
-  or_else_catch("7:30 AM", "7:45 AM on line 42", "8:20 AM", record)
-}
 
 test "a slipping bus is named below a safer one, unless I accept that much, or none of it" {
   are_reported_first = each(false, true)
@@ -43,11 +21,14 @@ test "a slipping bus is named below a safer one, unless I accept that much, or n
       ann.send(reporting(town.bus_ids[1], "2027-01-08", "never"))
     }
 
-    (safer, fallback) = (catch_the("7:30 AM 42", "40 of its 40"), or_quarter_to("38 of its 40"))
+    safer = catch_the("7:30 AM 42", "8:20 AM", "40 of its 40")
+    warning = warning_of("7:45 AM on line 42", "8:20 AM", "38 of its 40", 2)
+    fallback = or_quarter_to("8:20 AM", "38 of its 40")
+    latest = catch_the("7:45 AM 42", "8:20 AM", "38 of its 40") + no_fallback("7:45 AM")
     for (late_days, told, chosen, slipping_rows) in [
-      (2, safer + warning_of_quarter_to("38 of its 40") + fallback, "7:30 AM", 1),
-      (7, safer + warning_of_quarter_to("38 of its 40") + fallback, "7:30 AM", 1),
-      (8, catch_the("7:45 AM 42", "38 of its 40") + no_fallback("7:45 AM"), "7:45 AM", 0),
+      (2, safer + warning + fallback, "7:30 AM", 1),
+      (7, safer + warning + fallback, "7:30 AM", 1),
+      (8, latest, "7:45 AM", 0),
       (0, safer + fallback, "7:30 AM", 0),
     ] {
       winter.save_goal("08:20", late_days)
@@ -75,18 +56,22 @@ test "a bus starts and stops slipping as reports come in, or stop counting" {
   play_winter(winter => {
     (bus, (bo, bo_id)) = (winter.town.bus_ids[1], invited("bo"))
     winter.report(["2027-01-04", "2027-01-08"])
-    safer = catch_the("7:30 AM 42", "40 of its 40")
+    safer = catch_the("7:30 AM 42", "8:20 AM", "40 of its 40")
     expect winter.answer()
-      == safer + warning_of_quarter_to("38 of its 40") + or_quarter_to("38 of its 40")
+      == safer
+        + warning_of("7:45 AM on line 42", "8:20 AM", "38 of its 40", 2)
+        + or_quarter_to("8:20 AM", "38 of its 40")
 
     left_open = winter.open_commute()
     winter.ann.send(reporting(bus, "2027-01-11", "08:15"))
-    recovered = catch_the("7:45 AM 42", "39 of its 41") + no_fallback("7:45 AM")
+    recovered = catch_the("7:45 AM 42", "8:20 AM", "39 of its 41") + no_fallback("7:45 AM")
     expect winter.answer() == recovered and becomes_true(15s, () => sign_of(left_open) == recovered)
 
     bo.send(reporting(bus, "2027-01-11", "never"))
     expect winter.answer()
-      == safer + warning_of_quarter_to("38 of its 41") + or_quarter_to("38 of its 41")
+      == safer
+        + warning_of("7:45 AM on line 42", "8:20 AM", "38 of its 41", 2)
+        + or_quarter_to("8:20 AM", "38 of its 41")
     winter.town.organizer.send(Server.people.set_disabled(bo_id, true))
     expect winter.answer() == recovered
   })
@@ -99,9 +84,7 @@ test "if every good bus is slipping, I'm told that there's none safer, until the
     winter.report_bus(town.bus_ids[0], "08:00", [], missed)
     winter.report_bus(town.bus_ids[1], "08:15", [], missed)
     expect winter.answer()
-      == catch_the("7:45 AM 42", "38 of its 40")
-        + " / It's slipping. It was late on 2 of its last 5, but there's none safer."
-        + no_fallback("7:45 AM")
+      == catch_the("7:45 AM 42", "8:20 AM", "38 of its 40") + none_safer(2) + no_fallback("7:45 AM")
     tab = winter.open_commute()
     expect tab.texts(css(".bus .slipping")) == ["slipping: late on 2 of its last 5"; 2]
     expect tab.texts(css(".chosen strong")) == ["7:45 AM"]
@@ -109,8 +92,8 @@ test "if every good bus is slipping, I'm told that there's none safer, until the
     nine = winter.add_bus("9", "07:45")
     winter.report_bus(nine, "08:15", ["2026-11-16", "2026-11-17", "2026-11-18"], [])
     expect winter.answer()
-      == catch_the("7:45 AM 9", "37 of its 40")
-        + warning_of_quarter_to("38 of its 40")
+      == catch_the("7:45 AM 9", "8:20 AM", "37 of its 40")
+        + warning_of("7:45 AM on line 42", "8:20 AM", "38 of its 40", 2)
         + no_fallback("7:45 AM")
     tab.reload()
     expect tab.texts(css(".chosen .line")) == ["9"] and tab.count(css(".chosen .slipping")) == 0

@@ -1,42 +1,31 @@
 // What an answer says while today is set aside.
 import test_tabs { BrowserTab, css }
 import server/scenarios { becomes_true, host, wait }
-import ../share/advice
 import ../share/clock { Minute, at }
 import ./account { joined }
 import ./commutes { Details }
-import ./fallback
-import ./goals
 import ./helpers/clocks { MinutesOff, Zone, server_time_in, start_on }
-import ./helpers/screen { sign_of }
+import ./helpers/screen {
+  catch_the, no_bus, not_counting, or_else_catch, sign_of, today_is, warning_of,
+}
 import ./helpers/town { daily_in, reporting, saving_goal, setting_aside, timetable, to_town }
-import ./helpers/winter { play_missing_week, play_winter }
+import ./helpers/winter { or_quarter_to, play_missing_week, play_winter }
 import ./main { install }
-import ./records { or_else_catch }
-import ./set_aside
-import ./slipping { catch_the, or_quarter_to, warning_of_quarter_to }
 
 with scenarios, test_tabs
-
-fn today_is(reason: Str) -> Text {
-  " / Today is set aside for “{reason}”. This answer is for ordinary days."
-}
 
 test "an answer says that today is set aside, above its fallback, and is otherwise the same" {
   (last, line) = each(("2027-01-15", today_is("Roadworks")), ("2027-01-08", Text("")))
   play_missing_week(winter => {
     winter.set_aside("2027-01-04", last, "Roadworks")
     expect winter.answer()
-      == catch_the("7:45 AM 42", "35 of its 35")
-        + " / That's not counting 5 trips set aside."
+      == catch_the("7:45 AM 42", "8:20 AM", "35 of its 35")
+        + not_counting("5 trips")
         + line
         + or_else_catch("7:45 AM", "8:00 AM on line 42", "8:20 AM", "0 of its 35")
 
     winter.save_goal("07:50", 2)
-    expect winter.answer()
-      == "No bus to count on / "
-        + "None has shown that it gets there by 7:50 AM and is late at most 2 days in 20."
-        + line
+    expect winter.answer() == no_bus("7:50 AM", "late at most 2 days in 20") + line
   })
 }
 
@@ -46,8 +35,9 @@ test "an open screen follows the ranges, and the line leaves a slipping bus's wa
   play_winter(winter => {
     winter.report(["2027-01-07", "2027-01-08"])
     left_open = [winter.open_commute(), winter.ann.open_tab("/")]
-    warned = catch_the("7:30 AM 42", "40 of its 40") + warning_of_quarter_to("38 of its 40")
-    fallback = or_quarter_to("38 of its 40")
+    warned = catch_the("7:30 AM 42", "8:20 AM", "40 of its 40")
+      + warning_of("7:45 AM on line 42", "8:20 AM", "38 of its 40", 2)
+    fallback = or_quarter_to("8:20 AM", "38 of its 40")
     winter.set_aside("2027-01-11", "2027-01-11", "Snow")
     told = warned + today_is("Snow") + fallback
     expect becomes_true(15s, () => left_open.all(tab => sign_of(tab) == told))

@@ -4,15 +4,14 @@ import test_tabs { css }
 import server/scenarios { kill, start, wait }
 import ../share/clock { at }
 import ./account { joined }
-import ./helpers/screen { sign_of }
+import ./departures
+import ./goals
+import ./helpers/screen { catch_the, or_else_catch, sign_of }
 import ./helpers/town {
   half_past_eight, leaving_at, report_of, reported_town, reporting, reports_by, timetable,
 }
 import ./main { play }
-import ./records { or_else_catch }
-import ./departures
 import ./reports
-import ./goals
 
 with scenarios
 
@@ -100,7 +99,7 @@ test "timetables, reports and goals last through a restart" with test_tabs {
     kill()
     start([])
     expect sign_of(ann.open_tab("/"))
-      == "Catch the / 7:45 AM 42 / It got there by 8:30 AM on 4 of its 5 trips."
+      == catch_the("7:45 AM 42", "8:30 AM", "4 of its 5")
         + or_else_catch("7:45 AM", "8:00 AM on line 42", "8:30 AM", "3 of its 6")
     expect reports_by(bo).size == 7
   })

@@ -10,12 +10,12 @@ import server/scenarios { start_build }
 import server/store
 import ../share/clock { at, date }
 import ./account { signed_in }
+import ./departures
 import ./helpers/town { Timetable, report_of, reports_by }
 import ./main { install }
 import ./records
-import ./state { Commute, Departure, DepartureIndexes, Report, ReportIndexes, ReportKey, SavedGoal }
 import ./reports
-import ./departures
+import ./state { Commute, Departure, DepartureIndexes, Report, ReportIndexes, ReportKey, SavedGoal }
 
 with scenarios, test_tabs
 

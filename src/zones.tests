@@ -3,12 +3,12 @@ import calls { Edit }
 import server/scenarios { move_clock }
 import ../share/clock { at, date }
 import ./account { joined }
+import ./departures
 import ./helpers/clocks { move_clock_to, utc }
 import ./helpers/town { daily_in, moving, report_of, reporting, reports_by, timetable }
 import ./main { play }
 import ./records
 import ./reports { Arrival }
-import ./departures
 
 with scenarios
 

@@ -9,7 +9,7 @@ import ../departures { Schedule }
 import ../main { install }
 import ../set_aside { Reason }
 import ./clocks { start_on }
-import ./screen { sign_of }
+import ./screen { or_else_catch, sign_of }
 import ./town {
   Timetable, leaving_at, ranges_seen_by, reporting, saving_goal, setting_aside, timetable,
 }
@@ -86,4 +86,9 @@ pub fn Winter.answer(self) -> Text {
   commute.close()
   first.close()
   told
+}
+
+// The last line of the answer, when the 07:30 leads and the 07:45 is its fallback.
+pub fn or_quarter_to(deadline: Str, record: Str) -> Text {
+  or_else_catch("7:30 AM", "7:45 AM on line 42", deadline, record)
 }
