@@ -79,7 +79,7 @@ That nobody is shown who reported a bus is only tested.
 - The order of buses, trips and reports, that no bus or report is sent twice, each trip's count of reports, and the first screen's counts. src/history.tests compares these with plain lists, over drawn histories of reports, corrections, deletions, retirements, changes of zone, ranges being added and removed, and riders being disabled and enabled, on two commutes.
 - Particular days on which the clocks change.
 - Starting on an earlier release's data: someone who was already disabled, a report of Sunday night's bus, and a line that's listed twice (src/upgrade.tests). Those scenes don't reach a start's check of the rows, so its test for buses listed twice is only tried by itself.
-- The day and time that "Just now" fills in, in every zone, and on a device whose clock is wrong (src/one_clock.tests). The compiler checks that the page never asks the browser for a zone's offset, and that only one of its files calls `Clock.now`.
+- The day and time that "Just now" fills in, in every zone, and on a device whose clock is wrong (src/just_now.tests). The compiler checks that the page never asks the browser for a zone's offset, and that only one of its files calls `Clock.now`.
 - That an answer says when today is set aside, and only then (src/today.tests). That a new departure's form holds what its organizer left in it (src/new_departure.tests).
 - The figures, tables and dots on each screen, including which dots are ringed, the reason beside a trip, and the forms' note that a day is set aside. Also the goal that a commute opens at, and the nearest deadline that's offered when no bus will do.
 - That visitors see nothing, and that no reply tells anyone else, even an admin, who reported a bus, unless that person is disabled or enabled. Whoever runs the server can read reports and goals, and in a small group people may guess.

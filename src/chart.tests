@@ -1,4 +1,4 @@
-// These read the drawing back. records.tests says what was reported.
+// These read the drawing back. helpers/town.tests says what was reported.
 import test_tabs { BrowserTab, css }
 import server/scenarios
 import ./account { joined }

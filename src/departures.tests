@@ -1,61 +1,9 @@
-import test_tabs { BrowserTab, css, role }
-import server/scenarios { becomes_true, wait }
+import test_tabs { css, role }
+import server/scenarios
 import ./account { joined }
 import ./helpers/screen { rows_of }
 import ./helpers/town { leaving_at, timetable, to_town }
 import ./main { play }
-import ./people { invited }
-
-test "an organizer enters departures, which are listed by time" with scenarios, test_tabs {
-  play(() => {
-    town = timetable(["08:00"])
-    tab = town.organizer.open_tab("/timetable/{town.id}")
-    expect tab.value(role(:field, "Line")) == "42" and not tab.is_visible("Delete commute")
-    tab.type(role(:field, "Line"), "X1")
-    tab.type(role(:field, "Leaves"), "07:40")
-    tab.type("Due to arrive", "07:05")
-    tab.click("Add departure")
-    expect tab.is_visible("A bus has to be due after it leaves, and within six hours.")
-
-    tab.type("Due to arrive", "08:05")
-    tab.click("Add departure")
-    expect rows_of(tab) == ["7:40 AM X1 8:05 AM Running", "8:00 AM 42 8:30 AM Running"]
-    expect tab.value(role(:field, "Line")) == "X1" and tab.value("Due to arrive") == ""
-  })
-}
-
-// What “Add a departure” shows.
-pub fn new_departure_in(tab: BrowserTab) -> List<Text> {
-  ["line", "leaves", "due"].map(name => tab.value(css("input[name={name}]")))
-}
-
-test "a half-filled departure keeps its line when a bus is added or corrected"
-    with scenarios, test_tabs {
-  play(() => {
-    (town, (bo, _)) = (timetable(["07:30", "07:45", "08:00"]), invited("bo", :organizer))
-    tab = town.organizer.open_tab("/timetable/{town.id}")
-    tab.type(role(:field, "Leaves"), "08:30")
-    tab.type("Due to arrive", "09:00")
-    _ = bo.send(Server.departures.add(town.id, Schedule { ..leaving_at("08:20"), line: "9" }))
-    expect becomes_true(15s, () => rows_of(tab).size == 4)
-    expect new_departure_in(tab) == ["42", "08:30", "09:00"]
-
-    wait(1s)
-    tab.click("Add departure")
-    expect rows_of(tab)[4] == "8:30 AM 42 9:00 AM Running"
-    expect new_departure_in(tab) == ["42", "", ""]
-
-    tab.type(role(:field, "Leaves"), "08:45")
-    tab.type("Due to arrive", "09:15")
-    tab.click("Change the 8:20 AM on line 9")
-    tab.click("Edit")
-    tab.type(role(:field, "Leaves"), "08:21")
-    tab.click("Save")
-    tab.click("Add departure")
-    expect rows_of(tab)[3..]
-      == ["8:21 AM 9 8:50 AM Running", "8:30 AM 42 9:00 AM Running", "8:45 AM 42 9:15 AM Running"]
-  })
-}
 
 test "an organizer edits a departure, retires it and deletes it" with scenarios, test_tabs {
   play(() => {

@@ -6,7 +6,7 @@ import ./account { joined }
 import ./commutes { Details }
 import ./helpers/clocks { start_on }
 import ./helpers/screen { sign_of }
-import ./helpers/town { report_days, report_of, reporting, reports_by, timetable, to_town }
+import ./helpers/town { report_days, reporting, timetable, to_town }
 import ./main { install, play }
 
 with scenarios, test_tabs
@@ -52,16 +52,6 @@ test "Friday night's bus can be reported on a weekday commute, and Sunday night'
     expect ann.send(reporting(town.bus_ids[2], "2027-01-09", "03:30")) fails e
       and e.message == "That bus only runs Monday to Friday."
     ann.send(reporting(town.bus_ids[2], "2027-01-11", "03:30"))
-  })
-}
-
-test "“Just now” reports Friday night's bus for the Saturday" {
-  install(() => {
-    start_on("2027-01-16", "00:35")
-    (town, ann) = (timetable(["00:05"]), joined("ann"))
-    tab = ann.open_tab("/buses/{town.bus_ids[0]}")
-    for label in ["Report this bus", "Just now", "Send report"] { tab.click(label) }
-    expect reports_by(ann) == [report_of(town.bus_ids[0], "2027-01-16", "00:35")]
   })
 }
 

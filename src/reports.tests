@@ -4,7 +4,6 @@ import test_tabs { css }
 import server/scenarios { move_clock, wait }
 import ../share/clock { at, date }
 import ./account { joined }
-import ./helpers/clocks { move_clock_to }
 import ./helpers/screen { rows_of, sign_of }
 import ./helpers/town {
   leaving_at, report_of, reported_town, reporting, reports_by, timetable, to_town,
@@ -127,33 +126,6 @@ test "a fifth trip makes a bus the one to catch, on another rider's screen too" 
   })
 }
 
-test "today and “Just now” go by the commute's clock, and not the device's" with test_tabs {
-  play(() => {
-    // It's just after 23:00 on February 28 in Honolulu.
-    night =
-      timetable(["22:30"], commutes.Details { ..to_town, days: :daily, zone: "Pacific/Honolulu" })
-    ann = joined("ann")
-    tab = ann.open_tab("/commutes/{night.id}")
-    tab.click("Report a bus")
-    tab.type("Which bus", "10:30 PM, line 42")
-    tab.click("Just now")
-    tab.click("Send report")
-    expect reports_by(ann) == [report_of(night.bus_ids[0], "2027-02-28", "23:00")]
-  })
-}
-
-test "“Just now” means today in a dialog that was left open overnight" with test_tabs {
-  play(() => {
-    (town, ann) = (timetable(["07:30"]), joined("ann"))
-    tab = ann.open_tab("/buses/{town.bus_ids[0]}")
-    tab.click("Report this bus")
-    move_clock(23h)
-    tab.click("Just now")
-    tab.click("Send report")
-    expect reports_by(ann) == [report_of(town.bus_ids[0], "2027-03-02", "08:00")]
-  })
-}
-
 test "a dialog that was left open overnight lets the rider choose the new day" with test_tabs {
   play(() => {
     town = timetable(["07:30"])
@@ -162,75 +134,6 @@ test "a dialog that was left open overnight lets the rider choose the new day" w
     move_clock(23h)
     wait(1m)
     expect tab.attribute("Day it was due to leave", "max") == "2027-03-02"
-  })
-}
-
-fn daily_bus(leaves: Str) -> Text {
-  copy timetable([leaves], commutes.Details { ..to_town, days: :daily }).bus_ids[0]
-}
-
-// Goes to the end of a ride that left on March 3, and returns what the clocks then show.
-fn ride_on_march_3(leaves: Str, ride: clock.RideMinutes) -> Text {
-  arrives = date("2027-03-03").at(at(leaves)) + 1m * ride
-  move_clock_to(arrives)
-  "{time.time_of_day(arrives)}"
-}
-
-test "a report that's made with “Just now” is of the ride that ended this minute" (
-  ride: clock.RideMinutes,
-  is_night_bus: Bool,
-  was_left_open: Bool,
-  has_other_day: Bool,
-) with test_tabs {
-  set_time_limit(5m)
-  play(() => {
-    leaves = if is_night_bus { "23:40" } else { "07:30" }
-    (bus, ann) = (daily_bus(leaves), joined("ann"))
-    tab = ann.open_tab("/buses/{bus}")
-    if was_left_open { tab.click("Report this bus") }
-    arrives = ride_on_march_3(leaves, ride)
-    if not was_left_open { tab.click("Report this bus") }
-    if has_other_day { tab.type("Day it was due to leave", "2027-02-26") }
-    tab.click("Just now")
-    tab.click("Send report")
-    expect reports_by(ann) == [report_of(bus, "2027-03-03", arrives)]
-  })
-}
-
-test "after “Just now” the day follows the bus, until the rider chooses a day" with test_tabs {
-  (first, second, day) = each((0, 1, "2027-03-04"), (1, 0, "2027-03-03"))
-  play(() => {
-    (town, ann) = (timetable(["23:40", "00:05"]), joined("ann"))
-    labels = ["11:40 PM, line 42", "12:05 AM, line 42"]
-    _ = ride_on_march_3("23:40", 50)
-    tab = ann.open_tab("/commutes/{town.id}")
-    tab.click("Report a bus")
-    tab.type("Which bus", labels[first])
-    tab.click("Just now")
-    tab.type("Which bus", labels[second])
-    expect tab.value("Day it was due to leave") == day
-
-    tab.type("Day it was due to leave", "2027-03-01")
-    tab.type("Which bus", labels[first])
-    expect tab.value("Day it was due to leave") == "2027-03-01"
-  })
-}
-
-test "“Just now” corrects a report of the latest ride, and not of an earlier one" with test_tabs {
-  (leaves, day) = (each("07:30", "23:40"), each("2027-03-02", "2027-03-03"))
-  play(() => {
-    (bus, ann) = (daily_bus(leaves), joined("ann"))
-    arrives = ride_on_march_3(leaves, 50)
-    ann.send(reporting(bus, day, "never"))
-    tab = ann.open_tab("/reports")
-    tab.click(css(`button[aria-label^="Change your report"]`))
-    for label in ["Edit", "It got there", "Just now", "Save"] { tab.click(label) }
-    if day == "2027-03-03" {
-      expect reports_by(ann) == [report_of(bus, day, arrives)]
-    } else {
-      expect reports_by(ann) == [report_of(bus, day, "never")]
-      expect tab.has_text(css("dialog"), "That ride was on an earlier day")
-    }
   })
 }
 

@@ -1,18 +1,127 @@
-// A commute has one clock, which is the one that reports are accepted by.
+// What “Just now” fills in. A scene starts on Monday, March 1, 2027, unless it says otherwise.
 import calls { Edit }
 import test_server
 import test_tabs { BrowserTab, css }
 import time
 import tzdata
-import server/scenarios { host, wait }
-import ../share/clock { date }
+import server/scenarios { host, move_clock, wait }
+import ../share/clock { at, date }
 import ./account { joined }
-import ./helpers/clocks { MinutesOff, Zone, server_time_in, start_on, time_until, utc }
+import ./helpers/clocks {
+  MinutesOff, Zone, move_clock_to, server_time_in, start_on, time_until, utc,
+}
 import ./helpers/town { daily_in, moving, report_of, reporting, reports_by, timetable }
-import ./main { install }
+import ./main { install, play }
 import ./records
 
 with scenarios, test_tabs
+
+// ## It reports the ride that has just ended
+
+fn daily_bus(leaves: Str) -> Text { copy timetable([leaves], daily_in("UTC")).bus_ids[0] }
+
+// Goes to the end of a ride that left on March 3, and returns what the clocks then show.
+fn ride_on_march_3(leaves: Str, ride: clock.RideMinutes) -> Text {
+  arrives = date("2027-03-03").at(at(leaves)) + 1m * ride
+  move_clock_to(arrives)
+  "{time.time_of_day(arrives)}"
+}
+
+test "a report that's made with “Just now” is of the ride that ended this minute" (
+  ride: clock.RideMinutes,
+  is_night_bus: Bool,
+  was_left_open: Bool,
+  has_other_day: Bool,
+) {
+  set_time_limit(5m)
+  play(() => {
+    leaves = if is_night_bus { "23:40" } else { "07:30" }
+    (bus, ann) = (daily_bus(leaves), joined("ann"))
+    tab = ann.open_tab("/buses/{bus}")
+    if was_left_open { tab.click("Report this bus") }
+    arrives = ride_on_march_3(leaves, ride)
+    if not was_left_open { tab.click("Report this bus") }
+    if has_other_day { tab.type("Day it was due to leave", "2027-02-26") }
+    tab.click("Just now")
+    tab.click("Send report")
+    expect reports_by(ann) == [report_of(bus, "2027-03-03", arrives)]
+  })
+}
+
+test "“Just now” means today in a dialog that was left open overnight" {
+  play(() => {
+    (town, ann) = (timetable(["07:30"]), joined("ann"))
+    tab = ann.open_tab("/buses/{town.bus_ids[0]}")
+    tab.click("Report this bus")
+    move_clock(23h)
+    tab.click("Just now")
+    tab.click("Send report")
+    expect reports_by(ann) == [report_of(town.bus_ids[0], "2027-03-02", "08:00")]
+  })
+}
+
+test "after “Just now” the day follows the bus, until the rider chooses a day" {
+  (first, second, day) = each((0, 1, "2027-03-04"), (1, 0, "2027-03-03"))
+  play(() => {
+    (town, ann) = (timetable(["23:40", "00:05"]), joined("ann"))
+    labels = ["11:40 PM, line 42", "12:05 AM, line 42"]
+    _ = ride_on_march_3("23:40", 50)
+    tab = ann.open_tab("/commutes/{town.id}")
+    tab.click("Report a bus")
+    tab.type("Which bus", labels[first])
+    tab.click("Just now")
+    tab.type("Which bus", labels[second])
+    expect tab.value("Day it was due to leave") == day
+
+    tab.type("Day it was due to leave", "2027-03-01")
+    tab.type("Which bus", labels[first])
+    expect tab.value("Day it was due to leave") == "2027-03-01"
+  })
+}
+
+test "“Just now” corrects a report of the latest ride, and not of an earlier one" {
+  (leaves, day) = (each("07:30", "23:40"), each("2027-03-02", "2027-03-03"))
+  play(() => {
+    (bus, ann) = (daily_bus(leaves), joined("ann"))
+    arrives = ride_on_march_3(leaves, 50)
+    ann.send(reporting(bus, day, "never"))
+    tab = ann.open_tab("/reports")
+    tab.click(css(`button[aria-label^="Change your report"]`))
+    for label in ["Edit", "It got there", "Just now", "Save"] { tab.click(label) }
+    if day == "2027-03-03" {
+      expect reports_by(ann) == [report_of(bus, day, arrives)]
+    } else {
+      expect reports_by(ann) == [report_of(bus, day, "never")]
+      expect tab.has_text(css("dialog"), "That ride was on an earlier day")
+    }
+  })
+}
+
+test "“Just now” reports Friday night's bus for the Saturday" {
+  install(() => {
+    start_on("2027-01-16", "00:35")
+    (town, ann) = (timetable(["00:05"]), joined("ann"))
+    tab = ann.open_tab("/buses/{town.bus_ids[0]}")
+    for label in ["Report this bus", "Just now", "Send report"] { tab.click(label) }
+    expect reports_by(ann) == [report_of(town.bus_ids[0], "2027-01-16", "00:35")]
+  })
+}
+
+// ## It goes by the clock that reports are accepted by
+
+test "today and “Just now” go by the commute's clock, and not the device's" {
+  play(() => {
+    // It's just after 23:00 on February 28 in Honolulu.
+    night = timetable(["22:30"], daily_in("Pacific/Honolulu"))
+    ann = joined("ann")
+    tab = ann.open_tab("/commutes/{night.id}")
+    tab.click("Report a bus")
+    tab.type("Which bus", "10:30 PM, line 42")
+    tab.click("Just now")
+    tab.click("Send report")
+    expect reports_by(ann) == [report_of(night.bus_ids[0], "2027-02-28", "23:00")]
+  })
+}
 
 // The day and the time in an open report.
 fn filled_in(tab: BrowserTab) -> Text {
