@@ -34,6 +34,28 @@ test "an organizer enters departures, which are listed by time" {
   })
 }
 
+fn line_offered_by(town: Timetable) -> Text {
+  copy new_departure_in(town.organizer.open_tab("/timetable/{town.id}"))[0]
+}
+
+test "the form opens with the line of the departure that was last added or moved" {
+  play(() => {
+    town = timetable(["07:30"])
+    nine = Schedule { ..leaving_at("07:00"), line: "9" }
+    _ = town.organizer.send(Server.departures.add(town.id, nine))
+    expect line_offered_by(town) == "9"
+
+    slower = Schedule { ..leaving_at("07:30"), due: at("08:05") }
+    for (was, edited, line) in [
+      (leaving_at("07:30"), copy slower, "9"),
+      (copy slower, leaving_at("07:35"), "42"),
+    ] {
+      _ = town.organizer.send(Server.departures.update(town.bus_ids[0], Edit.of(was, edited)))
+      expect line_offered_by(town) == line
+    }
+  })
+}
+
 test "a half-filled departure keeps its line when a bus is added or corrected" {
   play(() => {
     (town, (bo, _)) = (timetable(["07:30", "07:45", "08:00"]), invited("bo", :organizer))

@@ -1,25 +1,26 @@
 // Long tables are in pages, and every row has to stay within reach.
 import calls { Seen }
-import test_tabs { BrowserTab }
+import test_tabs { BrowserTab, css }
 import server/scenarios { wait }
 import ../share/clock { date }
 import ./account { joined }
 import ./departures
 import ./helpers/screen { rows_of }
-import ./helpers/town { reporting, reports_by, timetable }
+import ./helpers/town { reporting, reports_by, setting_aside, timetable }
 import ./main { play }
 import ./reports
 
 with scenarios, test_tabs
 
-fn reachable_rows(tab: BrowserTab) -> Int {
-  var count = rows_of(tab).size
+// How many rows each page has, from the one that's showing to the last.
+fn page_sizes(tab: BrowserTab) -> List<Int> {
+  var sizes: List<Int> = [rows_of(tab).size]
   while tab.is_visible("Next page") and tab.is_enabled("Next page") {
     tab.click("Next page")
-    count += rows_of(tab).size
+    sizes.push(rows_of(tab).size)
   }
 
-  count
+  sizes
 }
 
 test "a rider who has ten reports to a page, and deletes one of 26, can reach the other 25" {
@@ -31,7 +32,22 @@ test "a rider who has ten reports to a page, and deletes one of 26, can reach th
     tab.type("Rows per page", "10")
     ann.send(Server.reports.delete(Seen.of(reports_by(ann)[0])))
     wait(5s)
-    expect reachable_rows(tab) == 25
+    expect page_sizes(tab).sum() == 25
+  })
+}
+
+test "an organizer who has ten ranges to a page, and removes one of 26, can reach the other 25" {
+  play(() => {
+    town = timetable([])
+    for day in date("2027-01-01").through(date("2027-01-26")) {
+      _ = town.organizer.send(setting_aside(town.id, "{day}", "{day}", "Snow"))
+    }
+
+    tab = town.organizer.open_tab("/timetable/{town.id}")
+    tab.type("Rows per page", "10")
+    tab.click("Remove “Snow” from Jan 26, 2027")
+    tab.click(css("dialog button", text: "Remove"))
+    expect page_sizes(tab) == [10, 10, 5]
   })
 }
 
@@ -55,6 +71,6 @@ test "every row of every table can be reached after one is deleted, whatever the
     admin.send(Server.reports.delete(Seen.of(reports_by(admin)[0])))
     admin.send(Server.departures.delete(town.seen(1)))
     wait(5s)
-    expect reachable_rows(tab) == size - 1
+    expect page_sizes(tab).sum() == size - 1
   })
 }

@@ -7,7 +7,7 @@ import ./helpers/screen { catch_the, no_fallback, not_counting, rows_of, sign_of
 import ./helpers/town {
   leaving_at, ranges_seen_by, reporting, reports_by, setting_aside, timetable,
 }
-import ./helpers/winter { or_quarter_to, play_winter, winter_days }
+import ./helpers/winter { or_quarter_to, play_daily, play_winter, winter_days }
 import ./main { play }
 import ./people { invited }
 import ./records
@@ -233,6 +233,27 @@ test "setting Friday aside covers its night's buses, and the form says so for ju
     move = Edit.of(leaving_at("03:00"), leaving_at("03:05"))
     expect town.organizer.send(Server.departures.update(night[2], move)) fails e
       and e.message.contains("its time can't change")
+  })
+}
+
+test "an open report follows the ranges on either screen, and keeps what's in it" {
+  is_on_first_screen = each(false, true)
+  play_daily(["07:30"], winter => {
+    winter.report_lately(winter.town.bus_ids[0], List.filled(4, Text("08:00")))
+    tab = if is_on_first_screen { winter.ann.open_tab("/") } else { winter.open_commute() }
+    tab.click("Report a bus")
+    tab.type("Reached Town Hall at", "08:05")
+    fields = ["Which bus", "Day it was due to leave", "Reached Town Hall at"]
+    expect fields.map(it => tab.value(it)) == ["", "2027-01-11", "08:05"]
+    expect not tab.is_visible(snow_note)
+
+    winter.set_aside("2027-01-11", "2027-01-11", "Snow")
+    expect becomes_true(15s, () => tab.is_visible(snow_note))
+    expect fields.map(it => tab.value(it)) == ["", "2027-01-11", "08:05"]
+
+    winter.remove_first_range()
+    expect becomes_true(15s, () => not tab.is_visible(snow_note))
+    expect fields.map(it => tab.value(it)) == ["", "2027-01-11", "08:05"]
   })
 }
 

@@ -5,14 +5,13 @@ import server/scenarios { TestClient }
 import ../../share/advice { LateDays }
 import ../../share/clock { date }
 import ../account { joined }
+import ../commutes { Details }
 import ../departures { Schedule }
 import ../main { install }
 import ../set_aside { Reason }
 import ./clocks { start_on }
 import ./screen { or_else_catch, sign_of }
-import ./town {
-  Timetable, leaving_at, ranges_seen_by, reporting, saving_goal, setting_aside, timetable,
-}
+import ./town { Timetable, daily_in, leaving_at, ranges_seen_by, reporting, saving_goal, setting_aside, timetable, to_town }
 
 // The 40 weekdays before Monday, January 11.
 pub fn winter_days() -> List<Text> {
@@ -20,14 +19,20 @@ pub fn winter_days() -> List<Text> {
   days.filter(day => day.weekday() <= 5).map(day => "{day}")
 }
 
-// A commute with a 07:30 and a 07:45, which Ann rides.
+// A commute, and Ann, who rides it.
 pub data Winter { town: Timetable, ann: TestClient }
 
+// The commute has a 07:30 and a 07:45, on weekdays.
+pub fn play_winter(scene: fn(Winter)) { play_on(["07:30", "07:45"], to_town, scene) }
+
+// The commute has these buses, on every day of the week.
+pub fn play_daily(times: [Str], scene: fn(Winter)) { play_on(times, daily_in("UTC"), scene) }
+
 // It's noon on Monday, January 11. Ann is due at 08:20, and accepts 2 late days in twenty.
-pub fn play_winter(scene: fn(Winter)) {
+fn play_on(times: [Str], details: Details, scene: fn(Winter)) {
   install(() => {
     start_on("2027-01-11", "12:00")
-    winter = Winter { town: timetable(["07:30", "07:45"]), ann: joined("ann") }
+    winter = Winter { town: timetable(times, details), ann: joined("ann") }
     winter.save_goal("08:20", 2)
     scene(winter)
   })
@@ -65,6 +70,14 @@ pub fn Winter.report_bus(self, bus_id: Str, usually: Str, late: [Text], missed: 
 pub fn Winter.report(self, late: List<Text>) {
   @report_bus(@town.bus_ids[0], "08:00", [], [])
   @report_bus(@town.bus_ids[1], "08:15", late, [])
+}
+
+// Ann reports these arrivals of a daily bus, on the days up to yesterday.
+pub fn Winter.report_lately(self, bus_id: Str, arrivals: [Text]) {
+  for i, arrives in arrivals {
+    day = date("2027-01-11").plus_days(i - arrivals.size) else panic("not a day")
+    @ann.send(reporting(bus_id, "{day}", arrives))
+  }
 }
 
 pub fn Winter.set_aside(self, first: Str, last: Str, reason: Reason) {
