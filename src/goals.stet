@@ -1,30 +1,22 @@
 // The goal that a rider usually has for a commute, which only they can see.
 import server/backend { User }
 import ../share/advice { Bus, Goal }
-import ../share/ranges { Range }
 import ./commutes
-import ./commutes { Commute, ZoneRules }
-import ./records
+import ./records { CommuteFacts }
 import ./state { State }
 
-pub data Usual {
-  commute: Commute,
-  zone_rules: ZoneRules,
-  goal: Goal,
-  buses: List<Bus>,
-  ranges: List<Range>,
-}
+pub data Usual { facts: CommuteFacts, buses: List<Bus>, goal: Goal }
 
 export query mine(user: User, db: State) -> List<Usual> {
   claim succeeds and every usual in result {
-    db.own_goal(user, usual.commute.id) == usual.goal
-      and records.are_running_buses(db, usual.commute.id, usual.buses)
-      and db.are_ranges_of(usual.commute.id, usual.ranges)
+    db.own_goal(user, usual.facts.commute.id) == usual.goal
+      and records.are_running_buses(db, usual.facts.commute.id, usual.buses)
+      and db.are_ranges_of(usual.facts.commute.id, usual.facts.ranges)
   }
 
   claim every id: Text {
     if succeeds and db.commutes.has(id) and db.own_goal(user, id) is not none {
-      any usual in result { usual.commute.id == id }
+      any usual in result { usual.facts.commute.id == id }
     }
   }
 
@@ -32,12 +24,10 @@ export query mine(user: User, db: State) -> List<Usual> {
   commutes.all(db)
     .map(commute => (commute, db.own_goal(user, commute.id)))
     .filter_map(((commute, goal)) => some((commute, try goal)))
-    .map(((commute, goal)) => Usual {
-      commute,
-      zone_rules: commute.zone_rules(),
-      goal,
-      buses: records.running_buses(db, commute.id),
-      ranges: db.ranges_of(commute.id),
+    .map(((commute, goal)) => {
+      facts = records.facts_of(db, commute)
+      buses = records.running_buses(db, commute.id, facts.ranges)
+      Usual { facts, buses, goal }
     })
 }
 

@@ -366,7 +366,7 @@ fn World.remove_range(edit self, range: PlainRange) {
 fn World.expect_same_records(self) {
   for route in Route.all {
     shown = @organizer.send(Server.records.of_commute(@commutes[Int(route)].id))
-    expect shown.buses == @running_on(route)
+    expect shown.buses == @running_on(route) and shown.facts.ranges == @ranges_on(route)
   }
 }
 
@@ -375,12 +375,14 @@ fn World.expect_same_for(self, rider: Rider) {
   for bus in @buses {
     shown = client.send(Server.records.of_bus(bus.id))
     expect shown.bus == @record_of(bus) and shown.is_retired == bus.is_retired
-    expect shown.commute.id == @commutes[Int(bus.route)].id
-    expect shown.ranges == @ranges_on(bus.route)
+    expect shown.facts.commute.id == @commutes[Int(bus.route)].id
+    expect shown.facts.ranges == @ranges_on(bus.route)
   }
 
   for route in Route.all {
-    expect client.send(Server.records.days_set_aside(@commutes[Int(route)].id)) == @ranges_on(route)
+    id = @commutes[Int(route)].id
+    expect client.send(Server.records.days_set_aside(id)) == @ranges_on(route)
+    expect client.send(Server.records.commute_facts(id)).ranges == @ranges_on(route)
   }
 
   running = Route.all.map(route => @running_on(route))

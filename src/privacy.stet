@@ -83,7 +83,7 @@ pub fn hidden_from_days_set_aside(
   hides(edit db, viewer, owner, change, it => records.days_set_aside(viewer, it, id))
 }
 
-pub fn hidden_from_zone_rules(
+pub fn hidden_from_commute_facts(
   edit db: State,
   viewer: User,
   owner: User,
@@ -92,7 +92,7 @@ pub fn hidden_from_zone_rules(
 ) -> ProofOnly<Bool> fails nothing {
   claim result
 
-  hides(edit db, viewer, owner, change, it => records.zone_rules(viewer, it, id))
+  hides(edit db, viewer, owner, change, it => records.commute_facts(viewer, it, id))
 }
 
 pub fn hidden_from_my_reports(

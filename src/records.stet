@@ -8,22 +8,18 @@ import ./commutes { Commute, ZoneRules }
 import ./departures
 import ./state { State }
 
+// What a rider's screens and forms know of a commute, apart from its buses.
+pub data CommuteFacts { commute: Commute, zone_rules: ZoneRules, ranges: List<Range> }
+
 // `buses` are those that are running, earliest first.
-pub data CommuteRecord { commute: Commute, zone_rules: ZoneRules, buses: List<Bus> }
+pub data CommuteRecord { facts: CommuteFacts, buses: List<Bus> }
 
-pub data BusRecord {
-  commute: Commute,
-  zone_rules: ZoneRules,
-  bus: Bus,
-  is_retired: Bool,
-  ranges: List<Range>,
-}
-
+pub data BusRecord { facts: CommuteFacts, bus: Bus, is_retired: Bool }
 pub data Summary { commute: Commute, bus_count: Int, trip_count: Int }
 
 export query summaries(_: User, db: State) -> List<Summary> {
   commutes.all(db).map(commute => {
-    buses = running_buses(db, commute.id)
+    buses = running_buses(db, commute.id, db.ranges_of(commute.id))
     Summary { commute, bus_count: buses.size, trip_count: buses.sum(bus => bus.trips.size) }
   })
 }
@@ -31,26 +27,30 @@ export query summaries(_: User, db: State) -> List<Summary> {
 export query of_commute(_: User, db: State, id: Text) -> CommuteRecord {
   claim succeeds == db.commutes.has(id)
   claim if succeeds { are_running_buses(db, id, result.buses) }
+  claim if succeeds { db.are_ranges_of(id, result.facts.ranges) }
 
-  commute = commutes.find(db, id)
-  CommuteRecord { commute, zone_rules: commute.zone_rules(), buses: running_buses(db, id) }
+  facts = facts_of(db, commutes.find(db, id))
+  buses = running_buses(db, id, facts.ranges)
+  CommuteRecord { facts, buses }
 }
 
 export query of_bus(_: User, db: State, id: Text) -> BusRecord {
   claim succeeds == (db.departures.row(id) is some(saved) and db.commutes.has(saved.commute_id))
   claim if succeeds { result.bus.id == id and is_as_saved(db, result.bus) }
-  claim if succeeds { db.are_ranges_of(result.commute.id, result.ranges) }
+  claim if succeeds { db.are_ranges_of(result.facts.commute.id, result.facts.ranges) }
 
   departure = departures.find(db, id)
-  commute_ranges = db.ranges_of(departure.commute_id)
-  commute = commutes.find(db, departure.commute_id)
-  BusRecord {
-    commute,
-    zone_rules: commute.zone_rules(),
-    bus: with_trips(db, id, departure, commute_ranges),
-    is_retired: departure.is_retired,
-    ranges: commute_ranges,
-  }
+  facts = facts_of(db, commutes.find(db, departure.commute_id))
+  bus = with_trips(db, id, departure, facts.ranges)
+  BusRecord { facts, bus, is_retired: departure.is_retired }
+}
+
+// For a form on a screen that has none of the commute's buses.
+export query commute_facts(_: User, db: State, id: Text) -> CommuteFacts {
+  claim succeeds == db.commutes.has(id)
+  claim if succeeds { db.are_ranges_of(id, result.ranges) }
+
+  facts_of(db, commutes.find(db, id))
 }
 
 export query days_set_aside(_: User, db: State, commute_id: Text) -> List<Range> {
@@ -59,17 +59,17 @@ export query days_set_aside(_: User, db: State, commute_id: Text) -> List<Range>
   db.ranges_of(commute_id)
 }
 
-export query zone_rules(_: User, db: State, commute_id: Text) -> ZoneRules {
-  commutes.find(db, commute_id).zone_rules()
-}
-
 // This is a query of its own, since one that takes `now` and is shown runs every 2 seconds.
 export query time_now(_: User, now: Now) -> Moment { now }
 
-pub fn running_buses(db: State, commute_id: Str) -> List<Bus> {
+pub fn facts_of(db: State, commute: Commute) -> CommuteFacts {
+  CommuteFacts { commute, zone_rules: commute.zone_rules(), ranges: db.ranges_of(commute.id) }
+}
+
+pub fn running_buses(db: State, commute_id: Str, commute_ranges: [Range]) -> List<Bus> {
+  proved require db.are_ranges_of(commute_id, commute_ranges)
   claim are_running_buses(db, commute_id, result)
 
-  commute_ranges = db.ranges_of(commute_id)
   departures.of_commute(db, commute_id)
     .filter(((_, departure)) => not departure.is_retired)
     .map(((id, departure)) => with_trips(db, id, departure, commute_ranges))

@@ -3,16 +3,15 @@ import icons { Icon }
 import time
 import ../../share/advice { Advice, Bus, Goal }
 import ../../share/clock { Minute }
-import ../../share/ranges { Range }
-import ../../src/commutes { ZoneRules }
+import ../../share/ranges
+import ../../src/records { CommuteFacts }
 import ./commute_clock { running_clock }
 import ./wording { recent_text, standard_text, time_text }
 
 pub view Answer(
   buses: [Bus],
   goal: Goal,
-  commute_ranges: [Range],
-  zone_rules: ZoneRules,
+  facts: CommuteFacts,
   on.choose_deadline: Minute,
 ) {
   live told = advice.advise(buses, goal)
@@ -21,7 +20,7 @@ pub view Answer(
     if @told.leading_bus() is some(bus) {
       <BusToCatch bus={bus} goal={goal}/>
       <Warning told={@told} goal={goal}/>
-      <TodaySetAside commute_ranges={commute_ranges} zone_rules={zone_rules}/>
+      <TodaySetAside facts={facts}/>
       <Fallback buses={buses} leading={bus} goal={goal}/>
     } else {
       <NoBus goal={goal}/>
@@ -37,7 +36,7 @@ pub view Answer(
       } else {
         <p>"The buses that have five trips or more have failed to come too often."</p>
       }
-      <TodaySetAside commute_ranges={commute_ranges} zone_rules={zone_rules}/>
+      <TodaySetAside facts={facts}/>
     }
   </div>
 }
@@ -73,11 +72,11 @@ pub view Warning(told: Advice, goal: Goal) {
 }
 
 // This draws nothing unless one of the ranges covers the present moment.
-pub view TodaySetAside(commute_ranges: [Range], zone_rules: ZoneRules) {
-  live clocks = running_clock(zone_rules)
+pub view TodaySetAside(facts: CommuteFacts) {
+  live clocks = running_clock(facts.zone_rules)
   live minute = clock.minute_of(time.time_of_day(@clocks.local))
 
-  if ranges.covering(commute_ranges, time.date(@clocks.local), @minute) is some(range) {
+  if ranges.covering(facts.ranges, time.date(@clocks.local), @minute) is some(range) {
     <p class="caution">
       <Icon name={icons.triangle_alert}/>
       <span>

@@ -15,6 +15,7 @@ import ./wording { commute_name, day_text, time_text }
 
 view BusScreen(id: Text) at "/buses/{id}" in Shell {
   live record = await Server.records.of_bus(id)
+  live commute = @record.facts.commute
   live bus = @record.bus
   live due = clock.wrapped(@bus.leaves + @bus.scheduled_ride)
 
@@ -22,7 +23,7 @@ view BusScreen(id: Text) at "/buses/{id}" in Shell {
   <header>
     <hgroup>
       <h1>"The {time_text(@bus.leaves)} " <span class="line">{@bus.line}</span></h1>
-      <p><a href="/commutes/{@record.commute.id}">{commute_name(@record.commute)}</a></p>
+      <p><a href="/commutes/{@commute.id}">{commute_name(@commute)}</a></p>
       <p>"Due at {time_text(@due)}"</p>
     </hgroup>
     if @record.is_retired {
@@ -30,8 +31,7 @@ view BusScreen(id: Text) at "/buses/{id}" in Shell {
     } else {
       <ReportButton
         key={id}
-        commute={@record.commute}
-        zone_rules={@record.zone_rules}
+        facts={@record.facts}
         buses={[@bus]}
         likely_id={id}
         class="primary"
@@ -49,7 +49,7 @@ view BusScreen(id: Text) at "/buses/{id}" in Shell {
   if not @bus.trips.is_empty() {
     <div class="card"><SingleSpread bus={@bus} deadline={@due} prefix="Due at "/></div>
   }
-  <TripTable bus={@bus} commute_ranges={@record.ranges}/>
+  <TripTable bus={@bus} commute_ranges={@record.facts.ranges}/>
   <p class="muted">
     "When several riders report the same day, the worst outcome is the one that counts."
     if not @bus.set_aside_trips.is_empty() {

@@ -21,7 +21,8 @@ view CommuteScreen(
 ) at "/commutes/{id}" in Shell {
   live record = await Server.records.of_commute(id)
   live usual = await Server.goals.for_commute(id)
-  live ranges = await Server.records.days_set_aside(id)
+  live commute = @record.facts.commute
+  live ranges = @record.facts.ranges
   live first_goal = @usual else suggested_goal(@record.buses)
   live goal = Goal {
     deadline: @arrive.map(clock.minute_of) else @first_goal.deadline,
@@ -35,14 +36,13 @@ view CommuteScreen(
     @late = chosen.late_days
   }
 
-  <title>{commute_name(@record.commute)}</title>
+  <title>{commute_name(@commute)}</title>
   <header>
-    <hgroup><h1>{commute_name(@record.commute)}</h1><p>{@record.commute.days.label}</p></hgroup>
+    <hgroup><h1>{commute_name(@commute)}</h1><p>{@commute.days.label}</p></hgroup>
     if not @record.buses.is_empty() {
       <ReportButton
         key={id}
-        commute={@record.commute}
-        zone_rules={@record.zone_rules}
+        facts={@record.facts}
         buses={@record.buses}
         likely_id={@chosen_id}
         class="primary"
@@ -61,8 +61,7 @@ view CommuteScreen(
       <Answer
         buses={@record.buses}
         goal={@goal}
-        commute_ranges={@ranges}
-        zone_rules={@record.zone_rules}
+        facts={@record.facts}
         on.choose_deadline={choose(Goal { ..@goal, deadline: value })}
       />
     </div>

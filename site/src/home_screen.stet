@@ -14,7 +14,7 @@ view HomeScreen() at "/" in Shell {
   live usuals = await Server.goals.mine()
   live summaries = await Server.records.summaries()
   live is_organizer = await Server.account.is_organizer()
-  live others = @summaries.filter(it => not @usuals.any(usual => usual.commute.id == it.commute.id))
+  live others = @summaries.filter(it => not @usuals.any(usual => usual.facts.commute.id == it.commute.id))
 
   <header>
     <hgroup>
@@ -30,7 +30,7 @@ view HomeScreen() at "/" in Shell {
     </hgroup>
   </header>
   if not @usuals.is_empty() {
-    for usual in @usuals key usual.commute.id { <UsualCard usual={usual}/> }
+    for usual in @usuals key usual.facts.commute.id { <UsualCard usual={usual}/> }
     if not @others.is_empty() { <h2>"Other commutes"</h2> }
   }
   if @summaries.is_empty() {
@@ -43,7 +43,7 @@ view HomeScreen() at "/" in Shell {
 }
 
 view UsualCard(usual: Usual) {
-  live commute = usual.commute
+  live commute = usual.facts.commute
   live told = advice.advise(usual.buses, usual.goal)
   live chosen = @told.leading_bus()
 
@@ -57,7 +57,7 @@ view UsualCard(usual: Usual) {
         <div class="sign">
           <BusToCatch bus={bus} goal={usual.goal}/>
           <Warning told={@told} goal={usual.goal}/>
-          <TodaySetAside commute_ranges={usual.ranges} zone_rules={usual.zone_rules}/>
+          <TodaySetAside facts={usual.facts}/>
           <Fallback buses={usual.buses} leading={bus} goal={usual.goal}/>
         </div>
         <SingleSpread bus={bus} deadline={usual.goal.deadline} prefix="By "/>
@@ -65,15 +65,14 @@ view UsualCard(usual: Usual) {
     } else {
       <div class="sign">
         <NoBus goal={usual.goal}/>
-        <TodaySetAside commute_ranges={usual.ranges} zone_rules={usual.zone_rules}/>
+        <TodaySetAside facts={usual.facts}/>
       </div>
     }
     <div class="row">
       if not usual.buses.is_empty() {
         <ReportButton
           key={@commute.id}
-          commute={@commute}
-          zone_rules={usual.zone_rules}
+          facts={usual.facts}
           buses={usual.buses}
           likely_id={@chosen?.id}
         >

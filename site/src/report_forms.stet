@@ -7,8 +7,7 @@ import widgets/toasts
 import ../../share/advice { Bus }
 import ../../share/clock
 import ../../share/ranges
-import ../../src/commutes { Commute, ZoneRules }
-import ../../src/records
+import ../../src/records { CommuteFacts }
 import ../../src/reports { Arrival, ListedReport, Report }
 import ./commute_clock
 import ./commute_clock { local_now, running_clock }
@@ -17,8 +16,7 @@ import ./wording { commute_name, time_text }
 
 // `likely_id` is the bus to offer first.
 pub view ReportButton(
-  commute: Commute,
-  zone_rules: ZoneRules,
+  facts: CommuteFacts,
   buses: [Bus],
   likely_id: Text?,
   children: view(),
@@ -29,8 +27,7 @@ pub view ReportButton(
   <button on.click={@is_open = true} ...>children()</button>
   if @is_open {
     <NewReportDialog
-      commute={commute}
-      zone_rules={zone_rules}
+      facts={facts}
       buses={buses}
       likely_id={likely_id}
       on.close={@is_open = false}
@@ -39,13 +36,12 @@ pub view ReportButton(
 }
 
 view NewReportDialog(
-  commute: Commute,
-  zone_rules: ZoneRules,
+  facts: CommuteFacts,
   buses: [Bus],
   likely_id: Text?,
   on.close,
 ) {
-  live clocks = running_clock(zone_rules)
+  live clocks = running_clock(facts.zone_rules)
   live today = time.date(@clocks.local)
 
   // This is a var so that someone else's report can't change the bus while the dialog is open.
@@ -70,10 +66,10 @@ view NewReportDialog(
   }
 
   <dialog.Dialog aria-label="New report" on.close={on.close()}>
-    <hgroup><h2>"How did it go?"</h2><p>{commute_name(commute)}</p></hgroup>
+    <hgroup><h2>"How did it go?"</h2><p>{commute_name(facts.commute)}</p></hgroup>
     <form
       edits={edit @draft}
-      key={commute.id}
+      key={facts.commute.id}
       on.submit={
         await Server.reports.add(form)
         toasts.show("Thanks. Your report is on the record.", kind: :success)
@@ -100,17 +96,18 @@ view NewReportDialog(
       if @leaves is some(leaves) and clock.is_after_midnight(leaves) {
         <p class="muted">
           "This bus runs in the night after each of the commute's days, so it leaves "
-          "{commute.days.night_label()}. Give the calendar date on which it left, after midnight."
+          "{facts.commute.days.night_label()}. "
+          "Give the calendar date on which it left, after midnight."
         </p>
       }
       <SetAsideNote
-        commute_id={commute.id}
+        facts={facts}
         day={time.Date.parse(@draft.day.text())}
         leaves={@leaves}
       />
       <ArrivalFields
-        commute={commute}
-        zone_rules={zone_rules}
+        destination={facts.commute.destination}
+        facts={facts}
         arrival={edit @draft.arrival}
         on.just_now={
           @draft.arrival.at.set(whole_minute(value))
@@ -126,7 +123,9 @@ view NewReportDialog(
 
 pub view EditReportDialog(listed: ListedReport, on.close) {
   live report = listed.report
-  live zone_rules = Server.records.zone_rules(listed.commute.id)
+
+  // My reports spans every commute, so sending these with each of its rows would slow it down.
+  live facts = Server.records.commute_facts(listed.commute.id)
   var draft = Draft.of(listed.report.arrival)
   var is_too_old = false
 
@@ -144,13 +143,13 @@ pub view EditReportDialog(listed: ListedReport, on.close) {
       }
     >
       <SetAsideNote
-        commute_id={listed.commute.id}
+        facts={@facts}
         day={@report.day}
         leaves={clock.minute_of(listed.leaves)}
       />
       <ArrivalFields
-        commute={listed.commute}
-        zone_rules={@zone_rules}
+        destination={listed.commute.destination}
+        facts={@facts}
         arrival={edit @draft}
         on.just_now={
           @is_too_old = day_left(clock.minute_of(listed.leaves), value) != @report.day
@@ -166,12 +165,10 @@ pub view EditReportDialog(listed: ListedReport, on.close) {
 }
 
 // Until a bus is chosen, the day is taken as the commute's own.
-view SetAsideNote(commute_id: Text, day: time.Date?, leaves: clock.Minute?) {
-  live commute_ranges = Server.records.days_set_aside(commute_id)
-
-  if @commute_ranges is some(listed)
+view SetAsideNote(facts: read CommuteFacts?, day: time.Date?, leaves: clock.Minute?) {
+  if facts is some(known)
       and day is some(chosen)
-      and ranges.covering(listed, chosen, leaves else clock.day_start) is some(range) {
+      and ranges.covering(known.ranges, chosen, leaves else clock.day_start) is some(range) {
     <p class="alert warning set-aside" role="status">
       "This day is set aside for “{range.reason}”. Your report is kept, but won't count while it is."
     </p>
@@ -181,8 +178,8 @@ view SetAsideNote(commute_id: Text, day: time.Date?, leaves: clock.Minute?) {
 // The time starts blank. The worst report wins, so a default that was sent unread would do harm.
 // `on.just_now` is sent `local_now`, since a time means nothing without its day.
 view ArrivalFields(
-  commute: Commute,
-  zone_rules: read ZoneRules?,
+  destination: Str,
+  facts: read CommuteFacts?,
   edit arrival: Draft<Arrival>,
   on.just_now: Moment,
 ) {
@@ -194,7 +191,7 @@ view ArrivalFields(
   if @arrival.at.is_on() {
     <div class="arrival-time">
       <Field
-        label="Reached {commute.destination} at"
+        label="Reached {destination} at"
         type="time"
         value={edit @arrival.at}
         required
@@ -202,8 +199,8 @@ view ArrivalFields(
       <button
         type="button"
         class="link"
-        disabled={zone_rules is none or commute_clock.server_lead is none}
-        on.click={if zone_rules is some(rules) { on.just_now(local_now(rules)) }}
+        disabled={facts is none or commute_clock.server_lead is none}
+        on.click={if facts is some(known) { on.just_now(local_now(known.zone_rules)) }}
       >
         "Just now"
       </button>
