@@ -22,6 +22,11 @@ pub fn wrapped(minute: Int) -> Minute { minute.floor_mod(day_minutes) }
 
 pub fn is_after_midnight(minute: Minute) -> Bool { minute < day_start }
 
+// The commute's day that a time on this date is in. The calendar's first night is in none.
+pub fn commute_day(date: time.Date, minute: Minute) -> time.Date? {
+  if is_after_midnight(minute) { date.plus_days(-1) } else { date }
+}
+
 // Minutes from the midnight before the commute's day, so 00:05 is 24:05.
 pub fn place_in_day(minute: Minute) -> Int { day_start + wrapped(minute - day_start) }
 

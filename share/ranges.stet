@@ -10,17 +10,17 @@ pub data Range { key id: Text, first: time.Date, last: time.Date, reason: Text }
 pub Range is fields.Fields
 
 // The range that covers this time, on this date of the calendar. A trip goes by when it leaves.
-pub fn covering(ranges: [Range], day: time.Date, leaves: Minute) -> read Range? {
+pub fn covering(ranges: [Range], date: time.Date, minute: Minute) -> read Range? {
   from ranges
 
   claim (result is none)
-    == (every range in ranges { not covers(range.first, range.last, day, leaves) })
+    == (every range in ranges { not covers(range.first, range.last, date, minute) })
   claim if result is some(range) {
-    ranges.has(range) and covers(range.first, range.last, day, leaves)
+    ranges.has(range) and covers(range.first, range.last, date, minute)
   }
 
-  commute_day = if clock.is_after_midnight(leaves) { try day.plus_days(-1) } else { day }
-  ranges.first_where(range => range.first <= commute_day <= range.last)
+  day = try clock.commute_day(date, minute)
+  ranges.first_where(range => range.first <= day <= range.last)
 }
 
 // Returns the trips that count, and then those that are set aside.
@@ -40,9 +40,9 @@ pub fn split(ranges: [Range], reported: [Trip], leaves: Minute) -> (List<Trip>, 
   (counted, set_aside)
 }
 
-// The trip leaves from 03:00 on the first day, and before 03:00 on the morning after the last.
-pub spec fn covers(first: time.Date, last: time.Date, day: time.Date, leaves: Int) -> Bool {
+// The time is from 03:00 on the first day, and before 03:00 on the morning after the last.
+pub spec fn covers(first: time.Date, last: time.Date, date: time.Date, minute: Int) -> Bool {
   time.epoch_day(first) * 1440 + 180
-    <= time.epoch_day(day) * 1440 + leaves
+    <= time.epoch_day(date) * 1440 + minute
     < (time.epoch_day(last) + 1) * 1440 + 180
 }

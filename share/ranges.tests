@@ -1,12 +1,12 @@
 import ./clock { date, minute }
 
-fn is_covered(first: Str, last: Str, day: Str, leaves: Str) -> Bool {
+fn is_covered(first: Str, last: Str, day: Str, of_day: Str) -> Bool {
   range = Range { id: "1", first: date(first), last: date(last), reason: "Snow" }
-  covering([range], date(day), minute(leaves)) is not none
+  covering([range], date(day), minute(of_day)) is not none
 }
 
 test "a range runs from 03:00 on its first day to 02:59 after its last, even into a new year" {
-  for (day, leaves, is_inside) in [
+  for (day, of_day, is_inside) in [
     ("2026-12-29", "23:59", false),
     ("2026-12-30", "02:59", false),
     ("2026-12-30", "03:00", true),
@@ -16,7 +16,7 @@ test "a range runs from 03:00 on its first day to 02:59 after its last, even int
     ("2027-01-01", "03:00", false),
     ("2027-01-02", "00:00", false),
   ] {
-    expect is_covered("2026-12-30", "2026-12-31", day, leaves) == is_inside
+    expect is_covered("2026-12-30", "2026-12-31", day, of_day) == is_inside
   }
 }
 

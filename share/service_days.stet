@@ -23,8 +23,8 @@ pub table ServiceDays.night_label(self) -> Str {
 }
 
 // Whether a bus leaves on this date. One after midnight runs in the night after each of these days.
-pub fn ServiceDays.includes(self, day: time.Date, leaves: Minute) -> Bool {
-  day_before = if day.weekday() == 1 { 7 } else { day.weekday() - 1 }
-  weekday = if clock.is_after_midnight(leaves) { day_before } else { day.weekday() }
+pub fn ServiceDays.includes(self, date: time.Date, leaves: Minute) -> Bool {
+  // The calendar begins on a Saturday, so its first night is a Friday's.
+  weekday = clock.commute_day(date, leaves)?.weekday() else 5
   @first <= weekday <= @last
 }

@@ -14,3 +14,8 @@ test days_in_a_week {
   :saturdays      => "6"
   :sundays        => "7"
 }
+
+test "a night bus runs on the calendar's first date as it does a week later" {
+  (days, leaves) = (each(ServiceDays.all), minute("00:05"))
+  expect days.includes(date("0000-01-01"), leaves) == days.includes(date("0000-01-08"), leaves)
+}

@@ -1,6 +1,5 @@
 // The sign that says which bus to catch, or why there's none.
 import icons { Icon }
-import time
 import ../../share/advice { Advice, Bus, Goal }
 import ../../share/clock { Minute }
 import ../../share/ranges
@@ -74,9 +73,8 @@ pub view Warning(told: Advice, goal: Goal) {
 // This draws nothing unless one of the ranges covers the present moment.
 pub view TodaySetAside(facts: CommuteFacts) {
   live clocks = running_clock(facts.zone_rules)
-  live minute = clock.minute_of(time.time_of_day(@clocks.local))
 
-  if ranges.covering(facts.ranges, time.date(@clocks.local), @minute) is some(range) {
+  if ranges.covering(facts.ranges, @clocks.local.date, @clocks.local.minute) is some(range) {
     <p class="caution">
       <Icon name={icons.triangle_alert}/>
       <span>

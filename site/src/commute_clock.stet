@@ -1,7 +1,9 @@
 // What a commute's clocks show. Reports are accepted by the server's time and its rules for the
 // zone, so both come from there, and the device only counts the time between two readings.
 import tab
+import time
 import zone
+import ../../share/clock { Minute }
 import ../../src/commutes { ZoneRules }
 import ../../src/records
 
@@ -28,11 +30,13 @@ fn read_server_clock() {
   @server_lead = max(told - Clock.now(), min(@server_lead else 0s, told - asked))
 }
 
-// A Moment whose date and time in UTC are those on the commute's clocks.
-pub fn local_now(rules: ZoneRules) -> Moment {
-  now = Clock.now() + (@server_lead else 0s)
+// The date on a commute's calendar, and the minute on its clocks.
+pub data LocalMinute { date: time.Date, minute: Minute }
+
+pub fn local_now(rules: ZoneRules) -> LocalMinute {
   clocks = zone.parse_tzif(rules) else panic("the server sends valid rules")
-  now + 1s * clocks.offset_at(now).seconds
+  local = clocks.to_local(Clock.now() + (@server_lead else 0s))
+  LocalMinute { date: local.date, minute: clock.minute_of(local.time) }
 }
 
 // Keeps `local_now` up to date for a view that shows it.

@@ -9,8 +9,7 @@ import ../../share/clock
 import ../../share/ranges
 import ../../src/records { CommuteFacts }
 import ../../src/reports { Arrival, ListedReport, Report }
-import ./commute_clock
-import ./commute_clock { local_now, running_clock }
+import ./commute_clock { LocalMinute, local_now, running_clock }
 import ./layout { DialogButtons, Field }
 import ./wording { commute_name, time_text }
 
@@ -42,7 +41,7 @@ view NewReportDialog(
   on.close,
 ) {
   live clocks = running_clock(facts.zone_rules)
-  live today = time.date(@clocks.local)
+  live today = @clocks.local.date
 
   // This is a var so that someone else's report can't change the bus while the dialog is open.
   var first_id: Text = likely_id else ""
@@ -58,11 +57,11 @@ view NewReportDialog(
   live leaves = buses.first_where(it => it.id == @draft.departure_id.text())?.leaves
 
   // When “Just now” was pressed. The day then follows the bus, until the rider chooses their own.
-  var got_there: Moment? = none
+  var got_there: LocalMinute? = none
 
   fn fill_in_day() {
     local = @got_there else return
-    @draft.day.set(@leaves.map(it => day_left(it, local)) else time.date(local))
+    @draft.day.set(@leaves.map(it => day_left(it, local)) else local.date)
   }
 
   <dialog.Dialog aria-label="New report" on.close={on.close()}>
@@ -110,7 +109,7 @@ view NewReportDialog(
         facts={facts}
         arrival={edit @draft.arrival}
         on.just_now={
-          @draft.arrival.at.set(whole_minute(value))
+          @draft.arrival.at.set(clock.time_at(value.minute))
           @clocks.catch_up()  // On a phone that has just woken, it may be behind.
           @got_there = value
           fill_in_day()
@@ -153,7 +152,7 @@ pub view EditReportDialog(listed: ListedReport, on.close) {
         arrival={edit @draft}
         on.just_now={
           @is_too_old = day_left(clock.minute_of(listed.leaves), value) != @report.day
-          if not @is_too_old { @draft.at.set(whole_minute(value)) }
+          if not @is_too_old { @draft.at.set(clock.time_at(value.minute)) }
         }
       />
       if @is_too_old and @draft.at.is_on() {
@@ -181,7 +180,7 @@ view ArrivalFields(
   destination: Str,
   facts: read CommuteFacts?,
   edit arrival: Draft<Arrival>,
-  on.just_now: Moment,
+  on.just_now: LocalMinute,
 ) {
   <fieldset class="outcomes">
     <legend>"What happened"</legend>
@@ -208,14 +207,9 @@ view ArrivalFields(
   }
 }
 
-fn whole_minute(local: Moment) -> time.TimeOfDay {
-  clock.time_at(clock.minute_of(time.time_of_day(local)))
-}
-
-// The day on which a ride began, if it ends at `local`. If no ride could, the server will say so.
-fn day_left(leaves: clock.Minute, local: Moment) -> time.Date {
-  ride = clock.ride_between(leaves, clock.minute_of(time.time_of_day(local)))
-    else return time.date(local)
-
-  time.date(local - 1m * ride)
+// The date on which a ride began, if it ends at `local`. If no ride could, the server will say so.
+fn day_left(leaves: clock.Minute, local: LocalMinute) -> time.Date {
+  ride = clock.ride_between(leaves, local.minute) else return local.date
+  if ride <= local.minute { return local.date }
+  local.date.plus_days(-1) else panic("today isn't the calendar's first day")
 }
