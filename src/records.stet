@@ -37,7 +37,9 @@ export query of_commute(_: User, db: State, id: Text) -> CommuteRecord {
 export query of_bus(_: User, db: State, id: Text) -> BusRecord {
   claim succeeds == (db.departures.row(id) is some(saved) and db.commutes.has(saved.commute_id))
   claim if succeeds { result.bus.id == id and is_as_saved(db, result.bus) }
-  claim if succeeds { db.are_ranges_of(result.facts.commute.id, result.facts.ranges) }
+  claim if succeeds {
+    db.are_ranges_of(result.facts.commute.id, result.facts.ranges)
+  }
 
   departure = departures.find(db, id)
   facts = facts_of(db, commutes.find(db, departure.commute_id))

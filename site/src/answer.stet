@@ -7,40 +7,45 @@ import ../../src/records { CommuteFacts }
 import ./commute_clock { running_clock }
 import ./wording { recent_text, standard_text, time_text }
 
+// `told` is the advice for these buses and this goal. A screen may add `no_bus_help`.
 pub view Answer(
+  told: Advice,
   buses: [Bus],
   goal: Goal,
   facts: CommuteFacts,
-  on.choose_deadline: Minute,
+  no_bus_help: view(),
+  ...div,
 ) {
-  live told = advice.advise(buses, goal)
+  live leading = told.leading_bus()
 
-  <div class="sign" role="status">
-    if @told.leading_bus() is some(bus) {
+  <div class="sign" ...>
+    if @leading is some(bus) {
       <BusToCatch bus={bus} goal={goal}/>
-      <Warning told={@told} goal={goal}/>
-      <TodaySetAside facts={facts}/>
-      <Fallback buses={buses} leading={bus} goal={goal}/>
+      <Warning told={told} goal={goal}/>
     } else {
       <NoBus goal={goal}/>
-      if advice.nearest_deadline(buses, goal) is some(deadline) {
-        <button on.click={on.choose_deadline(deadline)}>
-          "Try arriving by {time_text(deadline)}"
-        </button>
-      } else if buses.all(bus => bus.trips.size < advice.fewest_trips) {
-        <p>"A bus needs five reported trips before we'll recommend it, and none has that yet."</p>
-        if buses.any(bus => not bus.set_aside_trips.is_empty()) {
-          <p>"Trips on the days that are set aside don't count."</p>
-        }
-      } else {
-        <p>"The buses that have five trips or more have failed to come too often."</p>
-      }
-      <TodaySetAside facts={facts}/>
+      no_bus_help()
     }
+    <TodaySetAside facts={facts}/>
+    if @leading is some(bus) { <Fallback buses={buses} leading={bus} goal={goal}/> }
   </div>
 }
 
-pub view BusToCatch(bus: Bus, goal: Goal) {
+// Offers the nearest deadline at which a bus would do, or else says why there's none.
+pub view NoBusHelp(buses: [Bus], goal: Goal, on.choose_deadline: Minute) {
+  if advice.nearest_deadline(buses, goal) is some(deadline) {
+    <button on.click={on.choose_deadline(deadline)}>"Try arriving by {time_text(deadline)}"</button>
+  } else if buses.all(bus => bus.trips.size < advice.fewest_trips) {
+    <p>"A bus needs five reported trips before we'll recommend it, and none has that yet."</p>
+    if buses.any(bus => not bus.set_aside_trips.is_empty()) {
+      <p>"Trips on the days that are set aside don't count."</p>
+    }
+  } else {
+    <p>"The buses that have five trips or more have failed to come too often."</p>
+  }
+}
+
+view BusToCatch(bus: Bus, goal: Goal) {
   <p class="lead-in">"Catch the"</p>
   <p class="headline">"{time_text(bus.leaves)} " <span class="line">{bus.line}</span></p>
   <p>"It {on_time_text(bus, goal)}."</p>
@@ -50,7 +55,7 @@ pub view BusToCatch(bus: Bus, goal: Goal) {
 }
 
 // This draws nothing unless the latest bus that meets the goal is slipping.
-pub view Warning(told: Advice, goal: Goal) {
+view Warning(told: Advice, goal: Goal) {
   match told {
     :no_bus | :steady(_) => {}
     :safer(_, slipping) => <p class="caution slipping">
@@ -71,7 +76,7 @@ pub view Warning(told: Advice, goal: Goal) {
 }
 
 // This draws nothing unless one of the ranges covers the present moment.
-pub view TodaySetAside(facts: CommuteFacts) {
+view TodaySetAside(facts: CommuteFacts) {
   live clocks = running_clock(facts.zone_rules)
 
   if ranges.covering(facts.ranges, @clocks.local.date, @clocks.local.minute) is some(range) {
@@ -85,7 +90,7 @@ pub view TodaySetAside(facts: CommuteFacts) {
   }
 }
 
-pub view Fallback(buses: [Bus], leading: Bus, goal: Goal) {
+view Fallback(buses: [Bus], leading: Bus, goal: Goal) {
   <p class="fallback">
     "If you miss the {time_text(leading.leaves)}, "
     if advice.fallback(buses, leading, goal.deadline) is some(bus) {
@@ -103,7 +108,7 @@ fn on_time_text(bus: Bus, goal: Goal) -> Text {
   "got there by {time_text(goal.deadline)} on {on_time} of its {bus.trips.size} trips"
 }
 
-pub view NoBus(goal: Goal) {
+view NoBus(goal: Goal) {
   <p class="headline no-bus">"No bus to count on"</p>
   <p>
     "None has shown that it gets there by {time_text(goal.deadline)} and is {standard_text(goal.late_days)}."

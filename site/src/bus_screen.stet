@@ -29,13 +29,7 @@ view BusScreen(id: Text) at "/buses/{id}" in Shell {
     if @record.is_retired {
       <span class="badge warning">"No longer on the timetable"</span>
     } else {
-      <ReportButton
-        key={id}
-        facts={@record.facts}
-        buses={[@bus]}
-        likely_id={id}
-        class="primary"
-      >
+      <ReportButton key={id} facts={@record.facts} buses={[@bus]} likely_id={id} class="primary">
         <Icon name={icons.plus}/>"Report this bus"
       </ReportButton>
     }

@@ -5,7 +5,7 @@ import ../../share/advice { Bus, Goal, LateDays }
 import ../../share/clock
 import ../../src/goals
 import ../../src/records
-import ./answer { Answer }
+import ./answer { Answer, NoBusHelp }
 import ./chart { Chart }
 import ./goal_picker { GoalPicker }
 import ./layout { Shell }
@@ -29,7 +29,8 @@ view CommuteScreen(
     late_days: @late else @first_goal.late_days,
   }
 
-  live chosen_id = advice.advise(@record.buses, @goal).leading_bus()?.id
+  live told = advice.advise(@record.buses, @goal)
+  live chosen_id = @told.leading_bus()?.id
 
   fn choose(chosen: Goal) {
     @arrive = clock.time_at(chosen.deadline)
@@ -58,12 +59,16 @@ view CommuteScreen(
       <GoalPicker goal={@goal} on.choose={choose(value)}>
         <UsualButtons commute_id={id} goal={@goal} usual={@usual} on.forget={choose(@goal)}/>
       </GoalPicker>
-      <Answer
-        buses={@record.buses}
-        goal={@goal}
-        facts={@record.facts}
-        on.choose_deadline={choose(Goal { ..@goal, deadline: value })}
-      />
+      // The answer changes as the goal is adjusted, so a screen reader is told of it.
+      <Answer told={@told} buses={@record.buses} goal={@goal} facts={@record.facts} role="status">
+        view no_bus_help() {
+          <NoBusHelp
+            buses={@record.buses}
+            goal={@goal}
+            on.choose_deadline={choose(Goal { ..@goal, deadline: value })}
+          />
+        }
+      </Answer>
     </div>
     <hgroup>
       <h2>"When each bus really got there"</h2>

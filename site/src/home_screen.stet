@@ -4,7 +4,7 @@ import ../../share/advice
 import ../../src/account
 import ../../src/goals { Usual }
 import ../../src/records { Summary }
-import ./answer { BusToCatch, Fallback, NoBus, TodaySetAside, Warning }
+import ./answer { Answer }
 import ./chart { SingleSpread }
 import ./layout { Shell }
 import ./report_forms { ReportButton }
@@ -14,7 +14,8 @@ view HomeScreen() at "/" in Shell {
   live usuals = await Server.goals.mine()
   live summaries = await Server.records.summaries()
   live is_organizer = await Server.account.is_organizer()
-  live others = @summaries.filter(it => not @usuals.any(usual => usual.facts.commute.id == it.commute.id))
+  live others =
+    @summaries.filter(it => not @usuals.any(usual => usual.facts.commute.id == it.commute.id))
 
   <header>
     <hgroup>
@@ -52,22 +53,12 @@ view UsualCard(usual: Usual) {
       <h2><a href="/commutes/{@commute.id}">{commute_name(@commute)}</a></h2>
       <p>"By {time_text(usual.goal.deadline)}, and {standard_text(usual.goal.late_days)}"</p>
     </hgroup>
-    if @chosen is some(bus) {
-      <div class="sign-and-spread">
-        <div class="sign">
-          <BusToCatch bus={bus} goal={usual.goal}/>
-          <Warning told={@told} goal={usual.goal}/>
-          <TodaySetAside facts={usual.facts}/>
-          <Fallback buses={usual.buses} leading={bus} goal={usual.goal}/>
-        </div>
+    <div class="sign-and-spread">
+      <Answer told={@told} buses={usual.buses} goal={usual.goal} facts={usual.facts}/>
+      if @chosen is some(bus) {
         <SingleSpread bus={bus} deadline={usual.goal.deadline} prefix="By "/>
-      </div>
-    } else {
-      <div class="sign">
-        <NoBus goal={usual.goal}/>
-        <TodaySetAside facts={usual.facts}/>
-      </div>
-    }
+      }
+    </div>
     <div class="row">
       if not usual.buses.is_empty() {
         <ReportButton

@@ -25,21 +25,11 @@ pub view ReportButton(
 
   <button on.click={@is_open = true} ...>children()</button>
   if @is_open {
-    <NewReportDialog
-      facts={facts}
-      buses={buses}
-      likely_id={likely_id}
-      on.close={@is_open = false}
-    />
+    <NewReportDialog facts={facts} buses={buses} likely_id={likely_id} on.close={@is_open = false}/>
   }
 }
 
-view NewReportDialog(
-  facts: CommuteFacts,
-  buses: [Bus],
-  likely_id: Text?,
-  on.close,
-) {
+view NewReportDialog(facts: CommuteFacts, buses: [Bus], likely_id: Text?, on.close) {
   live clocks = running_clock(facts.zone_rules)
   live today = @clocks.local.date
 
@@ -99,11 +89,7 @@ view NewReportDialog(
           "Give the calendar date on which it left, after midnight."
         </p>
       }
-      <SetAsideNote
-        facts={facts}
-        day={time.Date.parse(@draft.day.text())}
-        leaves={@leaves}
-      />
+      <SetAsideNote facts={facts} day={time.Date.parse(@draft.day.text())} leaves={@leaves}/>
       <ArrivalFields
         destination={facts.commute.destination}
         facts={facts}
@@ -141,11 +127,7 @@ pub view EditReportDialog(listed: ListedReport, on.close) {
         on.close()
       }
     >
-      <SetAsideNote
-        facts={@facts}
-        day={@report.day}
-        leaves={clock.minute_of(listed.leaves)}
-      />
+      <SetAsideNote facts={@facts} day={@report.day} leaves={clock.minute_of(listed.leaves)}/>
       <ArrivalFields
         destination={listed.commute.destination}
         facts={@facts}
@@ -189,12 +171,7 @@ view ArrivalFields(
   </fieldset>
   if @arrival.at.is_on() {
     <div class="arrival-time">
-      <Field
-        label="Reached {destination} at"
-        type="time"
-        value={edit @arrival.at}
-        required
-      />
+      <Field label="Reached {destination} at" type="time" value={edit @arrival.at} required/>
       <button
         type="button"
         class="link"

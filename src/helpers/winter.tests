@@ -11,7 +11,10 @@ import ../main { install }
 import ../set_aside { Reason }
 import ./clocks { start_on }
 import ./screen { or_else_catch, sign_of }
-import ./town { Timetable, daily_in, leaving_at, ranges_seen_by, reporting, saving_goal, setting_aside, timetable, to_town }
+import ./town {
+  Timetable, daily_in, leaving_at, ranges_seen_by, reporting, saving_goal, setting_aside, timetable,
+  to_town,
+}
 
 // The 40 weekdays before Monday, January 11.
 pub fn winter_days() -> List<Text> {
