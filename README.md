@@ -59,7 +59,7 @@ For any saved data (src/records.stet, src/goals.stet, src/access.stet, share/tri
 
 A bus is *good enough* if it has at least five trips, and was late no more often than the rider accepts. One that never came counts as late. Only trips that count are looked at, and "before", "later" and "latest" go by the commute's day, as described at the top.
 
-For any buses and any goal (share/advice.stet and share/clock.stet):
+For any buses and any goal (share/advice.stet, share/fallbacks.stet, share/figures.stet and share/clock.stet):
 - The answer names the latest bus that's good enough. Of two that leave together, it's the one that was late on a smaller share of its trips.
 - That bus leaves before the deadline, and has been seen to arrive. If the rider can never be late, it came on every one of its trips.
 - The answer warns of that bus exactly when it's *slipping*: two or more of its five latest trips were late, and that's a larger share than the rider accepts. If it isn't slipping, it leads the answer.

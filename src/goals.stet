@@ -1,6 +1,7 @@
 // The goal that a rider usually has for a commute, which only they can see.
 import server/backend { User }
-import ../share/advice { Bus, Goal }
+import ../share/advice { Goal }
+import ../share/figures { Bus }
 import ./commutes
 import ./records { CommuteFacts }
 import ./state { State }

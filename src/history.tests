@@ -3,8 +3,9 @@
 import calls { Edit, ExportCall, Seen }
 import time
 import server/scenarios { TestClient, kill, start }
-import ../share/advice { Bus, Goal }
+import ../share/advice { Goal }
 import ../share/clock { date }
+import ../share/figures { Bus }
 import ../share/ranges { Range }
 import ../share/trips { Outcome, Trip }
 import ./account { signed_in }

@@ -1,7 +1,7 @@
 // The pooled record of each departure, which every rider can read.
 import time
 import server/backend { Now, User }
-import ../share/advice { Bus }
+import ../share/figures { Bus }
 import ../share/ranges { Range }
 import ./commutes
 import ./commutes { Commute, ZoneRules }

@@ -1,7 +1,10 @@
 // The sign that says which bus to catch, or why there's none.
 import icons { Icon }
-import ../../share/advice { Advice, Bus, Goal }
+import ../../share/advice { Advice, Goal }
 import ../../share/clock { Minute }
+import ../../share/deadlines { nearest_deadline }
+import ../../share/fallbacks { fallback }
+import ../../share/figures { Bus }
 import ../../share/ranges
 import ../../src/records { CommuteFacts }
 import ./commute_clock { running_clock }
@@ -33,9 +36,9 @@ pub view Answer(
 
 // Offers the nearest deadline at which a bus would do, or else says why there's none.
 pub view NoBusHelp(buses: [Bus], goal: Goal, on.choose_deadline: Minute) {
-  if advice.nearest_deadline(buses, goal) is some(deadline) {
+  if nearest_deadline(buses, goal) is some(deadline) {
     <button on.click={on.choose_deadline(deadline)}>"Try arriving by {time_text(deadline)}"</button>
-  } else if buses.all(bus => bus.trips.size < advice.fewest_trips) {
+  } else if buses.all(bus => bus.trips.size < figures.fewest_trips) {
     <p>"A bus needs five reported trips before we'll recommend it, and none has that yet."</p>
     if buses.any(bus => not bus.set_aside_trips.is_empty()) {
       <p>"Trips on the days that are set aside don't count."</p>
@@ -93,7 +96,7 @@ view TodaySetAside(facts: CommuteFacts) {
 view Fallback(buses: [Bus], leading: Bus, goal: Goal) {
   <p class="fallback">
     "If you miss the {time_text(leading.leaves)}, "
-    if advice.fallback(buses, leading, goal.deadline) is some(bus) {
+    if fallback(buses, leading, goal.deadline) is some(bus) {
       "catch the "
       <strong>"{time_text(bus.leaves)} on line {bus.line}"</strong>
       ". It {on_time_text(bus, goal)}."

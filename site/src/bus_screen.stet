@@ -3,8 +3,9 @@ import fields
 import icons { Icon }
 import time
 import extra/data_table
-import ../../share/advice { Bus, LateDays }
+import ../../share/advice { LateDays }
 import ../../share/clock
+import ../../share/figures { Bus }
 import ../../share/ranges { Range }
 import ../../share/trips { Outcome }
 import ../../src/records
@@ -60,7 +61,7 @@ view DependableTime(bus: Bus, late_days: LateDays, label: Str) {
     } else {
       <dd>"–"</dd>
       <dd>
-        if bus.trips.size < advice.fewest_trips {
+        if bus.trips.size < figures.fewest_trips {
           "Too few trips to say"
         } else {
           "Fails to come too often"

@@ -1,8 +1,9 @@
 // Draws each departure as a spread of arrival dots, against the rider's deadline.
 import icons { Icon }
 import locale
-import ../../share/advice { Bus, Goal }
+import ../../share/advice { Goal }
 import ../../share/clock { Minute }
+import ../../share/figures { Bus }
 import ./spread { Axis, Row }
 import ./wording { recent_text, record_text, time_text }
 

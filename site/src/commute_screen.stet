@@ -1,8 +1,9 @@
 // Where a rider finds out which bus to catch.
 import icons { Icon }
 import time
-import ../../share/advice { Bus, Goal, LateDays }
+import ../../share/advice { Goal, LateDays }
 import ../../share/clock
+import ../../share/figures { Bus }
 import ../../src/goals
 import ../../src/records
 import ./answer { Answer, NoBusHelp }

@@ -4,8 +4,8 @@ import locale
 import time
 import widgets/dialog
 import widgets/toasts
-import ../../share/advice { Bus }
 import ../../share/clock
+import ../../share/figures { Bus }
 import ../../share/ranges
 import ../../src/records { CommuteFacts }
 import ../../src/reports { Arrival, ListedReport, Report }

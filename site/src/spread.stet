@@ -1,8 +1,8 @@
 // Where things go in the chart. Its times are minutes from the midnight before the timetable's day,
 // and run on past the next one. The rows and axes don't depend on the deadline, so they stay still
 // while it's dragged.
-import ../../share/advice { Bus }
 import ../../share/clock { Minute }
+import ../../share/figures { Bus }
 import ../../share/trips { Trip }
 
 // Buses that leave more minutes apart than this get separate axes, so that their dots have room.
@@ -50,7 +50,7 @@ fn Row.arrivals(self) -> List<Int> {
 // When it's due, or its middle arrival if that's later and there are enough to go by.
 fn Row.expected(self) -> Int {
   arrivals = @arrivals().sorted()
-  if arrivals.size < advice.fewest_trips { return @due() }
+  if arrivals.size < figures.fewest_trips { return @due() }
   max(@due(), arrivals[arrivals.size / 2])
 }
 

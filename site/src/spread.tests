@@ -1,5 +1,5 @@
-import ../../share/advice { bus_at }
 import ../../share/clock { minute }
+import ../../share/figures { bus_at }
 
 test "buses hours apart get separate axes, and those either side of midnight share one" {
   buses = ["00:10", "07:00", "09:00", "09:01", "23:50"].map(leaves => bus_at(leaves, []))
