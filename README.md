@@ -64,7 +64,7 @@ For any buses and any goal (share/advice.stet, share/fallbacks.stet, share/figur
 - That bus leaves before the deadline, and has been seen to arrive. If the rider can never be late, it came on every one of its trips.
 - The answer warns of that bus exactly when it's *slipping*: two or more of its five latest trips were late, and that's a larger share than the rider accepts. If it isn't slipping, it leads the answer.
 - If it is, a safer bus leads, whenever there is one. That's the latest bus that's good enough and isn't slipping, with a tie settled as above. It too leaves before the deadline.
-- The answer is "No bus to count on" only if none is good enough. One case of that is only tested: when every good bus is slipping, the latest of them still leads.
+- The answer is "No bus to count on" only if none is good enough. When every good bus is slipping, the latest of them still leads.
 - The fallback is chosen from the buses that have at least five trips, came on at least one of their five latest, and leave later than the missed one but before the deadline. It's the one that was late on the smallest share of its trips, and then the first to leave. There's none only if there's none to choose from.
 
 The page works out the answer from the buses that the server sends. How it does so is only tested: that it uses those buses and the rider's goal, shows each bus with its own figures, and names the leading bus and its fallback in the last line, without changing that bus or the warning.

@@ -1,6 +1,6 @@
 // Which bus to catch. The page works this out from the server's trips, so that the answer follows a
 // slider at once.
-import ./advice_spec { is_as_good, is_before, meets, slips, times_late }
+import ./advice_spec { is_as_good, is_before, may_lead_over, meets, slips }
 import ./clock { Minute, minutes_allowed }
 import ./figures { Bus, least_often_late }
 
@@ -26,29 +26,25 @@ pub fn Advice.leading_bus(self) -> Bus? {
 
 // What a rider is told.
 pub fn advise(buses: [Bus], goal: Goal) -> Advice {
+  // It warns of the latest good bus exactly when that's slipping, and calls no slipping bus safer.
   claim match result {
     :no_bus => recommend(buses, goal) is none
     :steady(bus) => recommend(buses, goal) == bus and not slips(bus, goal)
-    :safer(_, slipping) | :none_safer(slipping) =>
-      recommend(buses, goal) == slipping and slips(slipping, goal)
+    :safer(safer, slipping) =>
+      recommend(buses, goal) == slipping and slips(slipping, goal) and not slips(safer, goal)
+    :none_safer(slipping) => recommend(buses, goal) == slipping and slips(slipping, goal)
   }
 
-  // A safer bus is the best of those that meet the standard and aren't slipping.
-  claim if result is :safer(safer, _) {
-    buses.has(safer) and meets(safer, goal) and not slips(safer, goal) and every bus in buses {
-      if meets(bus, goal) and not slips(bus, goal) { is_as_good(safer, bus, goal.deadline) }
+  // A bus leads whenever one is good enough, and no other good one should lead in its place.
+  claim match result.leading_bus() {
+    none => every bus in buses { not meets(bus, goal) }
+    some(chosen) => buses.has(chosen) and meets(chosen, goal) and every bus in buses {
+      if meets(bus, goal) { may_lead_over(chosen, bus, goal) }
     }
   }
 
-  // Nobody is sent to a slipping bus, or to none, while one that isn't slipping would do.
-  claim if any bus in buses { meets(bus, goal) and not slips(bus, goal) } {
-    result.leading_bus() is some(chosen) and not slips(chosen, goal)
-  }
-
-  // Being careful never sends anyone to a bus that leaves after they're due, or is often late.
-  claim if result.leading_bus() is some(chosen) {
-    buses.has(chosen) and meets(chosen, goal) and is_before(chosen.leaves, goal.deadline)
-  }
+  // Being careful never sends anyone to a bus that leaves after they're due.
+  claim if result.leading_bus() is some(chosen) { is_before(chosen.leaves, goal.deadline) }
 
   latest = recommend(buses, goal) else return :no_bus
   if not latest.is_slipping(goal) { return :steady(latest) }
@@ -61,22 +57,9 @@ pub fn advise(buses: [Bus], goal: Goal) -> Advice {
 // Returns the latest bus whose record meets the goal. That's the one with the least time to spare.
 pub fn recommend(buses: [Bus], goal: Goal) -> Bus? {
   claim (result is none) == (every bus in buses { not meets(bus, goal) })
-  claim if result is some(chosen) { buses.has(chosen) and meets(chosen, goal) }
   claim if result is some(chosen) {
-    every bus in buses {
-      if meets(bus, goal) {
-        minutes_allowed(chosen.leaves, goal.deadline) <= minutes_allowed(bus.leaves, goal.deadline)
-      }
-    }
-  }
-
-  // No good bus that leaves in the same minute was late on a smaller share of its trips.
-  claim if result is some(chosen) {
-    every bus in buses {
-      if meets(bus, goal) and bus.leaves == chosen.leaves {
-        times_late(chosen, goal.deadline) * bus.trips.size
-          <= times_late(bus, goal.deadline) * chosen.trips.size
-      }
+    buses.has(chosen) and meets(chosen, goal) and every bus in buses {
+      if meets(bus, goal) { is_as_good(chosen, bus, goal.deadline) }
     }
   }
 

@@ -6,7 +6,7 @@ import ./figures { Bus }
 
 // ## One bus
 
-pub spec fn times_late(bus: Bus, deadline: Minute) -> Int {
+spec fn times_late(bus: Bus, deadline: Minute) -> Int {
   allowed = minutes_allowed(bus.leaves, deadline)
   bus.trips.count(trip => not (trip.outcome is :arrived(minutes) and minutes <= allowed))
 }
@@ -40,6 +40,15 @@ pub spec fn is_as_good(bus: Bus, other: Bus, deadline: Minute) -> Bool {
     and if bus.leaves == other.leaves {
       times_late(bus, deadline) * other.trips.size <= times_late(other, deadline) * bus.trips.size
     }
+}
+
+// Of two good buses, one that isn't slipping leads over one that is. Otherwise the better leads.
+pub spec fn may_lead_over(bus: Bus, other: Bus, goal: Goal) -> Bool {
+  if slips(bus, goal) == slips(other, goal) {
+    is_as_good(bus, other, goal.deadline)
+  } else {
+    slips(other, goal)
+  }
 }
 
 // ## The fallback
