@@ -77,10 +77,10 @@ pub fn State.has_future_report(self, commute_id: Str, now: Moment) -> Bool {
   claim result == any key: ReportKey {
     @reports.row(key) is some(report)
       and @departures.row(key.0)?.commute_id == commute_id
-      and not @has_happened(key.0, key.1, report.outcome, now)
+      and not has_happened(self, key.0, key.1, report.outcome, now)
   }
 
-  local = @local_time(commute_id, now) else panic("the commute has a zone")
+  local = local_time(self, commute_id, now) else panic("the commute has a zone")
   timetable = @departures.all_with_key(it => it.commute, commute_id).to_list()
   prove every (id, departure) in timetable {
     @departures.row(id) == departure and departure.commute_id == commute_id
@@ -96,8 +96,8 @@ pub fn State.has_future_report(self, commute_id: Str, now: Moment) -> Bool {
     if @reports.row(key) is some(report)
         and @departures.row(key.0) is some(departure)
         and departure.commute_id == commute_id {
-      @has_happened(key.0, key.1, report.outcome, now)
-        == departure.is_known_by(key.1, report.outcome, local)
+      has_happened(self, key.0, key.1, report.outcome, now)
+        == is_known_by(departure, key.1, report.outcome, local)
     }
   }
 
@@ -108,11 +108,11 @@ fn State.has_report_after(self, id: Str, departure: Departure, local: LocalTime)
   claim result == any key: ReportKey {
     key.0 == id
       and @reports.row(key) is some(report)
-      and not departure.is_known_by(key.1, report.outcome, local)
+      and not is_known_by(departure, key.1, report.outcome, local)
   }
 
   rows = @reports.all().under(id).to_list()
-  rows.any(((key, report)) => not departure.is_known_by(key.1, report.outcome, local))
+  rows.any(((key, report)) => not is_known_by(departure, key.1, report.outcome, local))
 }
 
 // ## Whose reports count

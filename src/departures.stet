@@ -6,6 +6,7 @@ import server/backend { Staff, Tx }
 import ../share/clock
 import ./commutes
 import ./state { State }
+import ./twins { twins_of }
 
 pub type LineName = state.LineName
 
@@ -132,7 +133,7 @@ fn scheduled(commute_id: Str, schedule: Schedule) -> state.Departure {
 }
 
 fn check_no_twin(db: State, id: Str, departure: state.Departure) {
-  if not db.twins_of(id, departure).is_empty() {
+  if not twins_of(db, id, departure).is_empty() {
     fail calls.invalid("That line already has a bus at that time.")
   }
 }

@@ -4,6 +4,7 @@ import ../share/advice { Goal }
 import ../share/figures { Bus }
 import ./commutes
 import ./records { CommuteFacts }
+import ./saved_ranges { are_ranges_of }
 import ./state { State }
 
 pub data Usual { facts: CommuteFacts, buses: List<Bus>, goal: Goal }
@@ -12,7 +13,7 @@ export query mine(user: User, db: State) -> List<Usual> {
   claim succeeds and every usual in result {
     db.own_goal(user, usual.facts.commute.id) == usual.goal
       and records.are_running_buses(db, usual.facts.commute.id, usual.buses)
-      and db.are_ranges_of(usual.facts.commute.id, usual.facts.ranges)
+      and are_ranges_of(db, usual.facts.commute.id, usual.facts.ranges)
   }
 
   claim every id: Text {

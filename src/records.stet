@@ -6,6 +6,7 @@ import ../share/ranges { Range }
 import ./commutes
 import ./commutes { Commute, ZoneRules }
 import ./departures
+import ./saved_ranges { are_ranges_of, ranges_of }
 import ./state { State }
 
 // What a rider's screens and forms know of a commute, apart from its buses.
@@ -19,7 +20,7 @@ pub data Summary { commute: Commute, bus_count: Int, trip_count: Int }
 
 export query summaries(_: User, db: State) -> List<Summary> {
   commutes.all(db).map(commute => {
-    buses = running_buses(db, commute.id, db.ranges_of(commute.id))
+    buses = running_buses(db, commute.id, ranges_of(db, commute.id))
     Summary { commute, bus_count: buses.size, trip_count: buses.sum(bus => bus.trips.size) }
   })
 }
@@ -27,7 +28,7 @@ export query summaries(_: User, db: State) -> List<Summary> {
 export query of_commute(_: User, db: State, id: Text) -> CommuteRecord {
   claim succeeds == db.commutes.has(id)
   claim if succeeds { are_running_buses(db, id, result.buses) }
-  claim if succeeds { db.are_ranges_of(id, result.facts.ranges) }
+  claim if succeeds { are_ranges_of(db, id, result.facts.ranges) }
 
   facts = facts_of(db, commutes.find(db, id))
   buses = running_buses(db, id, facts.ranges)
@@ -38,7 +39,7 @@ export query of_bus(_: User, db: State, id: Text) -> BusRecord {
   claim succeeds == (db.departures.row(id) is some(saved) and db.commutes.has(saved.commute_id))
   claim if succeeds { result.bus.id == id and is_as_saved(db, result.bus) }
   claim if succeeds {
-    db.are_ranges_of(result.facts.commute.id, result.facts.ranges)
+    are_ranges_of(db, result.facts.commute.id, result.facts.ranges)
   }
 
   departure = departures.find(db, id)
@@ -50,26 +51,26 @@ export query of_bus(_: User, db: State, id: Text) -> BusRecord {
 // For a form on a screen that has none of the commute's buses.
 export query commute_facts(_: User, db: State, id: Text) -> CommuteFacts {
   claim succeeds == db.commutes.has(id)
-  claim if succeeds { db.are_ranges_of(id, result.ranges) }
+  claim if succeeds { are_ranges_of(db, id, result.ranges) }
 
   facts_of(db, commutes.find(db, id))
 }
 
 export query days_set_aside(_: User, db: State, commute_id: Text) -> List<Range> {
-  claim succeeds and db.are_ranges_of(commute_id, result)
+  claim succeeds and are_ranges_of(db, commute_id, result)
 
-  db.ranges_of(commute_id)
+  ranges_of(db, commute_id)
 }
 
 // This is a query of its own, since one that takes `now` and is shown runs every 2 seconds.
 export query time_now(_: User, now: Now) -> Moment { now }
 
 pub fn facts_of(db: State, commute: Commute) -> CommuteFacts {
-  CommuteFacts { commute, zone_rules: commute.zone_rules(), ranges: db.ranges_of(commute.id) }
+  CommuteFacts { commute, zone_rules: commute.zone_rules(), ranges: ranges_of(db, commute.id) }
 }
 
 pub fn running_buses(db: State, commute_id: Str, commute_ranges: [Range]) -> List<Bus> {
-  proved require db.are_ranges_of(commute_id, commute_ranges)
+  proved require are_ranges_of(db, commute_id, commute_ranges)
   claim are_running_buses(db, commute_id, result)
 
   departures.of_commute(db, commute_id)
@@ -78,7 +79,7 @@ pub fn running_buses(db: State, commute_id: Str, commute_ranges: [Range]) -> Lis
 }
 
 fn with_trips(db: State, id: Str, departure: state.Departure, commute_ranges: [Range]) -> Bus {
-  proved require db.are_ranges_of(departure.commute_id, commute_ranges)
+  proved require are_ranges_of(db, departure.commute_id, commute_ranges)
   claim result.id == id
   claim if db.departures.row(id) == departure { is_as_saved(db, result) }
 

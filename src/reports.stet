@@ -5,6 +5,7 @@ import time
 import server/backend { Now, User }
 import ../share/clock
 import ../share/trips { Outcome }
+import ./commute_time { has_happened, local_time }
 import ./commutes
 import ./departures
 import ./state { State }
@@ -127,7 +128,7 @@ fn check_reportable(db: State, now: Now, departure: state.Departure, day: time.D
     fail calls.invalid("That bus only runs {days.label}.", field: "day")
   }
 
-  today = db.local_time(departure.commute_id, now)?.date else panic("its commute has a zone")
+  today = local_time(db, departure.commute_id, now)?.date else panic("its commute has a zone")
   if time.days_between(day, today) > days_remembered {
     fail calls.invalid("Choose one of the last {days_remembered} days.", field: "day")
   }
@@ -138,11 +139,11 @@ fn save(edit db: State, user: User, now: Now, report: Report) {
   outcome = outcome_of(arrival, departures.find(db, departure_id))
 
   // That a bus never came is the first thing that can be known of it.
-  if not db.has_happened(departure_id, day, :never_came, now) {
+  if not has_happened(db, departure_id, day, :never_came, now) {
     fail calls.invalid("That bus isn't due to leave yet. Check the day.")
   }
 
-  if not db.has_happened(departure_id, day, outcome, now) {
+  if not has_happened(db, departure_id, day, outcome, now) {
     fail calls.invalid("That time is still to come. Report the bus once it has arrived.")
   }
 

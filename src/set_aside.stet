@@ -5,6 +5,7 @@ import zone
 import server/backend { Staff, Tx }
 import ../share/ranges { Range }
 import ./commutes
+import ./saved_ranges { ranges_meeting }
 import ./state { State }
 
 pub type Reason = state.Reason
@@ -26,7 +27,7 @@ export mutation add(
     fail calls.invalid("The last day can't be before the first.", field: "last")
   }
 
-  if db.ranges_meeting(commute_id, first, last).first() is some(other) {
+  if ranges_meeting(db, commute_id, first, last).first() is some(other) {
     fail calls.invalid("That shares a day with “{other.reason}”, {days_text(other)}.")
   }
 
@@ -40,7 +41,7 @@ export mutation remove(_: Staff, edit db: State, commute_id: Text, seen: Seen<Ra
 
   id = seen.value.id
   saved = db.ranges.get((commute_id, id)) else fail calls.not_found("Those days aren't set aside.")
-  seen.check_unchanged(saved.shown(id))
+  seen.check_unchanged(saved_ranges.shown(id, saved))
   db.ranges.remove((commute_id, id))
 }
 

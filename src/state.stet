@@ -3,8 +3,6 @@
 part access
 
 import time
-import tzdata
-import unicode
 import zone { LocalTime }
 import server/backend { User }
 import server/members
@@ -12,10 +10,12 @@ import server/saved_state
 import server/store
 import ../share/advice { Goal, LateDays }
 import ../share/clock { Minute, RideMinutes }
-import ../share/ranges { Range }
 import ../share/service_days { ServiceDays }
 import ../share/trips { Outcome, Sighting, Trip }
+import ./commute_time { has_happened, is_known_by, local_time }
 import ./roles { Role }
+import ./saved_ranges { ranges_meeting }
+import ./twins { has_plain_twin, twins_of }
 
 // A form shows the message that follows each `where`.
 pub type UserName = Text
@@ -61,10 +61,6 @@ pub data SavedGoal { deadline: Minute, late_days: LateDays }
 
 // Days that are set aside, from `first` to `last`, both included.
 pub data SavedRange { first: time.Date, last: time.Date, reason: Reason } where first <= last
-
-pub fn SavedRange.shown(self, id: Str) -> Range {
-  Range { id, first: @first, last: @last, reason: @reason }
-}
 
 pub type State {
   // By user id. Show these to others, and not email addresses.
@@ -118,9 +114,9 @@ pub State is saved_state.Stored {
     proved require kept_timetable
 
     has_same_ranges = ranges.all_changes(before.ranges, (_, _, _) => false)
-    kept_ranges =
+    kept_who_sets_aside =
       tx.keeps_rule("only an organizer can add or remove a range", is_organizer or has_same_ranges)
-    proved require kept_ranges
+    proved require kept_who_sets_aside
 
     only_own_reports =
       reports.all_changes(before.reports, ((_, _, rider_id), _, _) => rider_id == tx.user_id)
@@ -144,7 +140,7 @@ pub State is saved_state.Stored {
 
     have_happened = reports.all_changes(before.reports, ((departure_id, day, _), _, report) => {
       outcome = report?.outcome else return true
-      after.has_happened(departure_id, day, outcome, tx.now)
+      has_happened(after, departure_id, day, outcome, tx.now)
     })
 
     kept_past = tx.keeps_rule("nobody reports what hasn't happened yet", have_happened)
@@ -176,9 +172,10 @@ pub State is saved_state.Stored {
     kept_times = tx.keeps_rule("an id always means the same time and commute", keep_their_times)
     proved require kept_times
 
+    // `invariants` has the part of this rule that a start checks too, and says why it's only part.
     have_no_twins = departures.all_changes(before.departures, (id, _, now) => {
       departure = now else return true
-      after.twins_of(id, departure).is_empty()
+      twins_of(after, id, departure).is_empty()
     })
 
     kept_single = tx.keeps_rule("no bus is listed twice", have_no_twins)
@@ -231,21 +228,24 @@ pub State is saved_state.Stored {
       commutes.has(id) or ranges.count_under(id) == 0
     })
 
-    kept_ranges =
+    kept_range_commutes =
       checks.keeps_rule("every range's commute exists", ranges_have_commutes and ranges_go_too)
-    proved require kept_ranges
+    proved require kept_range_commutes
 
     share_no_day = ranges.all_changes(before.ranges, ((commute_id, id), _, now) => {
       range = now else return true
-      after.ranges_meeting(commute_id, range.first, range.last).all(other => other.id == id)
+      ranges_meeting(after, commute_id, range.first, range.last).all(other => other.id == id)
     })
 
     kept_apart = checks.keeps_rule("no two ranges of a commute share a day", share_no_day)
     proved require kept_apart
 
+    // This is weaker than "no bus is listed twice" on purpose, since it can also stop a start. An
+    // earlier release let in twins whose lines differ by an invisible character, and a server that
+    // has such a pair has to start, so that an organizer can retire one.
     have_no_plain_twins = departures.all_changes(before.departures, (id, _, now) => {
       departure = now else return true
-      not after.has_plain_twin(id, departure)
+      not has_plain_twin(after, id, departure)
     })
 
     kept_spellings =
@@ -254,140 +254,6 @@ pub State is saved_state.Stored {
   }
 }
 
-// The other departures that are the same running bus. Riders would split its record between them.
-pub fn State.twins_of(self, id: Str, departure: Departure) -> List<(Text, Departure)> {
-  claim result.is_empty() != any other_id: Text {
-    other_id != id and @departures.row(other_id) is some(other) and are_twins(other, departure)
-  }
-
-  if departure.is_retired { return [] }
-  timetable = @departures.all_with_key(it => it.commute, departure.commute_id).to_list()
-  timetable.filter(((other_id, other)) => {
-    other_id != id
-      and not other.is_retired
-      and other.leaves == departure.leaves
-      and line_key(other.line) == line_key(departure.line)
-  })
-}
-
-// Only these stop a start, since an earlier release let in twins with an invisible difference.
-fn State.has_plain_twin(self, id: Str, departure: Departure) -> Bool {
-  name = unicode.name_key(departure.line)
-  @twins_of(id, departure).any(((_, twin)) => unicode.name_key(twin.line) == name)
-}
-
-const invisibles: List<Text> = [
-  "\u{200B}",
-  "\u{200C}",
-  "\u{200D}",
-  "\u{2060}",
-  "\u{FEFF}",
-  "\u{AD}",
-]
-
-// The invisible characters go first, since one can shield an outer space, or split off an accent.
-fn line_key(line: Str) -> Text {
-  var visible = Text(line)
-  for invisible in invisibles { visible = visible.replace(invisible, "") }
-  unicode.name_key(visible)
-}
-
-spec fn are_twins(a: Departure, b: Departure) -> Bool {
-  not (a.is_retired or b.is_retired)
-    and a.commute_id == b.commute_id
-    and a.leaves == b.leaves
-    and line_key(a.line) == line_key(b.line)
-}
-
-// A commute's ranges, earliest first.
-pub fn State.ranges_of(self, commute_id: Str) -> List<Range> {
-  claim @are_ranges_of(commute_id, result)
-
-  rows = @ranges.all().under(commute_id).to_list()
-  rows.map((((_, id), saved)) => saved.shown(id)).sorted_by(range => range.first)
-}
-
-// These are all of the commute's ranges, as they were saved, and no others.
-pub spec fn State.are_ranges_of(self, commute_id: Text, listed: [Range]) -> Bool {
-  (every range in listed {
-    @ranges.row((commute_id, range.id))?.shown(range.id) == range
-  })
-    and every id: Text {
-      if @ranges.row((commute_id, id)) is some(saved) { listed.has(saved.shown(id)) }
-    }
-}
-
-// Those that have any of the days from `first` to `last`.
-pub fn State.ranges_meeting(
-  self,
-  commute_id: Str,
-  first: time.Date,
-  last: time.Date,
-) -> List<Range> {
-  claim every id: Text {
-    every day: time.Date {
-      if @ranges.row((commute_id, id)) is some(saved)
-          and saved.first <= day <= saved.last
-          and first <= day <= last {
-        result.has(saved.shown(id))
-      }
-    }
-  }
-
-  @ranges_of(commute_id).filter(range => range.first <= last and first <= range.last)
-}
-
 pub spec fn State.is_same_but_for_ranges(self, before: State) -> Bool {
   identical(self, State { ..before, ranges: @ranges })
 }
-
-// What the clocks along a commute show.
-pub fn State.local_time(self, commute_id: Str, now: Moment) -> LocalTime? {
-  commute = try @commutes.get(commute_id)
-  tzdata.load(commute.zone)?.to_local(now)
-}
-
-pub fn State.has_happened(
-  self,
-  departure_id: Str,
-  day: time.Date,
-  outcome: Outcome,
-  now: Moment,
-) -> Bool {
-  claim if is_in_calendar(now) { result == @is_past(departure_id, day, outcome, now) }
-
-  departure = @departures.get(departure_id) else return false
-  local = @local_time(departure.commute_id, now) else return false
-  departure.is_known_by(day, outcome, local)
-}
-
-// An arrival can be known from its minute on, and a missing bus from when it should have left.
-fn Departure.is_known_by(self, day: time.Date, outcome: Outcome, local: LocalTime) -> Bool {
-  minutes_into_day =
-    time.days_between(day, local.date) * clock.day_minutes + clock.minute_of(local.time)
-  @leaves + (outcome.minutes() else 0) <= minutes_into_day
-}
-
-// What `has_happened` means, with sums of its own. The reported time becomes an instant, by the
-// offset that the commute's clocks have now, and that instant isn't later than now.
-spec fn State.is_past(
-  self,
-  departure_id: Text,
-  day: time.Date,
-  outcome: Outcome,
-  now: Moment,
-) -> Bool {
-  departure = @departures.row(departure_id) else return false
-  commute = @commutes.row(departure.commute_id) else return false
-  clocks = tzdata.load(commute.zone) else return false
-  minute = match outcome {
-    :arrived(ride) => departure.leaves + ride
-    :never_came => departure.leaves
-  }
-
-  second = time.epoch_day(day) * 86_400 + minute * 60 - clocks.offset_at(now).seconds
-  second * 1_000_000 <= now.micros()
-}
-
-// From 1970, for some 7,000 years. Local times are clamped at the calendar's ends.
-spec fn is_in_calendar(now: Moment) -> Bool { 0 <= now.micros() <= 7000 * 365 * 86_400 * 1_000_000 }

@@ -199,5 +199,5 @@ test "lines that look the same are the same, whatever is hidden in either" (
 
 test "a plain pair of twins stops a start, and a pair with an invisible difference doesn't" {
   (line, stops) = each((" 42", true), ("42\u{200B}", false), ("4\u{AD}2", false))
-  expect sample_state().has_plain_twin("other", Departure { ..early_bus, line }) == stops
+  expect has_plain_twin(sample_state(), "other", Departure { ..early_bus, line }) == stops
 }
