@@ -23,6 +23,15 @@ fn page_sizes(tab: BrowserTab) -> List<Int> {
   sizes
 }
 
+test "a table has no paging controls until it has more than 25 rows" {
+  size = each(25, 26)
+  play(() => {
+    town = timetable(List.filled_by(size, i => "07:{i.zero_pad(2)}").map(it => it[..]))
+    expect town.organizer.open_tab("/timetable/{town.id}").is_visible("Rows per page")
+      == (size > 25)
+  })
+}
+
 test "a rider who has ten reports to a page, and deletes one of 26, can reach the other 25" {
   play(() => {
     (town, ann) = (timetable(["07:30"]), joined("ann"))

@@ -12,6 +12,7 @@ import ../../src/records
 import ./chart { SingleSpread }
 import ./layout { Shell }
 import ./report_forms { ReportButton }
+import ./table_footer { TableFooter }
 import ./wording { commute_name, day_text, time_text }
 
 view BusScreen(id: Text) at "/buses/{id}" in Shell {
@@ -108,7 +109,7 @@ view TripTable(bus: Bus, commute_ranges: [Range]) {
       }
     }
   </data_table.Table>
-  if @rows.size > 25 or @table.page_count > 1 { <data_table.Footer table={@table}/> }
+  <TableFooter table={@table}/>
 }
 
 fn delay_text(minutes: Int) -> Text {

@@ -7,6 +7,7 @@ import widgets/dialog
 import widgets/menus
 import ../../src/departures { Departure }
 import ./departure_forms { EditDepartureDialog }
+import ./table_footer { TableFooter }
 
 pub view DepartureTable(rows: List<Departure>) {
   live columns = [
@@ -37,7 +38,7 @@ pub view DepartureTable(rows: List<Departure>) {
       }
     }
   </data_table.Table>
-  if rows.size > 25 or @table.page_count > 1 { <data_table.Footer table={@table}/> }
+  <TableFooter table={@table}/>
   if rows.first_where(row => row.id == @editing_id) is some(departure) {
     <EditDepartureDialog departure={departure} on.close={@editing_id = none}/>
   }

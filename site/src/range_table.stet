@@ -6,6 +6,7 @@ import extra/data_table
 import widgets/dialog
 import ../../share/ranges { Range }
 import ../../src/set_aside
+import ./table_footer { TableFooter }
 import ./wording { day_text }
 
 pub view RangeTable(commute_id: Text, rows: List<Range>, may_remove: Bool = false) {
@@ -27,7 +28,7 @@ pub view RangeTable(commute_id: Text, rows: List<Range>, may_remove: Bool = fals
       }
     }
   </data_table.Table>
-  if rows.size > 25 or @table.page_count > 1 { <data_table.Footer table={@table}/> }
+  <TableFooter table={@table}/>
 }
 
 view RemoveButton(commute_id: Text, range: Range) {

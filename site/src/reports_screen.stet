@@ -8,6 +8,7 @@ import widgets/menus
 import ../../src/reports { ListedReport }
 import ./layout { Shell }
 import ./report_forms { EditReportDialog }
+import ./table_footer { TableFooter }
 import ./wording { commute_name, day_text }
 
 view ReportsScreen() at "/reports" in Shell {
@@ -57,7 +58,7 @@ view ReportTable(rows: List<ListedReport>) {
       }
     }
   </data_table.Table>
-  if rows.size > 25 or @table.page_count > 1 { <data_table.Footer table={@table}/> }
+  <TableFooter table={@table}/>
   if rows.first_where(row => id_of(row) == @editing_id) is some(listed) {
     <EditReportDialog listed={listed} on.close={@editing_id = none}/>
   }
