@@ -74,7 +74,7 @@ pub fn Bus.dependable_ride(self, late_days: LateDays) -> RideMinutes? {
 // ## Comparing buses
 
 // Of several that are as good as each other, this returns the first.
-pub fn least_often_late(buses: [Bus], deadline: Minute) -> Bus? {
+internal fn least_often_late(buses: [Bus], deadline: Minute) -> Bus? {
   proved require every bus in buses { bus.trips.size > 0 }
   claim (result is none) == buses.is_empty()
   claim if result is some(best) {

@@ -1,5 +1,4 @@
 // How riders' reports become a departure's record.
-import fields
 import time
 import ./clock { RideMinutes }
 
@@ -10,8 +9,6 @@ pub data Sighting { day: time.Date, outcome: Outcome }
 
 // One departure on one day.
 pub data Trip { key day: time.Date, outcome: Outcome, report_count: Int }
-
-pub Trip is fields.Fields
 
 // `allowed` is how many minutes the bus had to get there.
 pub fn Outcome.is_late(self, allowed: Int) -> Bool {

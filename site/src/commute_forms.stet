@@ -13,6 +13,8 @@ pub view NewCommuteDialog(on.close) {
 
   <dialog.Dialog aria-label="New commute" on.close={on.close()}>
     <h2>"New commute"</h2>
+
+    // A form that edits needs a key. This one never turns to another commute, so any will do.
     <form
       edits={edit @draft}
       key={1}

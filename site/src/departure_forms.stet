@@ -5,28 +5,29 @@ import ../../src/departures { Departure, Schedule }
 import ../../src/set_aside
 import ./layout { DialogButtons, Field }
 
-// A timetable is typed in one go, so this opens with the line of the last departure, and keeps its
-// line and the focus after each one.
-pub view NewDepartureForm(commute_id: Text, last_line: Text) {
-  // This is a var so that a change to the timetable can't change the line.
-  var line = last_line
+// A timetable is typed in one go, so this keeps its line and the focus after each departure.
+// `suggested_line` follows the timetable, and is only read when the form opens.
+pub view NewDepartureForm(commute_id: Text, suggested_line: Text) {
+  // What's in the Line field. It's a var so that a change to the timetable can't change it.
+  var line_in_field = suggested_line
 
-  // After Back or a reload, typing is only put back in a form that begins with the same line.
-  var first_line = last_line
+  // What was in that field when this departure was begun. It's the form's key, so after Back or a
+  // reload, typing is only put back in a form that begins with the same line.
+  var line_when_begun = suggested_line
 
   <form
     class="card"
     aria-label="Add a departure"
-    key={@first_line}
+    key={@line_when_begun}
     on.submit={
       _ = await Server.departures.add(commute_id, form)
       form.reset()
-      @first_line = @line
+      @line_when_begun = @line_in_field
       Window.focus("new-leaves")
     }
   >
     <div class="field-row">
-      <Field label="Line" name="line" value={edit @line} required autocomplete="off"/>
+      <Field label="Line" name="line" value={edit @line_in_field} required autocomplete="off"/>
       <Field label="Leaves" name="leaves" type="time" id="new-leaves" required/>
       <Field label="Due to arrive" name="due" type="time" required/>
       <button class="primary">"Add departure"</button>

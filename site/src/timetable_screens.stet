@@ -47,11 +47,14 @@ view TimetableScreen(id: Text) at "/timetable/{id}" in Shell {
   live commute = await Server.commutes.one(id)
   live rows = await Server.departures.list(id)
   live ranges = await Server.records.days_set_aside(id)
+
+  // A later id sorts after an earlier one, and a departure gets a new id when it's moved. So this
+  // is the one that was last added or moved.
   live newest = @rows.max_by(row => row.id[..])
 
   <title>"Timetable for {commute_name(@commute)}"</title>
   <CommuteHeader commute={@commute} may_delete={@rows.is_empty()}/>
-  <NewDepartureForm commute_id={id} last_line={@newest?.schedule.line else ""}/>
+  <NewDepartureForm commute_id={id} suggested_line={@newest?.schedule.line else ""}/>
   <DepartureTable rows={@rows}/>
   <hgroup>
     <h2>"Days set aside"</h2>
