@@ -49,10 +49,8 @@ The chart:
 
 Reports:
 - I have one report for each bus and day. A second is refused, and I can change or delete the first, whatever its date. If I gave the wrong bus or day, I delete it and report again.
-- A new report has to be for one of the last 90 days, and for a date on which that bus leaves, and a refusal names those days. For a bus after midnight, the form names them too.
-- A ride takes from one minute to six hours, which catches a mix-up of AM and PM. It may pass midnight, and belongs to the day on which it left.
-- A ride goes by the clock, even when the clocks change. So 01:45 to 03:15 counts as 90 minutes on the night that they go forward, and one that ends earlier on the clock than it began can't be reported when they go back.
-- A trip stays in the record, however old.
+- A new report has to be for a day of the week on which that bus leaves, and a refusal names those days. For a bus after midnight, the form names them too.
+- A ride may pass midnight, and belongs to the day on which it left. It goes by the clock, even when the clocks change. So 01:45 to 03:15 counts as 90 minutes on the night that they go forward, and one that ends earlier on the clock than it began can't be reported when they go back.
 - When the clocks go back, a time in the repeated hour can be reported while the clock shows that time or a later one. So 01:40 is refused from the second 01:00 until the second 01:40. When they go forward, a skipped time can be reported from the jump on.
 - "Just now" fills in the day as well as the time, so that the report is of the ride that has just ended. It fills in nothing on a report of an earlier day. It can't be pressed until the page has had the commute's clock from the server, and then works with no signal too.
 
@@ -63,4 +61,4 @@ Days set aside:
 Timetables:
 - Edits of a line, stops, days or zone are corrections, and the record stays. In a new zone, a commute's departures, reports and ranges keep their days and clock times.
 - A retired departure isn't drawn or recommended. It keeps its record, and can be brought back.
-- Case, outer spaces, U+200B, U+200C, U+200D, U+2060, U+FEFF and U+00AD don't make a different line. If an earlier release saved two buses that differ only by those invisible characters, an organizer can retire or rename either, and an edit that would leave them a pair is refused.
+- Case, outer spaces, U+200B, U+200C, U+200D, U+2060, U+FEFF and U+00AD don't make a different line. If an earlier release saved two buses that differ only by those invisible characters, both still run. An organizer can retire or rename either, and an edit that would leave them a pair is refused.
